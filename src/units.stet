@@ -1,0 +1,51 @@
+// The amounts that jobs and rates are written in. All of them are exact, and none is negative.
+//
+// They have no upper limits, so arithmetic on them is checked, and fails with `TooLarge`.
+
+pub type SignedEuros = Decimal(2)
+pub type Euros = SignedEuros where it >= 0, "can't be negative"
+pub type Kilograms = Decimal(3) where it >= 0, "can't be negative"
+pub type Litres = Decimal(3) where it >= 0, "can't be negative"
+pub type Kilometres = Decimal(3) where it >= 0, "can't be negative"
+pub type Percent = Decimal(2) where it >= 0, "can't be negative"
+pub type Count = Int where it >= 0, "can't be negative"
+
+// The name of a place, a parcel, a vehicle or an urgency.
+pub type Name = Text where not it.is_blank(), "can't be blank"
+
+// A total doesn't fit in 64 bits.
+pub data TooLarge {}
+
+pub TooLarge is Shown {
+  fn text(self) -> Text { "the job's numbers are too large to work with" }
+}
+
+pub fn add(a: Euros, b: Euros) -> Euros {
+  claim if succeeds { result == a + b }
+
+  a.checked_add(b) else fail TooLarge {}
+}
+
+pub fn times(rate: Euros, count: Count) -> Euros {
+  claim if succeeds { result.units == rate.units * count }
+
+  SignedEuros.units(rate.units.checked_mul(count) else fail TooLarge {})
+}
+
+// Rounds to the nearest cent, and half a cent up.
+pub fn for_distance(per_km: Euros, distance: Kilometres) -> Euros {
+  claim if succeeds { result.units == (per_km.units * distance.units + 500) / 1000 }
+
+  per_km.mul(distance, :half_up) else fail TooLarge {}
+}
+
+// Rounds to the nearest cent, and half a cent up.
+pub fn percent_of(amount: Euros, percent: Percent) -> Euros {
+  claim if succeeds { result.units == percent_of_cents(amount.units, percent) }
+
+  amount.mul_div(percent.units, 10_000, :half_up) else fail TooLarge {}
+}
+
+pub spec fn percent_of_cents(cents: Int, percent: Percent) -> Int {
+  (cents * percent.units + 5000) / 10_000
+}
