@@ -1,0 +1,29 @@
+// A job, as the dispatcher enters it.
+import ./units { Count, Kilograms, Litres, Name }
+
+// The size of a parcel or of several together, or the most that a vehicle carries.
+pub data Load { kg: Kilograms, litres: Litres }
+
+pub type Parcels = Map<Name, Load>
+
+pub data Stop {
+  place: Name,
+  pick_up: List<Name> = [],
+  drop_off: List<Name> = [],
+  floors: Count = 0,  // climbed by the stairs, so 0 if there's a lift
+  wait_minutes: Count = 0,
+}
+
+pub data Job { stops: List<Stop>, parcels: Parcels }
+
+pub table Handling | words: Str {
+  pick_up          | "picked up"
+  drop_off         | "dropped off"
+}
+
+pub fn Stop.parcels(self, handling: Handling) -> [Name] {
+  match handling {
+    :pick_up => @pick_up
+    :drop_off => @drop_off
+  }
+}

@@ -1,0 +1,37 @@
+const bread = Load { kg: 2, litres: 10 }
+const pick = Stop { place: "Bakery", pick_up: ["bread"] }
+const drop = Stop { place: "Cafe", drop_off: ["bread"] }
+
+fn trips_of(stops: [Stop]) -> List<Trip> {
+  var parcels = Parcels()
+  parcels["bread"] = bread
+  find_trips(stops, parcels)
+}
+
+test "a trip runs from the pickup to the drop" {
+  expect trips_of([pick, Stop { place: "Depot" }, drop])
+    == [Trip { load: bread, on_at: 0, off_at: 2 }]
+}
+
+test "a parcel has to be picked up and dropped off" {
+  expect trips_of([]) fails :missed("bread", :pick_up)
+  expect trips_of([drop]) fails :missed("bread", :pick_up)
+  expect trips_of([pick]) fails :missed("bread", :drop_off)
+}
+
+test "a parcel isn't handled twice, at one stop or at two" {
+  expect trips_of([pick, pick, drop]) fails :repeated("bread", :pick_up)
+  expect trips_of([pick, drop, drop]) fails :repeated("bread", :drop_off)
+  expect trips_of([pick, drop, pick, drop]) fails :repeated("bread", :pick_up)
+  twice = Stop { ..pick, pick_up: ["bread", "bread"] }
+  expect trips_of([twice, drop]) fails :repeated("bread", :pick_up)
+}
+
+test "a parcel is dropped at a later stop than its pickup" {
+  expect trips_of([drop, pick]) fails :dropped_too_soon("bread")
+  expect trips_of([Stop { ..pick, drop_off: ["bread"] }]) fails :dropped_too_soon("bread")
+}
+
+test "a stop can't name a parcel that isn't listed" {
+  expect trips_of([pick, Stop { ..drop, drop_off: ["Bread"] }]) fails :unknown("Bread", :drop_off)
+}
