@@ -1,0 +1,42 @@
+// The distance table.
+import ./units { Count, Kilometres, Name }
+
+// The way from one place to another, and how many ferries it takes.
+pub data Way { from: Name, to: Name, km: Kilometres, ferries: Count = 0 }
+
+pub type DistanceTable { ways: Map<(Name, Name), Way> }
+
+pub type TableProblem = conflict(from: Name, to: Name) | way_to_itself(place: Name)
+
+pub TableProblem is Shown {
+  fn text(self) -> Text {
+    match self {
+      :conflict(from, to) => "there are two different rows from '{from}' to '{to}'"
+      :way_to_itself(place) => "the row from '{place}' to itself has to be 0 km, with no ferries"
+    }
+  }
+}
+
+pub fn DistanceTable.new(rows: [Way]) -> DistanceTable {
+  var ways = Map<(Name, Name), Way>()
+  for row in rows {
+    // Staying at a place is never a leg, so such a row would silently go uncharged.
+    if row.from == row.to and (row.km > 0 or row.ferries > 0) {
+      fail TableProblem.way_to_itself(row.from)
+    }
+
+    if ways.get_or_insert((row.from, row.to), row) != row {
+      fail TableProblem.conflict(row.from, row.to)
+    }
+  }
+
+  DistanceTable { ways }
+}
+
+// A row also serves for the way back, unless that has a row of its own.
+pub fn DistanceTable.way(self, from: Name, to: Name) -> Way? {
+  claim if result is some(way) { way.from == from and way.to == to }
+
+  row = try (@ways.get((from, to)) else @ways.get((to, from)))
+  Way { from, to, km: row.km, ferries: row.ferries }
+}
