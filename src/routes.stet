@@ -1,0 +1,99 @@
+// Turns a job's stops into the legs and the doorsteps that are charged for.
+import ./distances { DistanceTable, Way }
+import ./jobs { Load, Parcels, Stop }
+import ./loads { is_load_on_leaving, loads_on_leaving }
+import ./trips { handles_each_parcel_once }
+import ./units { Count, Name, TooLarge }
+
+// A ride between two places. `leaves` is the position in the job of the stop where it begins.
+pub data Leg { leaves: Size, way: Way, load: Load }
+
+// One visit to a place, however many parcels and entries in the job it's for.
+pub data Doorstep { place: Name, floors: Count, wait_minutes: Count }
+
+// Leg i runs from doorstep i to the next.
+pub data Route { doorsteps: List<Doorstep>, legs: List<Leg> }
+
+pub type RouteProblem = no_stops | no_distance(from: Name, to: Name)
+
+pub RouteProblem is Shown {
+  fn text(self) -> Text {
+    match self {
+      :no_stops => "the job has no stops"
+      :no_distance(from, to) => "the distance table has no row between '{from}' and '{to}'"
+    }
+  }
+}
+
+pub fn plan_route(stops: [Stop], parcels: Parcels, distance_table: DistanceTable) -> Route {
+  claim if succeeds { handles_each_parcel_once(stops, parcels) }
+  claim if succeeds { result.doorsteps.size == moves(stops).size + 1 }
+  claim if succeeds { result.legs.map(leg => leg.leaves) == moves(stops) }
+  claim if succeeds {
+    every leg in result.legs { is_load_on_leaving(leg.load, stops, parcels, leg.leaves) }
+  }
+
+  if stops.is_empty() { fail RouteProblem.no_stops }
+  aboard = loads_on_leaving(stops, parcels)
+
+  var legs = List<Leg>()
+  for at in 0..stops.size - 1 {
+    from = stops[at].place
+    to = stops[at + 1].place
+    if from == to { continue }
+    way = distance_table.way(from, to) else fail RouteProblem.no_distance(from, to)
+    legs.push(Leg { leaves: at, way, load: aboard[at] })
+  }
+
+  Route { doorsteps: doorsteps_of(stops), legs }
+}
+
+// Entries in a row at one place are one visit: the rider climbs once, to the highest of their
+// floors, and waits for each of them.
+fn doorsteps_of(stops: [Stop]) -> List<Doorstep> {
+  require stops.size > 0
+
+  claim if succeeds { result.size == moves(stops).size + 1 }
+
+  var doorsteps = List<Doorstep>()
+  for at, stop in stops {
+    invariant doorsteps.size
+      == if at == 0 { 0 } else { range_list(0, at - 1).count(i => moves_on(stops, i)) + 1 }
+
+    if at == 0 or stop.place != stops[at - 1].place {
+      doorsteps.push(Doorstep { place: stop.place, floors: 0, wait_minutes: 0 })
+    }
+
+    edit visit = doorsteps[doorsteps.size - 1]
+    visit.floors = max(visit.floors, stop.floors)
+    visit.wait_minutes = visit.wait_minutes.checked_add(stop.wait_minutes) else fail TooLarge {}
+  }
+
+  doorsteps
+}
+
+// The most weight and the most volume, which may be on different legs.
+pub fn Route.peak_load(self) -> Load {
+  claim every leg in @legs {
+    leg.load.kg <= result.kg and leg.load.litres <= result.litres
+  }
+
+  claim result.kg == 0 or any leg in @legs { leg.load.kg == result.kg }
+  claim result.litres == 0 or any leg in @legs { leg.load.litres == result.litres }
+
+  var peak = Load { kg: 0, litres: 0 }
+  for leg in @legs {
+    peak = Load { kg: max(peak.kg, leg.load.kg), litres: max(peak.litres, leg.load.litres) }
+  }
+
+  peak
+}
+
+// The positions of the stops from which the rider goes on to a different place.
+pub spec fn moves(stops: [Stop]) -> [Int] {
+  range_list(0, stops.size - 1).filter(at => moves_on(stops, at))
+}
+
+spec fn moves_on(stops: [Stop], at: Int) -> Bool {
+  0 <= at < stops.size - 1 and stops[at].place != stops[at + 1].place
+}
