@@ -1,8 +1,14 @@
 // A job, as the dispatcher enters it.
 import ./units { Count, Kilograms, Litres, Name }
 
-// The size of a parcel or of several together, or the most that a vehicle carries.
+// The size of a parcel or of several together.
 pub data Load { kg: Kilograms, litres: Litres }
+
+pub Load is Shown {
+  fn text(self) -> Text {
+    "{@kg.text().without_trailing_zeros()} kg, {@litres.text().without_trailing_zeros()} L"
+  }
+}
 
 pub type Parcels = Map<Name, Load>
 

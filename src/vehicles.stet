@@ -1,0 +1,89 @@
+// The bikes and trailers, what each charges for a ride, and the choice among them.
+import ./jobs { Load }
+import ./routes { Leg, Route }
+import ./units { Euros, Kilograms, Litres, Name, add, for_distance, times }
+
+// A bike, or a bike together with a trailer.
+pub data Vehicle {
+  name: Name,
+  max_kg: Kilograms,
+  max_litres: Litres,
+  call_out: Euros,  // charged once for the job
+  per_km: Euros,
+  per_ferry: Euros,
+}
+
+pub data LegCharge { leg: Leg, distance: Euros, ferries: Euros }
+
+// `total` is the vehicle's call-out fee and the charges for the legs.
+pub data Ride { vehicle: Vehicle, legs: List<LegCharge>, total: Euros }
+
+pub data NothingCarries { peak: Load }
+
+pub NothingCarries is Shown {
+  fn text(self) -> Text { "no bike or trailer carries the peak load of {@peak}" }
+}
+
+// Of vehicles that cost the same, this chooses the one that's listed first.
+pub fn cheapest_ride(fleet: [Vehicle], route: Route) -> Ride {
+  claim (fails NothingCarries) == not any vehicle in fleet { carries(vehicle, route.legs) }
+  claim if succeeds {
+    fleet.has(result.vehicle) and carries(result.vehicle, route.legs)
+  }
+
+  claim if succeeds { is_priced_by_rates(result, route.legs) }
+  claim if succeeds {
+    every other in fleet {
+      if carries(other, route.legs) { result.total.units <= ride_cents(other, route.legs) }
+    }
+  }
+
+  peak = route.peak_load()
+  var cheapest: Ride? = none
+  for vehicle in fleet {
+    if peak.kg > vehicle.max_kg or peak.litres > vehicle.max_litres { continue }
+    ride = price_ride(vehicle, route.legs)
+    if cheapest is some(best) and best.total <= ride.total { continue }
+    cheapest = ride
+  }
+
+  cheapest else fail NothingCarries { peak }
+}
+
+fn price_ride(vehicle: Vehicle, legs: [Leg]) -> Ride {
+  claim if succeeds {
+    result.vehicle == vehicle and is_priced_by_rates(result, legs)
+  }
+
+  charges = legs.map(leg => LegCharge {
+    leg,
+    distance: for_distance(vehicle.per_km, leg.way.km),
+    ferries: times(vehicle.per_ferry, leg.way.ferries),
+  })
+
+  var total = vehicle.call_out
+  for charge in charges { total = add(total, add(charge.distance, charge.ferries)) }
+  Ride { vehicle, legs: charges, total }
+}
+
+pub spec fn carries(vehicle: Vehicle, legs: [Leg]) -> Bool {
+  every leg in legs {
+    leg.load.kg <= vehicle.max_kg and leg.load.litres <= vehicle.max_litres
+  }
+}
+
+pub spec fn is_priced_by_rates(ride: Ride, legs: [Leg]) -> Bool {
+  ride.legs.map(charge => charge.leg) == legs
+    and ride.total.units == ride_cents(ride.vehicle, legs)
+    and ride.total.units
+      == ride.vehicle.call_out.units
+        + ride.legs.sum(charge => charge.distance.units + charge.ferries.units)
+}
+
+pub spec fn ride_cents(vehicle: Vehicle, legs: [Leg]) -> Int {
+  vehicle.call_out.units + legs.sum(leg => leg_cents(vehicle, leg))
+}
+
+spec fn leg_cents(vehicle: Vehicle, leg: Leg) -> Int {
+  (vehicle.per_km.units * leg.way.km.units + 500) / 1000 + vehicle.per_ferry.units * leg.way.ferries
+}

@@ -1,0 +1,77 @@
+import ./distances { Way }
+
+const bike = Vehicle {
+  name: "bike",
+  max_kg: 10,
+  max_litres: 40,
+  call_out: 4,
+  per_km: 1,
+  per_ferry: 1,
+}
+
+const bakfiets = Vehicle {
+  name: "bakfiets",
+  max_kg: 100,
+  max_litres: 200,
+  call_out: 6,
+  per_km: 2,
+  per_ferry: 1,
+}
+
+const trailer = Vehicle {
+  name: "trailer",
+  max_kg: 60,
+  max_litres: 900,
+  call_out: 11,
+  per_km: 1.50,
+  per_ferry: 4,
+}
+
+const all_three = [trailer, bakfiets, bike]
+
+fn leg_with(
+  kg: Kilograms,
+  litres: Litres,
+  km: units.Kilometres = 1,
+  ferries: units.Count = 0,
+) -> Leg {
+  Leg { leaves: 0, way: Way { from: "A", to: "B", km, ferries }, load: Load { kg, litres } }
+}
+
+fn ride_for(legs: [Leg], fleet: [Vehicle] = all_three) -> Ride {
+  cheapest_ride(fleet, Route { doorsteps: [], legs })
+}
+
+test "a load that's exactly at the limit fits, and a gram or a millilitre more doesn't" {
+  expect ride_for([leg_with(10, 40)]).vehicle == bike
+  expect ride_for([leg_with(10.001, 40)]).vehicle == bakfiets
+  expect ride_for([leg_with(10, 40.001)]).vehicle == bakfiets
+}
+
+test "one vehicle has to carry both the heaviest leg and the bulkiest" {
+  expect ride_for([leg_with(90, 10)]).vehicle == bakfiets
+  expect ride_for([leg_with(5, 800)]).vehicle == trailer
+  expect ride_for([leg_with(90, 10), leg_with(5, 800)]) fails NothingCarries {
+    peak: Load { kg: 90, litres: 800 },
+  }
+}
+
+test "which is cheapest depends on the distance and the ferries" {
+  expect ride_for([leg_with(50, 50, km: 9)]).vehicle == bakfiets
+  expect ride_for([leg_with(50, 50, km: 11)]).vehicle == trailer
+  expect ride_for([leg_with(50, 50, km: 11, ferries: 1)]).vehicle == bakfiets
+}
+
+test "a tie goes to the vehicle that's listed first" {
+  legs = [leg_with(50, 50, km: 10)]
+  expect ride_for(legs, [trailer, bakfiets]).vehicle == trailer
+  expect ride_for(legs, [bakfiets, trailer]).vehicle == bakfiets
+}
+
+test "each leg is rounded by itself" {
+  ride = ride_for([leg_with(1, 1, km: 1.005), leg_with(0, 0, km: 2.005, ferries: 2)])
+  expect ride.legs.map(charge => "{charge.distance} {charge.ferries}") == ["1.01 0.00", "2.01 2.00"]
+  expect ride.total == 9.02
+}
+
+test "an empty fleet carries nothing" { expect ride_for([], []) fails NothingCarries { .. } }
