@@ -1,0 +1,41 @@
+// What a visit costs: the stop fee, the stairs and the waiting.
+import ./routes { Doorstep }
+import ./units { Count, Euros, add, times }
+
+pub data DoorstepRates {
+  stop_fee: Euros,
+  per_floor: Euros,
+  per_wait_minute: Euros,
+  free_wait_minutes: Count,  // at each doorstep
+}
+
+pub data DoorstepCharge { doorstep: Doorstep, stop_fee: Euros, stairs: Euros, waiting: Euros }
+
+pub fn price_doorstep(doorstep: Doorstep, rates: DoorstepRates) -> DoorstepCharge {
+  claim if succeeds {
+    result.doorstep == doorstep and result.stop_fee == rates.stop_fee
+  }
+
+  charged_minutes = max(doorstep.wait_minutes - rates.free_wait_minutes, 0)
+  DoorstepCharge {
+    doorstep,
+    stop_fee: rates.stop_fee,
+    stairs: times(rates.per_floor, doorstep.floors),
+    waiting: times(rates.per_wait_minute, charged_minutes),
+  }
+}
+
+pub fn total_of(charges: [DoorstepCharge]) -> Euros {
+  claim if succeeds { result.units == doorstep_cents(charges) }
+
+  var total: Euros = 0
+  for charge in charges {
+    total = add(total, add(charge.stop_fee, add(charge.stairs, charge.waiting)))
+  }
+
+  total
+}
+
+pub spec fn doorstep_cents(charges: [DoorstepCharge]) -> Int {
+  charges.sum(charge => charge.stop_fee.units + charge.stairs.units + charge.waiting.units)
+}
