@@ -20,7 +20,8 @@ pub data Stop {
   wait_minutes: Count = 0,
 }
 
-pub data Job { stops: List<Stop>, parcels: Parcels }
+// `urgency` names one of those in the rates.
+pub data Job { stops: List<Stop>, parcels: Parcels, urgency: Name? = none }
 
 pub table Handling | words: Str {
   pick_up          | "picked up"

@@ -8,6 +8,7 @@ pub type Kilograms = Decimal(3) where it >= 0, "can't be negative"
 pub type Litres = Decimal(3) where it >= 0, "can't be negative"
 pub type Kilometres = Decimal(3) where it >= 0, "can't be negative"
 pub type Percent = Decimal(2) where it >= 0, "can't be negative"
+pub type Share = Percent where it <= 100, "can't be over 100"
 pub type Count = Int where it >= 0, "can't be negative"
 
 // The name of a place, a parcel, a vehicle or an urgency.

@@ -1,0 +1,59 @@
+import ./distances { Way }
+
+const bike = Vehicle {
+  name: "bike",
+  max_kg: 10,
+  max_litres: 40,
+  call_out: 4,
+  per_km: 1,
+  per_ferry: 1,
+}
+
+fn usual_rates() -> Rates {
+  var rates = Rates {
+    vehicles: [bike],
+    doorstep: DoorstepRates {
+      stop_fee: 2.50,
+      per_floor: 1,
+      per_wait_minute: 0.50,
+      free_wait_minutes: 5,
+    },
+    rider_percent: 70,
+  }
+
+  rates.urgencies["rush"] = Surcharge { percent: 50, euros: 3 }
+  rates
+}
+
+// The ride is 4 + 5 + 1, and the doorsteps are 2.50 and 2.50 + 3 + 2, which makes 20.
+fn job_with(names: List<Name>) -> Job {
+  Job {
+    stops: [
+      Stop { place: "A", pick_up: names },
+      Stop { place: "B", drop_off: names, floors: 3, wait_minutes: 9 },
+    ],
+    parcels: Map.of(names, name => (name, Load { kg: 2, litres: 5 })),
+  }
+}
+
+fn quoted(job: Job) -> Fare {
+  quote(job, DistanceTable([Way { from: "A", to: "B", km: 5, ferries: 1 }]), usual_rates())
+}
+
+test "the fare is the ride and the doorsteps, and the rider gets a share" {
+  fare = quoted(job_with(["cake"]))
+  expect fare.urgency == 0 and fare.total == 20 and fare.rider_pay == 14
+}
+
+test "three parcels at one stop cost the same as one" {
+  expect quoted(job_with(["cake", "pie", "tart"])).total == 20
+}
+
+test "urgency adds a percentage and then an amount, and the rider shares in it" {
+  fare = quoted(Job { ..job_with(["cake"]), urgency: "rush" })
+  expect fare.urgency == 13 and fare.total == 33 and fare.rider_pay == 23.10
+}
+
+test "a misspelled urgency is refused" {
+  expect quoted(Job { ..job_with(["cake"]), urgency: "rash" }) fails UnknownUrgency { name: "rash" }
+}
