@@ -1,5 +1,5 @@
 // A job, as the dispatcher enters it.
-import ./units { Count, Kilograms, Litres, Name }
+import ./units { Count, Euros, Kilograms, Litres, Name, Share }
 
 // The size of a parcel or of several together.
 pub data Load { kg: Kilograms, litres: Litres }
@@ -20,8 +20,16 @@ pub data Stop {
   wait_minutes: Count = 0,
 }
 
+// A percentage off the fare, and then a fixed amount, such as a voucher.
+pub data Discount { percent: Share = 0, euros: Euros = 0 }
+
 // `urgency` names one of those in the rates.
-pub data Job { stops: List<Stop>, parcels: Parcels, urgency: Name? = none }
+pub data Job {
+  stops: List<Stop>,
+  parcels: Parcels,
+  urgency: Name? = none,
+  discount: Discount = Discount {},
+}
 
 pub table Handling | words: Str {
   pick_up          | "picked up"

@@ -1,16 +1,16 @@
 // The library's entry point: `quote` prices a job for the customer and for the rider.
 import ./distances { DistanceTable }
 import ./doorsteps { DoorstepCharge, DoorstepRates, price_doorstep, total_of }
-import ./jobs { Job, Load, Parcels, Stop }
+import ./jobs { Discount, Job, Load, Parcels, Stop }
 import ./routes { plan_route }
-import ./units { Euros, Name, Percent, add, percent_of }
+import ./units { Euros, Name, Percent, Share, SignedEuros, add, percent_of, share_of }
 import ./vehicles { Ride, Vehicle, cheapest_ride }
 
 pub data Rates {
   vehicles: Fleet,
   doorstep: DoorstepRates,
   urgencies: Map<Name, Surcharge> = Map(),
-  rider_percent: units.Share,
+  rider_percent: Share,
 }
 
 // A quote tells the rider what to take by its name.
@@ -27,7 +27,14 @@ pub data Fare {
   doorsteps: List<DoorstepCharge>,
   urgency: Euros,
   total: Euros,
+}
+
+pub data Quote {
+  fare: Fare,
+  discount: Euros,
+  price: Euros,  // what the customer pays
   rider_pay: Euros,
+  cooperative: SignedEuros,  // what's left of the price, which a deep discount makes negative
 }
 
 pub data UnknownUrgency { name: Name }
@@ -36,10 +43,15 @@ pub UnknownUrgency is Shown {
   fn text(self) -> Text { "the rates have no urgency named '{@name}'" }
 }
 
-pub fn quote(job: Job, distance_table: DistanceTable, rates: Rates) -> Fare {
-  fare_for(job.stops, job.parcels, rates.surcharge(job.urgency), distance_table, rates)
+pub fn quote(job: Job, distance_table: DistanceTable, rates: Rates) -> Quote {
+  fare = fare_for(job.stops, job.parcels, rates.surcharge(job.urgency), distance_table, rates)
+  rider_pay = share_of(fare.total, rates.rider_percent)
+  discount = discount_on(fare.total, job.discount)
+  price = fare.total - discount
+  Quote { fare, discount, price, rider_pay, cooperative: price - rider_pay }
 }
 
+// This isn't given the whole job, so that the discount can't affect the vehicle or the rider's pay.
 fn fare_for(
   stops: [Stop],
   parcels: Parcels,
@@ -53,8 +65,7 @@ fn fare_for(
   work = add(ride.total, total_of(charges))
   urgency = surcharge.on(work)
   total = add(work, urgency)
-  rider_pay = percent_of(total, rates.rider_percent)
-  Fare { peak_load: route.peak_load(), ride, doorsteps: charges, urgency, total, rider_pay }
+  Fare { peak_load: route.peak_load(), ride, doorsteps: charges, urgency, total }
 }
 
 fn Rates.surcharge(self, urgency: Name?) -> Surcharge {
@@ -63,3 +74,9 @@ fn Rates.surcharge(self, urgency: Name?) -> Surcharge {
 }
 
 pub fn Surcharge.on(self, amount: Euros) -> Euros { add(percent_of(amount, @percent), @euros) }
+
+// A voucher that's worth more than the rest of the fare makes the job free, and isn't paid out.
+pub fn discount_on(total: Euros, discount: Discount) -> Euros {
+  share = share_of(total, discount.percent)
+  share + min(discount.euros, total - share)
+}

@@ -36,24 +36,38 @@ fn job_with(names: List<Name>) -> Job {
   }
 }
 
-fn quoted(job: Job) -> Fare {
+fn quoted(job: Job) -> Quote {
   quote(job, DistanceTable([Way { from: "A", to: "B", km: 5, ferries: 1 }]), usual_rates())
 }
 
 test "the fare is the ride and the doorsteps, and the rider gets a share" {
-  fare = quoted(job_with(["cake"]))
-  expect fare.urgency == 0 and fare.total == 20 and fare.rider_pay == 14
+  priced = quoted(job_with(["cake"]))
+  expect priced.fare.urgency == 0 and priced.price == 20 and priced.rider_pay == 14
 }
 
 test "three parcels at one stop cost the same as one" {
-  expect quoted(job_with(["cake", "pie", "tart"])).total == 20
+  expect quoted(job_with(["cake", "pie", "tart"])).price == 20
 }
 
 test "urgency adds a percentage and then an amount, and the rider shares in it" {
-  fare = quoted(Job { ..job_with(["cake"]), urgency: "rush" })
-  expect fare.urgency == 13 and fare.total == 33 and fare.rider_pay == 23.10
+  priced = quoted(Job { ..job_with(["cake"]), urgency: "rush" })
+  expect priced.fare.urgency == 13 and priced.price == 33 and priced.rider_pay == 23.10
 }
 
 test "a misspelled urgency is refused" {
   expect quoted(Job { ..job_with(["cake"]), urgency: "rash" }) fails UnknownUrgency { name: "rash" }
+}
+
+fn discounted(discount: Discount) -> Quote { quoted(Job { ..job_with(["cake"]), discount }) }
+
+test "a discount takes its percentage and then its amount, all from the cooperative" {
+  priced = discounted(Discount { percent: 10, euros: 3 })
+  expect priced.discount == 5 and priced.price == 15
+  expect priced.rider_pay == 14 and priced.cooperative == 1
+}
+
+test "the rider is paid in full for a free job" {
+  priced = discounted(each(Discount { percent: 100 }, Discount { percent: 50, euros: 500 }))
+  expect priced.discount == 20 and priced.price == 0
+  expect priced.rider_pay == 14 and priced.cooperative == -14
 }

@@ -47,6 +47,14 @@ pub fn percent_of(amount: Euros, percent: Percent) -> Euros {
   amount.mul_div(percent.units, 10_000, :half_up) else fail TooLarge {}
 }
 
+// Like `percent_of`, but a part of an amount always fits.
+pub fn share_of(amount: Euros, share: Share) -> Euros {
+  claim result.units == percent_of_cents(amount.units, share)
+  claim result <= amount
+
+  amount.mul_div(share.units, 10_000, :half_up) else never
+}
+
 pub spec fn percent_of_cents(cents: Int, percent: Percent) -> Int {
   (cents * percent.units + 5000) / 10_000
 }
