@@ -1,10 +1,16 @@
 // The library's entry point: `quote` prices a job for the customer and for the rider.
 import ./distances { DistanceTable }
-import ./doorsteps { DoorstepCharge, DoorstepRates, price_doorstep, total_of }
+import ./doorsteps { DoorstepCharge, DoorstepRates, doorstep_cents, price_doorstep, total_of }
 import ./jobs { Discount, Job, Load, Parcels, Stop }
-import ./routes { plan_route }
-import ./units { Euros, Name, Percent, Share, SignedEuros, add, percent_of, share_of }
-import ./vehicles { Ride, Vehicle, cheapest_ride }
+import ./loads { grams_on_leaving, millilitres_on_leaving }
+import ./routes { moves, plan_route }
+import ./trips { handles_each_parcel_once }
+import ./units {
+  Euros, Name, Percent, Share, SignedEuros, add, percent_of, percent_of_cents, share_of,
+}
+import ./vehicles {
+  NothingCarries, Ride, Vehicle, carries, cheapest_ride, is_priced_by_rates, ride_cents,
+}
 
 pub data Rates {
   vehicles: Fleet,
@@ -44,6 +50,25 @@ pub UnknownUrgency is Shown {
 }
 
 pub fn quote(job: Job, distance_table: DistanceTable, rates: Rates) -> Quote {
+  claim if succeeds { handles_each_parcel_once(job.stops, job.parcels) }
+  claim if succeeds {
+    is_cheapest_that_fits(result.fare.ride, rates.vehicles, job.stops, job.parcels)
+  }
+
+  claim if fails NothingCarries(_) { nothing_fits(rates.vehicles, job.stops, job.parcels) }
+  claim if succeeds {
+    has_one_fee_per_stop(result.fare, job.stops, rates.doorstep.stop_fee)
+  }
+
+  claim if succeeds {
+    adds_up(result.fare) and result.price == result.fare.total - result.discount
+  }
+
+  claim if succeeds { result.rider_pay + result.cooperative == result.price }
+  claim if succeeds {
+    result.rider_pay.units == percent_of_cents(result.fare.total.units, rates.rider_percent)
+  }
+
   fare = fare_for(job.stops, job.parcels, rates.surcharge(job.urgency), distance_table, rates)
   rider_pay = share_of(fare.total, rates.rider_percent)
   discount = discount_on(fare.total, job.discount)
@@ -59,7 +84,20 @@ fn fare_for(
   distance_table: DistanceTable,
   rates: Rates,
 ) -> Fare {
+  claim if succeeds { handles_each_parcel_once(stops, parcels) }
+  claim if succeeds {
+    is_cheapest_that_fits(result.ride, rates.vehicles, stops, parcels)
+  }
+
+  claim if fails NothingCarries(_) { nothing_fits(rates.vehicles, stops, parcels) }
+  claim if succeeds { has_one_fee_per_stop(result, stops, rates.doorstep.stop_fee) }
+  claim if succeeds { adds_up(result) }
+
   route = plan_route(stops, parcels, distance_table)
+  prove every vehicle in rates.vehicles {
+    carries(vehicle, route.legs) == fits(vehicle, stops, parcels)
+  }
+
   ride = cheapest_ride(rates.vehicles, route)
   charges = route.doorsteps.map(doorstep => price_doorstep(doorstep, rates.doorstep))
   work = add(ride.total, total_of(charges))
@@ -73,10 +111,76 @@ fn Rates.surcharge(self, urgency: Name?) -> Surcharge {
   @urgencies.get(name) else fail UnknownUrgency { name }
 }
 
-pub fn Surcharge.on(self, amount: Euros) -> Euros { add(percent_of(amount, @percent), @euros) }
+fn Surcharge.on(self, amount: Euros) -> Euros { add(percent_of(amount, @percent), @euros) }
 
 // A voucher that's worth more than the rest of the fare makes the job free, and isn't paid out.
-pub fn discount_on(total: Euros, discount: Discount) -> Euros {
+fn discount_on(total: Euros, discount: Discount) -> Euros {
+  claim result <= total
+
   share = share_of(total, discount.percent)
   share + min(discount.euros, total - share)
+}
+
+pub proof fn discounts_never_change_rider_pay(
+  job: Job,
+  discount: Discount,
+  distance_table: DistanceTable,
+  rates: Rates,
+) {
+  require quote(job, distance_table, rates) succeeds
+
+  spec other = Job { ..job, discount }
+  claim quote(other, distance_table, rates) succeeds
+  claim quote(other, distance_table, rates).rider_pay == quote(job, distance_table, rates).rider_pay
+}
+
+// So the cheapest ride also gives the lowest price, after urgency, discounts and rounding.
+pub proof fn less_work_never_costs_more(
+  less: Euros,
+  more: Euros,
+  surcharge: Surcharge,
+  discount: Discount,
+) {
+  require less <= more
+
+  claim if surcharge.on(less) succeeds and surcharge.on(more) succeeds {
+    surcharge.on(less) <= surcharge.on(more)
+  }
+
+  claim less - discount_on(less, discount) <= more - discount_on(more, discount)
+}
+
+// This goes by the job as it was entered, and not by the loads that the code worked out.
+spec fn fits(vehicle: Vehicle, stops: [Stop], parcels: Parcels) -> Bool {
+  every at in moves(stops) {
+    grams_on_leaving(stops, parcels, at) <= vehicle.max_kg.units
+      and millilitres_on_leaving(stops, parcels, at) <= vehicle.max_litres.units
+  }
+}
+
+spec fn nothing_fits(fleet: [Vehicle], stops: [Stop], parcels: Parcels) -> Bool {
+  every vehicle in fleet { not fits(vehicle, stops, parcels) }
+}
+
+spec fn is_cheapest_that_fits(
+  ride: Ride,
+  fleet: [Vehicle],
+  stops: [Stop],
+  parcels: Parcels,
+) -> Bool {
+  legs = ride.legs.map(charge => charge.leg)
+  fleet.has(ride.vehicle) and fits(ride.vehicle, stops, parcels) and every other in fleet {
+    if fits(other, stops, parcels) { ride.total.units <= ride_cents(other, legs) }
+  }
+}
+
+spec fn has_one_fee_per_stop(fare: Fare, stops: [Stop], stop_fee: Euros) -> Bool {
+  fare.doorsteps.size == moves(stops).size + 1
+    and every charge in fare.doorsteps { charge.stop_fee == stop_fee }
+}
+
+spec fn adds_up(fare: Fare) -> Bool {
+  is_priced_by_rates(fare.ride, fare.ride.legs.map(charge => charge.leg))
+    and fare.total.units
+      == fare.ride.total.units + doorstep_cents(fare.doorsteps) + fare.urgency.units
 }
