@@ -1,8 +1,11 @@
 // The distance table.
+import csv
 import ./units { Count, Kilometres, Name }
 
 // The way from one place to another, and how many ferries it takes.
 pub data Way { from: Name, to: Name, km: Kilometres, ferries: Count = 0 }
+
+pub Way is csv.Csv
 
 pub type DistanceTable { ways: Map<(Name, Name), Way> }
 

@@ -1,8 +1,11 @@
 // A job, as the dispatcher enters it.
+import json { Json }
 import ./units { Count, Euros, Kilograms, Litres, Name, Share }
 
 // The size of a parcel or of several together.
 pub data Load { kg: Kilograms, litres: Litres }
+
+pub Load is Json
 
 pub Load is Shown {
   fn text(self) -> Text {
@@ -30,6 +33,8 @@ pub data Job {
   urgency: Name? = none,
   discount: Discount = Discount {},
 }
+
+pub Job is Json
 
 pub table Handling | words: Str {
   pick_up          | "picked up"

@@ -1,4 +1,5 @@
 // The library's entry point: `quote` prices a job for the customer and for the rider.
+import json { Json }
 import ./distances { DistanceTable }
 import ./doorsteps { DoorstepCharge, DoorstepRates, doorstep_cents, price_doorstep, total_of }
 import ./jobs { Discount, Job, Load, Parcels, Stop }
@@ -18,6 +19,8 @@ pub data Rates {
   urgencies: Map<Name, Surcharge> = Map(),
   rider_percent: Share,
 }
+
+pub Rates is Json
 
 // A quote tells the rider what to take by its name.
 pub type Fleet = List<Vehicle>

@@ -1,0 +1,25 @@
+// Reads a job, the rates and the distance table from text.
+//
+// An unknown JSON field is refused, since a misspelled "floors" would otherwise go uncharged.
+import csv
+import json
+import ./distances { DistanceTable, Way }
+import ./jobs { Job }
+import ./quotes { Rates }
+
+pub fn read_job(text: Str) -> Job { json.decode_strict<Job>(text) }
+
+pub fn read_rates(text: Str) -> Rates { json.decode_strict<Rates>(text) }
+
+// Reads CSV with the columns from, to, km and ferries. A Dutch spreadsheet saves that with
+// semicolons and decimal commas, which the header gives away.
+pub fn read_distances(text: Str) -> DistanceTable {
+  (header, _) = text.cut('\n')
+  DistanceTable(
+    if header.has(';') {
+      csv.decode<Way>(text, ';', csv.RecordOptions { trim_cells: true, decimal_mark: :comma })
+    } else {
+      csv.decode<Way>(text, ',', csv.RecordOptions { trim_cells: true })
+    }
+  )
+}

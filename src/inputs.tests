@@ -1,0 +1,47 @@
+const job: Str = embed "../demo/job.json"
+const rates: Str = embed "../demo/rates.json"
+
+fn job_problem(right: Str, wrong: Str) -> Text {
+  _ = read_job(job.replace(right, wrong)) catch e { return "{e}" }
+  "accepted"
+}
+
+fn rates_problem(right: Str, wrong: Str) -> Text {
+  _ = read_rates(rates.replace(right, wrong)) catch e { return "{e}" }
+  "accepted"
+}
+
+test "a job's extras may be left out" {
+  expect read_job(`{"parcels": {}, "stops": [{"place": "Dam"}]}`)
+    == Job { parcels: Map(), stops: [jobs.Stop { place: "Dam" }] }
+}
+
+test "a mistake in a job is refused, with where it is" {
+  expect job_problem("6.5", "-6.5") == `"parcels.*.kg, line 4": can't be negative`
+  expect job_problem(`"bread":`, `"cheese":`) == `"parcels.*, line 4": appears twice`
+  expect job_problem("Singel 600", " ") == `"stops[1].place": can't be blank`
+  expect job_problem(": 12", ": -12") == `"stops[1].wait_minutes": can't be negative`
+  expect job_problem(": 10", ": 101") == `"discount.percent": can't be over 100`
+  expect job_problem(": 10", ": -1") == `"discount.percent": can't be negative`
+  expect job_problem("floors", "floor")
+    == `"stops[3]": line 12: floor isn't allowed here. Did you mean floors?`
+}
+
+test "a mistake in the rates is refused, with where it is" {
+  expect rates_problem("1.45", "-1") == `"vehicles[2].per_km": can't be negative`
+  expect rates_problem(`"per_floor": 0.75,`, "") == `"doorstep.per_floor": is needed`
+  expect rates_problem("1.45", "1.455")
+    == `"vehicles[2].per_km": must have at most 2 digits after the point`
+  expect rates_problem("bakfiets + trailer", "bakfiets")
+    == `"vehicles": two vehicles have the same name`
+}
+
+test "distances are read with commas, or as a Dutch spreadsheet saves them" {
+  text = each("from,to,km,ferries\nA,B,1.25,1\n", "\u{feff}from;to;km;ferries\r\nA;B;1,25;1\r\n")
+  expect read_distances(text).way("A", "B") == Way { from: "A", to: "B", km: 1.25, ferries: 1 }
+}
+
+test "a negative distance or a missing column is refused" {
+  expect read_distances("from,to,km,ferries\nA,B,-1,0\n") fails csv.RecordError(_)
+  expect read_distances("from,to,km,ferry\nA,B,1,1\n") fails csv.RecordError(_)
+}
