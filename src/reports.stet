@@ -1,0 +1,56 @@
+// Writes a quote out.
+import unicode
+import ./doorsteps { DoorstepCharge }
+import ./quotes { Quote }
+import ./units { SignedEuros }
+import ./vehicles { LegCharge }
+
+type Row = List<Text>
+
+// Lists the charges in the order that the rider meets them, and then the totals.
+pub fn as_text(quote: Quote) -> Text {
+  fare = quote.fare
+  vehicle = fare.ride.vehicle
+  var rows: List<Row> = [
+    row("{vehicle.name}, for a peak load of {fare.peak_load}", vehicle.call_out),
+  ]
+  for at, charge in fare.doorsteps {
+    if at > 0 { rows.append(leg_rows(fare.ride.legs[at - 1])) }
+    rows.append(doorstep_rows(charge))
+  }
+
+  if fare.urgency > 0 { rows.push(row("Urgency", fare.urgency)) }
+  if quote.discount > 0 { rows.push(row("Discount", -quote.discount)) }
+  rows.push([])
+  rows.push(row("Customer's price (EUR)", quote.price))
+  rows.push(row("Rider's pay", quote.rider_pay))
+  rows.push(row("Left for the cooperative", quote.cooperative))
+  unicode.format_table(rows, [:left, :right])
+}
+
+fn leg_rows(charge: LegCharge) -> List<Row> {
+  way = charge.leg.way
+  km = way.km.text().without_trailing_zeros()
+  var rows: List<Row> = [row("Ride {km} km with {charge.leg.load}", charge.distance)]
+  if way.ferries > 0 {
+    rows.push(row("  {way.ferries.with_noun("ferry", "ferries")}", charge.ferries))
+  }
+
+  rows
+}
+
+fn doorstep_rows(charge: DoorstepCharge) -> List<Row> {
+  visit = charge.doorstep
+  var rows: List<Row> = [row("Stop at {visit.place}", charge.stop_fee)]
+  if visit.floors > 0 {
+    rows.push(row("  {visit.floors.with_noun("floor", "floors")} by stairs", charge.stairs))
+  }
+
+  if visit.wait_minutes > 0 {
+    rows.push(row("  {visit.wait_minutes} min waiting", charge.waiting))
+  }
+
+  rows
+}
+
+fn row(label: Str, amount: SignedEuros) -> Row { [label, "{amount}"] }
