@@ -1,0 +1,38 @@
+#!/bin/sh
+# Quotes a job with far more stops and parcels than anyone could ride, to catch quadratic work.
+# The first half of the stops each pick up a parcel of one gram, and the second half drop them.
+set -eu
+
+parcels=${PARCELS:-100000}
+awk -v n="$parcels" 'BEGIN {
+  print "from,to,km,ferries"
+  for (i = 1; i < 2 * n; i++) printf "s%d,s%d,1,0\n", i - 1, i
+}' > distances.csv
+
+awk -v n="$parcels" 'BEGIN {
+  print "{\"parcels\": {"
+  for (i = 0; i < n; i++) printf "%s\"p%d\": {\"kg\": 0.001, \"litres\": 0.001}\n", i ? "," : "", i
+  print "}, \"stops\": ["
+  for (i = 0; i < 2 * n; i++) {
+    handling = i < n ? "pick_up" : "drop_off"
+    printf "%s{\"place\": \"s%d\", \"%s\": [\"p%d\"]}\n", i ? "," : "", i, handling, i % n
+  }
+  print "]}"
+}' > job.json
+
+peak=$((parcels / 1000))
+cat > rates.json <<END
+{
+  "vehicles": [
+    {"name": "small", "max_kg": $((peak - 1)).999, "max_litres": $peak, "call_out": 0, "per_km": 0, "per_ferry": 0},
+    {"name": "exact", "max_kg": $peak, "max_litres": $peak, "call_out": 1, "per_km": 1, "per_ferry": 0}
+  ],
+  "doorstep": {"stop_fee": 2, "per_floor": 0, "per_wait_minute": 0, "free_wait_minutes": 0},
+  "rider_percent": 50
+}
+END
+
+timeout 60 "$PROGRAM" job.json --rates rates.json --distances distances.csv > out
+grep -q "^exact, for a peak load of $peak kg, $peak L" out
+grep -q "^Customer's price (EUR) *$((6 * parcels)).00$" out
+grep -q "^Rider's pay *$((3 * parcels)).00$" out
