@@ -16,3 +16,16 @@ SPEC.md leaves these open. Each has the answer that the program gives today.
 4. Several parcels at one stop cost one stop fee.
 5. A customer's discount never reduces the rider's pay.
 6. The lines of a quote add up to its price, to the cent, and the price is never below zero.
+
+## Other rules
+- At a stop, drops and pickups both happen before the next leg is weighed. A parcel that only moves within one place is never on the bike.
+- A parcel can't be picked up and dropped off in the same entry.
+- A load that's exactly at a vehicle's limit fits. Volumes are simply added, with no regard to shape.
+- One vehicle does the whole job. The rides to the first stop and from the last are covered by its call-out fee.
+- For entries in a row at one place, stairs are charged once, for the highest of their floors, and their waits are added before the free minutes come off.
+- A stop with no parcels, and a leg with no load, are charged like any other. A job with no stops is refused.
+- Each leg's distance charge, the urgency, the discount and the rider's pay are each rounded to the nearest cent, and half a cent goes up.
+- A discount that's worth more than the fare makes the job free, and the rest isn't paid out.
+- Names have to match exactly, including their case. No name may be blank, and no two vehicles may share one.
+- A missing distance is refused, and is never worked out from other rows. So are two rows that contradict each other, and a row from a place to itself that isn't zero.
+- Numbers have no upper limit, but a job is refused if a total doesn't fit in 64 bits, including the ride on any vehicle that could carry it.
