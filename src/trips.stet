@@ -52,6 +52,7 @@ fn positions(stops: [Stop], parcels: Parcels, handling: Handling) -> Map<Name, S
 
   var found = Map<Name, Size>()
   for at, stop in stops {
+    // The stops so far have no mistakes, and `found` has exactly their parcels.
     invariant names_listed_parcels_once(stops[..at], parcels, handling)
     invariant are_positions(found, stops[..at], handling)
 
