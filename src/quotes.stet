@@ -172,9 +172,12 @@ spec fn is_cheapest_that_fits(
   parcels: Parcels,
 ) -> Bool {
   legs = ride.legs.map(charge => charge.leg)
-  fleet.has(ride.vehicle) and fits(ride.vehicle, stops, parcels) and every other in fleet {
-    if fits(other, stops, parcels) { ride.total.units <= ride_cents(other, legs) }
-  }
+  legs.map(leg => leg.leaves) == moves(stops)
+    and fleet.has(ride.vehicle)
+    and fits(ride.vehicle, stops, parcels)
+    and every other in fleet {
+      if fits(other, stops, parcels) { ride.total.units <= ride_cents(other, legs) }
+    }
 }
 
 spec fn has_one_fee_per_stop(fare: Fare, stops: [Stop], stop_fee: Euros) -> Bool {
