@@ -87,40 +87,104 @@ fn rounded(numerator: Int, denominator: Int) -> Int {
   (2 * numerator + denominator) / (2 * denominator)
 }
 
-fn is_overloaded(vehicle: Vehicle, job: Job, stops_done: [Stop]) -> Bool {
-  var grams = 0, millilitres = 0
+// Writes 1500 as 1.5, and 2000 as 2.
+fn thousandths(units: Int) -> Text {
+  var text = "{units / 1000}.{(units % 1000).zero_pad(3)}"
+  while text.ends_with("0") { _ = text.pop() }
+  text.trim_suffix(".")
+}
+
+data Cargo { grams: Int = 0, millilitres: Int = 0 }
+
+fn Cargo.words(self) -> Text { "{thousandths(@grams)} kg, {thousandths(@millilitres)} L" }
+
+fn cargo_after(stops_done: [Stop], job: Job) -> Cargo {
+  var cargo = Cargo {}
   for name, load in job.parcels {
     if stops_done.any(stop => stop.pick_up.has(name))
         and not stops_done.any(stop => stop.drop_off.has(name)) {
-      grams += load.kg.units
-      millilitres += load.litres.units
+      cargo.grams += load.kg.units
+      cargo.millilitres += load.litres.units
     }
   }
 
-  grams > vehicle.max_kg.units or millilitres > vehicle.max_litres.units
+  cargo
 }
 
-data Offer { vehicle: Name, work: Int, price: Int, pay: Int }
-
-fn offer_with(vehicle: Vehicle, job: Job, ways: [Way], rates: Rates) -> Offer? {
-  var work = vehicle.call_out.units, done = 0
-  for visit in job.stops.chunks_by(stop => stop.place[..]) {
-    door = rates.doorstep
-    floors = visit.map(stop => stop.floors).max() else panic("a visit has a stop")
-    waited = visit.sum(stop => Int(stop.wait_minutes))
-    work += door.stop_fee.units + floors * door.per_floor.units
-    work += max(waited - door.free_wait_minutes, 0) * door.per_wait_minute.units
-
-    done += visit.size
-    next = job.stops.get(done) else break
-    if is_overloaded(vehicle, job, job.stops[..done]) { return none }
-    there = ways.first_where(row => row.from == visit[0].place and row.to == next.place)
-    back = ways.first_where(row => row.to == visit[0].place and row.from == next.place)
-    way = (there else back) else panic("the table has every pair")
-    work += rounded(way.km.units * vehicle.per_km.units, 1000)
-      + way.ferries * vehicle.per_ferry.units
+// What's aboard as the rider leaves each place but the last.
+fn cargoes(job: Job) -> List<Cargo> {
+  var found = List<Cargo>()
+  for done in 1..job.stops.size {
+    if job.stops[done - 1].place != job.stops[done].place {
+      found.push(cargo_after(job.stops[..done], job))
+    }
   }
 
+  found
+}
+
+fn peak_of(job: Job) -> Cargo {
+  Cargo {
+    grams: cargoes(job).map(cargo => cargo.grams).max() else 0,
+    millilitres: cargoes(job).map(cargo => cargo.millilitres).max() else 0,
+  }
+}
+
+fn row_between(from: Name, to: Name, ways: [Way]) -> Way? {
+  ways.first_where(row => row.from == from and row.to == to)
+    else ways.first_where(row => row.from == to and row.to == from)
+}
+
+// A printed line, as its words and its amount in cents.
+type Line = (Text, Int)
+
+fn visit_lines(visit: [Stop], rates: DoorstepRates) -> List<Line> {
+  floors = visit.map(stop => stop.floors).max() else panic("a visit has a stop")
+  waited = visit.sum(stop => Int(stop.wait_minutes))
+  var lines: List<Line> = [("Stop at {visit[0].place}", rates.stop_fee.units)]
+  if floors > 0 {
+    noun = if floors == 1 { "floor" } else { "floors" }
+    lines.push(("  {floors} {noun} by stairs", floors * rates.per_floor.units))
+  }
+
+  if waited > 0 {
+    charged = max(waited - rates.free_wait_minutes, 0)
+    lines.push(("  {waited} min waiting", charged * rates.per_wait_minute.units))
+  }
+
+  lines
+}
+
+fn leg_lines(way: Way, cargo: Cargo, vehicle: Vehicle) -> List<Line> {
+  cents = rounded(way.km.units * vehicle.per_km.units, 1000)
+  var lines: List<Line> = [("Ride {thousandths(way.km.units)} km with {cargo.words()}", cents)]
+  if way.ferries > 0 {
+    noun = if way.ferries == 1 { "ferry" } else { "ferries" }
+    lines.push(("  {way.ferries} {noun}", way.ferries * vehicle.per_ferry.units))
+  }
+
+  lines
+}
+
+data Offer { vehicle: Name, lines: List<Line>, work: Int, price: Int, pay: Int }
+
+fn offer_with(vehicle: Vehicle, job: Job, ways: [Way], rates: Rates) -> Offer? {
+  var lines: List<Line> = [
+    ("{vehicle.name}, for a peak load of {peak_of(job).words()}", vehicle.call_out.units),
+  ]
+  var done = 0
+  for visit in job.stops.chunks_by(stop => stop.place[..]) {
+    lines.append(visit_lines(visit, rates.doorstep))
+    done += visit.size
+    next = job.stops.get(done) else break
+    cargo = cargo_after(job.stops[..done], job)
+    if cargo.grams > vehicle.max_kg.units { return none }
+    if cargo.millilitres > vehicle.max_litres.units { return none }
+    way = row_between(visit[0].place, next.place, ways) else panic("the table has every pair")
+    lines.append(leg_lines(way, cargo, vehicle))
+  }
+
+  work = lines.sum(line => line.1)
   var full = work
   for name, extra in rates.urgencies {
     if job.urgency == name {
@@ -129,13 +193,17 @@ fn offer_with(vehicle: Vehicle, job: Job, ways: [Way], rates: Rates) -> Offer? {
   }
 
   off = rounded(full * job.discount.percent.units, 10_000) + job.discount.euros.units
+  price = max(full - off, 0)
+  if full > work { lines.push(("Urgency", full - work)) }
+  if price < full { lines.push(("Discount", price - full)) }
   pay = rounded(full * rates.rider_percent.units, 10_000)
-  Offer { vehicle: vehicle.name, work, price: max(full - off, 0), pay }
+  Offer { vehicle: vehicle.name, lines, work, price, pay }
 }
 
-fn last_amount(line: Str) -> SignedEuros {
-  word = line.words().last() else panic("the line is blank")
-  SignedEuros.read(word) else panic("the line has no amount")
+fn read_line(text: Str) -> Line {
+  (words, some(last)) = text.cut_last(' ') else panic("the line has only one word")
+  amount = SignedEuros.read(last) else panic("the line has no amount")
+  (words.trim_end(), amount.units)
 }
 
 test "a quote and its printed lines match the model" (seed: u64) {
@@ -157,8 +225,12 @@ test "a quote and its printed lines match the model" (seed: u64) {
 
     report = reports.as_text(priced)
     (charges, some(totals)) = report.cut_text("\n\n") else panic("the report has no totals")
-    expect charges.lines().sum(line => last_amount(line)) == priced.price
-    expect totals.lines().map(line => last_amount(line).units)
-      == [best.price, best.pay, best.price - best.pay]
+    expect charges.lines().map(read_line) == best.lines
+    expect charges.lines().sum(line => read_line(line).1) == priced.price.units
+    expect totals.lines().map(read_line) == [
+      ("Customer's price (EUR)", best.price),
+      ("Rider's pay", best.pay),
+      ("Left for the cooperative", best.price - best.pay),
+    ]
   }
 }
