@@ -11,12 +11,19 @@ import ./vehicles { NothingCarries, Vehicle }
 
 // With so few places, jobs often stay at one or come back to it.
 const places: List<Name> = ["A", "B", "C"]
+const urgencies: List<Name> = ["express", "rush"]
 
-fn cents_below(limit: Size, edit rng: random.Rng) -> Euros { Euros.units(rng.below(limit)) }
+// Half of the draws are one of five round numbers, from 0 to the limit. Those give equal amounts,
+// and amounts that end in exactly half a cent.
+fn up_to(limit: Size, edit rng: random.Rng) -> Size {
+  if rng.below(2) == 0 { limit * rng.below(5) / 4 } else { rng.below(limit + 1) }
+}
+
+fn cents_up_to(limit: Size, edit rng: random.Rng) -> Euros { Euros.units(up_to(limit, edit rng)) }
 
 fn draw_job(edit rng: random.Rng) -> Job {
   var job = Job { stops: [], parcels: Map() }
-  for _ in 0..2 + rng.below(6) {
+  for _ in 0..1 + rng.below(7) {
     job.stops.push(Stop {
       place: places[rng.below(3)],
       floors: rng.below(4),
@@ -24,19 +31,24 @@ fn draw_job(edit rng: random.Rng) -> Job {
     })
   }
 
-  for number in 0..rng.below(7) {
+  parcel_count = if job.stops.size > 1 { rng.below(7) } else { 0 }
+  for number in 0..parcel_count {
     name = "parcel {number}"
-    job.parcels[name] = Load { kg: Kilograms(rng.below(6)), litres: Litres(rng.below(6)) }
+    job.parcels[name] = Load {
+      kg: Kilograms.units(up_to(5000, edit rng)),
+      litres: Litres.units(up_to(5000, edit rng)),
+    }
+
     off_at = 1 + rng.below(job.stops.size - 1)
     job.stops[rng.below(off_at)].pick_up.push(name)
     job.stops[off_at].drop_off.push(name)
   }
 
-  if rng.below(2) == 0 { job.urgency = "rush" }
+  if rng.below(2) == 0 { job.urgency = urgencies[rng.below(2)] }
   if rng.below(2) == 0 {
     job.discount = Discount {
-      percent: Percent.units(rng.below(10_001)),
-      euros: cents_below(2000, edit rng),
+      percent: Percent.units(up_to(10_000, edit rng)),
+      euros: cents_up_to(2000, edit rng),
     }
   }
 
@@ -48,7 +60,8 @@ fn draw_ways(edit rng: random.Rng) -> List<Way> {
   for from in places {
     for to in places {
       if from < to or (from > to and rng.below(2) == 0) {
-        ways.push(Way { from, to, km: Kilometres.units(rng.below(9000)), ferries: rng.below(3) })
+        km = Kilometres.units(up_to(9000, edit rng))
+        ways.push(Way { from, to, km, ferries: rng.below(3) })
       }
     }
   }
@@ -56,28 +69,55 @@ fn draw_ways(edit rng: random.Rng) -> List<Way> {
   ways
 }
 
-fn draw_rates(edit rng: random.Rng) -> Rates {
-  var rates = Rates {
-    vehicles: List.filled_by(4, number => Vehicle {
+// Half of the limits are at the peak, or a gram or a millilitre to either side of it.
+fn draw_limit(peak: Int, edit rng: random.Rng) -> Int {
+  if rng.below(2) == 0 { max(peak - 1 + rng.below(3), 0) } else { rng.below(20_000) }
+}
+
+fn draw_vehicles(peak: Cargo, edit rng: random.Rng) -> List<Vehicle> {
+  var vehicles = List<Vehicle>()
+  for number in 0..rng.below(7) {
+    var vehicle = Vehicle {
       name: "bike {number}",
-      max_kg: Kilograms(rng.below(16)),
-      max_litres: Litres(rng.below(16)),
-      call_out: cents_below(900, edit rng),
-      per_km: cents_below(200, edit rng),
-      per_ferry: cents_below(400, edit rng),
-    }),
-    doorstep: DoorstepRates {
-      stop_fee: cents_below(300, edit rng),
-      per_floor: cents_below(100, edit rng),
-      per_wait_minute: cents_below(100, edit rng),
-      free_wait_minutes: rng.below(8),
-    },
-    rider_percent: Percent.units(rng.below(10_001)),
+      max_kg: Kilograms.units(draw_limit(peak.grams, edit rng)),
+      max_litres: Litres.units(draw_limit(peak.millilitres, edit rng)),
+      call_out: cents_up_to(900, edit rng),
+      per_km: cents_up_to(200, edit rng),
+      per_ferry: cents_up_to(400, edit rng),
+    }
+
+    // It ties with an earlier vehicle, or costs a cent more or less.
+    if number > 0 and rng.below(2) == 0 {
+      rival = vehicles[rng.below(number)]
+      vehicle.call_out = Euros.units(max(rival.call_out.units + [0, 0, 1, -1][rng.below(4)], 0))
+      vehicle.per_km = rival.per_km
+      vehicle.per_ferry = rival.per_ferry
+    }
+
+    vehicles.push(vehicle)
   }
 
-  rates.urgencies["rush"] = Surcharge {
-    percent: Percent.units(rng.below(20_000)),
-    euros: cents_below(500, edit rng),
+  rng.shuffle(edit vehicles)
+  vehicles
+}
+
+fn draw_rates(peak: Cargo, edit rng: random.Rng) -> Rates {
+  var rates = Rates {
+    vehicles: draw_vehicles(peak, edit rng),
+    doorstep: DoorstepRates {
+      stop_fee: cents_up_to(300, edit rng),
+      per_floor: cents_up_to(100, edit rng),
+      per_wait_minute: cents_up_to(100, edit rng),
+      free_wait_minutes: rng.below(8),
+    },
+    rider_percent: Percent.units(up_to(10_000, edit rng)),
+  }
+
+  for name in urgencies {
+    rates.urgencies[name] = Surcharge {
+      percent: Percent.units(up_to(20_000, edit rng)),
+      euros: cents_up_to(500, edit rng),
+    }
   }
 
   rates
@@ -211,7 +251,7 @@ test "a quote and its printed lines match the model" (seed: u64) {
   for _ in 0..20 {
     job = draw_job(edit rng)
     ways = draw_ways(edit rng)
-    rates = draw_rates(edit rng)
+    rates = draw_rates(peak_of(job), edit rng)
     offers = rates.vehicles.filter_map(vehicle => offer_with(vehicle, job, ways, rates))
     best = offers.min_by(offer => offer.work) else {
       expect quote(job, DistanceTable(ways), rates) fails NothingCarries(_)
@@ -233,4 +273,23 @@ test "a quote and its printed lines match the model" (seed: u64) {
       ("Left for the cooperative", best.price - best.pay),
     ]
   }
+}
+
+// The test above would pass without ever meeting these, if a change to the draws lost them.
+test "the draws often reach a tie, a full vehicle and a near miss" {
+  var rng = random.new(1), ties = 0, full = 0, near_misses = 0
+  for _ in 0..500 {
+    job = draw_job(edit rng)
+    ways = draw_ways(edit rng)
+    peak = peak_of(job)
+    rates = draw_rates(peak, edit rng)
+    offers = rates.vehicles.filter_map(vehicle => offer_with(vehicle, job, ways, rates))
+    best = offers.min_by(offer => offer.work) else continue
+    chosen = rates.vehicles.first_where(vehicle => vehicle.name == best.vehicle) else continue
+    if offers.count(offer => offer.work == best.work) > 1 { ties += 1 }
+    if chosen.max_kg.units == peak.grams and peak.grams % 1000 != 0 { full += 1 }
+    if rates.vehicles.any(vehicle => vehicle.max_kg.units == peak.grams - 1) { near_misses += 1 }
+  }
+
+  expect ties >= 25 and full >= 25 and near_misses >= 25
 }
