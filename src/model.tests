@@ -1,5 +1,6 @@
-// Compares whole quotes with a slow model, which works in whole cents and calls none of the
-// library's functions. It prices the job with every vehicle, and weighs each leg from scratch.
+// Compares whole quotes and refusals with a slow model, which works in whole cents and calls none
+// of the library's functions. It prices the job with every vehicle, and weighs each leg from
+// scratch.
 import random
 import ./distances { DistanceTable, Way }
 import ./doorsteps { DoorstepRates }
@@ -7,7 +8,7 @@ import ./jobs { Discount, Job, Load, Stop }
 import ./quotes { Rates, Surcharge, quote }
 import ./reports
 import ./units { Euros, Kilograms, Kilometres, Litres, Name, Percent, SignedEuros }
-import ./vehicles { NothingCarries, Vehicle }
+import ./vehicles { Vehicle }
 
 // With so few places, jobs often stay at one or come back to it.
 const places: List<Name> = ["A", "B", "C"]
@@ -220,7 +221,7 @@ fn offer_with(vehicle: Vehicle, job: Job, ways: [Way], rates: Rates) -> Offer? {
     cargo = cargo_after(job.stops[..done], job)
     if cargo.grams > vehicle.max_kg.units { return none }
     if cargo.millilitres > vehicle.max_litres.units { return none }
-    way = row_between(visit[0].place, next.place, ways) else panic("the table has every pair")
+    way = row_between(visit[0].place, next.place, ways) else panic("the job has no faults")
     lines.append(leg_lines(way, cargo, vehicle))
   }
 
@@ -246,36 +247,153 @@ fn read_line(text: Str) -> Line {
   (words.trim_end(), amount.units)
 }
 
+fn parcel_faults(name: Name, job: Job) -> List<Text> {
+  var faults = List<Text>(), pickups = List<Int>(), drops = List<Int>()
+  for at, stop in job.stops {
+    for named in stop.pick_up {
+      if named == name { pickups.push(at) }
+    }
+
+    for named in stop.drop_off {
+      if named == name { drops.push(at) }
+    }
+  }
+
+  for (verb, times) in [("picked up", pickups.size), ("dropped off", drops.size)] {
+    if not job.parcels.has(name) {
+      if times > 0 { faults.push("parcel '{name}' is {verb}, but isn't listed") }
+    } else if times == 0 {
+      faults.push("parcel '{name}' is never {verb}")
+    } else if times > 1 {
+      faults.push("parcel '{name}' is {verb} more than once")
+    }
+  }
+
+  if pickups.size == 1 and drops.size == 1 and drops[0] <= pickups[0] {
+    faults.push("parcel '{name}' has to be picked up at an earlier stop than its drop")
+  }
+
+  faults
+}
+
+// All that's wrong with a job, apart from its size. The library may give any one as its reason.
+fn faults_of(job: Job, ways: [Way], rates: Rates) -> List<Text> {
+  var faults = List<Text>(), names = job.parcels.keys()
+  if job.stops.is_empty() { faults.push("the job has no stops") }
+  for stop in job.stops { names.append(stop.pick_up + stop.drop_off) }
+  for name in names { faults.append(parcel_faults(name, job)) }
+  for at in 1..job.stops.size {
+    from = job.stops[at - 1].place
+    to = job.stops[at].place
+    if from != to and row_between(from, to, ways) is none {
+      faults.push("the distance table has no row between '{from}' and '{to}'")
+    }
+  }
+
+  if job.urgency is some(name) and not rates.urgencies.has(name) {
+    faults.push("the rates have no urgency named '{name}'")
+  }
+
+  faults
+}
+
+fn refusal_of(job: Job, ways: [Way], rates: Rates) -> Text {
+  _ = quote(job, DistanceTable(ways), rates) catch e { return "{e}" }
+  "it was quoted"
+}
+
+fn compare_with_model(job: Job, ways: [Way], rates: Rates) {
+  faults = faults_of(job, ways, rates)
+  if not faults.is_empty() {
+    expect faults.has(refusal_of(job, ways, rates))
+    return
+  }
+
+  offers = rates.vehicles.filter_map(vehicle => offer_with(vehicle, job, ways, rates))
+  best = offers.min_by(offer => offer.work) else {
+    expect refusal_of(job, ways, rates)
+      == "no bike or trailer carries the peak load of {peak_of(job).words()}"
+    return
+  }
+
+  priced = quote(job, DistanceTable(ways), rates)
+  expect priced.fare.ride.vehicle.name == best.vehicle
+  expect priced.price.units == best.price and priced.rider_pay.units == best.pay
+  expect offers.all(offer => offer.price >= best.price)
+
+  report = reports.as_text(priced)
+  (charges, some(totals)) = report.cut_text("\n\n") else panic("the report has no totals")
+  expect charges.lines().map(read_line) == best.lines
+  expect charges.lines().sum(line => read_line(line).1) == priced.price.units
+  expect totals.lines().map(read_line) == [
+    ("Customer's price (EUR)", best.price),
+    ("Rider's pay", best.pay),
+    ("Left for the cooperative", best.price - best.pay),
+  ]
+}
+
 test "a quote and its printed lines match the model" (seed: u64) {
   var rng = random.new(seed)
   for _ in 0..20 {
     job = draw_job(edit rng)
     ways = draw_ways(edit rng)
     rates = draw_rates(peak_of(job), edit rng)
-    offers = rates.vehicles.filter_map(vehicle => offer_with(vehicle, job, ways, rates))
-    best = offers.min_by(offer => offer.work) else {
-      expect quote(job, DistanceTable(ways), rates) fails NothingCarries(_)
-      continue
-    }
-
-    priced = quote(job, DistanceTable(ways), rates)
-    expect priced.fare.ride.vehicle.name == best.vehicle
-    expect priced.price.units == best.price and priced.rider_pay.units == best.pay
-    expect offers.all(offer => offer.price >= best.price)
-
-    report = reports.as_text(priced)
-    (charges, some(totals)) = report.cut_text("\n\n") else panic("the report has no totals")
-    expect charges.lines().map(read_line) == best.lines
-    expect charges.lines().sum(line => read_line(line).1) == priced.price.units
-    expect totals.lines().map(read_line) == [
-      ("Customer's price (EUR)", best.price),
-      ("Rider's pay", best.pay),
-      ("Left for the cooperative", best.price - best.pay),
-    ]
+    expect faults_of(job, ways, rates).is_empty()
+    compare_with_model(job, ways, rates)
   }
 }
 
-// The test above would pass without ever meeting these, if a change to the draws lost them.
+// Some of these leave the job sound, as when the missing row isn't needed.
+type Slip =
+  | extra_pickup
+  | extra_drop
+  | lost_pickup
+  | lost_drop
+  | unlisted_parcel
+  | swapped_stops
+  | merged_stops
+  | no_stops
+  | place_in_lower_case
+  | urgency_in_upper_case
+  | missing_row
+
+fn make_slip(slip: Slip, edit job: Job, edit ways: List<Way>, edit rng: random.Rng) {
+  if job.stops.is_empty() { return }
+  at = rng.below(job.stops.size)
+  parcel = "parcel {rng.below(job.parcels.size + 1)}"
+  match slip {
+    :extra_pickup => job.stops[at].pick_up.push(parcel)
+    :extra_drop => job.stops[at].drop_off.push(parcel)
+    :lost_pickup => _ = job.stops[at].pick_up.pop()
+    :lost_drop => _ = job.stops[at].drop_off.pop()
+    :unlisted_parcel => _ = job.parcels.swap_remove(parcel)
+    :swapped_stops => job.stops.swap(at, rng.below(job.stops.size))
+    :merged_stops => if at > 0 {
+      gone = job.stops.remove(at)
+      job.stops[at - 1].pick_up.extend(gone.pick_up)
+      job.stops[at - 1].drop_off.extend(gone.drop_off)
+    }
+    :no_stops => job.stops.clear()
+    :place_in_lower_case => job.stops[at].place = job.stops[at].place.lower_ascii()
+    :urgency_in_upper_case => job.urgency = "RUSH"
+    :missing_row => if not ways.is_empty() { _ = ways.remove(rng.below(ways.size)) }
+  }
+}
+
+test "a job with slips is refused for a fault that it has, or else quoted" (seed: u64) {
+  var rng = random.new(seed)
+  for slip in Slip.all {
+    var job = draw_job(edit rng), ways = draw_ways(edit rng)
+    rates = draw_rates(peak_of(job), edit rng)
+    make_slip(slip, edit job, edit ways, edit rng)
+    compare_with_model(job, ways, rates)
+
+    make_slip(Slip.all[rng.below(Slip.all.size)], edit job, edit ways, edit rng)
+    compare_with_model(job, ways, rates)
+  }
+}
+
+// The tests above would pass without ever meeting these, if a change to the draws lost them.
 test "the draws often reach a tie, a full vehicle and a near miss" {
   var rng = random.new(1), ties = 0, full = 0, near_misses = 0
   for _ in 0..500 {
