@@ -21,8 +21,19 @@ pub TableProblem is Shown {
 }
 
 pub fn DistanceTable.new(rows: [Way]) -> DistanceTable {
+  claim succeeds == are_consistent(rows)
+  claim if succeeds {
+    every from: Name {
+      every to: Name { is_looked_up(result.way(from, to), rows, from, to) }
+    }
+  }
+
   var ways = Map<(Name, Name), Way>()
-  for row in rows {
+  for done, row in rows {
+    invariant are_consistent(rows[..done])
+    invariant every seen in rows[..done] { ways.get((seen.from, seen.to)) == seen }
+    invariant every ends, way in ways { ends == (way.from, way.to) and rows[..done].has(way) }
+
     // Staying at a place is never a leg, so such a row would silently go uncharged.
     if row.from == row.to and (row.km > 0 or row.ferries > 0) {
       fail TableProblem.way_to_itself(row.from)
@@ -42,4 +53,27 @@ pub fn DistanceTable.way(self, from: Name, to: Name) -> Way? {
 
   row = try (@ways.get((from, to)) else @ways.get((to, from)))
   Way { from, to, km: row.km, ferries: row.ferries }
+}
+
+// No two rows contradict each other, and a place is no distance from itself.
+pub spec fn are_consistent(rows: [Way]) -> Bool {
+  every row in rows {
+    (row.from != row.to or (row.km == 0 and row.ferries == 0)) and every other in rows {
+      if other.from == row.from and other.to == row.to { other == row }
+    }
+  }
+}
+
+// `found` is the row for this direction, or else the row for the way back, or else none.
+pub spec fn is_looked_up(found: Way?, rows: [Way], from: Name, to: Name) -> Bool {
+  if any row in rows { row.from == from and row.to == to } {
+    found is some(way) and way.from == from and way.to == to and rows.has(way)
+  } else if any row in rows { row.from == to and row.to == from } {
+    found is some(way)
+      and way.from == from
+      and way.to == to
+      and rows.has(Way { ..way, from: to, to: from })
+  } else {
+    found is none
+  }
 }
