@@ -4,7 +4,7 @@ import ./distances { DistanceTable }
 import ./doorsteps { DoorstepCharge, DoorstepRates, doorstep_cents, price_doorstep, total_of }
 import ./jobs { Discount, Job, Load, Parcels, Stop }
 import ./loads { grams_on_leaving, millilitres_on_leaving }
-import ./routes { moves, plan_route }
+import ./routes { are_legs_of, moves, plan_route }
 import ./trips { handles_each_parcel_once }
 import ./units {
   Euros, Name, Percent, Share, SignedEuros, add, percent_of, percent_of_cents, share_of,
@@ -55,6 +55,10 @@ pub UnknownUrgency is Shown {
 pub fn quote(job: Job, distance_table: DistanceTable, rates: Rates) -> Quote {
   claim if succeeds { handles_each_parcel_once(job.stops, job.parcels) }
   claim if succeeds {
+    are_legs_of(result.fare.ride.route_legs(), job.stops, job.parcels, distance_table)
+  }
+
+  claim if succeeds {
     is_cheapest_that_fits(result.fare.ride, rates.vehicles, job.stops, job.parcels)
   }
 
@@ -88,6 +92,10 @@ fn fare_for(
   rates: Rates,
 ) -> Fare {
   claim if succeeds { handles_each_parcel_once(stops, parcels) }
+  claim if succeeds {
+    are_legs_of(result.ride.route_legs(), stops, parcels, distance_table)
+  }
+
   claim if succeeds {
     is_cheapest_that_fits(result.ride, rates.vehicles, stops, parcels)
   }
@@ -171,7 +179,7 @@ spec fn is_cheapest_that_fits(
   stops: [Stop],
   parcels: Parcels,
 ) -> Bool {
-  legs = ride.legs.map(charge => charge.leg)
+  legs = ride.route_legs()
   legs.map(leg => leg.leaves) == moves(stops)
     and fleet.has(ride.vehicle)
     and fits(ride.vehicle, stops, parcels)
@@ -186,7 +194,7 @@ spec fn has_one_fee_per_stop(fare: Fare, stops: [Stop], stop_fee: Euros) -> Bool
 }
 
 spec fn adds_up(fare: Fare) -> Bool {
-  is_priced_by_rates(fare.ride, fare.ride.legs.map(charge => charge.leg))
+  is_priced_by_rates(fare.ride, fare.ride.route_legs())
     and fare.total.units
       == fare.ride.total.units + doorstep_cents(fare.doorsteps) + fare.urgency.units
 }

@@ -28,16 +28,16 @@ pub RouteProblem is Shown {
 pub fn plan_route(stops: [Stop], parcels: Parcels, distance_table: DistanceTable) -> Route {
   claim if succeeds { handles_each_parcel_once(stops, parcels) }
   claim if succeeds { result.doorsteps.size == moves(stops).size + 1 }
-  claim if succeeds { result.legs.map(leg => leg.leaves) == moves(stops) }
-  claim if succeeds {
-    every leg in result.legs { is_load_on_leaving(leg.load, stops, parcels, leg.leaves) }
-  }
+  claim if succeeds { are_legs_of(result.legs, stops, parcels, distance_table) }
 
   if stops.is_empty() { fail RouteProblem.no_stops }
   aboard = loads_on_leaving(stops, parcels)
 
   var legs = List<Leg>()
   for at in 0..stops.size - 1 {
+    // Without this, the proof takes a long search.
+    invariant legs.map(leg => leg.leaves) == range_list(0, at).filter(i => moves_on(stops, i))
+
     from = stops[at].place
     to = stops[at + 1].place
     if from == to { continue }
@@ -87,6 +87,21 @@ pub fn Route.peak_load(self) -> Load {
   }
 
   peak
+}
+
+// There's a leg for each move, in order, with the table's way between its two stops and the parcels
+// that are aboard.
+pub spec fn are_legs_of(
+  legs: [Leg],
+  stops: [Stop],
+  parcels: Parcels,
+  distance_table: DistanceTable,
+) -> Bool {
+  legs.map(leg => leg.leaves) == moves(stops) and every leg in legs {
+    leg.leaves + 1 < stops.size
+      and distance_table.way(stops[leg.leaves].place, stops[leg.leaves + 1].place) == leg.way
+      and is_load_on_leaving(leg.load, stops, parcels, leg.leaves)
+  }
 }
 
 // The positions of the stops from which the rider goes on to a different place.

@@ -66,6 +66,8 @@ fn price_ride(vehicle: Vehicle, legs: [Leg]) -> Ride {
   Ride { vehicle, legs: charges, total }
 }
 
+pub spec fn Ride.route_legs(self) -> [Leg] { @legs.map(charge => charge.leg) }
+
 pub spec fn carries(vehicle: Vehicle, legs: [Leg]) -> Bool {
   every leg in legs {
     leg.load.kg <= vehicle.max_kg and leg.load.litres <= vehicle.max_litres
@@ -73,7 +75,7 @@ pub spec fn carries(vehicle: Vehicle, legs: [Leg]) -> Bool {
 }
 
 pub spec fn is_priced_by_rates(ride: Ride, legs: [Leg]) -> Bool {
-  ride.legs.map(charge => charge.leg) == legs
+  ride.route_legs() == legs
     and ride.total.units == ride_cents(ride.vehicle, legs)
     and ride.total.units
       == ride.vehicle.call_out.units
