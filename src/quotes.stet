@@ -4,13 +4,14 @@ import ./distances { DistanceTable }
 import ./doorsteps { DoorstepCharge, DoorstepRates, doorstep_cents, price_doorstep, total_of }
 import ./jobs { Discount, Job, Load, Parcels, Stop }
 import ./loads { grams_on_leaving, millilitres_on_leaving }
-import ./routes { are_legs_of, moves, plan_route }
+import ./routes { are_legs_of, is_peak_of, moves, plan_route }
 import ./trips { handles_each_parcel_once }
 import ./units {
   Euros, Name, Percent, Share, SignedEuros, add, percent_of, percent_of_cents, share_of,
 }
 import ./vehicles {
-  NothingCarries, Ride, Vehicle, carries, cheapest_ride, is_priced_by_rates, ride_cents,
+  NothingCarries, Ride, Vehicle, carries, cheapest_ride, is_first_at_its_price, is_priced_by_rates,
+  ride_cents,
 }
 
 pub data Rates {
@@ -59,6 +60,10 @@ pub fn quote(job: Job, distance_table: DistanceTable, rates: Rates) -> Quote {
   }
 
   claim if succeeds {
+    is_peak_of(result.fare.peak_load, result.fare.ride.route_legs())
+  }
+
+  claim if succeeds {
     is_cheapest_that_fits(result.fare.ride, rates.vehicles, job.stops, job.parcels)
   }
 
@@ -96,6 +101,7 @@ fn fare_for(
     are_legs_of(result.ride.route_legs(), stops, parcels, distance_table)
   }
 
+  claim if succeeds { is_peak_of(result.peak_load, result.ride.route_legs()) }
   claim if succeeds {
     is_cheapest_that_fits(result.ride, rates.vehicles, stops, parcels)
   }
@@ -182,6 +188,7 @@ spec fn is_cheapest_that_fits(
   legs = ride.route_legs()
   legs.map(leg => leg.leaves) == moves(stops)
     and fleet.has(ride.vehicle)
+    and is_first_at_its_price(ride, fleet, legs)
     and fits(ride.vehicle, stops, parcels)
     and every other in fleet {
       if fits(other, stops, parcels) { ride.total.units <= ride_cents(other, legs) }

@@ -74,12 +74,7 @@ fn doorsteps_of(stops: [Stop]) -> List<Doorstep> {
 
 // The most weight and the most volume, which may be on different legs.
 pub fn Route.peak_load(self) -> Load {
-  claim every leg in @legs {
-    leg.load.kg <= result.kg and leg.load.litres <= result.litres
-  }
-
-  claim result.kg == 0 or any leg in @legs { leg.load.kg == result.kg }
-  claim result.litres == 0 or any leg in @legs { leg.load.litres == result.litres }
+  claim is_peak_of(result, @legs)
 
   var peak = Load { kg: 0, litres: 0 }
   for leg in @legs {
@@ -102,6 +97,12 @@ pub spec fn are_legs_of(
       and distance_table.way(stops[leg.leaves].place, stops[leg.leaves + 1].place) == leg.way
       and is_load_on_leaving(leg.load, stops, parcels, leg.leaves)
   }
+}
+
+pub spec fn is_peak_of(peak: Load, legs: [Leg]) -> Bool {
+  (every leg in legs { leg.load.kg <= peak.kg and leg.load.litres <= peak.litres })
+    and (peak.kg == 0 or any leg in legs { leg.load.kg == peak.kg })
+    and (peak.litres == 0 or any leg in legs { leg.load.litres == peak.litres })
 }
 
 // The positions of the stops from which the rider goes on to a different place.

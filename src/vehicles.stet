@@ -38,6 +38,8 @@ pub fn cheapest_ride(fleet: [Vehicle], route: Route) -> Ride {
     }
   }
 
+  claim if succeeds { is_first_at_its_price(result, fleet, route.legs) }
+
   peak = route.peak_load()
   var cheapest: Ride? = none
   for vehicle in fleet {
@@ -74,8 +76,21 @@ pub spec fn carries(vehicle: Vehicle, legs: [Leg]) -> Bool {
   }
 }
 
+// Each vehicle that's listed before the ride's is too small, or costs more.
+pub spec fn is_first_at_its_price(ride: Ride, fleet: [Vehicle], legs: [Leg]) -> Bool {
+  any at, vehicle in fleet {
+    vehicle == ride.vehicle and every earlier in fleet[..at] {
+      if carries(earlier, legs) { ride.total.units < ride_cents(earlier, legs) }
+    }
+  }
+}
+
 pub spec fn is_priced_by_rates(ride: Ride, legs: [Leg]) -> Bool {
   ride.route_legs() == legs
+    and (every charge in ride.legs {
+      charge.distance.units == distance_cents(ride.vehicle, charge.leg)
+        and charge.ferries.units == ferry_cents(ride.vehicle, charge.leg)
+    })
     and ride.total.units == ride_cents(ride.vehicle, legs)
     and ride.total.units
       == ride.vehicle.call_out.units
@@ -83,9 +98,11 @@ pub spec fn is_priced_by_rates(ride: Ride, legs: [Leg]) -> Bool {
 }
 
 pub spec fn ride_cents(vehicle: Vehicle, legs: [Leg]) -> Int {
-  vehicle.call_out.units + legs.sum(leg => leg_cents(vehicle, leg))
+  vehicle.call_out.units + legs.sum(leg => distance_cents(vehicle, leg) + ferry_cents(vehicle, leg))
 }
 
-spec fn leg_cents(vehicle: Vehicle, leg: Leg) -> Int {
-  (vehicle.per_km.units * leg.way.km.units + 500) / 1000 + vehicle.per_ferry.units * leg.way.ferries
+spec fn distance_cents(vehicle: Vehicle, leg: Leg) -> Int {
+  (vehicle.per_km.units * leg.way.km.units + 500) / 1000
 }
+
+spec fn ferry_cents(vehicle: Vehicle, leg: Leg) -> Int { vehicle.per_ferry.units * leg.way.ferries }
