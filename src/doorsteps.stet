@@ -12,9 +12,7 @@ pub data DoorstepRates {
 pub data DoorstepCharge { doorstep: Doorstep, stop_fee: Euros, stairs: Euros, waiting: Euros }
 
 pub fn price_doorstep(doorstep: Doorstep, rates: DoorstepRates) -> DoorstepCharge {
-  claim if succeeds {
-    result.doorstep == doorstep and result.stop_fee == rates.stop_fee
-  }
+  claim if succeeds { result.doorstep == doorstep and is_charged_by(result, rates) }
 
   charged_minutes = max(doorstep.wait_minutes - rates.free_wait_minutes, 0)
   DoorstepCharge {
@@ -34,6 +32,21 @@ pub fn total_of(charges: [DoorstepCharge]) -> Euros {
   }
 
   total
+}
+
+pub spec fn is_charged_by(charge: DoorstepCharge, rates: DoorstepRates) -> Bool {
+  charge.stop_fee == rates.stop_fee
+    and charge.stairs.units == stairs_cents(charge.doorstep, rates)
+    and charge.waiting.units == waiting_cents(charge.doorstep, rates)
+}
+
+spec fn stairs_cents(doorstep: Doorstep, rates: DoorstepRates) -> Int {
+  rates.per_floor.units * doorstep.floors
+}
+
+spec fn waiting_cents(doorstep: Doorstep, rates: DoorstepRates) -> Int {
+  if doorstep.wait_minutes <= rates.free_wait_minutes { return 0 }
+  rates.per_wait_minute.units * (doorstep.wait_minutes - rates.free_wait_minutes)
 }
 
 pub spec fn doorstep_cents(charges: [DoorstepCharge]) -> Int {

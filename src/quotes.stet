@@ -1,10 +1,12 @@
 // The library's entry point: `quote` prices a job for the customer and for the rider.
 import json { Json }
 import ./distances { DistanceTable }
-import ./doorsteps { DoorstepCharge, DoorstepRates, doorstep_cents, price_doorstep, total_of }
+import ./doorsteps {
+  DoorstepCharge, DoorstepRates, doorstep_cents, is_charged_by, price_doorstep, total_of,
+}
 import ./jobs { Discount, Job, Load, Parcels, Stop }
 import ./loads { grams_on_leaving, millilitres_on_leaving }
-import ./routes { are_legs_of, is_peak_of, moves, plan_route }
+import ./routes { are_doorsteps_of, are_legs_of, is_peak_of, moves, plan_route }
 import ./trips { handles_each_parcel_once }
 import ./units {
   Euros, Name, Percent, Share, SignedEuros, add, percent_of, percent_of_cents, share_of,
@@ -73,6 +75,10 @@ pub fn quote(job: Job, distance_table: DistanceTable, rates: Rates) -> Quote {
   }
 
   claim if succeeds {
+    charges_each_visit(result.fare.doorsteps, job.stops, rates.doorstep)
+  }
+
+  claim if succeeds {
     adds_up(result.fare) and result.price == result.fare.total - result.discount
   }
 
@@ -108,6 +114,7 @@ fn fare_for(
 
   claim if fails NothingCarries(_) { nothing_fits(rates.vehicles, stops, parcels) }
   claim if succeeds { has_one_fee_per_stop(result, stops, rates.doorstep.stop_fee) }
+  claim if succeeds { charges_each_visit(result.doorsteps, stops, rates.doorstep) }
   claim if succeeds { adds_up(result) }
 
   route = plan_route(stops, parcels, distance_table)
@@ -198,6 +205,11 @@ spec fn is_cheapest_that_fits(
 spec fn has_one_fee_per_stop(fare: Fare, stops: [Stop], stop_fee: Euros) -> Bool {
   fare.doorsteps.size == moves(stops).size + 1
     and every charge in fare.doorsteps { charge.stop_fee == stop_fee }
+}
+
+spec fn charges_each_visit(charges: [DoorstepCharge], stops: [Stop], rates: DoorstepRates) -> Bool {
+  are_doorsteps_of(charges.map(charge => charge.doorstep), stops)
+    and every charge in charges { is_charged_by(charge, rates) }
 }
 
 spec fn adds_up(fare: Fare) -> Bool {

@@ -27,7 +27,7 @@ pub RouteProblem is Shown {
 
 pub fn plan_route(stops: [Stop], parcels: Parcels, distance_table: DistanceTable) -> Route {
   claim if succeeds { handles_each_parcel_once(stops, parcels) }
-  claim if succeeds { result.doorsteps.size == moves(stops).size + 1 }
+  claim if succeeds { are_doorsteps_of(result.doorsteps, stops) }
   claim if succeeds { are_legs_of(result.legs, stops, parcels, distance_table) }
 
   if stops.is_empty() { fail RouteProblem.no_stops }
@@ -53,12 +53,13 @@ pub fn plan_route(stops: [Stop], parcels: Parcels, distance_table: DistanceTable
 fn doorsteps_of(stops: [Stop]) -> List<Doorstep> {
   require stops.size > 0
 
-  claim if succeeds { result.size == moves(stops).size + 1 }
+  claim if succeeds { are_doorsteps_of(result, stops) }
 
   var doorsteps = List<Doorstep>()
   for at, stop in stops {
-    invariant doorsteps.size
-      == if at == 0 { 0 } else { range_list(0, at - 1).count(i => moves_on(stops, i)) + 1 }
+    invariant doorsteps.size == if at == 0 { 0 } else { visit_of(stops, at - 1) + 1 }
+    invariant every i in 0..at { 0 <= visit_of(stops, i) < doorsteps.size }
+    invariant every number, doorstep in doorsteps { is_visit(doorstep, number, stops, at) }
 
     if at == 0 or stop.place != stops[at - 1].place {
       doorsteps.push(Doorstep { place: stop.place, floors: 0, wait_minutes: 0 })
@@ -104,6 +105,38 @@ pub spec fn is_peak_of(peak: Load, legs: [Leg]) -> Bool {
     and (peak.kg == 0 or any leg in legs { leg.load.kg == peak.kg })
     and (peak.litres == 0 or any leg in legs { leg.load.litres == peak.litres })
 }
+
+// There's a doorstep for each visit, in order.
+pub spec fn are_doorsteps_of(doorsteps: [Doorstep], stops: [Stop]) -> Bool {
+  doorsteps.size == moves(stops).size + 1
+    and every number, doorstep in doorsteps { is_visit(doorstep, number, stops, stops.size) }
+}
+
+// The doorstep has the place, the highest floor and the total wait of that visit's entries, among
+// those before `end`.
+spec fn is_visit(doorstep: Doorstep, number: Int, stops: [Stop], end: Int) -> Bool {
+  0 <= end <= stops.size
+    and (every at in 0..end {
+      if visit_of(stops, at) == number {
+        stops[at].place == doorstep.place and stops[at].floors <= doorstep.floors
+      }
+    })
+    and (any at in 0..end {
+      visit_of(stops, at) == number and stops[at].floors == doorstep.floors
+    })
+    and doorstep.wait_minutes == minutes_waited(number, stops, end)
+}
+
+spec fn minutes_waited(number: Int, stops: [Stop], end: Int) -> Int {
+  range_list(0, end).sum(at => if 0 <= at < stops.size and visit_of(stops, at) == number {
+    stops[at].wait_minutes
+  } else {
+    0
+  })
+}
+
+// The number of the visit that an entry is part of, counting from 0.
+spec fn visit_of(stops: [Stop], at: Int) -> Int { range_list(0, at).count(i => moves_on(stops, i)) }
 
 // The positions of the stops from which the rider goes on to a different place.
 pub spec fn moves(stops: [Stop]) -> [Int] {
