@@ -82,10 +82,23 @@ pub fn quote(job: Job, distance_table: DistanceTable, rates: Rates) -> Quote {
     adds_up(result.fare) and result.price == result.fare.total - result.discount
   }
 
+  claim if succeeds {
+    rates.has_surcharge(job.urgency)
+      and is_surcharged_by(result.fare, rates.surcharge_of(job.urgency))
+  }
+
+  claim if succeeds {
+    result.discount.units == discount_cents(result.fare.total.units, job.discount)
+  }
+
   claim if succeeds { result.rider_pay + result.cooperative == result.price }
   claim if succeeds {
     result.rider_pay.units == percent_of_cents(result.fare.total.units, rates.rider_percent)
   }
+
+  // The customer is never paid to take a job, and only a discount can cost the cooperative money.
+  claim if succeeds { 0 <= result.price <= result.fare.total }
+  claim if succeeds and job.discount == Discount {} { result.rider_pay <= result.price }
 
   fare = fare_for(job.stops, job.parcels, rates.surcharge(job.urgency), distance_table, rates)
   rider_pay = share_of(fare.total, rates.rider_percent)
@@ -115,7 +128,7 @@ fn fare_for(
   claim if fails NothingCarries(_) { nothing_fits(rates.vehicles, stops, parcels) }
   claim if succeeds { has_one_fee_per_stop(result, stops, rates.doorstep.stop_fee) }
   claim if succeeds { charges_each_visit(result.doorsteps, stops, rates.doorstep) }
-  claim if succeeds { adds_up(result) }
+  claim if succeeds { adds_up(result) and is_surcharged_by(result, surcharge) }
 
   route = plan_route(stops, parcels, distance_table)
   prove every vehicle in rates.vehicles {
@@ -140,6 +153,7 @@ fn Surcharge.on(self, amount: Euros) -> Euros { add(percent_of(amount, @percent)
 // A voucher that's worth more than the rest of the fare makes the job free, and isn't paid out.
 fn discount_on(total: Euros, discount: Discount) -> Euros {
   claim result <= total
+  claim result.units == discount_cents(total.units, discount)
 
   share = share_of(total, discount.percent)
   share + min(discount.euros, total - share)
@@ -210,6 +224,28 @@ spec fn has_one_fee_per_stop(fare: Fare, stops: [Stop], stop_fee: Euros) -> Bool
 spec fn charges_each_visit(charges: [DoorstepCharge], stops: [Stop], rates: DoorstepRates) -> Bool {
   are_doorsteps_of(charges.map(charge => charge.doorstep), stops)
     and every charge in charges { is_charged_by(charge, rates) }
+}
+
+spec fn Rates.has_surcharge(self, urgency: Name?) -> Bool {
+  if urgency is some(name) { @urgencies.has(name) } else { true }
+}
+
+spec fn Rates.surcharge_of(self, urgency: Name?) -> Surcharge {
+  if urgency is some(name) and @urgencies.get(name) is some(surcharge) { return surcharge }
+  Surcharge { percent: 0, euros: 0 }
+}
+
+spec fn is_surcharged_by(fare: Fare, surcharge: Surcharge) -> Bool {
+  fare.urgency.units
+    == urgency_cents(fare.ride.total.units + doorstep_cents(fare.doorsteps), surcharge)
+}
+
+spec fn urgency_cents(work_cents: Int, surcharge: Surcharge) -> Int {
+  percent_of_cents(work_cents, surcharge.percent) + surcharge.euros.units
+}
+
+spec fn discount_cents(fare_cents: Int, discount: Discount) -> Int {
+  min(percent_of_cents(fare_cents, discount.percent) + discount.euros.units, fare_cents)
 }
 
 spec fn adds_up(fare: Fare) -> Bool {
