@@ -1,6 +1,6 @@
 // Follows the load along the stops.
 import ./jobs { Load, Parcels, Stop }
-import ./trips { Trip, find_trips, handles_each_parcel_once }
+import ./trips { ParcelProblem, Trip, find_trips, handles_each_parcel_once }
 import ./units { Name, TooLarge }
 
 const empty = Load { kg: 0, litres: 0 }
@@ -8,6 +8,7 @@ const empty = Load { kg: 0, litres: 0 }
 // Returns what the rider has on leaving each stop, after both its drops and its pickups.
 pub fn loads_on_leaving(stops: [Stop], parcels: Parcels) -> List<Load> {
   claim if succeeds { handles_each_parcel_once(stops, parcels) }
+  claim if fails ParcelProblem(_) { not handles_each_parcel_once(stops, parcels) }
   claim if succeeds { result.size == stops.size }
   claim if succeeds {
     every at, load in result { is_load_on_leaving(load, stops, parcels, at) }

@@ -6,10 +6,10 @@ import ./doorsteps {
 }
 import ./jobs { Discount, Job, Load, Parcels, Stop }
 import ./loads { grams_on_leaving, millilitres_on_leaving }
-import ./routes { are_doorsteps_of, are_legs_of, is_peak_of, moves, plan_route }
+import ./routes { are_doorsteps_of, are_legs_of, is_peak_of, is_rideable, moves, plan_route }
 import ./trips { handles_each_parcel_once }
 import ./units {
-  Euros, Name, Percent, Share, SignedEuros, add, percent_of, percent_of_cents, share_of,
+  Euros, Name, Percent, Share, SignedEuros, TooLarge, add, percent_of, percent_of_cents, share_of,
 }
 import ./vehicles {
   NothingCarries, Ride, Vehicle, carries, cheapest_ride, is_first_at_its_price, is_priced_by_rates,
@@ -56,6 +56,8 @@ pub UnknownUrgency is Shown {
 }
 
 pub fn quote(job: Job, distance_table: DistanceTable, rates: Rates) -> Quote {
+  claim if succeeds { is_sound(job, distance_table, rates) }
+  claim if is_sound(job, distance_table, rates) { succeeds or fails TooLarge(_) }
   claim if succeeds { handles_each_parcel_once(job.stops, job.parcels) }
   claim if succeeds {
     are_legs_of(result.fare.ride.route_legs(), job.stops, job.parcels, distance_table)
@@ -83,8 +85,7 @@ pub fn quote(job: Job, distance_table: DistanceTable, rates: Rates) -> Quote {
   }
 
   claim if succeeds {
-    rates.has_surcharge(job.urgency)
-      and is_surcharged_by(result.fare, rates.surcharge_of(job.urgency))
+    is_surcharged_by(result.fare, rates.surcharge_of(job.urgency))
   }
 
   claim if succeeds {
@@ -115,7 +116,11 @@ fn fare_for(
   distance_table: DistanceTable,
   rates: Rates,
 ) -> Fare {
-  claim if succeeds { handles_each_parcel_once(stops, parcels) }
+  claim if succeeds { can_be_done(stops, parcels, distance_table, rates.vehicles) }
+  claim if can_be_done(stops, parcels, distance_table, rates.vehicles) {
+    succeeds or fails TooLarge(_)
+  }
+
   claim if succeeds {
     are_legs_of(result.ride.route_legs(), stops, parcels, distance_table)
   }
@@ -186,6 +191,22 @@ pub proof fn less_work_never_costs_more(
   }
 
   claim less - discount_on(less, discount) <= more - discount_on(more, discount)
+}
+
+spec fn is_sound(job: Job, distance_table: DistanceTable, rates: Rates) -> Bool {
+  can_be_done(job.stops, job.parcels, distance_table, rates.vehicles)
+    and rates.has_surcharge(job.urgency)
+}
+
+spec fn can_be_done(
+  stops: [Stop],
+  parcels: Parcels,
+  distance_table: DistanceTable,
+  fleet: [Vehicle],
+) -> Bool {
+  handles_each_parcel_once(stops, parcels)
+    and is_rideable(stops, distance_table)
+    and not nothing_fits(fleet, stops, parcels)
 }
 
 // This goes by the job as it was entered, and not by the loads that the code worked out.

@@ -2,7 +2,7 @@
 import ./distances { DistanceTable, Way }
 import ./jobs { Load, Parcels, Stop }
 import ./loads { is_load_on_leaving, loads_on_leaving }
-import ./trips { handles_each_parcel_once }
+import ./trips { ParcelProblem, handles_each_parcel_once }
 import ./units { Count, Name, TooLarge }
 
 // A ride between two places. `leaves` is the position in the job of the stop where it begins.
@@ -26,6 +26,9 @@ pub RouteProblem is Shown {
 }
 
 pub fn plan_route(stops: [Stop], parcels: Parcels, distance_table: DistanceTable) -> Route {
+  claim if succeeds { is_rideable(stops, distance_table) }
+  claim if fails RouteProblem(_) { not is_rideable(stops, distance_table) }
+  claim if fails ParcelProblem(_) { not handles_each_parcel_once(stops, parcels) }
   claim if succeeds { handles_each_parcel_once(stops, parcels) }
   claim if succeeds { are_doorsteps_of(result.doorsteps, stops) }
   claim if succeeds { are_legs_of(result.legs, stops, parcels, distance_table) }
@@ -83,6 +86,14 @@ pub fn Route.peak_load(self) -> Load {
   }
 
   peak
+}
+
+// There's a stop, and the table has a way for each move from one place to another.
+pub spec fn is_rideable(stops: [Stop], distance_table: DistanceTable) -> Bool {
+  stops.size > 0 and every at in 0..stops.size - 1 {
+    stops[at].place == stops[at + 1].place
+      or distance_table.way(stops[at].place, stops[at + 1].place) is not none
+  }
 }
 
 // There's a leg for each move, in order, with the table's way between its two stops and the parcels
