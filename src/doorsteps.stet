@@ -1,6 +1,6 @@
 // What a visit costs: the stop fee, the stairs and the waiting.
 import ./routes { Doorstep }
-import ./units { Count, Euros, add, times }
+import ./units { Count, Euros, add, overflows, times }
 
 pub data DoorstepRates {
   stop_fee: Euros,
@@ -12,6 +12,7 @@ pub data DoorstepRates {
 pub data DoorstepCharge { doorstep: Doorstep, stop_fee: Euros, stairs: Euros, waiting: Euros }
 
 pub fn price_doorstep(doorstep: Doorstep, rates: DoorstepRates) -> DoorstepCharge {
+  claim if fails { overflows(visit_cents(doorstep, rates)) }
   claim if succeeds { result.doorstep == doorstep and is_charged_by(result, rates) }
 
   charged_minutes = max(doorstep.wait_minutes - rates.free_wait_minutes, 0)
@@ -24,6 +25,7 @@ pub fn price_doorstep(doorstep: Doorstep, rates: DoorstepRates) -> DoorstepCharg
 }
 
 pub fn total_of(charges: [DoorstepCharge]) -> Euros {
+  claim fails == overflows(doorstep_cents(charges))
   claim if succeeds { result.units == doorstep_cents(charges) }
 
   var total: Euros = 0
@@ -38,6 +40,10 @@ pub spec fn is_charged_by(charge: DoorstepCharge, rates: DoorstepRates) -> Bool 
   charge.stop_fee == rates.stop_fee
     and charge.stairs.units == stairs_cents(charge.doorstep, rates)
     and charge.waiting.units == waiting_cents(charge.doorstep, rates)
+}
+
+pub spec fn visit_cents(doorstep: Doorstep, rates: DoorstepRates) -> Int {
+  rates.stop_fee.units + stairs_cents(doorstep, rates) + waiting_cents(doorstep, rates)
 }
 
 spec fn stairs_cents(doorstep: Doorstep, rates: DoorstepRates) -> Int {

@@ -1,7 +1,7 @@
 // Follows the load along the stops.
 import ./jobs { Load, Parcels, Stop }
 import ./trips { ParcelProblem, Trip, find_trips, handles_each_parcel_once }
-import ./units { Name, TooLarge }
+import ./units { Name, TooLarge, overflows }
 
 const empty = Load { kg: 0, litres: 0 }
 
@@ -9,17 +9,29 @@ const empty = Load { kg: 0, litres: 0 }
 pub fn loads_on_leaving(stops: [Stop], parcels: Parcels) -> List<Load> {
   claim if succeeds { handles_each_parcel_once(stops, parcels) }
   claim if fails ParcelProblem(_) { not handles_each_parcel_once(stops, parcels) }
+  claim if fails TooLarge(_) { load_overflows(stops, parcels) }
   claim if succeeds { result.size == stops.size }
   claim if succeeds {
     every at, load in result { is_load_on_leaving(load, stops, parcels, at) }
   }
 
   all_trips = find_trips(stops, parcels)
+  prove every at in 0..stops.size {
+    grams_on_leaving(stops, parcels, at)
+        == grams_of(all_trips, trip => trip.on_at <= at < trip.off_at)
+      and millilitres_on_leaving(stops, parcels, at)
+        == millilitres_of(all_trips, trip => trip.on_at <= at < trip.off_at)
+  }
+
   running_loads(all_trips, stops.size)
 }
 
 fn running_loads(all_trips: [Trip], stop_count: Size) -> List<Load> {
   proved require every trip in all_trips { trip.off_at < stop_count }
+
+  claim if fails {
+    any at in 0..stop_count { overflows_after(all_trips, at) }
+  }
 
   claim if succeeds { result.size == stop_count }
   claim if succeeds {
@@ -33,6 +45,13 @@ fn running_loads(all_trips: [Trip], stop_count: Size) -> List<Load> {
     invariant every at, load in loaded { is_total(load, all_trips[..done], t => t.on_at == at) }
     invariant every at, load in unloaded { is_total(load, all_trips[..done], t => t.off_at == at) }
 
+    // What comes on or off at one stop is part of the load on leaving that stop, or the one before.
+    proof part_overflows(all_trips, done + 1, t => t.on_at == trip.on_at, trip.on_at)
+    proof part_overflows(all_trips, done + 1, t => t.off_at == trip.off_at, trip.off_at - 1)
+    prove grams_of(all_trips[..done + 1], t => t.off_at == trip.off_at)
+      == unloaded[trip.off_at].kg.units + trip.load.kg.units
+    prove millilitres_of(all_trips[..done + 1], t => t.off_at == trip.off_at)
+      == unloaded[trip.off_at].litres.units + trip.load.litres.units
     loaded[trip.on_at] = plus(loaded[trip.on_at], trip.load)
     unloaded[trip.off_at] = plus(unloaded[trip.off_at], trip.load)
   }
@@ -44,6 +63,13 @@ fn running_loads(all_trips: [Trip], stop_count: Size) -> List<Load> {
       is_total(load, all_trips, trip => trip.on_at <= i < trip.off_at)
     }
 
+    prove grams_of(all_trips, trip => trip.on_at <= at < trip.off_at)
+      == aboard.kg.units - unloaded[at].kg.units + loaded[at].kg.units
+    prove millilitres_of(all_trips, trip => trip.on_at <= at < trip.off_at)
+      == aboard.litres.units - unloaded[at].litres.units + loaded[at].litres.units
+    prove overflows_after(all_trips, at)
+      == (overflows(aboard.kg.units - unloaded[at].kg.units + loaded[at].kg.units)
+        or overflows(aboard.litres.units - unloaded[at].litres.units + loaded[at].litres.units))
     aboard = plus(minus(aboard, unloaded[at]), loaded[at])
     loads.push(aboard)
   }
@@ -67,6 +93,13 @@ pub spec fn is_load_on_leaving(load: Load, stops: [Stop], parcels: Parcels, at: 
     and load.litres.units == millilitres_on_leaving(stops, parcels, at)
 }
 
+pub spec fn load_overflows(stops: [Stop], parcels: Parcels) -> Bool {
+  any at in 0..stops.size {
+    overflows(grams_on_leaving(stops, parcels, at))
+      or overflows(millilitres_on_leaving(stops, parcels, at))
+  }
+}
+
 pub spec fn grams_on_leaving(stops: [Stop], parcels: Parcels, at: Int) -> Int {
   parcels.entry_list().sum(p => if is_aboard(stops, p.key, at) { p.value.kg.units } else { 0 })
 }
@@ -80,7 +113,39 @@ spec fn is_aboard(stops: [Stop], parcel: Name, at: Int) -> Bool {
     and not any i, stop in stops { i <= at and stop.drop_off.has(parcel) }
 }
 
+spec fn grams_of(all_trips: [Trip], counts: fn(Trip) -> Bool) -> Int {
+  all_trips.sum(t => if counts(t) { t.load.kg.units } else { 0 })
+}
+
+spec fn millilitres_of(all_trips: [Trip], counts: fn(Trip) -> Bool) -> Int {
+  all_trips.sum(t => if counts(t) { t.load.litres.units } else { 0 })
+}
+
 spec fn is_total(load: Load, all_trips: [Trip], counts: fn(Trip) -> Bool) -> Bool {
-  load.kg.units == all_trips.sum(t => if counts(t) { t.load.kg.units } else { 0 })
-    and load.litres.units == all_trips.sum(t => if counts(t) { t.load.litres.units } else { 0 })
+  load.kg.units == grams_of(all_trips, counts)
+    and load.litres.units == millilitres_of(all_trips, counts)
+}
+
+spec fn total_overflows(all_trips: [Trip], counts: fn(Trip) -> Bool) -> Bool {
+  overflows(grams_of(all_trips, counts)) or overflows(millilitres_of(all_trips, counts))
+}
+
+spec fn overflows_after(all_trips: [Trip], at: Int) -> Bool {
+  total_overflows(all_trips, trip => trip.on_at <= at < trip.off_at)
+}
+
+proof fn part_overflows(all_trips: [Trip], end: Int, part: fn(Trip) -> Bool, at: Int) {
+  require 0 <= end <= all_trips.size
+  require every trip in all_trips {
+    if part(trip) { trip.on_at <= at < trip.off_at }
+  }
+
+  claim if total_overflows(all_trips[..end], part) { overflows_after(all_trips, at) }
+
+  prove grams_of(all_trips[..end], part)
+    <= grams_of(all_trips, part)
+    <= grams_of(all_trips, trip => trip.on_at <= at < trip.off_at)
+  prove millilitres_of(all_trips[..end], part)
+    <= millilitres_of(all_trips, part)
+    <= millilitres_of(all_trips, trip => trip.on_at <= at < trip.off_at)
 }

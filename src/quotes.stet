@@ -3,13 +3,17 @@ import json { Json }
 import ./distances { DistanceTable }
 import ./doorsteps {
   DoorstepCharge, DoorstepRates, doorstep_cents, is_charged_by, price_doorstep, total_of,
+  visit_cents,
 }
 import ./jobs { Discount, Job, Load, Parcels, Stop }
-import ./loads { grams_on_leaving, millilitres_on_leaving }
-import ./routes { are_doorsteps_of, are_legs_of, is_peak_of, is_rideable, moves, plan_route }
+import ./loads { grams_on_leaving, load_overflows, millilitres_on_leaving }
+import ./routes {
+  Route, are_doorsteps_of, are_legs_of, is_peak_of, is_rideable, moves, plan_route, wait_overflows,
+}
 import ./trips { handles_each_parcel_once }
 import ./units {
-  Euros, Name, Percent, Share, SignedEuros, TooLarge, add, percent_of, percent_of_cents, share_of,
+  Euros, Name, Percent, Share, SignedEuros, TooLarge, add, overflows, percent_of, percent_of_cents,
+  share_of,
 }
 import ./vehicles {
   NothingCarries, Ride, Vehicle, carries, cheapest_ride, is_first_at_its_price, is_priced_by_rates,
@@ -58,6 +62,10 @@ pub UnknownUrgency is Shown {
 pub fn quote(job: Job, distance_table: DistanceTable, rates: Rates) -> Quote {
   claim if succeeds { is_sound(job, distance_table, rates) }
   claim if is_sound(job, distance_table, rates) { succeeds or fails TooLarge(_) }
+  claim if fails TooLarge(_) {
+    is_too_large(job.stops, job.parcels, rates.surcharge_of(job.urgency), distance_table, rates)
+  }
+
   claim if succeeds { handles_each_parcel_once(job.stops, job.parcels) }
   claim if succeeds {
     are_legs_of(result.fare.ride.route_legs(), job.stops, job.parcels, distance_table)
@@ -121,6 +129,10 @@ fn fare_for(
     succeeds or fails TooLarge(_)
   }
 
+  claim if fails TooLarge(_) {
+    is_too_large(stops, parcels, surcharge, distance_table, rates)
+  }
+
   claim if succeeds {
     are_legs_of(result.ride.route_legs(), stops, parcels, distance_table)
   }
@@ -140,8 +152,14 @@ fn fare_for(
     carries(vehicle, route.legs) == fits(vehicle, stops, parcels)
   }
 
+  proof overflow_of_any_part(route, surcharge, rates)
+  prove if fare_overflows(route, surcharge, rates) {
+    is_too_large(stops, parcels, surcharge, distance_table, rates)
+  }
+
   ride = cheapest_ride(rates.vehicles, route)
   charges = route.doorsteps.map(doorstep => price_doorstep(doorstep, rates.doorstep))
+  prove doorstep_cents(charges) == visits_cents(route, rates.doorstep)
   work = add(ride.total, total_of(charges))
   urgency = surcharge.on(work)
   total = add(work, urgency)
@@ -207,6 +225,50 @@ spec fn can_be_done(
   handles_each_parcel_once(stops, parcels)
     and is_rideable(stops, distance_table)
     and not nothing_fits(fleet, stops, parcels)
+}
+
+// A load, a wait, or the fare on a vehicle that could do the job doesn't fit in 64 bits.
+spec fn is_too_large(
+  stops: [Stop],
+  parcels: Parcels,
+  surcharge: Surcharge,
+  distance_table: DistanceTable,
+  rates: Rates,
+) -> Bool {
+  load_overflows(stops, parcels) or wait_overflows(stops) or any route: Route {
+    are_legs_of(route.legs, stops, parcels, distance_table)
+      and are_doorsteps_of(route.doorsteps, stops)
+      and fare_overflows(route, surcharge, rates)
+  }
+}
+
+spec fn fare_overflows(route: Route, surcharge: Surcharge, rates: Rates) -> Bool {
+  any vehicle in rates.vehicles {
+    work = ride_cents(vehicle, route.legs) + visits_cents(route, rates.doorstep)
+    carries(vehicle, route.legs) and overflows(work + urgency_cents(work, surcharge))
+  }
+}
+
+spec fn visits_cents(route: Route, rates: DoorstepRates) -> Int {
+  route.doorsteps.sum(doorstep => visit_cents(doorstep, rates))
+}
+
+// No charge is negative, so if one doesn't fit, nor does the fare.
+proof fn overflow_of_any_part(route: Route, surcharge: Surcharge, rates: Rates) {
+  claim every vehicle in rates.vehicles {
+    if carries(vehicle, route.legs)
+        and (overflows(ride_cents(vehicle, route.legs))
+          or any doorstep in route.doorsteps { overflows(visit_cents(doorstep, rates.doorstep)) }) {
+      fare_overflows(route, surcharge, rates)
+    }
+  }
+
+  prove every vehicle in rates.vehicles { ride_cents(vehicle, route.legs) >= 0 }
+  prove every doorstep in route.doorsteps { 0 <= visit_cents(doorstep, rates.doorstep) }
+  prove visits_cents(route, rates.doorstep) >= 0
+  prove every doorstep in route.doorsteps {
+    visit_cents(doorstep, rates.doorstep) <= visits_cents(route, rates.doorstep)
+  }
 }
 
 // This goes by the job as it was entered, and not by the loads that the code worked out.

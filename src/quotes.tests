@@ -71,3 +71,25 @@ test "the rider is paid in full for a free job" {
   expect priced.discount == 20 and priced.price == 0
   expect priced.rider_pay == 14 and priced.cooperative == -14
 }
+
+test "the largest fare that fits is quoted, and a cent more is refused" {
+  job = Job { ..job_with(["cake"]), urgency: "rush" }
+  distance_table = DistanceTable([Way { from: "A", to: "B", km: 5, ferries: 1 }])
+  var rates = usual_rates()
+  rates.urgencies["rush"] = Surcharge { euros: Euros.units(Int.max_value() - 2000) }
+  expect quote(job, distance_table, rates).price.units == Int.max_value()
+
+  rates.urgencies["rush"] = Surcharge { euros: Euros.units(Int.max_value() - 1999) }
+  expect quote(job, distance_table, rates) fails TooLarge {}
+}
+
+test "waits that are too long to add up are refused" {
+  long = Stop { place: "A", wait_minutes: Int.max_value() }
+  expect quoted(Job { stops: [long, long], parcels: Map() }) fails TooLarge {}
+}
+
+test "a volume that's too large to add up is refused" {
+  var job = job_with(["cake", "pie"])
+  job.parcels["pie"] = Load { kg: 1, litres: 9_223_372_036_854_775 }
+  expect quoted(job) fails TooLarge {}
+}

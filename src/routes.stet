@@ -1,9 +1,9 @@
 // Turns a job's stops into the legs and the doorsteps that are charged for.
 import ./distances { DistanceTable, Way }
 import ./jobs { Load, Parcels, Stop }
-import ./loads { is_load_on_leaving, loads_on_leaving }
+import ./loads { is_load_on_leaving, load_overflows, loads_on_leaving }
 import ./trips { ParcelProblem, handles_each_parcel_once }
-import ./units { Count, Name, TooLarge }
+import ./units { Count, Name, TooLarge, overflows }
 
 // A ride between two places. `leaves` is the position in the job of the stop where it begins.
 pub data Leg { leaves: Size, way: Way, load: Load }
@@ -29,6 +29,7 @@ pub fn plan_route(stops: [Stop], parcels: Parcels, distance_table: DistanceTable
   claim if succeeds { is_rideable(stops, distance_table) }
   claim if fails RouteProblem(_) { not is_rideable(stops, distance_table) }
   claim if fails ParcelProblem(_) { not handles_each_parcel_once(stops, parcels) }
+  claim if fails TooLarge(_) { load_overflows(stops, parcels) or wait_overflows(stops) }
   claim if succeeds { handles_each_parcel_once(stops, parcels) }
   claim if succeeds { are_doorsteps_of(result.doorsteps, stops) }
   claim if succeeds { are_legs_of(result.legs, stops, parcels, distance_table) }
@@ -56,6 +57,7 @@ pub fn plan_route(stops: [Stop], parcels: Parcels, distance_table: DistanceTable
 fn doorsteps_of(stops: [Stop]) -> List<Doorstep> {
   require stops.size > 0
 
+  claim if fails { wait_overflows(stops) }
   claim if succeeds { are_doorsteps_of(result, stops) }
 
   var doorsteps = List<Doorstep>()
@@ -70,6 +72,10 @@ fn doorsteps_of(stops: [Stop]) -> List<Doorstep> {
 
     edit visit = doorsteps[doorsteps.size - 1]
     visit.floors = max(visit.floors, stop.floors)
+    prove visit.wait_minutes + stop.wait_minutes
+      == minutes_waited(visit_of(stops, at), stops, at + 1)
+    prove minutes_waited(visit_of(stops, at), stops, at + 1)
+      <= minutes_waited(visit_of(stops, at), stops, stops.size)
     visit.wait_minutes = visit.wait_minutes.checked_add(stop.wait_minutes) else fail TooLarge {}
   }
 
@@ -136,6 +142,12 @@ spec fn is_visit(doorstep: Doorstep, number: Int, stops: [Stop], end: Int) -> Bo
       visit_of(stops, at) == number and stops[at].floors == doorstep.floors
     })
     and doorstep.wait_minutes == minutes_waited(number, stops, end)
+}
+
+pub spec fn wait_overflows(stops: [Stop]) -> Bool {
+  any at in 0..stops.size {
+    overflows(minutes_waited(visit_of(stops, at), stops, stops.size))
+  }
 }
 
 spec fn minutes_waited(number: Int, stops: [Stop], end: Int) -> Int {

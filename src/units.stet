@@ -22,12 +22,14 @@ pub TooLarge is Shown {
 }
 
 pub fn add(a: Euros, b: Euros) -> Euros {
+  claim fails == overflows(a.units + b.units)
   claim if succeeds { result == a + b }
 
   a.checked_add(b) else fail TooLarge {}
 }
 
 pub fn times(rate: Euros, count: Count) -> Euros {
+  claim fails == overflows(rate.units * count)
   claim if succeeds { result.units == rate.units * count }
 
   SignedEuros.units(rate.units.checked_mul(count) else fail TooLarge {})
@@ -35,6 +37,7 @@ pub fn times(rate: Euros, count: Count) -> Euros {
 
 // Rounds to the nearest cent, and half a cent up.
 pub fn for_distance(per_km: Euros, distance: Kilometres) -> Euros {
+  claim fails == overflows((per_km.units * distance.units + 500) / 1000)
   claim if succeeds { result.units == (per_km.units * distance.units + 500) / 1000 }
 
   per_km.mul(distance, :half_up) else fail TooLarge {}
@@ -42,6 +45,7 @@ pub fn for_distance(per_km: Euros, distance: Kilometres) -> Euros {
 
 // Rounds to the nearest cent, and half a cent up.
 pub fn percent_of(amount: Euros, percent: Percent) -> Euros {
+  claim fails == overflows(percent_of_cents(amount.units, percent))
   claim if succeeds { result.units == percent_of_cents(amount.units, percent) }
 
   amount.mul_div(percent.units, 10_000, :half_up) else fail TooLarge {}
@@ -58,3 +62,5 @@ pub fn share_of(amount: Euros, share: Share) -> Euros {
 pub spec fn percent_of_cents(cents: Int, percent: Percent) -> Int {
   (cents * percent.units + 5000) / 10_000
 }
+
+pub spec fn overflows(units: Int) -> Bool { units > Int.max_value() }

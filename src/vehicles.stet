@@ -1,7 +1,7 @@
 // The bikes and trailers, what each charges for a ride, and the choice among them.
 import ./jobs { Load }
 import ./routes { Leg, Route }
-import ./units { Euros, Kilograms, Litres, Name, add, for_distance, times }
+import ./units { Euros, Kilograms, Litres, Name, TooLarge, add, for_distance, overflows, times }
 
 // A bike, or a bike together with a trailer.
 pub data Vehicle {
@@ -27,6 +27,12 @@ pub NothingCarries is Shown {
 // Of vehicles that cost the same, this chooses the one that's listed first.
 pub fn cheapest_ride(fleet: [Vehicle], route: Route) -> Ride {
   claim (fails NothingCarries) == not any vehicle in fleet { carries(vehicle, route.legs) }
+  claim if fails TooLarge(_) {
+    any vehicle in fleet {
+      carries(vehicle, route.legs) and overflows(ride_cents(vehicle, route.legs))
+    }
+  }
+
   claim if succeeds {
     fleet.has(result.vehicle) and carries(result.vehicle, route.legs)
   }
@@ -53,6 +59,7 @@ pub fn cheapest_ride(fleet: [Vehicle], route: Route) -> Ride {
 }
 
 fn price_ride(vehicle: Vehicle, legs: [Leg]) -> Ride {
+  claim fails == overflows(ride_cents(vehicle, legs))
   claim if succeeds {
     result.vehicle == vehicle and is_priced_by_rates(result, legs)
   }
