@@ -60,6 +60,8 @@ pub UnknownUrgency is Shown {
 }
 
 pub fn quote(job: Job, distance_table: DistanceTable, rates: Rates) -> Quote {
+  claim never panics
+  claim terminates
   claim if succeeds { is_sound(job, distance_table, rates) }
   claim if is_sound(job, distance_table, rates) { succeeds or fails TooLarge(_) }
   claim if fails TooLarge(_) {
