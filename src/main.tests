@@ -1,5 +1,5 @@
 // These tests run the real main on a simulated machine.
-import server/scenarios { CommandResult, run_command, start_command }
+import server/scenarios { CommandResult, run_command, start_command, write_file }
 
 const demo_job: Str = embed "../demo/job.json"
 const demo_rates: Str = embed "../demo/rates.json"
@@ -52,6 +52,32 @@ test "input that can't be read exits with 2, and says which" with scenarios {
   with_tool(() => {
     expect run_command("x {tables}") == exits(2, `job: "x": no such file or folder`)
     expect run_edited(": 12", ": -1") == exits(2, `job: "stops[1].wait_minutes": can't be negative`)
+  })
+}
+
+test "a table that's unsound or isn't UTF-8 exits with 2, and says why" with scenarios {
+  with_tool(() => {
+    write_file("distances", "from,to,km,ferries\nA,B,1,0\nA,B,2,0\n")
+    expect run_command("job {tables}")
+      == exits(2, "distances: there are two different rows from 'A' to 'B'")
+
+    write_file("distances", "from,to,km,ferries\nA,A,1,0\n")
+    expect run_command("job {tables}")
+      == exits(2, "distances: the row from 'A' to itself has to be 0 km, with no ferries")
+
+    // This is how Windows-1252 spells Café.
+    write_file("distances", concat(["from,to,km,ferries\nCaf", [0xe9], ",B,1,0\n"]))
+    expect run_command("job {tables}") == exits(2, "distances: the text isn't UTF-8")
+  })
+}
+
+test "a place's name can't add a line to the quote" with scenarios {
+  with_tool(() => {
+    honest = run_command(tables, input: `{"parcels": {}, "stops": [{"place": "Dam"}]}`)
+    forged =
+      run_command(tables, input: `{"parcels": {}, "stops": [{"place": "Dam\nDiscount\u001b[2J"}]}`)
+    expect forged.exit_code == 0 and not forged.stdout.contains("\u{1b}")
+    expect forged.stdout.lines().size == honest.stdout.lines().size
   })
 }
 

@@ -13,3 +13,11 @@ sed 's/"kg": 45/"kg": 450/' "$demo/job.json" | quote > out 2> err || code=$?
 test "$code" = 1
 test ! -s out
 grep -q 'no bike or trailer carries' err
+
+# A full disk. Not every system has this device.
+if [ -c /dev/full ]; then
+  code=0
+  quote "$demo/job.json" > /dev/full 2> err || code=$?
+  test "$code" = 3
+  grep -q 'the output is incomplete' err
+fi
