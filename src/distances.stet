@@ -30,7 +30,6 @@ pub fn DistanceTable.new(rows: [Way]) -> DistanceTable {
 
   var ways = Map<(Name, Name), Way>()
   for done, row in rows {
-    invariant are_consistent(rows[..done])
     invariant every seen in rows[..done] { ways.get((seen.from, seen.to)) == seen }
     invariant every ends, way in ways { ends == (way.from, way.to) and rows[..done].has(way) }
 

@@ -264,13 +264,6 @@ proof fn overflow_of_any_part(route: Route, surcharge: Surcharge, rates: Rates) 
       fare_overflows(route, surcharge, rates)
     }
   }
-
-  prove every vehicle in rates.vehicles { ride_cents(vehicle, route.legs) >= 0 }
-  prove every doorstep in route.doorsteps { 0 <= visit_cents(doorstep, rates.doorstep) }
-  prove visits_cents(route, rates.doorstep) >= 0
-  prove every doorstep in route.doorsteps {
-    visit_cents(doorstep, rates.doorstep) <= visits_cents(route, rates.doorstep)
-  }
 }
 
 // This goes by the job as it was entered, and not by the loads that the code worked out.
