@@ -63,6 +63,7 @@ fn running_loads(all_trips: [Trip], stop_count: Size) -> List<Load> {
       is_total(load, all_trips, trip => trip.on_at <= i < trip.off_at)
     }
 
+    // The new load is the true total, so the sum below only fails if that doesn't fit.
     prove grams_of(all_trips, trip => trip.on_at <= at < trip.off_at)
       == aboard.kg.units - unloaded[at].kg.units + loaded[at].kg.units
     prove millilitres_of(all_trips, trip => trip.on_at <= at < trip.off_at)

@@ -72,6 +72,8 @@ fn doorsteps_of(stops: [Stop]) -> List<Doorstep> {
 
     edit visit = doorsteps[doorsteps.size - 1]
     visit.floors = max(visit.floors, stop.floors)
+
+    // The wait so far is part of the whole visit's, so it only overflows if that does.
     prove visit.wait_minutes + stop.wait_minutes
       == minutes_waited(visit_of(stops, at), stops, at + 1)
     prove minutes_waited(visit_of(stops, at), stops, at + 1)
