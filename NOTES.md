@@ -16,6 +16,7 @@ SPEC.md leaves these open. Each has the answer that the program gives today.
 4. Several parcels at one stop cost one stop fee.
 5. A customer's discount never reduces the rider's pay.
 6. The lines of a quote add up to its price, to the cent, and the price is never below zero.
+7. A job that can be done gets a quote, unless a total doesn't fit in 64 bits.
 
 ## Other rules
 - At a stop, drops and pickups both happen before the next leg is weighed. A parcel that only moves within one place is never on the bike.
@@ -29,3 +30,5 @@ SPEC.md leaves these open. Each has the answer that the program gives today.
 - Names have to match exactly, including their case. No name may be blank, and no two vehicles may share one.
 - A missing distance is refused, and is never worked out from other rows. So are two rows that contradict each other, and a row from a place to itself that isn't zero.
 - Numbers have no upper limit, but a job is refused if a total doesn't fit in 64 bits, including the ride on any vehicle that could carry it.
+- A job with several faults is refused for just one of them.
+- A control character in a name, such as a line break, is printed on the quote as U+FFFD.

@@ -50,19 +50,38 @@ This returns a `Quote`, with the `price`, the `rider_pay` and the itemized `fare
 
 ## What's proved
 
-For every quote that the library returns:
+**Which jobs are quoted.** A job is *sound* if:
 
-- The chosen vehicle carries the weight and volume of the parcels that are aboard on every leg.
-- No other vehicle that could carry them would charge less for those legs. A job is refused as too heavy or bulky only if no vehicle could.
-- Each parcel is picked up once, and dropped off once at a later stop. The check of the parcels accepts exactly those jobs.
-- There is one stop fee for each visit to a place, however many parcels it's for.
-- With any other discount, the job is still quoted, and the rider's pay is the same.
-- The charges, less the discount, add up to the price, and the discount is never more than the charges. The rider's pay and the cooperative's part add up to the price too.
+- it has a stop, and the distance table has a way for each move from one place to another;
+- each parcel is picked up once, and dropped off once at a later stop, and no stop names an unlisted one;
+- some vehicle carries the load on every leg;
+- its urgency, if it has one, is in the rates.
 
-## What's only tested
+Every other job is refused. A sound job gets a quote, unless its numbers are too large. That only happens if a load, a visit's wait, or the fare on a vehicle that could do the job doesn't fit in 64 bits. A job is refused as too heavy or bulky only if no vehicle could carry it. `quote` always ends, and never panics.
 
-- Looking up distances and ferries, and the amounts for stairs, waiting, urgency and discounts.
-- That a sound job gets a quote at all, and that no input causes a panic.
-- Reading the inputs, printing the quote, and the exit codes.
+**The distance table** accepts its rows exactly when none contradicts another, and none puts a place at a distance or a ferry from itself. It then gives the row for the direction that's asked for, or else the row for the way back, or else nothing.
 
-src/model.tests compares whole quotes, and their printed lines, with a separate slow model on random jobs. test/large.sh quotes a job of 200,000 stops. Totals are checked for overflow at run time, and the job is refused if one doesn't fit.
+**For every quote** that the library returns:
+
+- There is a leg for each move, in order. It has the table's kilometres and ferries between its two stops, and the weight and volume of the parcels that are aboard. The peak load is the most weight and the most volume on any leg.
+- The chosen vehicle is in the rates, and carries the load on every leg. No other that could would charge less for those legs, and a tie goes to the one that's listed first.
+- Each leg's distance and ferries are charged at that vehicle's rates.
+- There is one doorstep, with one stop fee, for each visit to a place, however many parcels it's for. It has that visit's place, highest floor and total wait. Each floor is charged, and so is each minute after the free ones.
+- The urgency charge is its percentage of the ride and the doorsteps, plus its amount. The discount is its percentage of the fare, plus its amount, up to the whole fare.
+- The rider's pay is the rider's percentage of the fare before the discount. With any other discount, the job is still quoted, and the pay is the same. With no discount, the price covers the pay.
+- The charges, less the discount, add up to the price, which is never below zero. The rider's pay and the cooperative's part add up to the price too.
+
+All of these amounts are proved to the cent, with half a cent rounded up.
+
+## Where the proofs stop
+
+They begin at the job, the rates and the table's rows as values, and end at the `Quote`. They don't cover running out of memory. These are only tested:
+
+- Reading the JSON and the CSV, and that damaged input doesn't cause a panic there.
+- Printing the quote, and the exit codes.
+- Which reason a refusal gives, apart from "too heavy or bulky" and "too large", and the parcel, places or peak load that it names.
+- Speed. test/large.sh quotes a job of 200,000 stops.
+
+src/model.tests compares each printed line's words and amount, and each refusal, with a separate slow model on random jobs. Those have loads in grams, vehicles that tie or are a gram too small, mishandled parcels and missing rows.
+
+These are checked at run time: that no amount is negative, no share is over 100%, no name is blank and no two vehicles have one name. An input file that breaks one is refused, and a caller's code that builds such a value panics.
