@@ -42,6 +42,9 @@ pub table Handling | words: Str {
 }
 
 pub fn Stop.parcels(self, handling: Handling) -> [Name] {
+  // The claims about parcels use this too, so they wouldn't notice a slip here.
+  claim if handling == :pick_up { result == @pick_up } else { result == @drop_off }
+
   match handling {
     :pick_up => @pick_up
     :drop_off => @drop_off
