@@ -84,4 +84,4 @@ They begin at the job, the rates and the table's rows as values, and end at the 
 
 src/model.tests compares each printed line's words and amount, and each refusal, with a separate slow model on random jobs. Those have loads in grams, vehicles that tie or are a gram too small, mishandled parcels and missing rows.
 
-These are checked at run time: that no amount is negative, no share is over 100%, no name is blank and no two vehicles have one name. An input file that breaks one is refused, and a caller's code that builds such a value panics.
+These are checked at run time: that no amount in the inputs is negative, no share is over 100%, no name is blank and no two vehicles have one name. An input file that breaks one is refused, and a caller's code that builds such a value panics.
