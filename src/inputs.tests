@@ -45,3 +45,15 @@ test "a negative distance or a missing column is refused" {
   expect read_distances("from,to,km,ferries\nA,B,-1,0\n") fails csv.RecordError(_)
   expect read_distances("from,to,km,ferry\nA,B,1,1\n") fails csv.RecordError(_)
 }
+
+test "blank lines and other columns don't hide the separator" {
+  text = each(
+    "\nfrom;to;km;ferries\nA;B;1,25;1\n",
+    "\u{feff}\r\nfrom;to;km;ferries\r\nA;B;1,25;1\r\n",
+    "\"checked\nby\";from;to;km;ferries\nAnouk;A;B;1,25;1\n",
+    "from,to,km,ferries,bridges; tunnels\nA,B,1.25,1,\n",
+    "from;to;km;ferries;bridges, tunnels\nA;B;1,25;1;\n",
+    "from;to;km;ferries;open on mon, tue, wed, thu, fri, sat\nA;B;1,25;1;\n",
+  )
+  expect read_distances(text).way("A", "B") == Way { from: "A", to: "B", km: 1.25, ferries: 1 }
+}
