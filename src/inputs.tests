@@ -57,3 +57,37 @@ test "blank lines and other columns don't hide the separator" {
   )
   expect read_distances(text).way("A", "B") == Way { from: "A", to: "B", km: 1.25, ferries: 1 }
 }
+
+// Text that's drawn from these often has the characters that a CSV reader may treat specially.
+table Mark  | text: Str {
+  letter    | "x"
+  digit     | "1"
+  comma     | ","
+  semicolon | ";"
+  quote     | "\""
+  space     | " "
+  tab       | "\t"
+  no_break  | "\u{a0}"
+  line_feed | "\n"
+}
+
+fn spelled(marks: [Mark]) -> Text { marks.map(mark => mark.text).join("") }
+
+fn as_csv(rows: [List<Text>], separator: csv.Separator) -> Text {
+  var writer = csv.Writer.for_programs(separator)
+  for row in rows { writer.write_row(row) }
+  writer.take_text()
+}
+
+test "a table is read back, whatever other column it has" (heading: List<Mark>, note: List<Mark>) {
+  is_dutch = each(false, true)
+  column = each(0, 2, 4)
+  start = each("", "\n", "\u{feff}\r\n")
+  var header: List<Text> = ["from", "to", "km", "ferries"]
+  var row: List<Text> = ["A", "B", if is_dutch { "1,25" } else { "1.25" }, "1"]
+  header.insert(column, spelled(heading))
+  row.insert(column, spelled(note))
+
+  text = start + as_csv([header, row], if is_dutch { ';' } else { ',' })
+  expect read_distances(text).way("A", "B") == Way { from: "A", to: "B", km: 1.25, ferries: 1 }
+}
