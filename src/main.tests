@@ -31,6 +31,13 @@ test "the demo is quoted, from a file or from standard input" with scenarios {
   })
 }
 
+test "a stray space after a place, in both files, doesn't change the quote" with scenarios {
+  with_tool(() => {
+    write_file("distances", demo_distances.replace("Singel 600", "Singel 600 "))
+    expect run_edited("Singel 600", "Singel 600 ") == CommandResult { stdout: demo_quote }
+  })
+}
+
 test "a job that can't be done exits with 1, and says why" with scenarios {
   with_tool(() => {
     expect run_edited("45", "450")
