@@ -91,3 +91,14 @@ test "a table is read back, whatever other column it has" (heading: List<Mark>, 
   text = start + as_csv([header, row], if is_dutch { ';' } else { ',' })
   expect read_distances(text).way("A", "B") == Way { from: "A", to: "B", km: 1.25, ferries: 1 }
 }
+
+test "a place that's spelled the same in both files has its row" (
+  start: List<Mark>,
+  end: List<Mark>,
+) {
+  place = "{spelled(start)}Dam{spelled(end)}"
+  rows: List<List<Text>> = [["from", "to", "km", "ferries"], ["A", place, "1", "0"]]
+  distance_table = read_distances(as_csv(rows, each(',', ';')))
+  entered = read_job(json.encode(Job { parcels: Map(), stops: [jobs.Stop { place }] }))
+  expect distance_table.way("A", entered.stops[0].place)?.km == 1
+}
