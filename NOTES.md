@@ -27,7 +27,7 @@ SPEC.md leaves these open. Each has the answer that the program gives today.
 - A stop with no parcels, and a leg with no load, are charged like any other. A job with no stops is refused.
 - Each leg's distance charge, the urgency, the discount and the rider's pay are each rounded to the nearest cent, and half a cent goes up.
 - A discount that's worth more than the fare makes the job free, and the rest isn't paid out.
-- Names have to match exactly, including their case. No name may be blank, and no two vehicles may share one.
+- Names have to match exactly, including their case, but spaces and tabs around a place are dropped as a job or a table is read. No name may be blank, and no two vehicles may share one.
 - A missing distance is refused, and is never worked out from other rows. So are two rows that contradict each other, and a row from a place to itself that isn't zero.
 - Numbers have no upper limit, but a job is refused if a total doesn't fit in 64 bits, including the ride on any vehicle that could carry it.
 - A job with several faults is refused for just one of them.

@@ -7,7 +7,15 @@ import ./distances { DistanceTable, Way }
 import ./jobs { Job }
 import ./quotes { Rates }
 
-pub fn read_job(text: Str) -> Job { json.decode_strict<Job>(text) }
+const padding = ascii_set(" \t")
+
+pub fn read_job(text: Str) -> Job {
+  var job = json.decode_strict<Job>(text)
+
+  // The distance table's cells are trimmed, so a place that kept its padding could have no row.
+  for edit stop in job.stops { stop.place = stop.place.trim_chars(padding) }
+  job
+}
 
 pub fn read_rates(text: Str) -> Rates { json.decode_strict<Rates>(text) }
 
