@@ -68,6 +68,15 @@ test "a tie goes to the vehicle that's listed first" {
   expect ride_for(legs, [bakfiets, trailer]).vehicle == bakfiets
 }
 
+test "a vehicle whose price doesn't fit in 64 bits loses to one whose price does" {
+  priceless = Vehicle { ..bakfiets, per_km: Euros.units(Int.max_value()) }
+  legs = [leg_with(1, 1, km: 2)]
+  expect ride_for(legs, [priceless, bike]).vehicle == bike
+  expect ride_for(legs, [bike, priceless]).vehicle == bike
+  expect ride_for([leg_with(50, 1, km: 2)], [bike, priceless]) fails TooLarge {}
+  expect ride_for([leg_with(500, 1, km: 2)], [bike, priceless]) fails NothingCarries { .. }
+}
+
 test "each leg is rounded by itself" {
   ride = ride_for([leg_with(1, 1, km: 1.005), leg_with(0, 0, km: 2.005, ferries: 2)])
   expect ride.legs.map(charge => "{charge.distance} {charge.ferries}") == ["1.01 0.00", "2.01 2.00"]
