@@ -229,7 +229,7 @@ spec fn can_be_done(
     and not nothing_fits(fleet, stops, parcels)
 }
 
-// A load, a wait, or the fare on a vehicle that could do the job doesn't fit in 64 bits.
+// A load or a wait doesn't fit in 64 bits, or the fare doesn't, whichever vehicle does the job.
 spec fn is_too_large(
   stops: [Stop],
   parcels: Parcels,
@@ -245,10 +245,11 @@ spec fn is_too_large(
 }
 
 spec fn fare_overflows(route: Route, surcharge: Surcharge, rates: Rates) -> Bool {
-  any vehicle in rates.vehicles {
-    work = ride_cents(vehicle, route.legs) + visits_cents(route, rates.doorstep)
-    carries(vehicle, route.legs) and overflows(work + urgency_cents(work, surcharge))
-  }
+  (any vehicle in rates.vehicles { carries(vehicle, route.legs) })
+    and every vehicle in rates.vehicles {
+      work = ride_cents(vehicle, route.legs) + visits_cents(route, rates.doorstep)
+      if carries(vehicle, route.legs) { overflows(work + urgency_cents(work, surcharge)) }
+    }
 }
 
 spec fn visits_cents(route: Route, rates: DoorstepRates) -> Int {

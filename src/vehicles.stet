@@ -28,8 +28,8 @@ pub NothingCarries is Shown {
 pub fn cheapest_ride(fleet: [Vehicle], route: Route) -> Ride {
   claim (fails NothingCarries) == not any vehicle in fleet { carries(vehicle, route.legs) }
   claim if fails TooLarge(_) {
-    any vehicle in fleet {
-      carries(vehicle, route.legs) and overflows(ride_cents(vehicle, route.legs))
+    every vehicle in fleet {
+      if carries(vehicle, route.legs) { overflows(ride_cents(vehicle, route.legs)) }
     }
   }
 
