@@ -57,7 +57,7 @@ This returns a `Quote`, with the `price`, the `rider_pay` and the itemized `fare
 - some vehicle carries the load on every leg;
 - its urgency, if it has one, is in the rates.
 
-Every other job is refused. A sound job gets a quote, unless its numbers are too large. That only happens if a load, a visit's wait, or the fare on a vehicle that could do the job doesn't fit in 64 bits. A job is refused as too heavy or bulky only if no vehicle could carry it. `quote` always ends, and never panics.
+Every other job is refused. A sound job gets a quote, unless its numbers are too large. That only happens if a load, a visit's wait, or the fare on even the cheapest vehicle that could do the job doesn't fit in 64 bits. A job is refused as too heavy or bulky only if no vehicle could carry it. `quote` always ends, and never panics.
 
 **The distance table** accepts its rows exactly when none contradicts another, and none puts a place at a distance or a ferry from itself. It then gives the row for the direction that's asked for, or else the row for the way back, or else nothing.
 

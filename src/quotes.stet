@@ -247,9 +247,13 @@ spec fn is_too_large(
 spec fn fare_overflows(route: Route, surcharge: Surcharge, rates: Rates) -> Bool {
   (any vehicle in rates.vehicles { carries(vehicle, route.legs) })
     and every vehicle in rates.vehicles {
-      work = ride_cents(vehicle, route.legs) + visits_cents(route, rates.doorstep)
-      if carries(vehicle, route.legs) { overflows(work + urgency_cents(work, surcharge)) }
+      if carries(vehicle, route.legs) { overflows(fare_cents(vehicle, route, surcharge, rates)) }
     }
+}
+
+spec fn fare_cents(vehicle: Vehicle, route: Route, surcharge: Surcharge, rates: Rates) -> Int {
+  work = ride_cents(vehicle, route.legs) + visits_cents(route, rates.doorstep)
+  work + urgency_cents(work, surcharge)
 }
 
 spec fn visits_cents(route: Route, rates: DoorstepRates) -> Int {
@@ -259,10 +263,9 @@ spec fn visits_cents(route: Route, rates: DoorstepRates) -> Int {
 // No charge is negative, so if one doesn't fit, nor does the fare.
 proof fn overflow_of_any_part(route: Route, surcharge: Surcharge, rates: Rates) {
   claim every vehicle in rates.vehicles {
-    if carries(vehicle, route.legs)
-        and (overflows(ride_cents(vehicle, route.legs))
-          or any doorstep in route.doorsteps { overflows(visit_cents(doorstep, rates.doorstep)) }) {
-      fare_overflows(route, surcharge, rates)
+    if overflows(ride_cents(vehicle, route.legs))
+        or any doorstep in route.doorsteps { overflows(visit_cents(doorstep, rates.doorstep)) } {
+      overflows(fare_cents(vehicle, route, surcharge, rates))
     }
   }
 }
@@ -323,8 +326,8 @@ spec fn urgency_cents(work_cents: Int, surcharge: Surcharge) -> Int {
   percent_of_cents(work_cents, surcharge.percent) + surcharge.euros.units
 }
 
-spec fn discount_cents(fare_cents: Int, discount: Discount) -> Int {
-  min(percent_of_cents(fare_cents, discount.percent) + discount.euros.units, fare_cents)
+spec fn discount_cents(total_cents: Int, discount: Discount) -> Int {
+  min(percent_of_cents(total_cents, discount.percent) + discount.euros.units, total_cents)
 }
 
 spec fn adds_up(fare: Fare) -> Bool {

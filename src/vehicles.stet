@@ -47,15 +47,24 @@ pub fn cheapest_ride(fleet: [Vehicle], route: Route) -> Ride {
   claim if succeeds { is_first_at_its_price(result, fleet, route.legs) }
 
   peak = route.peak_load()
-  var cheapest: Ride? = none
+  var cheapest: Ride? = none, is_carried = false
   for vehicle in fleet {
+    // Without this, the proof takes several times as long.
+    invariant if cheapest is some(best) {
+      fleet.has(best.vehicle) and carries(best.vehicle, route.legs)
+    }
+
     if peak.kg > vehicle.max_kg or peak.litres > vehicle.max_litres { continue }
-    ride = price_ride(vehicle, route.legs)
+    is_carried = true
+
+    // A ride that's too large to price costs more than any that isn't.
+    ride = price_ride(vehicle, route.legs) catch TooLarge(_) { continue }
     if cheapest is some(best) and best.total <= ride.total { continue }
     cheapest = ride
   }
 
-  cheapest else fail NothingCarries { peak }
+  if not is_carried { fail NothingCarries { peak } }
+  cheapest else fail TooLarge {}
 }
 
 fn price_ride(vehicle: Vehicle, legs: [Leg]) -> Ride {
