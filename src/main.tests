@@ -88,6 +88,18 @@ test "a place's name can't add a line to the quote" with scenarios {
   })
 }
 
+test "one long name doesn't make the quote many times larger than the job" with scenarios {
+  with_tool(() => {
+    long = "x".repeat(2000)
+    write_file("distances", "from,to,km,ferries\n{long},A,1,0\nA,B,1,0\n")
+    shuttles = `, {"place": "A"}, {"place": "B"}`.repeat(20)
+    job = `{"parcels": {}, "stops": [{"place": "` + long + `"}` + shuttles + "]}"
+    quoted = run_command(tables, input: job)
+    expect quoted.exit_code == 0 and quoted.stdout.contains(long)
+    expect quoted.stdout.size < 3 * job.size
+  })
+}
+
 test "a name can't send control characters to the terminal" with scenarios {
   with_tool(() => {
     refusal = run_edited("express", `\u001b[2J`)
