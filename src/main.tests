@@ -115,6 +115,23 @@ test "a reader that goes away ends the tool with 141" with scenarios {
   })
 }
 
+test "a name of any length keeps the quote's words, and its other lines short" (length: u8) {
+  name = each("Singel 600", "NDSM-plein 28", "bakfiets")
+  longer = name + "x".repeat(length)
+  printed = reports.as_text(
+    quotes.quote(
+      inputs.read_job(demo_job.replace(name, longer)),
+      inputs.read_distances(demo_distances.replace(name, longer)),
+      inputs.read_rates(demo_rates.replace(name, longer)),
+    )
+  )
+
+  expected = demo_quote.replace(name, longer)
+  expect printed.lines().map(line => line.words().list())
+    == expected.lines().map(line => line.words().list())
+  expect printed.lines().all(line => line.size <= 100 or line.contains(longer))
+}
+
 // Changes one byte of a valid input, or cuts the input off there.
 test "damaged input never panics" (which: u8, position: u16, new_byte: u8?) {
   var texts: List<Text> = [demo_job, demo_distances, demo_rates]
