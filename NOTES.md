@@ -32,3 +32,4 @@ SPEC.md leaves these open. Each has the answer that the program gives today.
 - Numbers have no upper limit, but a job is refused if a total doesn't fit in 64 bits. A vehicle whose ride doesn't fit just loses to a cheaper one.
 - A job with several faults is refused for just one of them.
 - A control character in a name, such as a line break, is printed on the quote as U+FFFD.
+- A line of the quote whose words are over 80 bytes is printed in full, and its amount isn't lined up with the others.

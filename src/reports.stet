@@ -5,6 +5,9 @@ import ./quotes { Quote }
 import ./units { SignedEuros }
 import ./vehicles { LegCharge }
 
+// A label that's longer than this fills a terminal's line by itself.
+const max_aligned_bytes = 80
+
 type Row = List<Text>
 
 // Lists the charges in the order that the rider meets them, and then the totals.
@@ -25,8 +28,23 @@ pub fn as_text(quote: Quote) -> Text {
   rows.push(row("Customer's price (EUR)", quote.price))
   rows.push(row("Rider's pay", quote.rider_pay))
   rows.push(row("Left for the cooperative", quote.cooperative))
-  unicode.format_table(rows, [:left, :right])
+  lay_out(rows)
 }
+
+// A row with a long label is laid out by itself, or every other row would be padded to match it.
+fn lay_out(rows: [Row]) -> Text {
+  short_rows = rows.map(cells => if is_long(cells) { Row() } else { cells })
+  var text = ""
+  for at, line in in_columns(short_rows).lines() {
+    text.add(if is_long(rows[at]) { in_columns([rows[at]]) } else { "{line}\n" })
+  }
+
+  text
+}
+
+fn is_long(cells: Row) -> Bool { cells.any(cell => cell.size > max_aligned_bytes) }
+
+fn in_columns(rows: [Row]) -> Text { unicode.format_table(rows, [:left, :right]) }
 
 fn leg_rows(charge: LegCharge) -> List<Row> {
   way = charge.leg.way
