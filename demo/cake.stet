@@ -1,7 +1,5 @@
 // Calls the library for a job that's built in code.
-import /src/inputs
-import /src/jobs { Job, Load, Stop }
-import /src/quotes
+import bike_pricing { Job, Load, Stop, read_distances, read_rates }
 
 const rates: Str = embed "rates.json"
 const distances: Str = embed "distances.csv"
@@ -17,6 +15,6 @@ fn main() {
 
   job.parcels["cake"] = Load { kg: 3.5, litres: 30 }
 
-  quote = quotes.quote(job, inputs.read_distances(distances), inputs.read_rates(rates))
+  quote = bike_pricing.quote(job, read_distances(distances), read_rates(rates))
   Console.print("{quote.fare.ride.vehicle.name}: price {quote.price}, pay {quote.rider_pay}")
 }

@@ -20,7 +20,7 @@ pub TableProblem is Shown {
   }
 }
 
-pub fn DistanceTable.new(rows: [Way]) -> DistanceTable {
+pub fn DistanceTable.new(rows: [Way]) -> DistanceTable fails TableProblem {
   claim succeeds == are_consistent(rows)
   claim if succeeds {
     every from: Name {

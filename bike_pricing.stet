@@ -1,0 +1,85 @@
+// Prices a courier job with several pickups and drops, for the customer and for the rider.
+//
+// This is all that other projects can use. The code and its claims are in src/.
+pub module
+
+import csv
+import json
+import ./src/distances
+import ./src/doorsteps
+import ./src/inputs
+import ./src/jobs
+import ./src/quotes
+import ./src/reports
+import ./src/routes
+import ./src/trips
+import ./src/units
+import ./src/vehicles
+
+// Chooses the cheapest vehicle that carries the job and prices it, or fails with why it's refused.
+pub fn quote(job: Job, distance_table: DistanceTable, rates: Rates) -> Quote
+    fails ParcelProblem | RouteProblem | NothingCarries | UnknownUrgency | TooLarge {
+  claim same as quotes.quote
+
+  quotes.quote(job, distance_table, rates)
+}
+
+// Reads a job from JSON.
+pub fn read_job(text: Str) -> Job fails json.Error { inputs.read_job(text) }
+
+// Reads the rates from JSON.
+pub fn read_rates(text: Str) -> Rates fails json.Error { inputs.read_rates(text) }
+
+// Reads CSV with the columns from, to, km and ferries.
+pub fn read_distances(text: Str) -> DistanceTable
+    fails csv.ParseError | csv.RecordError | TableProblem {
+  inputs.read_distances(text)
+}
+
+// Itemizes a quote that `quote` returned.
+pub fn as_text(priced: Quote) -> Text { reports.as_text(priced) }
+
+// The job.
+pub type Job = jobs.Job
+pub type Stop = jobs.Stop
+pub type Parcels = jobs.Parcels
+pub type Load = jobs.Load
+pub type Discount = jobs.Discount
+
+// The distances and the rates.
+pub type DistanceTable = distances.DistanceTable
+pub type Way = distances.Way
+pub type Rates = quotes.Rates
+pub type Fleet = quotes.Fleet
+pub type Vehicle = vehicles.Vehicle
+pub type DoorstepRates = doorsteps.DoorstepRates
+pub type Surcharge = quotes.Surcharge
+
+// The quote.
+pub type Quote = quotes.Quote
+pub type Fare = quotes.Fare
+pub type Ride = vehicles.Ride
+pub type LegCharge = vehicles.LegCharge
+pub type Leg = routes.Leg
+pub type DoorstepCharge = doorsteps.DoorstepCharge
+pub type Doorstep = routes.Doorstep
+
+// The reasons for a refusal.
+pub type ParcelProblem = trips.ParcelProblem
+pub type Handling = jobs.Handling
+pub type RouteProblem = routes.RouteProblem
+pub type NothingCarries = vehicles.NothingCarries
+pub type UnknownUrgency = quotes.UnknownUrgency
+pub type TooLarge = units.TooLarge
+pub type TableProblem = distances.TableProblem
+
+// The units.
+pub type Euros = units.Euros
+pub type SignedEuros = units.SignedEuros
+pub type Kilograms = units.Kilograms
+pub type Litres = units.Litres
+pub type Kilometres = units.Kilometres
+pub type Percent = units.Percent
+pub type Share = units.Share
+pub type Count = units.Count
+pub type Name = units.Name
