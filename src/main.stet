@@ -1,10 +1,8 @@
 // The command that drives the library. It's the only module that reads files or prints.
+import bike_pricing
 import cli
 import io
 import system
-import ./inputs
-import ./quotes
-import ./reports
 
 // Prices a cargo bike job, for the customer and for the rider.
 data Options {
@@ -28,11 +26,11 @@ fn read_input<T: Owned, E: Shown>(what: Str, file: cli.File?, parse: fn(Str) -> 
 }
 
 fn run(options: Options) {
-  rates = read_input("rates", options.rates, inputs.read_rates)
-  distance_table = read_input("distances", options.distances, inputs.read_distances)
-  job = read_input("job", options.job, inputs.read_job)
-  quote = quotes.quote(job, distance_table, rates) catch e { fail Failure.refused("{e}") }
-  output = reports.as_text(quote)
+  rates = read_input("rates", options.rates, bike_pricing.read_rates)
+  distance_table = read_input("distances", options.distances, bike_pricing.read_distances)
+  job = read_input("job", options.job, bike_pricing.read_job)
+  quote = bike_pricing.quote(job, distance_table, rates) catch e { fail Failure.refused("{e}") }
+  output = bike_pricing.as_text(quote)
   io.with_stdout(print => print(output)) catch e {
     fail Failure.output_lost("the output is incomplete: {e}")
   }

@@ -118,11 +118,11 @@ test "a reader that goes away ends the tool with 141" with scenarios {
 test "a name of any length keeps the quote's words, and its other lines short" (length: u8) {
   name = each("Singel 600", "NDSM-plein 28", "bakfiets")
   longer = name + "x".repeat(length)
-  printed = reports.as_text(
-    quotes.quote(
-      inputs.read_job(demo_job.replace(name, longer)),
-      inputs.read_distances(demo_distances.replace(name, longer)),
-      inputs.read_rates(demo_rates.replace(name, longer)),
+  printed = bike_pricing.as_text(
+    bike_pricing.quote(
+      bike_pricing.read_job(demo_job.replace(name, longer)),
+      bike_pricing.read_distances(demo_distances.replace(name, longer)),
+      bike_pricing.read_rates(demo_rates.replace(name, longer)),
     )
   )
 
@@ -140,13 +140,13 @@ test "damaged input never panics" (which: u8, position: u16, new_byte: u8?) {
   if new_byte is some(byte) { damaged[at] = byte } else { damaged.truncate(at) }
   texts[which % 3] = damaged.utf8_lossy()
 
-  quote = quotes.quote(
-    inputs.read_job(texts[0]),
-    inputs.read_distances(texts[1]),
-    inputs.read_rates(texts[2]),
+  quote = bike_pricing.quote(
+    bike_pricing.read_job(texts[0]),
+    bike_pricing.read_distances(texts[1]),
+    bike_pricing.read_rates(texts[2]),
   ) catch _ {
     return
   }
 
-  expect reports.as_text(quote).contains("{quote.price}")
+  expect bike_pricing.as_text(quote).contains("{quote.price}")
 }
