@@ -41,9 +41,13 @@ Start from the files in demo/, whose prices are made up. Euros and percentages h
 
 ## The library
 
-    quote = quotes.quote(job, distance_table, rates)
+Add it to a Stet project with `stet add DIR coop/bike_pricing`, where DIR is this folder. Then:
 
-This returns a `Quote`, with the `price`, the `rider_pay` and the itemized `fare`, or fails with the reason that the job is refused. It touches no files. Build its arguments in code, or read them with src/inputs.stet, and print its result with src/reports.stet. [demo/cake.stet](demo/cake.stet) is a whole program:
+    import coop/bike_pricing
+
+    quote = bike_pricing.quote(job, distance_table, rates)
+
+This returns a `Quote`, with the `price`, the `rider_pay` and the itemized `fare`, or fails with the reason that the job is refused. It touches no files. Build its arguments in code, or read them with `read_job`, `read_distances` and `read_rates`, and print its result with `as_text`. [bike_pricing.stet](bike_pricing.stet) lists all that a caller can use, and [demo/cake.stet](demo/cake.stet) is a whole program:
 
     stet build demo/cake.stet -o tmp/cake
     tmp/cake    # city bike: price 13.02, pay 9.11
@@ -53,7 +57,7 @@ This returns a `Quote`, with the `price`, the `rider_pay` and the itemized `fare
 **Which jobs are quoted.** A job is *sound* if:
 
 - it has a stop, and the distance table has a way for each move from one place to another;
-- each parcel is picked up once, and dropped off once at a later stop, and no stop names an unlisted one;
+- each parcel is picked up once, and dropped off once at a later entry in `stops`, which may be at the same place, and no stop names an unlisted one;
 - some vehicle carries the load on every leg;
 - its urgency, if it has one, is in the rates.
 
@@ -77,11 +81,11 @@ All of these amounts are proved to the cent, with half a cent rounded up.
 
 They begin at the job, the rates and the table's rows as values, and end at the `Quote`. They don't cover running out of memory. These are only tested:
 
-- Reading the JSON and the CSV, and that damaged input doesn't cause a panic there.
+- Reading the JSON and the CSV, that a place is read the same from both, and that damaged input doesn't cause a panic there.
 - Printing the quote, and the exit codes.
 - Which reason a refusal gives, apart from "too heavy or bulky" and "too large", and the parcel, places or peak load that it names.
 - Speed. test/large.sh quotes a job of 200,000 stops.
 
 src/model.tests compares each printed line's words and amount, and each refusal, with a separate slow model on random jobs. Those have loads in grams, vehicles that tie or are a gram too small, mishandled parcels and missing rows.
 
-These are checked at run time: that no amount in the inputs is negative, no share is over 100%, no name is blank and no two vehicles have one name. An input file that breaks one is refused, and a caller's code that builds such a value panics.
+These are checked at run time: that no amount in the inputs is negative, no share is over 100%, no name is blank and no two vehicles have one name. An input file that breaks one is refused, and a caller's code that builds such a value panics. Nothing checks a `Quote` that a caller builds or edits, and `as_text` panics on one that lacks a leg between two doorsteps.
