@@ -1,5 +1,8 @@
 // These tests run the real main on a simulated machine.
+import json
 import server/scenarios { CommandResult, run_command, start_command, write_file }
+import ./jobs { Job, Load, Stop }
+import ./units { Name }
 
 const demo_job: Str = embed "../demo/job.json"
 const demo_rates: Str = embed "../demo/rates.json"
@@ -52,6 +55,87 @@ test "a job that can't be done exits with 1, and says why" with scenarios {
     expect run_edited("express", "now") == exits(1, "the rates have no urgency named 'now'")
     expect run_edited(": 12", ": {Int.max_value()}")
       == exits(1, "the job's numbers are too large to work with")
+  })
+}
+
+const wester = "Westerstraat 40"
+const singel = "Singel 600"
+const cheese: (Name, Load) = ("cheese", Load { kg: 45, litres: 60 })
+const letter: (Name, Load) = ("letter", Load { kg: 1, litres: 1 })
+
+fn run_job(parcels: [(Name, Load)], stops: [Stop]) -> CommandResult {
+  run_command(tables, input: json.encode(Job { parcels: Map.of_pairs(parcels), stops }))
+}
+
+fn take_cheese_to(place: Name) -> CommandResult {
+  run_job(
+    [cheese],
+    [Stop { place: wester, pick_up: ["cheese"] }, Stop { place, drop_off: ["cheese"] }],
+  )
+}
+
+fn has_line(quoted: CommandResult, start: Str, amount: Str) -> Bool {
+  quoted.stdout.lines().any(line => line.starts_with(start) and line.ends_with(" {amount}"))
+}
+
+fn expect_quote(quoted: CommandResult, vehicle: Str, price: Str, pay: Str) {
+  expect quoted.stderr == "" and quoted.exit_code == 0
+  expect quoted.stdout.starts_with("{vehicle}, ")
+  expect has_line(quoted, "Customer's price", price) and has_line(quoted, "Rider's pay", pay)
+}
+
+test "a parcel that's dropped off in the next entry at its place is refused" with scenarios {
+  with_tool(() => {
+    expect take_cheese_to(wester)
+      == exits(1, "parcel 'cheese' is dropped off without leaving 'Westerstraat 40'")
+  })
+}
+
+test "stairs, a stray space and another parcel's ride don't hide one that stays" with scenarios {
+  with_tool(() => {
+    refusal = run_job(
+      [("safe", Load { kg: 1000, litres: 400 }), letter],
+      [
+        Stop { place: wester, pick_up: ["safe", "letter"] },
+        Stop { place: wester },
+        Stop { place: "{wester} ", drop_off: ["safe"], floors: 2 },
+        Stop { place: singel, drop_off: ["letter"] },
+      ],
+    )
+
+    expect refusal == exits(1, "parcel 'safe' is dropped off without leaving 'Westerstraat 40'")
+  })
+}
+
+test "a parcel that rides somewhere else and comes back is quoted" with scenarios {
+  with_tool(() => {
+    quoted = run_job(
+      [cheese],
+      [
+        Stop { place: wester, pick_up: ["cheese"] },
+        Stop { place: singel },
+        Stop { place: wester, drop_off: ["cheese"] },
+      ],
+    )
+
+    expect_quote(quoted, "bakfiets", price: "21.22", pay: "14.85")
+  })
+}
+
+test "parcels that only meet at a stop aren't weighed together" with scenarios {
+  with_tool(() => {
+    quoted = run_job(
+      [("a", Load { kg: 10, litres: 40 }), ("b", Load { kg: 12, litres: 50 })],
+      [
+        Stop { place: wester, pick_up: ["a"] },
+        Stop { place: singel, pick_up: ["b"] },
+        Stop { place: singel, drop_off: ["a"] },
+        Stop { place: "Albert Cuypstraat 12", drop_off: ["b"] },
+      ],
+    )
+
+    expect_quote(quoted, "city bike", price: "15.94", pay: "11.16")
+    expect has_line(quoted, "city bike, for a peak load of 12 kg, 50 L", "4.00")
   })
 }
 
