@@ -109,7 +109,7 @@ pub spec fn millilitres_on_leaving(stops: [Stop], parcels: Parcels, at: Int) -> 
   parcels.entry_list().sum(p => if is_aboard(stops, p.key, at) { p.value.litres.units } else { 0 })
 }
 
-spec fn is_aboard(stops: [Stop], parcel: Name, at: Int) -> Bool {
+pub spec fn is_aboard(stops: [Stop], parcel: Name, at: Int) -> Bool {
   (any i, stop in stops { i <= at and stop.pick_up.has(parcel) })
     and not any i, stop in stops { i <= at and stop.drop_off.has(parcel) }
 }

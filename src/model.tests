@@ -22,6 +22,17 @@ fn up_to(limit: Size, edit rng: random.Rng) -> Size {
 
 fn cents_up_to(limit: Size, edit rng: random.Rng) -> Euros { Euros.units(up_to(limit, edit rng)) }
 
+fn add_parcel(edit job: Job, on_at: Int, off_at: Int, edit rng: random.Rng) {
+  name = "parcel {job.parcels.size}"
+  job.parcels[name] = Load {
+    kg: Kilograms.units(up_to(5000, edit rng)),
+    litres: Litres.units(up_to(5000, edit rng)),
+  }
+
+  job.stops[on_at].pick_up.push(name)
+  job.stops[off_at].drop_off.push(name)
+}
+
 fn draw_job(edit rng: random.Rng) -> Job {
   var job = Job { stops: [], parcels: Map() }
   for _ in 0..1 + rng.below(7) {
@@ -32,17 +43,17 @@ fn draw_job(edit rng: random.Rng) -> Job {
     })
   }
 
-  parcel_count = if job.stops.size > 1 { rng.below(7) } else { 0 }
-  for number in 0..parcel_count {
-    name = "parcel {number}"
-    job.parcels[name] = Load {
-      kg: Kilograms.units(up_to(5000, edit rng)),
-      litres: Litres.units(up_to(5000, edit rng)),
-    }
+  // Each parcel comes on before some arrival at a new place, and comes off then or later.
+  var arrivals = List<Int>()
+  for at in 1..job.stops.size {
+    if job.stops[at - 1].place != job.stops[at].place { arrivals.push(at) }
+  }
 
-    off_at = 1 + rng.below(job.stops.size - 1)
-    job.stops[rng.below(off_at)].pick_up.push(name)
-    job.stops[off_at].drop_off.push(name)
+  for _ in 0..rng.below(7) {
+    arrival = rng.choice(arrivals) else break
+    on_at = rng.below(arrival)
+    off_at = arrival + rng.below(job.stops.size - arrival)
+    add_parcel(edit job, on_at, off_at, edit rng)
   }
 
   if rng.below(2) == 0 { job.urgency = urgencies[rng.below(2)] }
@@ -269,8 +280,13 @@ fn parcel_faults(name: Name, job: Job) -> List<Text> {
     }
   }
 
-  if pickups.size == 1 and drops.size == 1 and drops[0] <= pickups[0] {
-    faults.push("parcel '{name}' has to be picked up at an earlier stop than its drop")
+  if pickups.size == 1 and drops.size == 1 {
+    place = job.stops[pickups[0]].place
+    if drops[0] <= pickups[0] {
+      faults.push("parcel '{name}' has to be picked up at an earlier stop than its drop")
+    } else if job.stops[pickups[0]..drops[0] + 1].all(stop => stop.place == place) {
+      faults.push("parcel '{name}' is dropped off without leaving '{place}'")
+    }
   }
 
   faults
@@ -350,6 +366,8 @@ type Slip =
   | lost_pickup
   | lost_drop
   | unlisted_parcel
+  | parcel_between_any_entries
+  | copied_place
   | swapped_stops
   | merged_stops
   | no_stops
@@ -367,6 +385,11 @@ fn make_slip(slip: Slip, edit job: Job, edit ways: List<Way>, edit rng: random.R
     :lost_pickup => _ = job.stops[at].pick_up.pop()
     :lost_drop => _ = job.stops[at].drop_off.pop()
     :unlisted_parcel => _ = job.parcels.swap_remove(parcel)
+    :parcel_between_any_entries => if at > 0 {
+      on_at = rng.below(at)
+      add_parcel(edit job, on_at, at, edit rng)
+    }
+    :copied_place => if at > 0 { job.stops[at].place = job.stops[at - 1].place }
     :swapped_stops => job.stops.swap(at, rng.below(job.stops.size))
     :merged_stops => if at > 0 {
       gone = job.stops.remove(at)
@@ -410,4 +433,18 @@ test "the draws often reach a tie, a full vehicle and a near miss" {
   }
 
   expect ties >= 25 and full >= 25 and near_misses >= 25
+}
+
+test "the slips often leave a parcel at its stop, as a job's only fault" {
+  slip = each(Slip.parcel_between_any_entries, Slip.copied_place)
+  var rng = random.new(1), left = 0
+  for _ in 0..500 {
+    var job = draw_job(edit rng), ways = draw_ways(edit rng)
+    rates = draw_rates(peak_of(job), edit rng)
+    make_slip(slip, edit job, edit ways, edit rng)
+    faults = Set.of(faults_of(job, ways, rates))
+    if faults.size == 1 and faults.all(fault => fault.contains("without leaving")) { left += 1 }
+  }
+
+  expect left >= 25
 }

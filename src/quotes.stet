@@ -6,7 +6,7 @@ import ./doorsteps {
   visit_cents,
 }
 import ./jobs { Discount, Job, Load, Parcels, Stop }
-import ./loads { grams_on_leaving, load_overflows, millilitres_on_leaving }
+import ./loads { grams_on_leaving, is_aboard, load_overflows, millilitres_on_leaving }
 import ./routes {
   Route, are_doorsteps_of, are_legs_of, is_peak_of, is_rideable, moves, plan_route, wait_overflows,
 }
@@ -106,6 +106,9 @@ pub fn quote(job: Job, distance_table: DistanceTable, rates: Rates) -> Quote {
   claim if succeeds {
     result.rider_pay.units == percent_of_cents(result.fare.total.units, rates.rider_percent)
   }
+
+  // No parcel is left out of the price, and no rider comes for one that the bike can't take.
+  claim if succeeds { takes_each_parcel(result.fare.ride, job.stops, job.parcels) }
 
   // The customer is never paid to take a job, and only a discount can cost the cooperative money.
   claim if succeeds { 0 <= result.price <= result.fare.total }
@@ -296,6 +299,15 @@ spec fn is_cheapest_that_fits(
     and every other in fleet {
       if fits(other, stops, parcels) { ride.total.units <= ride_cents(other, legs) }
     }
+}
+
+// Each parcel is aboard on some leg, and is within the vehicle's limits.
+spec fn takes_each_parcel(ride: Ride, stops: [Stop], parcels: Parcels) -> Bool {
+  every parcel in parcels.entry_list() {
+    (any leg in ride.route_legs() { is_aboard(stops, parcel.key, leg.leaves) })
+      and parcel.value.kg <= ride.vehicle.max_kg
+      and parcel.value.litres <= ride.vehicle.max_litres
+  }
 }
 
 spec fn has_one_fee_per_stop(fare: Fare, stops: [Stop], stop_fee: Euros) -> Bool {
