@@ -8,13 +8,12 @@ SPEC.md leaves these open. Each has the answer that the program gives today.
 - **Which bike is "the cheapest"?** The one with the lowest price for this job, counting its call-out fee, distance and ferries. Of equals, the one listed first is chosen.
 - **Does any trailer fit any bike?** That isn't assumed. The rates list each bike with a trailer as a vehicle of its own.
 - **What is "one stop"?** All the entries in a row at the same place. Coming back to a place later is a new stop.
-- **May a parcel be picked up and dropped off without leaving the place?** Yes, in two entries in a row. It's never on the bike, so it isn't weighed: 1,000 kg whose drop address was copied from its pickup is quoted on the city bike. The alternative is to refuse such a job.
 - **Is a second climb at one stop charged?** No. Entries at floors 3, 0 and 3 of one place are charged as 3 floors, and the rider's pay follows that. The alternative is to charge every climb, which makes 6.
 
 ## Rules that always hold
 1. No rider is given a bike that's too small for the weight or the volume on any leg.
 2. No customer pays for a dearer bike when a cheaper one would carry the job.
-3. Each parcel is picked up once, and dropped off once after that. Any other job is refused.
+3. Each parcel is picked up once, rides at least one leg, and is then dropped off once, so the chosen bike can carry each of them. Any other job can't be done, and is refused.
 4. Several parcels at one stop cost one stop fee.
 5. A customer's discount never reduces the rider's pay.
 6. The lines of a quote add up to its price, to the cent, and the price is never below zero.
@@ -22,7 +21,8 @@ SPEC.md leaves these open. Each has the answer that the program gives today.
 
 ## Other rules
 - At a stop, drops and pickups both happen before the next leg is weighed.
-- A parcel can't be picked up and dropped off in the same entry.
+- A parcel that's dropped off at a later entry of the stop where it's picked up is refused as "dropped off without leaving" that place, whatever its size or floors. One that rides somewhere else and comes back is quoted.
+- A drop in the same entry as its pickup, or in an earlier one, is refused because the parcel "has to be picked up at an earlier stop".
 - A load that's exactly at a vehicle's limit fits. Volumes are simply added, with no regard to shape.
 - One vehicle does the whole job. The rides to the first stop and from the last are covered by its call-out fee.
 - For entries in a row at one place, stairs are charged once, for the highest of their floors, and their waits are added before the free minutes come off.
@@ -32,7 +32,7 @@ SPEC.md leaves these open. Each has the answer that the program gives today.
 - Names have to match exactly, including their case, but spaces and tabs around a place are dropped as a job or a table is read. No name may be blank, and no two vehicles may share one.
 - A missing distance is refused, and is never worked out from other rows. So are two rows that contradict each other, and a row from a place to itself that isn't zero.
 - The distance table's other columns, and its empty lines, are ignored.
-- Numbers have no upper limit, but a job is refused if a total doesn't fit in 64 bits, even that of parcels which never leave their place. A vehicle whose ride doesn't fit just loses to a cheaper one.
+- Numbers have no upper limit, but a job is refused if a total doesn't fit in 64 bits. A vehicle whose ride doesn't fit just loses to a cheaper one.
 - A job with several faults is refused for just one of them.
 - A control character in a name, such as a line break, is printed on the quote as U+FFFD.
 - A line of the quote whose words are over 80 bytes is printed in full, and its amount isn't lined up with the others.

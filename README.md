@@ -57,7 +57,7 @@ This returns a `Quote`, with the `price`, the `rider_pay` and the itemized `fare
 **Which jobs are quoted.** A job is *sound* if:
 
 - it has a stop, and the distance table has a way for each move from one place to another;
-- each parcel is picked up once, and dropped off once at a later entry in `stops`, which may be at the same place, and no stop names an unlisted one;
+- each parcel is picked up once, and dropped off once after at least one move from one place to another, and no stop names an unlisted one;
 - some vehicle carries the load on every leg;
 - its urgency, if it has one, is in the rates.
 
@@ -69,6 +69,7 @@ Every other job is refused. A sound job gets a quote, unless its numbers are too
 
 - There is a leg for each move, in order. It has the table's kilometres and ferries between its two stops, and the weight and volume of the parcels that are aboard. The peak load is the most weight and the most volume on any leg.
 - The chosen vehicle is in the rates, and carries the load on every leg. No other that could would charge less for those legs, and a tie goes to the one that's listed first.
+- Each parcel is aboard on at least one leg, and is within that vehicle's limits of weight and volume.
 - Each leg's distance and ferries are charged at that vehicle's rates.
 - There is one doorstep, with one stop fee, for each visit to a place, however many parcels it's for. It has that visit's place, highest floor and total wait. Each floor is charged, and so is each minute after the free ones.
 - The urgency charge is its percentage of the ride and the doorsteps, plus its amount. The discount is its percentage of the fare, plus its amount, up to the whole fare.

@@ -50,3 +50,8 @@ pub fn Stop.parcels(self, handling: Handling) -> [Name] {
     :drop_off => @drop_off
   }
 }
+
+// The next entry is at a different place.
+pub spec fn moves_on(stops: [Stop], at: Int) -> Bool {
+  0 <= at < stops.size - 1 and stops[at].place != stops[at + 1].place
+}

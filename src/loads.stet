@@ -1,5 +1,5 @@
 // Follows the load along the stops.
-import ./jobs { Load, Parcels, Stop }
+import ./jobs { Load, Parcels, Stop, moves_on }
 import ./trips { ParcelProblem, Trip, find_trips, handles_each_parcel_once }
 import ./units { Name, TooLarge, overflows }
 
@@ -149,4 +149,17 @@ proof fn part_overflows(all_trips: [Trip], end: Int, part: fn(Trip) -> Bool, at:
   prove millilitres_of(all_trips[..end], part)
     <= millilitres_of(all_trips, part)
     <= millilitres_of(all_trips, trip => trip.on_at <= at < trip.off_at)
+}
+
+pub proof fn each_parcel_is_weighed(stops: [Stop], parcels: Parcels) {
+  require handles_each_parcel_once(stops, parcels)
+
+  claim every parcel in parcels.entry_list() {
+    any at in 0..stops.size {
+      moves_on(stops, at)
+        and is_aboard(stops, parcel.key, at)
+        and parcel.value.kg.units <= grams_on_leaving(stops, parcels, at)
+        and parcel.value.litres.units <= millilitres_on_leaving(stops, parcels, at)
+    }
+  }
 }

@@ -6,7 +6,9 @@ import ./doorsteps {
   visit_cents,
 }
 import ./jobs { Discount, Job, Load, Parcels, Stop }
-import ./loads { grams_on_leaving, is_aboard, load_overflows, millilitres_on_leaving }
+import ./loads {
+  each_parcel_is_weighed, grams_on_leaving, is_aboard, load_overflows, millilitres_on_leaving,
+}
 import ./routes {
   Route, are_doorsteps_of, are_legs_of, is_peak_of, is_rideable, moves, plan_route, wait_overflows,
 }
@@ -115,6 +117,7 @@ pub fn quote(job: Job, distance_table: DistanceTable, rates: Rates) -> Quote {
   claim if succeeds and job.discount == Discount {} { result.rider_pay <= result.price }
 
   fare = fare_for(job.stops, job.parcels, rates.surcharge(job.urgency), distance_table, rates)
+  proof fitting_ride_takes_each_parcel(fare.ride, job.stops, job.parcels)
   rider_pay = share_of(fare.total, rates.rider_percent)
   discount = discount_on(fare.total, job.discount)
   price = fare.total - discount
@@ -308,6 +311,15 @@ spec fn takes_each_parcel(ride: Ride, stops: [Stop], parcels: Parcels) -> Bool {
       and parcel.value.kg <= ride.vehicle.max_kg
       and parcel.value.litres <= ride.vehicle.max_litres
   }
+}
+
+proof fn fitting_ride_takes_each_parcel(ride: Ride, stops: [Stop], parcels: Parcels) {
+  require handles_each_parcel_once(stops, parcels), fits(ride.vehicle, stops, parcels)
+  require ride.route_legs().map(leg => leg.leaves) == moves(stops)
+
+  claim takes_each_parcel(ride, stops, parcels)
+
+  each_parcel_is_weighed(stops, parcels)
 }
 
 spec fn has_one_fee_per_stop(fare: Fare, stops: [Stop], stop_fee: Euros) -> Bool {

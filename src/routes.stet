@@ -1,6 +1,6 @@
 // Turns a job's stops into the legs and the doorsteps that are charged for.
 import ./distances { DistanceTable, Way }
-import ./jobs { Load, Parcels, Stop }
+import ./jobs { Load, Parcels, Stop, moves_on }
 import ./loads { is_load_on_leaving, load_overflows, loads_on_leaving }
 import ./trips { ParcelProblem, handles_each_parcel_once }
 import ./units { Count, Name, TooLarge, overflows }
@@ -166,8 +166,4 @@ spec fn visit_of(stops: [Stop], at: Int) -> Int { range_list(0, at).count(i => m
 // The positions of the stops from which the rider goes on to a different place.
 pub spec fn moves(stops: [Stop]) -> [Int] {
   range_list(0, stops.size - 1).filter(at => moves_on(stops, at))
-}
-
-spec fn moves_on(stops: [Stop], at: Int) -> Bool {
-  0 <= at < stops.size - 1 and stops[at].place != stops[at + 1].place
 }

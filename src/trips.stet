@@ -1,5 +1,5 @@
 // Finds where each parcel comes on and off, and refuses a job that mishandles one.
-import ./jobs { Handling, Load, Parcels, Stop }
+import ./jobs { Handling, Load, Parcels, Stop, moves_on }
 import ./units { Name }
 
 // One parcel's time on the bike, between two positions in the list of stops.
@@ -10,6 +10,7 @@ pub type ParcelProblem =
   | repeated(parcel: Name, Handling)
   | missed(parcel: Name, Handling)
   | dropped_too_soon(parcel: Name)
+  | never_rides(parcel: Name, place: Name)
 
 pub ParcelProblem is Shown {
   fn text(self) -> Text {
@@ -19,6 +20,7 @@ pub ParcelProblem is Shown {
       :missed(parcel, handling) => "parcel '{parcel}' is never {handling.words}"
       :dropped_too_soon(parcel) =>
         "parcel '{parcel}' has to be picked up at an earlier stop than its drop"
+      :never_rides(parcel, place) => "parcel '{parcel}' is dropped off without leaving '{place}'"
     }
   }
 }
@@ -30,10 +32,15 @@ pub fn find_trips(stops: [Stop], parcels: Parcels) -> List<Trip> {
 
   pickups = positions(stops, parcels, :pick_up)
   drops = positions(stops, parcels, :drop_off)
+  arrived_at = arrivals(stops)
   trips = parcels.entry_list().map(parcel => {
     on_at = pickups.get(parcel.key) else fail ParcelProblem.missed(parcel.key, :pick_up)
     off_at = drops.get(parcel.key) else fail ParcelProblem.missed(parcel.key, :drop_off)
     if off_at <= on_at { fail ParcelProblem.dropped_too_soon(parcel.key) }
+    if arrived_at[off_at] <= on_at {
+      fail ParcelProblem.never_rides(parcel.key, stops[on_at].place)
+    }
+
     Trip { load: parcel.value, on_at, off_at }
   })
 
@@ -77,7 +84,21 @@ fn positions(stops: [Stop], parcels: Parcels, handling: Handling) -> Map<Name, S
   found
 }
 
-// Each parcel is picked up once, and dropped off once at a later stop, and there are no others.
+// Returns, for each entry, the position at which its run of entries at one place begins.
+fn arrivals(stops: [Stop]) -> List<Size> {
+  claim result.size == stops.size
+  claim every at, first in result { is_arrival_for(first, stops, at) }
+
+  var found = List<Size>(), arrival: Size = 0
+  for at, stop in stops {
+    if at > 0 and stop.place != stops[at - 1].place { arrival = at }
+    found.push(arrival)
+  }
+
+  found
+}
+
+// Each parcel is picked up once, and dropped off once after a move, and there are no others.
 pub spec fn handles_each_parcel_once(stops: [Stop], parcels: Parcels) -> Bool {
   names_listed_parcels_once(stops, parcels, :pick_up)
     and names_listed_parcels_once(stops, parcels, :drop_off)
@@ -87,9 +108,17 @@ pub spec fn handles_each_parcel_once(stops: [Stop], parcels: Parcels) -> Bool {
 spec fn is_delivered(stops: [Stop], parcel: Name) -> Bool {
   any on_at in 0..stops.size {
     any off_at in on_at + 1..stops.size {
-      stops[on_at].pick_up.has(parcel) and stops[off_at].drop_off.has(parcel)
+      stops[on_at].pick_up.has(parcel)
+        and stops[off_at].drop_off.has(parcel)
+        and any at in on_at..off_at { moves_on(stops, at) }
     }
   }
+}
+
+spec fn is_arrival_for(first: Int, stops: [Stop], at: Int) -> Bool {
+  first <= at
+    and (first == 0 or moves_on(stops, first - 1))
+    and every i in first..at { not moves_on(stops, i) }
 }
 
 spec fn names_listed_parcels_once(stops: [Stop], parcels: Parcels, handling: Handling) -> Bool {

@@ -32,6 +32,15 @@ test "a parcel is dropped at a later stop than its pickup" {
   expect trips_of([Stop { ..pick, drop_off: ["bread"] }]) fails :dropped_too_soon("bread")
 }
 
+test "a parcel has to leave its stop, and may then come back" {
+  drop_here = Stop { ..drop, place: "Bakery" }
+  depot = Stop { place: "Depot" }
+  expect trips_of([pick, drop_here]) fails :never_rides("bread", "Bakery")
+  expect trips_of([depot, pick, drop_here, depot]) fails :never_rides("bread", "Bakery")
+  expect trips_of([drop_here, pick]) fails :dropped_too_soon("bread")
+  expect trips_of([pick, depot, drop_here]) == [Trip { load: bread, on_at: 0, off_at: 2 }]
+}
+
 test "a stop can't name a parcel that isn't listed" {
   expect trips_of([pick, Stop { ..drop, drop_off: ["Bread"] }]) fails :unknown("Bread", :drop_off)
 }

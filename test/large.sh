@@ -36,3 +36,9 @@ timeout 60 "$PROGRAM" job.json --rates rates.json --distances distances.csv > ou
 grep -q "^exact, for a peak load of $peak kg, $peak L" out
 grep -q "^Customer's price (EUR) *$((6 * parcels)).00$" out
 grep -q "^Rider's pay *$((3 * parcels)).00$" out
+
+# The same parcels, with all the pickups in a row at one place, and all the drops at the next.
+sed -e '/pick_up/s/"s[0-9]*"/"s0"/' -e '/drop_off/s/"s[0-9]*"/"s1"/' job.json > two_stops.json
+timeout 60 "$PROGRAM" two_stops.json --rates rates.json --distances distances.csv > out
+grep -q "^exact, for a peak load of $peak kg, $peak L" out
+grep -q "^Customer's price (EUR) *6.00$" out
