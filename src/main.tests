@@ -162,6 +162,26 @@ test "a table that's unsound or isn't UTF-8 exits with 2, and says why" with sce
   })
 }
 
+test "a table is read with capitals in its headings, or two postcode columns" with scenarios {
+  text = each(
+    "From;To;KM;Ferries\nWesterstraat 40;Singel 600;2,1;0\n",
+    "from,postcode,to,postcode,km,ferries\nWesterstraat 40,1015 MK,Singel 600,1017 AZ,2.1,0\n",
+  )
+
+  with_tool(() => {
+    write_file("distances", text)
+    expect_quote(take_cheese_to(singel), "bakfiets", price: "15.36", pay: "10.75")
+  })
+}
+
+test "a table with both km and KM exits with 2" with scenarios {
+  with_tool(() => {
+    write_file("distances", "from,to,km,ferries,KM\nWesterstraat 40,Singel 600,2.1,0,9\n")
+    expect take_cheese_to(singel)
+      == exits(2, "distances: two columns have the same name, on line 1")
+  })
+}
+
 test "a place's name can't add a line to the quote" with scenarios {
   with_tool(() => {
     honest = run_command(tables, input: `{"parcels": {}, "stops": [{"place": "Dam"}]}`)
