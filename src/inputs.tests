@@ -1,3 +1,5 @@
+import random
+
 const job: Str = embed "../demo/job.json"
 const rates: Str = embed "../demo/rates.json"
 
@@ -90,6 +92,47 @@ test "a table is read back, whatever other column it has" (heading: List<Mark>, 
 
   text = start + as_csv([header, row], if is_dutch { ';' } else { ',' })
   expect read_distances(text).way("A", "B") == Way { from: "A", to: "B", km: 1.25, ferries: 1 }
+}
+
+const four_headings: List<Text> = ["from", "to", "km", "ferries"]
+
+// Mixes capital and small letters, and may add padding.
+fn as_typed(heading: Str, edit rng: random.Rng) -> Text {
+  var typed = " ".repeat(rng.below(2))
+  for at in 0..heading.size {
+    letter = heading[at..at + 1]
+    typed.add(if rng.below(2) == 0 { letter.upper_ascii() } else { letter })
+  }
+
+  typed + "\t".repeat(rng.below(2))
+}
+
+// A table with one way, whose four columns are shuffled among those that `others` heads.
+fn exported(others: [Text], separator: csv.Separator, edit rng: random.Rng) -> Text {
+  cells: List<Text> = ["Dam", "NDSM", if separator == ';' { "1,25" } else { "1.25" }, "1"]
+  var columns: List<(Text, Text)> = others.map(heading => (heading, "9"))
+  for at, heading in four_headings { columns.push((as_typed(heading, edit rng), cells[at])) }
+  rng.shuffle(edit columns)
+  ["", "\n", "\u{feff}", "\u{feff}\r\n"][rng.below(4)]
+    + as_csv([columns.map(column => column.0), columns.map(column => column.1)], separator)
+}
+
+test "a table is read back, in any capitals and whatever other headings it repeats" (
+  others: List<List<Mark>>,
+  seed: u64,
+) {
+  var rng = random.new(seed)
+  repeated = others.flat_map(marks => List.filled(1 + rng.below(3), spelled(marks)))
+  distance_table = read_distances(exported(repeated, each(',', ';'), edit rng))
+  expect distance_table.way("Dam", "NDSM") == Way { from: "Dam", to: "NDSM", km: 1.25, ferries: 1 }
+  expect distance_table.way("dam", "ndsm") is none
+}
+
+test "a table that has one of the four headings twice is refused, in any capitals" (seed: u64) {
+  var rng = random.new(seed)
+  again = as_typed(four_headings[each(0..4)], edit rng)
+  text = exported([again], each(',', ';'), edit rng)
+  expect read_distances(text) fails csv.ParseError { kind: :duplicate_column, .. }
 }
 
 test "a place that's spelled the same in both files has its row" (
