@@ -31,7 +31,7 @@ SPEC.md leaves these open. Each has the answer that the program gives today.
 - A discount that's worth more than the fare makes the job free, and the rest isn't paid out.
 - Names have to match exactly, including their case, but spaces and tabs around a place are dropped as a job or a table is read. No name may be blank, and no two vehicles may share one.
 - A missing distance is refused, and is never worked out from other rows. So are two rows that contradict each other, and a row from a place to itself that isn't zero.
-- The distance table's other columns, and its empty lines, are ignored.
+- The distance table's empty lines are ignored, and so are spaces and tabs around a heading.
 - Numbers have no upper limit, but a job is refused if a total doesn't fit in 64 bits. A vehicle whose ride doesn't fit just loses to a cheaper one.
 - A job with several faults is refused for just one of them.
 - A control character in a name, such as a line break, is printed on the quote as U+FFFD.

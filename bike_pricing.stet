@@ -30,7 +30,7 @@ pub fn read_job(text: Str) -> Job fails json.Error { inputs.read_job(text) }
 // Reads the rates from JSON.
 pub fn read_rates(text: Str) -> Rates fails json.Error { inputs.read_rates(text) }
 
-// Reads CSV with the columns from, to, km and ferries.
+// Reads CSV with the columns from, to, km and ferries, in any capitals.
 pub fn read_distances(text: Str) -> DistanceTable
     fails csv.ParseError | csv.RecordError | TableProblem {
   inputs.read_distances(text)

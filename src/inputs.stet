@@ -19,22 +19,73 @@ pub fn read_job(text: Str) -> Job {
 
 pub fn read_rates(text: Str) -> Rates { json.decode_strict<Rates>(text) }
 
-// Reads CSV with the columns from, to, km and ferries. A Dutch spreadsheet saves that with
-// semicolons and decimal commas, which the header gives away.
+// Reads CSV with the columns from, to, km and ferries, in any capitals. A Dutch spreadsheet saves
+// that with semicolons and decimal commas, which the header gives away.
 pub fn read_distances(text: Str) -> DistanceTable {
   DistanceTable(
     if has_semicolons(text) {
-      csv.decode<Way>(text, ';', csv.RecordOptions { trim_cells: true, decimal_mark: :comma })
+      read_ways(text, ';', csv.RecordOptions { trim_cells: true, decimal_mark: :comma })
     } else {
-      csv.decode<Way>(text, ',', csv.RecordOptions { trim_cells: true })
+      read_ways(text, ',', csv.RecordOptions { trim_cells: true })
     }
   )
 }
 
-// A file with commas may have a semicolon in the heading of some other column.
+fn read_ways(text: Str, separator: csv.Separator, options: csv.RecordOptions) -> List<Way> {
+  changes = header_changes(text, separator)
+  if changes.is_empty() { return csv.decode<Way>(text, separator, options) }
+
+  mended = csv.with_changes(
+    text,
+    csv.Writer.for_programs(separator),
+    changes,
+  ) catch csv.MissingRow(_) {
+    panic("the header is a row of the text")
+  }
+
+  csv.decode<Way>(mended, separator, options)
+}
+
+// `csv.decode` needs the four headings in small letters, and no other heading twice.
+fn header_changes(text: Str, separator: csv.Separator) -> List<csv.Change> {
+  var header = csv.reader(text, separator), changes = List<csv.Change>(), seen = Set<Text>()
+  _ = header.next()
+  needed = csv.column_names<Way>()
+  for column, heading in header.row {
+    var name = heading.lower_ascii()
+    trimmed = copy name.trim_chars(padding)
+    if needed.has(trimmed) {
+      if seen.has(trimmed) {
+        fail csv.ParseError { line: header.line, kind: :duplicate_column }
+      }
+
+      seen.add(trimmed)
+    } else if not heading.is_empty() {
+      // This keeps its spelling, since the message for a missing column lists the others.
+      name = heading
+      while seen.has(name) { name.add(" (column {column + 1})") }
+      seen.add(name)
+    }
+
+    if name != heading { changes.push(:set(header.row_number, column, name)) }
+  }
+
+  changes
+}
+
+// Either kind of file may have the other's separator in the heading of some other column. If both
+// separators give the four headings, the one that gives them in small letters wins.
 fn has_semicolons(text: Str) -> Bool {
-  between_commas = headings(text, ',').map(heading => copy heading.trim())
-  headings(text, ';').size > 1 and not csv.column_names<Way>().all(name => between_commas.has(name))
+  between_commas = headings(text, ',')
+  between_semicolons = headings(text, ';')
+  if has_each_column(between_commas) { return false }
+  if has_each_column(between_semicolons) { return true }
+  between_semicolons.size > 1
+    and not has_each_column(between_commas.map(heading => heading.lower_ascii()))
+}
+
+fn has_each_column(header: [Text]) -> Bool {
+  csv.column_names<Way>().all(name => header.any(heading => heading.trim() == name))
 }
 
 fn headings(text: Str, separator: csv.Separator) -> List<Text> {

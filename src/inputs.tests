@@ -55,9 +55,18 @@ test "blank lines and other columns don't hide the separator" {
     "\"checked\nby\";from;to;km;ferries\nAnouk;A;B;1,25;1\n",
     "from,to,km,ferries,bridges; tunnels\nA,B,1.25,1,\n",
     "from;to;km;ferries;bridges, tunnels\nA;B;1,25;1;\n",
+    "From,To,Km,Ferries,bridges; tunnels\nA,B,1.25,1,\n",
+    "from;to;km;ferries;was,From,To,Km,Ferries\nA;B;1,25;1;\n",
+    "from,to,km,ferries,was;From;To;Km;Ferries\nA,B,1.25,1,\n",
     "from;to;km;ferries;open on mon, tue, wed, thu, fri, sat\nA;B;1,25;1;\n",
   )
   expect read_distances(text).way("A", "B") == Way { from: "A", to: "B", km: 1.25, ferries: 1 }
+}
+
+test "a spreadsheet's empty row is skipped, and a bad cell is refused with its line" {
+  text = "\nFrom;To;Km;Ferries;\"post\ncode\";\"post\ncode\"\n;;;;;\nA;B;1;0;;\n"
+  expect read_distances(text).way("A", "B")?.km == 1
+  expect read_distances(text + "A;C;far;0;;\n") fails csv.RecordError { line: 7, .. }
 }
 
 // Text that's drawn from these often has the characters that a CSV reader may treat specially.
