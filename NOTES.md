@@ -1,14 +1,7 @@
 # Notes
 
 ## Open questions
-SPEC.md leaves these open. Each has the answer that the program gives today.
-
-- **How is the rider's pay worked out?** It's a percentage, set in the rates, of the price before the discount. So the rider shares in stairs, waiting, ferries and urgency too.
-- **May a discount take the price below the rider's pay?** Yes. The rider is still paid in full, and the quote shows the cooperative's loss.
-- **Which bike is "the cheapest"?** The one with the lowest price for this job, counting its call-out fee, distance and ferries. Of equals, the one listed first is chosen.
-- **Does any trailer fit any bike?** That isn't assumed. The rates list each bike with a trailer as a vehicle of its own.
-- **What is "one stop"?** All the entries in a row at the same place. Coming back to a place later is a new stop.
-- **Is a second climb at one stop charged?** No. Entries at floors 3, 0 and 3 of one place are charged as 3 floors, and the rider's pay follows that. The alternative is to charge every climb, which makes 6.
+None.
 
 ## Rules that always hold
 1. No rider is given a bike that's too small for the weight or the volume on any leg.
@@ -20,12 +13,18 @@ SPEC.md leaves these open. Each has the answer that the program gives today.
 7. A job that can be done gets a quote, unless a total doesn't fit in 64 bits.
 
 ## Other rules
+- The rider's pay is a share of the price before the discount, so the rider shares in stairs, waiting, ferries and urgency too.
+- A discount may leave the cooperative with a loss. The rider is still paid in full, and the quote shows the loss.
+- The cheapest bike is the cheapest for this job, counting its call-out fee, distance and ferries. A tie goes to the first listed.
+- A bike with a trailer is a vehicle of its own in the rates.
+- Entries in a row at one place are one stop. Coming back to a place later is a new stop.
+- Stairs are charged once at a stop, for its highest floor. A dispatcher who knows that the rider must climb twice enters the total in one entry.
+- The waits of a stop's entries are added before the free minutes come off.
 - At a stop, drops and pickups both happen before the next leg is weighed.
 - A parcel that's dropped off at a later entry of the stop where it's picked up is refused as "dropped off without leaving" that place, whatever its size or floors. One that rides somewhere else and comes back is quoted.
 - A drop in the same entry as its pickup, or in an earlier one, is refused because the parcel "has to be picked up at an earlier stop".
 - A load that's exactly at a vehicle's limit fits. Volumes are simply added, with no regard to shape.
 - One vehicle does the whole job. The rides to the first stop and from the last are covered by its call-out fee.
-- For entries in a row at one place, stairs are charged once, for the highest of their floors, and their waits are added before the free minutes come off.
 - A stop with no parcels, and a leg with no load, are charged like any other. A job with no stops is refused.
 - Each leg's distance charge, the urgency, the discount and the rider's pay are each rounded to the nearest cent, and half a cent goes up.
 - A discount that's worth more than the fare makes the job free, and the rest isn't paid out.

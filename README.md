@@ -37,7 +37,9 @@ Start from the files in demo/, whose prices are made up. Euros and percentages h
 - **[The rates](demo/rates.json)** have the `vehicles`, where a bike with a trailer is an entry of its own, and the `doorstep` charges. Each of the `urgencies` adds a `percent` and then an amount of `euros`. The rider gets `rider_percent` of the price before the discount.
 - **[The distances](demo/distances.csv)** are CSV, with the columns `from`, `to`, `km` and `ferries`, headed in any mix of capital and small letters. A table that has one of those twice, however it's capitalized, is refused. Other columns are ignored, even if they share a heading. A row also serves for the way back, unless that has its own. A file with semicolons has decimal commas, as a Dutch spreadsheet writes them.
 
-[NOTES.md](NOTES.md) has the finer rules, and the questions that the spec left open.
+Entries in a row at one place are one stop, and a job is refused if a parcel is dropped off without leaving the stop where it's picked up. Stairs are charged once at a stop, for its highest floor. If you know that the rider must climb twice, enter the total in one entry: two climbs of 3 floors are `"floors": 6`.
+
+[NOTES.md](NOTES.md) has the finer rules.
 
 ## The library
 
@@ -82,7 +84,7 @@ All of these amounts are proved to the cent, with half a cent rounded up.
 
 They begin at the job, the rates and the table's rows as values, and end at the `Quote`. They don't cover running out of memory. These are only tested:
 
-- Reading the JSON and the CSV, that a place is read the same from both, and that damaged input doesn't cause a panic there.
+- Reading the JSON and the CSV, finding the table's columns by their headings, that a place is read the same from both, and that damaged input doesn't cause a panic there.
 - Printing the quote, and the exit codes.
 - Which reason a refusal gives, apart from "too heavy or bulky" and "too large", and the parcel, places or peak load that it names.
 - Speed. test/large.sh quotes a job of 200,000 stops.

@@ -139,6 +139,23 @@ test "parcels that only meet at a stop aren't weighed together" with scenarios {
   })
 }
 
+test "stairs are charged once at a stop, for its highest floor" with scenarios {
+  with_tool(() => {
+    quoted = run_job(
+      [letter],
+      [
+        Stop { place: wester, pick_up: ["letter"] },
+        Stop { place: singel, floors: 3 },
+        Stop { place: singel },
+        Stop { place: singel, drop_off: ["letter"], floors: 3 },
+      ],
+    )
+
+    expect_quote(quoted, "city bike", price: "13.77", pay: "9.64")
+    expect has_line(quoted, "  3 floors by stairs", "2.25")
+  })
+}
+
 test "input that can't be read exits with 2, and says which" with scenarios {
   with_tool(() => {
     expect run_command("x {tables}") == exits(2, `job: "x": no such file or folder`)
