@@ -5,21 +5,29 @@ None.
 
 ## Rules that always hold
 1. No rider is given a bike that's too small for the weight or the volume on any leg.
-2. No customer pays for a dearer bike when a cheaper one would carry the job.
+2. No customer pays for a dearer bike when a cheaper one would carry the job on time. Without a start, every bike is on time.
 3. Each parcel is picked up once, rides at least one leg, and is then dropped off once, so the chosen bike can carry each of them. Any other job can't be done, and is refused.
 4. Several parcels at one stop cost one stop fee.
 5. A customer's discount never reduces the rider's pay.
 6. The lines of a quote add up to its price, to the cent, and the price is never below zero.
-7. A job that can be done gets a quote, unless a total doesn't fit in 64 bits.
+7. A job that can be done on time gets a quote, unless a total doesn't fit in 64 bits.
+8. No quote has the rider late, and a job is refused as late only if no vehicle that carries it is on time.
+9. A job with no times, and no `within_minutes` in its urgency, gets the same quote or refusal whatever speeds and `minutes` the rates give.
 
 ## Other rules
 - The rider's pay is a share of the price before the discount, so the rider shares in stairs, waiting, ferries and urgency too.
 - A discount may leave the cooperative with a loss. The rider is still paid in full, and the quote shows the loss.
-- The cheapest bike is the cheapest for this job, counting its call-out fee, distance and ferries. A tie goes to the first listed.
+- The cheapest bike is the cheapest for this job, counting its call-out fee, distance, ferries and waiting. A tie goes to the first listed.
 - A bike with a trailer is a vehicle of its own in the rates.
 - Entries in a row at one place are one stop. Coming back to a place later is a new stop.
 - Stairs are charged once at a stop, for its highest floor. A dispatcher who knows that the rider must climb twice enters the total in one entry.
-- The waits of a stop's entries are added before the free minutes come off.
+- The waits of a stop's entries, and the minutes that the rider is early, are added before the free minutes come off. That holds at the first stop too. No other minutes are charged.
+- A stop opens at the latest `not_before` of its entries, and its entered waits only begin then.
+- The earliest `not_after` of a stop's entries, and `within_minutes`, limit when the rider arrives, and not when the stop opens or ends. Only an entry whose own `not_before` is after its own `not_after` is refused.
+- Each leg's riding time is rounded up to a whole minute by itself.
+- A timed job needs `minutes` and every vehicle's speed, even that of one that's too small for it. A job with a `not_before`, a `not_after` or an urgency with `within_minutes` needs a start.
+- A job that no vehicle does on time is refused by the timetable of the fastest that carries it. Leaving the last stop after 23:59 is reported ahead of any late stop.
+- A time, a speed, `minutes` or `within_minutes` that's `null` counts as left out, as a job's `urgency` does.
 - At a stop, drops and pickups both happen before the next leg is weighed.
 - A parcel that's dropped off at a later entry of the stop where it's picked up is refused as "dropped off without leaving" that place, whatever its size or floors. One that rides somewhere else and comes back is quoted.
 - A drop in the same entry as its pickup, or in an earlier one, is refused because the parcel "has to be picked up at an earlier stop".
@@ -31,7 +39,7 @@ None.
 - Names have to match exactly, including their case, but spaces and tabs around a place are dropped as a job or a table is read. No name may be blank, and no two vehicles may share one.
 - A missing distance is refused, and is never worked out from other rows. So are two rows that contradict each other, and a row from a place to itself that isn't zero.
 - The distance table's empty lines are ignored, and so are spaces and tabs around a heading.
-- Numbers have no upper limit, but a job is refused if a total doesn't fit in 64 bits. A vehicle whose ride doesn't fit just loses to a cheaper one.
+- Numbers have no upper limit, but a job is refused if a total doesn't fit in 64 bits. A vehicle whose ride and waiting don't fit just loses to a cheaper one. A timetable that doesn't fit runs past midnight, but one stop's entered waits that don't add up in 64 bits are too large, timed or not.
 - A job with several faults is refused for just one of them.
 - A control character in a name, such as a line break, is printed on the quote as U+FFFD.
 - A line of the quote whose words are over 80 bytes is printed in full, and its amount isn't lined up with the others.
