@@ -15,6 +15,7 @@ import ./src/routes
 import ./src/trips
 import ./src/units
 import ./src/vehicles
+import ./src/clock_times
 
 // Chooses the cheapest vehicle that carries the job and prices it, or fails with why it's refused.
 pub fn quote(job: Job, distance_table: DistanceTable, rates: Rates) -> Quote
@@ -83,3 +84,5 @@ pub type Percent = units.Percent
 pub type Share = units.Share
 pub type Count = units.Count
 pub type Name = units.Name
+pub type ClockTime = clock_times.ClockTime
+pub type MinuteOfDay = clock_times.MinuteOfDay

@@ -38,3 +38,13 @@ pub fn ClockTime.plus(self, minutes: Count) -> ClockTime? {
   if minutes >= minutes_in_day - @since_midnight { return none }
   ClockTime { since_midnight: @since_midnight + minutes }
 }
+
+// The earlier of the times that are given.
+pub fn earlier_of(a: ClockTime?, b: ClockTime?) -> ClockTime? {
+  if a is some(first) and b is some(second) { min(first, second) } else { a else b }
+}
+
+// The later of the times that are given.
+pub fn later_of(a: ClockTime?, b: ClockTime?) -> ClockTime? {
+  if a is some(first) and b is some(second) { max(first, second) } else { a else b }
+}

@@ -1,5 +1,6 @@
 // A job, as the dispatcher enters it.
 import json { Json }
+import ./clock_times { ClockTime }
 import ./units { Count, Euros, Kilograms, Litres, Name, Share }
 
 // The size of a parcel or of several together.
@@ -21,6 +22,8 @@ pub data Stop {
   drop_off: List<Name> = [],
   floors: Count = 0,  // climbed by the stairs, so 0 if there's a lift
   wait_minutes: Count = 0,
+  not_before: ClockTime? = none,  // a rider who is early waits until then
+  not_after: ClockTime? = none,   // the rider has to arrive by then
 }
 
 // A percentage off the fare, and then a fixed amount, such as a voucher.

@@ -1,4 +1,5 @@
 // Turns a job's stops into the legs and the doorsteps that are charged for.
+import ./clock_times { ClockTime, earlier_of, later_of }
 import ./distances { DistanceTable, Way }
 import ./jobs { Load, Parcels, Stop, moves_on }
 import ./loads { is_load_on_leaving, load_overflows, loads_on_leaving }
@@ -9,7 +10,13 @@ import ./units { Count, Name, TooLarge, overflows }
 pub data Leg { leaves: Size, way: Way, load: Load }
 
 // One visit to a place, however many parcels and entries in the job it's for.
-pub data Doorstep { place: Name, floors: Count, wait_minutes: Count }
+pub data Doorstep {
+  place: Name,
+  floors: Count,
+  wait_minutes: Count,  // as entered, without any minutes that the rider is early
+  not_before: ClockTime? = none,
+  not_after: ClockTime? = none,  // may be the earlier of the two, if they're from different entries
+}
 
 // Leg i runs from doorstep i to the next.
 pub data Route { doorsteps: List<Doorstep>, legs: List<Leg> }
@@ -53,7 +60,7 @@ pub fn plan_route(stops: [Stop], parcels: Parcels, distance_table: DistanceTable
 }
 
 // Entries in a row at one place are one visit: the rider climbs once, to the highest of their
-// floors, and waits for each of them.
+// floors, waits for each of them, and keeps to the times of them all.
 fn doorsteps_of(stops: [Stop]) -> List<Doorstep> {
   require stops.size > 0
 
@@ -72,6 +79,8 @@ fn doorsteps_of(stops: [Stop]) -> List<Doorstep> {
 
     edit visit = doorsteps[doorsteps.size - 1]
     visit.floors = max(visit.floors, stop.floors)
+    visit.not_before = later_of(visit.not_before, stop.not_before)
+    visit.not_after = earlier_of(visit.not_after, stop.not_after)
 
     // The wait so far is part of the whole visit's, so it only overflows if that does.
     prove visit.wait_minutes + stop.wait_minutes

@@ -37,6 +37,21 @@ test "entries in a row at one place are one doorstep, and coming back is another
   expect route.legs.map(leg => leg.load) == [books, tulips]
 }
 
+test "a doorstep has the latest not_before of its entries, and the earliest not_after" {
+  route = route_by([
+    Stop { place: "A", pick_up: ["books", "tulips"], not_after: ClockTime(8, 0) },
+    Stop { place: "B", not_before: ClockTime(9, 0), not_after: ClockTime(12, 0) },
+    Stop { place: "B", not_before: ClockTime(11, 0) },
+    Stop { place: "B", not_after: ClockTime(10, 0) },
+    Stop { place: "B", not_before: ClockTime(9, 30), not_after: ClockTime(13, 0) },
+    Stop { place: "A", drop_off: ["books", "tulips"] },
+  ])
+
+  expect route.doorsteps.map(doorstep => doorstep.not_before) == [none, ClockTime(11, 0), none]
+  expect route.doorsteps.map(doorstep => doorstep.not_after)
+    == [ClockTime(8, 0), ClockTime(10, 0), none]
+}
+
 test "a leg that isn't in the distance table is refused" {
   expect route_by([
     Stop { place: "A", pick_up: ["books", "tulips"] },
