@@ -7,6 +7,7 @@ pub type Euros = SignedEuros where it >= 0, "can't be negative"
 pub type Kilograms = Decimal(3) where it >= 0, "can't be negative"
 pub type Litres = Decimal(3) where it >= 0, "can't be negative"
 pub type Kilometres = Decimal(3) where it >= 0, "can't be negative"
+pub type KmPerHour = Decimal(3) where it > 0, "has to be above zero"
 pub type Percent = Decimal(2) where it >= 0, "can't be negative"
 pub type Share = Percent where it <= 100, "can't be over 100"
 pub type Count = Int where it >= 0, "can't be negative"
