@@ -5,6 +5,7 @@ pub module
 
 import csv
 import json
+import ./src/clock_times
 import ./src/distances
 import ./src/doorsteps
 import ./src/inputs
@@ -12,14 +13,15 @@ import ./src/jobs
 import ./src/quotes
 import ./src/reports
 import ./src/routes
+import ./src/timetables
+import ./src/timings
 import ./src/trips
 import ./src/units
 import ./src/vehicles
-import ./src/clock_times
 
 // Chooses the cheapest vehicle that carries the job and prices it, or fails with why it's refused.
 pub fn quote(job: Job, distance_table: DistanceTable, rates: Rates) -> Quote
-    fails ParcelProblem | RouteProblem | NothingCarries | UnknownUrgency | TooLarge {
+    fails ParcelProblem | RouteProblem | TimingProblem | NothingCarries | UnknownUrgency | TooLarge {
   claim same as quotes.quote
 
   quotes.quote(job, distance_table, rates)
@@ -55,6 +57,7 @@ pub type Fleet = quotes.Fleet
 pub type Vehicle = vehicles.Vehicle
 pub type DoorstepRates = doorsteps.DoorstepRates
 pub type Surcharge = quotes.Surcharge
+pub type Minutes = timetables.Minutes
 
 // The quote.
 pub type Quote = quotes.Quote
@@ -69,6 +72,7 @@ pub type Doorstep = routes.Doorstep
 pub type ParcelProblem = trips.ParcelProblem
 pub type Handling = jobs.Handling
 pub type RouteProblem = routes.RouteProblem
+pub type TimingProblem = timings.TimingProblem
 pub type NothingCarries = vehicles.NothingCarries
 pub type UnknownUrgency = quotes.UnknownUrgency
 pub type TooLarge = units.TooLarge
@@ -80,6 +84,7 @@ pub type SignedEuros = units.SignedEuros
 pub type Kilograms = units.Kilograms
 pub type Litres = units.Litres
 pub type Kilometres = units.Kilometres
+pub type KmPerHour = units.KmPerHour
 pub type Percent = units.Percent
 pub type Share = units.Share
 pub type Count = units.Count

@@ -2,6 +2,7 @@ import random
 
 const job: Str = embed "../demo/job.json"
 const rates: Str = embed "../demo/rates.json"
+const timed_rates: Str = embed "../demo/timed_rates.json"
 
 fn job_problem(right: Str, wrong: Str) -> Text {
   _ = read_job(job.replace(right, wrong)) catch e { return "{e}" }
@@ -36,6 +37,30 @@ test "a mistake in the rates is refused, with where it is" {
     == `"vehicles[2].per_km": must have at most 2 digits after the point`
   expect rates_problem("bakfiets + trailer", "bakfiets")
     == `"vehicles": two vehicles have the same name`
+}
+
+test "a stop's times have to be HH:MM" {
+  field = each("not_before", "not_after")
+  time = each(`"9:30"`, `"09:30:00"`, `""`, "930", "true")
+  expect read_job(job.replace(`"floors": 3`, "\"{field}\": {time}")) fails json.Error(_)
+}
+
+test "a speed has up to three decimals, and minutes are whole, complete and never negative" {
+  expect read_rates(timed_rates.replace(": 16", ": 0.001")).vehicles[0].km_per_hour == 0.001
+
+  (right, wrong) = each(
+    (": 16", ": 16.0005"),
+    (": 16", ": -16"),
+    (`"per_stop": 4`, `"per_stop": 4.5`),
+    (`"per_stop": 4`, `"per_stop": -4`),
+    (`"per_stop": 4,`, ""),
+    (`"per_floor": 1,`, ""),
+    (`, "per_ferry": 12`, ""),
+    (`"within_minutes": 45`, `"within_minutes": 45.5`),
+    (`"within_minutes": 45`, `"within_minutes": -1`),
+  )
+
+  expect read_rates(timed_rates.replace(right, wrong)) fails json.Error(_)
 }
 
 test "distances are read with commas, or as a Dutch spreadsheet saves them" {

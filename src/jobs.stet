@@ -35,6 +35,7 @@ pub data Job {
   parcels: Parcels,
   urgency: Name? = none,
   discount: Discount = Discount {},
+  start: ClockTime? = none,  // when the rider reaches the first stop, if the job is timed
 }
 
 pub Job is Json

@@ -1,6 +1,7 @@
 // These tests run the real main on a simulated machine.
 import json
 import server/scenarios { CommandResult, run_command, start_command, write_file }
+import ./clock_times { ClockTime }
 import ./jobs { Job, Load, Stop }
 import ./units { Name }
 
@@ -8,6 +9,7 @@ const demo_job: Str = embed "../demo/job.json"
 const demo_rates: Str = embed "../demo/rates.json"
 const demo_distances: Str = embed "../demo/distances.csv"
 const demo_quote: Str = embed "../demo/quote.txt"
+const timed_rates: Str = embed "../demo/timed_rates.json"
 const tables = "--rates rates --distances distances"
 
 fn with_tool(scene: fn()) {
@@ -270,4 +272,61 @@ test "damaged input never panics" (which: u8, position: u16, new_byte: u8?) {
   }
 
   expect bike_pricing.as_text(quote).contains("{quote.price}")
+}
+
+fn run_timed(job: Job, rates: Str = timed_rates) -> CommandResult {
+  write_file("rates", rates)
+  run_command(tables, input: json.encode(job))
+}
+
+fn delivery(parcel: (Name, Load), from: Name, to: Name) -> Job {
+  Job {
+    parcels: Map.of_pairs([parcel]),
+    stops: [Stop { place: from, pick_up: [parcel.0] }, Stop { place: to, drop_off: [parcel.0] }],
+    start: ClockTime(9, 0),
+  }
+}
+
+fn early_cheese() -> Job {
+  var job = delivery(cheese, wester, singel)
+  job.stops[1].not_before = ClockTime(9, 30)
+  job
+}
+
+test "a job with no times is quoted as before, though the rates have speeds" with scenarios {
+  with_tool(() => {
+    expect run_timed(bike_pricing.read_job(demo_job)) == CommandResult { stdout: demo_quote }
+  })
+}
+
+test "a job that can't be put on the clock exits with 1, and says what to mend" with scenarios {
+  with_tool(() => {
+    var job = early_cheese()
+    expect run_timed(Job { ..job, start: none })
+      == exits(1, "the job needs a start, since 'Singel 600' has a not_before or a not_after")
+    expect run_edited("express", "rush")
+      == exits(1, "the job needs a start, since its urgency has within_minutes")
+
+    no_minutes = timed_rates.lines().filter(line => not line.contains(`"minutes"`)).join("")
+    expect run_timed(job, no_minutes)
+      == exits(1, "a timed job needs minutes in the rates: per_stop, per_floor and per_ferry")
+    expect run_timed(job, timed_rates.replace(`, "km_per_hour": 14`, ""))
+      == exits(1, "a timed job needs a km_per_hour for 'bakfiets + trailer' in the rates")
+
+    job.stops[1].not_after = ClockTime(9, 29)
+    expect run_timed(job)
+      == exits(1, "an entry at 'Singel 600' has not_before 09:30, later than its not_after 09:29")
+  })
+}
+
+test "a time in any other form, or a speed of 0, exits with 2" with scenarios {
+  with_tool(() => {
+    for start in ["9:00", "24:00"] {
+      expect run_command(tables, input: json.encode(early_cheese()).replace("09:00", start))
+        == exits(2, `job: "start": must be a time as HH:MM, from 00:00 to 23:59`)
+    }
+
+    expect run_timed(early_cheese(), timed_rates.replace(": 16", ": 0"))
+      == exits(2, `rates: "vehicles[0].km_per_hour": has to be above zero`)
+  })
 }

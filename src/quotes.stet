@@ -12,10 +12,12 @@ import ./loads {
 import ./routes {
   Route, are_doorsteps_of, are_legs_of, is_peak_of, is_rideable, moves, plan_route, wait_overflows,
 }
+import ./timetables { Minutes }
+import ./timings { timing_of }
 import ./trips { handles_each_parcel_once }
 import ./units {
-  Euros, Name, Percent, Share, SignedEuros, TooLarge, add, overflows, percent_of, percent_of_cents,
-  share_of,
+  Count, Euros, Name, Percent, Share, SignedEuros, TooLarge, add, overflows, percent_of,
+  percent_of_cents, share_of,
 }
 import ./vehicles {
   NothingCarries, Ride, Vehicle, carries, cheapest_ride, is_first_at_its_price, is_priced_by_rates,
@@ -27,6 +29,7 @@ pub data Rates {
   doorstep: DoorstepRates,
   urgencies: Map<Name, Surcharge> = Map(),
   rider_percent: Share,
+  minutes: Minutes? = none,
 }
 
 pub Rates is Json
@@ -36,7 +39,11 @@ pub type Fleet = List<Vehicle>
   where Set.of(it.map(vehicle => vehicle.name)).size == it.size, "two vehicles have the same name"
 
 // A percentage of the ride and the doorsteps, and a fixed amount on top.
-pub data Surcharge { percent: Percent = 0, euros: Euros = 0 }
+pub data Surcharge {
+  percent: Percent = 0,
+  euros: Euros = 0,
+  within_minutes: Count? = none,  // from the start until the rider reaches the last stop
+}
 
 // What a job comes to before any discount.
 pub data Fare {
@@ -116,7 +123,9 @@ pub fn quote(job: Job, distance_table: DistanceTable, rates: Rates) -> Quote {
   claim if succeeds { 0 <= result.price <= result.fare.total }
   claim if succeeds and job.discount == Discount {} { result.rider_pay <= result.price }
 
-  fare = fare_for(job.stops, job.parcels, rates.surcharge(job.urgency), distance_table, rates)
+  surcharge = rates.surcharge(job.urgency)
+  _ = timing_of(job.start, job.stops, surcharge.within_minutes, rates.minutes, rates.vehicles)
+  fare = fare_for(job.stops, job.parcels, surcharge, distance_table, rates)
   proof fitting_ride_takes_each_parcel(fare.ride, job.stops, job.parcels)
   rider_pay = share_of(fare.total, rates.rider_percent)
   discount = discount_on(fare.total, job.discount)

@@ -1,7 +1,9 @@
 // The bikes and trailers, what each charges for a ride, and the choice among them.
 import ./jobs { Load }
 import ./routes { Leg, Route }
-import ./units { Euros, Kilograms, Litres, Name, TooLarge, add, for_distance, overflows, times }
+import ./units {
+  Euros, Kilograms, KmPerHour, Litres, Name, TooLarge, add, for_distance, overflows, times,
+}
 
 // A bike, or a bike together with a trailer.
 pub data Vehicle {
@@ -11,6 +13,7 @@ pub data Vehicle {
   call_out: Euros,  // charged once for the job
   per_km: Euros,
   per_ferry: Euros,
+  km_per_hour: KmPerHour? = none,
 }
 
 pub data LegCharge { leg: Leg, distance: Euros, ferries: Euros }

@@ -1,0 +1,60 @@
+// Decides whether a job is timed, and refuses one that can't be put on the clock.
+import ./clock_times { ClockTime }
+import ./jobs { Stop }
+import ./timetables { Minutes, Timing }
+import ./units { Count, Name }
+import ./vehicles { Vehicle }
+
+pub type TimingProblem =
+  | stop_needs_start(place: Name)
+  | urgency_needs_start
+  | no_minutes
+  | no_speed(vehicle: Name)
+  | reversed_times(place: Name, not_before: ClockTime, not_after: ClockTime)
+
+pub TimingProblem is Shown {
+  fn text(self) -> Text {
+    match self {
+      :stop_needs_start(place) =>
+        "the job needs a start, since '{place}' has a not_before or a not_after"
+      :urgency_needs_start => "the job needs a start, since its urgency has within_minutes"
+      :no_minutes => "a timed job needs minutes in the rates: per_stop, per_floor and per_ferry"
+      :no_speed(vehicle) => "a timed job needs a km_per_hour for '{vehicle}' in the rates"
+      :reversed_times(place, not_before, not_after) =>
+        "an entry at '{place}' has not_before {not_before}, later than its not_after {not_after}"
+    }
+  }
+}
+
+// Returns none for a job that isn't timed.
+pub fn timing_of(
+  start: ClockTime?,
+  stops: [Stop],
+  within_minutes: Count?,
+  minutes: Minutes?,
+  fleet: [Vehicle],
+) -> Timing? {
+  first_arrival = start else {
+    for stop in stops {
+      if stop.not_before is not none or stop.not_after is not none {
+        fail TimingProblem.stop_needs_start(stop.place)
+      }
+    }
+
+    if within_minutes is not none { fail TimingProblem.urgency_needs_start }
+    return none
+  }
+
+  for stop in stops {
+    if stop.not_before is some(opens) and stop.not_after is some(due) and opens > due {
+      fail TimingProblem.reversed_times(stop.place, opens, due)
+    }
+  }
+
+  known_minutes = minutes else fail TimingProblem.no_minutes
+  for vehicle in fleet {
+    if vehicle.km_per_hour is none { fail TimingProblem.no_speed(vehicle.name) }
+  }
+
+  Timing { start: first_arrival, minutes: known_minutes, within_minutes }
+}
