@@ -21,7 +21,7 @@ import ./src/vehicles
 
 // Chooses the cheapest vehicle that carries the job and prices it, or fails with why it's refused.
 pub fn quote(job: Job, distance_table: DistanceTable, rates: Rates) -> Quote
-    fails ParcelProblem | RouteProblem | TimingProblem | NothingCarries | UnknownUrgency | TooLarge {
+    fails ParcelProblem | RouteProblem | TimingProblem | NothingCarries | Late | UnknownUrgency | TooLarge {
   claim same as quotes.quote
 
   quotes.quote(job, distance_table, rates)
@@ -67,6 +67,7 @@ pub type LegCharge = vehicles.LegCharge
 pub type Leg = routes.Leg
 pub type DoorstepCharge = doorsteps.DoorstepCharge
 pub type Doorstep = routes.Doorstep
+pub type Stay = timetables.Stay
 
 // The reasons for a refusal.
 pub type ParcelProblem = trips.ParcelProblem
@@ -74,6 +75,7 @@ pub type Handling = jobs.Handling
 pub type RouteProblem = routes.RouteProblem
 pub type TimingProblem = timings.TimingProblem
 pub type NothingCarries = vehicles.NothingCarries
+pub type Late = timetables.Late
 pub type UnknownUrgency = quotes.UnknownUrgency
 pub type TooLarge = units.TooLarge
 pub type TableProblem = distances.TableProblem

@@ -1,5 +1,6 @@
 // What a visit costs: the stop fee, the stairs and the waiting.
 import ./routes { Doorstep }
+import ./timetables { Stay }
 import ./units { Count, Euros, add, overflows, times }
 
 pub data DoorstepRates {
@@ -9,19 +10,34 @@ pub data DoorstepRates {
   free_wait_minutes: Count,  // at each doorstep
 }
 
-pub data DoorstepCharge { doorstep: Doorstep, stop_fee: Euros, stairs: Euros, waiting: Euros }
+pub data DoorstepCharge {
+  doorstep: Doorstep,
+  stop_fee: Euros,
+  stairs: Euros,
+  waiting: Euros,
+  stay: Stay? = none,  // when the rider is there, if the job is timed
+}
 
-pub fn price_doorstep(doorstep: Doorstep, rates: DoorstepRates) -> DoorstepCharge {
+pub fn price_doorstep(doorstep: Doorstep, stay: Stay?, rates: DoorstepRates) -> DoorstepCharge {
   claim if fails { overflows(visit_cents(doorstep, rates)) }
   claim if succeeds { result.doorstep == doorstep and is_charged_by(result, rates) }
 
-  charged_minutes = max(doorstep.wait_minutes - rates.free_wait_minutes, 0)
   DoorstepCharge {
     doorstep,
     stop_fee: rates.stop_fee,
     stairs: times(rates.per_floor, doorstep.floors),
-    waiting: times(rates.per_wait_minute, charged_minutes),
+    waiting: price_waiting(doorstep, stay, rates),
+    stay,
   }
+}
+
+fn price_waiting(doorstep: Doorstep, stay: Stay?, rates: DoorstepRates) -> Euros {
+  times(rates.per_wait_minute, max(total_wait(doorstep, stay) - rates.free_wait_minutes, 0))
+}
+
+// With no timetable, the rider is never early.
+pub fn total_wait(doorstep: Doorstep, stay: Stay?) -> Count {
+  stay?.wait_minutes else doorstep.wait_minutes
 }
 
 pub fn total_of(charges: [DoorstepCharge]) -> Euros {

@@ -6,7 +6,7 @@ const usual = DoorstepRates {
 }
 
 fn charge_for(floors: Count, wait_minutes: Count) -> DoorstepCharge {
-  price_doorstep(Doorstep { place: "A", floors, wait_minutes }, usual)
+  price_doorstep(Doorstep { place: "A", floors, wait_minutes }, none, usual)
 }
 
 test "each floor is charged" {

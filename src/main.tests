@@ -2,7 +2,7 @@
 import json
 import server/scenarios { CommandResult, run_command, start_command, write_file }
 import ./clock_times { ClockTime }
-import ./jobs { Job, Load, Stop }
+import ./jobs { Job, Load, Parcels, Stop }
 import ./units { Name }
 
 const demo_job: Str = embed "../demo/job.json"
@@ -62,6 +62,8 @@ test "a job that can't be done exits with 1, and says why" with scenarios {
 
 const wester = "Westerstraat 40"
 const singel = "Singel 600"
+const cuyp = "Albert Cuypstraat 12"
+const ndsm = "NDSM-plein 28"
 const cheese: (Name, Load) = ("cheese", Load { kg: 45, litres: 60 })
 const letter: (Name, Load) = ("letter", Load { kg: 1, litres: 1 })
 
@@ -328,5 +330,58 @@ test "a time in any other form, or a speed of 0, exits with 2" with scenarios {
 
     expect run_timed(early_cheese(), timed_rates.replace(": 16", ": 0"))
       == exits(2, `rates: "vehicles[0].km_per_hour": has to be above zero`)
+  })
+}
+
+fn stop_times(quoted: CommandResult) -> List<Text> {
+  stop_lines = quoted.stdout.lines().filter(line => line.starts_with("Stop at "))
+  stop_lines.map(line => {
+    (_, some(rest)) = line.cut_text(", ") else panic("the stop has no times")
+    copy rest.cut_text("  ").0
+  })
+}
+
+fn timed_demo() -> Job {
+  Job { ..bike_pricing.read_job(demo_job), start: ClockTime(9, 0) }
+}
+
+test "a timed quote gives each stop's arrival and departure" with scenarios {
+  with_tool(() => {
+    quoted = run_timed(timed_demo())
+    expect_quote(quoted, "bakfiets", price: "42.80", pay: "33.29")
+    expect has_line(quoted, "Stop at Singel 600, 09:11 to 09:27 ", "2.50")
+    expect stop_times(quoted)
+      == ["09:00 to 09:04", "09:11 to 09:27", "09:32 to 09:36", "10:01 to 10:08"]
+  })
+}
+
+test "one stop may have a drop that's due before its pickup is ready" with scenarios {
+  with_tool(() => {
+    stops: List<Stop> = [
+      Stop { place: wester, pick_up: ["letter"] },
+      Stop {
+        place: singel,
+        drop_off: ["letter"],
+        not_after: ClockTime(9, 15),
+        floors: 2,
+        wait_minutes: 3,
+      },
+      Stop { place: singel, pick_up: ["reply"], not_before: ClockTime(9, 20), floors: 1 },
+      Stop { place: cuyp, drop_off: ["reply"] },
+    ]
+
+    parcels: Parcels = Map.of_pairs([letter, ("reply", letter.1)])
+    quoted = run_timed(Job { stops, parcels, start: ClockTime(9, 0) })
+    expect_quote(quoted, "city bike", price: "20.44", pay: "14.31")
+    expect stop_times(quoted) == ["09:00 to 09:04", "09:12 to 09:29", "09:35 to 09:39"]
+    expect has_line(quoted, "  2 floors by stairs", "1.50")
+    expect has_line(quoted, "  11 min waiting", "3.00")
+  })
+}
+
+test "a rush that can't be kept is refused" with scenarios {
+  with_tool(() => {
+    expect run_timed(Job { ..timed_demo(), urgency: "rush" })
+      == exits(1, "no bike or trailer reaches 'NDSM-plein 28' by 09:45; the earliest is 10:01")
   })
 }

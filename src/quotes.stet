@@ -12,7 +12,7 @@ import ./loads {
 import ./routes {
   Route, are_doorsteps_of, are_legs_of, is_peak_of, is_rideable, moves, plan_route, wait_overflows,
 }
-import ./timetables { Minutes }
+import ./timetables { Minutes, Timing }
 import ./timings { timing_of }
 import ./trips { handles_each_parcel_once }
 import ./units {
@@ -21,7 +21,7 @@ import ./units {
 }
 import ./vehicles {
   NothingCarries, Ride, Vehicle, carries, cheapest_ride, is_first_at_its_price, is_priced_by_rates,
-  ride_cents,
+  ride_cents, stays_of,
 }
 
 pub data Rates {
@@ -124,8 +124,8 @@ pub fn quote(job: Job, distance_table: DistanceTable, rates: Rates) -> Quote {
   claim if succeeds and job.discount == Discount {} { result.rider_pay <= result.price }
 
   surcharge = rates.surcharge(job.urgency)
-  _ = timing_of(job.start, job.stops, surcharge.within_minutes, rates.minutes, rates.vehicles)
-  fare = fare_for(job.stops, job.parcels, surcharge, distance_table, rates)
+  timing = timing_of(job.start, job.stops, surcharge.within_minutes, rates.minutes, rates.vehicles)
+  fare = fare_for(job.stops, job.parcels, timing, surcharge, distance_table, rates)
   proof fitting_ride_takes_each_parcel(fare.ride, job.stops, job.parcels)
   rider_pay = share_of(fare.total, rates.rider_percent)
   discount = discount_on(fare.total, job.discount)
@@ -137,6 +137,7 @@ pub fn quote(job: Job, distance_table: DistanceTable, rates: Rates) -> Quote {
 fn fare_for(
   stops: [Stop],
   parcels: Parcels,
+  timing: Timing?,
   surcharge: Surcharge,
   distance_table: DistanceTable,
   rates: Rates,
@@ -175,7 +176,11 @@ fn fare_for(
   }
 
   ride = cheapest_ride(rates.vehicles, route)
-  charges = route.doorsteps.map(doorstep => price_doorstep(doorstep, rates.doorstep))
+  stays = stays_of(ride.vehicle, route, timing)
+  charges = List.filled_by(route.doorsteps.size, at => {
+    price_doorstep(route.doorsteps[at], stays.get(at), rates.doorstep)
+  })
+
   prove doorstep_cents(charges) == visits_cents(route, rates.doorstep)
   work = add(ride.total, total_of(charges))
   urgency = surcharge.on(work)

@@ -1,6 +1,6 @@
 // Writes a quote out.
 import unicode
-import ./doorsteps { DoorstepCharge }
+import ./doorsteps { DoorstepCharge, total_wait }
 import ./quotes { Quote }
 import ./units { SignedEuros }
 import ./vehicles { LegCharge }
@@ -59,15 +59,14 @@ fn leg_rows(charge: LegCharge) -> List<Row> {
 
 fn doorstep_rows(charge: DoorstepCharge) -> List<Row> {
   visit = charge.doorstep
-  var rows: List<Row> = [row("Stop at {visit.place}", charge.stop_fee)]
+  times = if charge.stay is some(stay) { ", {stay.arrival} to {stay.departure}" } else { "" }
+  var rows: List<Row> = [row("Stop at {visit.place}{times}", charge.stop_fee)]
   if visit.floors > 0 {
     rows.push(row("  {visit.floors.with_noun("floor", "floors")} by stairs", charge.stairs))
   }
 
-  if visit.wait_minutes > 0 {
-    rows.push(row("  {visit.wait_minutes} min waiting", charge.waiting))
-  }
-
+  waited = total_wait(visit, charge.stay)
+  if waited > 0 { rows.push(row("  {waited} min waiting", charge.waiting)) }
   rows
 }
 

@@ -1,6 +1,7 @@
 // The bikes and trailers, what each charges for a ride, and the choice among them.
 import ./jobs { Load }
 import ./routes { Leg, Route }
+import ./timetables { Stay, Timing, timetable }
 import ./units {
   Euros, Kilograms, KmPerHour, Litres, Name, TooLarge, add, for_distance, overflows, times,
 }
@@ -68,6 +69,12 @@ pub fn cheapest_ride(fleet: [Vehicle], route: Route) -> Ride {
 
   if not is_carried { fail NothingCarries { peak } }
   cheapest else fail TooLarge {}
+}
+
+// Returns no stays for a job that isn't timed, and fails if the vehicle is late.
+pub fn stays_of(vehicle: Vehicle, route: Route, timing: Timing?) -> List<Stay> {
+  timed = timing else return []
+  timetable(route, timed, vehicle.km_per_hour else panic("a timed job's vehicles have speeds"))
 }
 
 fn price_ride(vehicle: Vehicle, legs: [Leg]) -> Ride {
