@@ -19,7 +19,7 @@ import ./src/trips
 import ./src/units
 import ./src/vehicles
 
-// Chooses the cheapest vehicle that carries the job and prices it, or fails with why it's refused.
+// Prices the job on the cheapest vehicle that carries it on time, or fails with why it's refused.
 pub fn quote(job: Job, distance_table: DistanceTable, rates: Rates) -> Quote
     fails ParcelProblem | RouteProblem | TimingProblem | NothingCarries | Late | UnknownUrgency | TooLarge {
   claim same as quotes.quote

@@ -31,6 +31,16 @@ pub fn price_doorstep(doorstep: Doorstep, stay: Stay?, rates: DoorstepRates) -> 
   }
 }
 
+// `stays` is empty if the job isn't timed.
+pub fn price_all_waiting(doorsteps: [Doorstep], stays: [Stay], rates: DoorstepRates) -> Euros {
+  var total: Euros = 0
+  for at, doorstep in doorsteps {
+    total = add(total, price_waiting(doorstep, stays.get(at), rates))
+  }
+
+  total
+}
+
 fn price_waiting(doorstep: Doorstep, stay: Stay?, rates: DoorstepRates) -> Euros {
   times(rates.per_wait_minute, max(total_wait(doorstep, stay) - rates.free_wait_minutes, 0))
 }

@@ -385,3 +385,66 @@ test "a rush that can't be kept is refused" with scenarios {
       == exits(1, "no bike or trailer reaches 'NDSM-plein 28' by 09:45; the earliest is 10:01")
   })
 }
+
+fn letter_due_at(minute: Int) -> CommandResult {
+  var job = delivery(letter, cuyp, ndsm)
+  job.stops[1].not_after = ClockTime(9, minute)
+  run_timed(job)
+}
+
+test "a tighter slot takes a faster bike, until none is fast enough" with scenarios {
+  with_tool(() => {
+    easy = letter_due_at(33)
+    expect_quote(easy, "city bike", price: "16.16", pay: "11.31")
+    expect stop_times(easy)[1] == "09:33 to 09:37"
+
+    for minute in [32, 29] {
+      tight = letter_due_at(minute)
+      expect_quote(tight, "bakfiets", price: "21.38", pay: "14.97")
+      expect stop_times(tight)[1] == "09:29 to 09:33"
+    }
+
+    expect letter_due_at(28)
+      == exits(1, "no bike or trailer reaches 'NDSM-plein 28' by 09:28; the earliest is 09:29")
+  })
+}
+
+test "a slower bike is chosen if it saves more in waiting than its ride adds" with scenarios {
+  with_tool(() => {
+    quoted = run_timed(early_cheese())
+    expect_quote(quoted, "city bike + trailer", price: "22.05", pay: "15.44")
+    expect stop_times(quoted)[1] == "09:15 to 09:34"
+    expect has_line(quoted, "  15 min waiting", "5.00")
+  })
+}
+
+test "a rush takes a bike that keeps it, and the rest follows from that fare" with scenarios {
+  with_tool(() => {
+    var job = Job { ..delivery(letter, singel, ndsm), urgency: "rush" }
+    job.discount.percent = 10
+    job.stops[0].wait_minutes = 5
+    job.stops.insert(1, Stop { place: cuyp })
+
+    quoted = run_timed(job)
+    expect_quote(quoted, "bakfiets", price: "40.19", pay: "31.26")
+    expect stop_times(quoted)[2] == "09:43 to 09:47"
+    expect has_line(quoted, "Urgency", "18.22") and has_line(quoted, "Discount", "-4.47")
+  })
+}
+
+fn last_letter_at(minute: Int) -> CommandResult {
+  run_timed(Job { ..delivery(letter, wester, singel), start: ClockTime(23, minute) })
+}
+
+test "the rider has to leave the last stop by 23:59" with scenarios {
+  with_tool(() => {
+    for (minute, vehicle, price) in [(43, "city bike", "11.52"), (44, "bakfiets", "15.36")] {
+      quoted = last_letter_at(minute)
+      expect quoted.stdout.starts_with("{vehicle}, ")
+        and has_line(quoted, "Customer's price", price)
+      expect stop_times(quoted)[1] == "23:55 to 23:59"
+    }
+
+    expect last_letter_at(45) == exits(1, "the job runs past midnight")
+  })
+}

@@ -20,8 +20,8 @@ import ./units {
   percent_of_cents, share_of,
 }
 import ./vehicles {
-  NothingCarries, Ride, Vehicle, carries, cheapest_ride, is_first_at_its_price, is_priced_by_rates,
-  ride_cents, stays_of,
+  NothingCarries, Offer, Ride, Vehicle, carries, cheapest_offer, is_first_at_its_price,
+  is_priced_by_rates, ride_cents,
 }
 
 pub data Rates {
@@ -175,8 +175,7 @@ fn fare_for(
     is_too_large(stops, parcels, surcharge, distance_table, rates)
   }
 
-  ride = cheapest_ride(rates.vehicles, route)
-  stays = stays_of(ride.vehicle, route, timing)
+  Offer { ride, stays, .. } = cheapest_offer(rates.vehicles, route, timing, rates.doorstep)
   charges = List.filled_by(route.doorsteps.size, at => {
     price_doorstep(route.doorsteps[at], stays.get(at), rates.doorstep)
   })

@@ -1,7 +1,8 @@
 // The bikes and trailers, what each charges for a ride, and the choice among them.
+import ./doorsteps { DoorstepRates, price_all_waiting }
 import ./jobs { Load }
 import ./routes { Leg, Route }
-import ./timetables { Stay, Timing, timetable }
+import ./timetables { Late, Stay, Timing, timetable }
 import ./units {
   Euros, Kilograms, KmPerHour, Litres, Name, TooLarge, add, for_distance, overflows, times,
 }
@@ -22,6 +23,10 @@ pub data LegCharge { leg: Leg, distance: Euros, ferries: Euros }
 // `total` is the vehicle's call-out fee and the charges for the legs.
 pub data Ride { vehicle: Vehicle, legs: List<LegCharge>, total: Euros }
 
+// One vehicle's way of doing the job. `cost` is the ride and the waiting, which are all of the work
+// that depends on the vehicle.
+pub data Offer { ride: Ride, stays: List<Stay>, cost: Euros }
+
 pub data NothingCarries { peak: Load }
 
 pub NothingCarries is Shown {
@@ -29,7 +34,12 @@ pub NothingCarries is Shown {
 }
 
 // Of vehicles that cost the same, this chooses the one that's listed first.
-pub fn cheapest_ride(fleet: [Vehicle], route: Route) -> Ride {
+pub fn cheapest_offer(
+  fleet: [Vehicle],
+  route: Route,
+  timing: Timing?,
+  rates: DoorstepRates,
+) -> Offer {
   claim (fails NothingCarries) == not any vehicle in fleet { carries(vehicle, route.legs) }
   claim if fails TooLarge(_) {
     every vehicle in fleet {
@@ -38,43 +48,60 @@ pub fn cheapest_ride(fleet: [Vehicle], route: Route) -> Ride {
   }
 
   claim if succeeds {
-    fleet.has(result.vehicle) and carries(result.vehicle, route.legs)
+    fleet.has(result.ride.vehicle) and carries(result.ride.vehicle, route.legs)
   }
 
-  claim if succeeds { is_priced_by_rates(result, route.legs) }
+  claim if succeeds { is_priced_by_rates(result.ride, route.legs) }
   claim if succeeds {
     every other in fleet {
-      if carries(other, route.legs) { result.total.units <= ride_cents(other, route.legs) }
+      if carries(other, route.legs) { result.ride.total.units <= ride_cents(other, route.legs) }
     }
   }
 
-  claim if succeeds { is_first_at_its_price(result, fleet, route.legs) }
+  claim if succeeds { is_first_at_its_price(result.ride, fleet, route.legs) }
 
   peak = route.peak_load()
-  var cheapest: Ride? = none, is_carried = false
-  for vehicle in fleet {
-    // Without this, the proof takes several times as long.
-    invariant if cheapest is some(best) {
-      fleet.has(best.vehicle) and carries(best.vehicle, route.legs)
-    }
+  carriers = fleet.filter(vehicle => has_room(vehicle, peak))
+  if carriers.is_empty() { fail NothingCarries { peak } }
 
-    if peak.kg > vehicle.max_kg or peak.litres > vehicle.max_litres { continue }
-    is_carried = true
-
-    // A ride that's too large to price costs more than any that isn't.
-    ride = price_ride(vehicle, route.legs) catch TooLarge(_) { continue }
-    if cheapest is some(best) and best.total <= ride.total { continue }
-    cheapest = ride
+  // If the fastest is late then so are the rest, and its timetable gives the reason.
+  if timing is some(timed) {
+    fastest = carriers.max_by(speed_of) else never
+    _ = timetable(route, timed, speed_of(fastest))
   }
 
-  if not is_carried { fail NothingCarries { peak } }
+  var cheapest: Offer? = none
+  for vehicle in fleet {
+    if not has_room(vehicle, peak) { continue }
+
+    // An offer that's too large to price costs more than any that isn't.
+    offer = offer_of(vehicle, route, timing, rates) catch Late(_) | TooLarge(_) { continue }
+    if cheapest is some(best) and best.cost <= offer.cost { continue }
+    cheapest = offer
+  }
+
   cheapest else fail TooLarge {}
 }
 
+fn has_room(vehicle: Vehicle, load: Load) -> Bool {
+  load.kg <= vehicle.max_kg and load.litres <= vehicle.max_litres
+}
+
+fn offer_of(vehicle: Vehicle, route: Route, timing: Timing?, rates: DoorstepRates) -> Offer {
+  stays = stays_of(vehicle, route, timing)
+  ride = price_ride(vehicle, route.legs)
+  cost = add(ride.total, price_all_waiting(route.doorsteps, stays, rates))
+  Offer { ride, stays, cost }
+}
+
 // Returns no stays for a job that isn't timed, and fails if the vehicle is late.
-pub fn stays_of(vehicle: Vehicle, route: Route, timing: Timing?) -> List<Stay> {
+fn stays_of(vehicle: Vehicle, route: Route, timing: Timing?) -> List<Stay> {
   timed = timing else return []
-  timetable(route, timed, vehicle.km_per_hour else panic("a timed job's vehicles have speeds"))
+  timetable(route, timed, speed_of(vehicle))
+}
+
+fn speed_of(vehicle: Vehicle) -> KmPerHour {
+  vehicle.km_per_hour else panic("a timed job is refused unless each vehicle has a speed")
 }
 
 fn price_ride(vehicle: Vehicle, legs: [Leg]) -> Ride {

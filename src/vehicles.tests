@@ -1,3 +1,4 @@
+import ./clock_times { ClockTime }
 import ./distances { Way }
 
 const bike = Vehicle {
@@ -29,6 +30,13 @@ const trailer = Vehicle {
 
 const all_three = [trailer, bakfiets, bike]
 
+const euro_a_minute = DoorstepRates {
+  stop_fee: 0,
+  per_floor: 0,
+  per_wait_minute: 1,
+  free_wait_minutes: 0,
+}
+
 fn leg_with(
   kg: Kilograms,
   litres: Litres,
@@ -39,7 +47,7 @@ fn leg_with(
 }
 
 fn ride_for(legs: [Leg], fleet: [Vehicle] = all_three) -> Ride {
-  cheapest_ride(fleet, Route { doorsteps: [], legs })
+  cheapest_offer(fleet, Route { doorsteps: [], legs }, none, euro_a_minute).ride
 }
 
 test "a load that's exactly at the limit fits, and a gram or a millilitre more doesn't" {
@@ -84,3 +92,30 @@ test "each leg is rounded by itself" {
 }
 
 test "an empty fleet carries nothing" { expect ride_for([], []) fails NothingCarries { .. } }
+
+// The ride is 1 km, from 09:00, to a door that opens at 09:06.
+fn choice_for_closed_door(fleet: [Vehicle], rates: DoorstepRates = euro_a_minute) -> Name {
+  first = routes.Doorstep { place: "A", floors: 0, wait_minutes: 0 }
+  last = routes.Doorstep { ..first, place: "B", not_before: ClockTime(9, 6) }
+  minutes = timetables.Minutes { per_stop: 0, per_floor: 0, per_ferry: 0 }
+  route = Route { doorsteps: [first, last], legs: [leg_with(1, 1)] }
+  cheapest_offer(fleet, route, Timing { start: ClockTime(9, 0), minutes }, rates).ride.vehicle.name
+}
+
+// The bike's ride costs 3.00 less, and it waits 3 minutes.
+const fast_bike = Vehicle { ..bike, km_per_hour: 20 }
+const slow_bakfiets = Vehicle { ..bakfiets, km_per_hour: 10 }
+
+test "a tie that comes of waiting goes to the vehicle that's listed first" {
+  expect choice_for_closed_door([fast_bike, slow_bakfiets]) == "bike"
+  expect choice_for_closed_door([slow_bakfiets, fast_bike]) == "bakfiets"
+}
+
+test "a vehicle whose waiting is too large to price loses to one that doesn't wait" {
+  rates = DoorstepRates { ..euro_a_minute, per_wait_minute: Euros.units(Int.max_value()) }
+  expect choice_for_closed_door([fast_bike, slow_bakfiets], rates) == "bakfiets"
+
+  // This isn't refused as late, since the bike is on time.
+  crawling = Vehicle { ..bakfiets, km_per_hour: 0.001 }
+  expect choice_for_closed_door([crawling, fast_bike], rates) fails TooLarge {}
+}
