@@ -2,12 +2,14 @@
 // of the library's functions. It prices the job with every vehicle, and weighs each leg from
 // scratch.
 import random
+import ./clock_times { ClockTime }
 import ./distances { DistanceTable, Way }
 import ./doorsteps { DoorstepRates }
 import ./jobs { Discount, Job, Load, Stop }
 import ./quotes { Rates, Surcharge, quote }
 import ./reports
-import ./units { Euros, Kilograms, Kilometres, Litres, Name, Percent, SignedEuros }
+import ./timetables { Minutes }
+import ./units { Euros, Kilograms, Kilometres, KmPerHour, Litres, Name, Percent, SignedEuros }
 import ./vehicles { Vehicle }
 
 // With so few places, jobs often stay at one or come back to it.
@@ -187,13 +189,82 @@ fn row_between(from: Name, to: Name, ways: [Way]) -> Way? {
     else ways.first_where(row => row.from == to and row.to == from)
 }
 
+fn hh_mm(minute: Int) -> Text {
+  "{minute / 600}{minute / 60 % 10}:{minute % 60 / 10}{minute % 10}"
+}
+
+// The rider's time at one stop, in minutes since midnight, which may run on past the day.
+data Call { place: Name, arrival: Int, early: Int, departure: Int, limits: List<Int> }
+
+// Rides a minute at a time. There are no calls if the job isn't timed.
+fn calls_with(vehicle: Vehicle, job: Job, ways: [Way], rates: Rates) -> List<Call> {
+  start = job.start?.since_midnight else return []
+  minutes = rates.minutes else panic("the job has no faults")
+  speed = vehicle.km_per_hour else panic("the job has no faults")
+  var calls = List<Call>(), now: Int = start
+  for visit in job.stops.chunks_by(stop => stop.place[..]) {
+    place = visit[0].place
+    if calls.last() is some(previous) {
+      way = row_between(previous.place, place, ways) else panic("the job has no faults")
+      while (now - previous.departure) * speed.units < way.km.units * 60 { now += 1 }
+      now += way.ferries * minutes.per_ferry
+    }
+
+    arrival = now
+    while visit.any(stop => stop.not_before is some(time) and now < time.since_midnight) {
+      now += 1
+    }
+
+    early = now - arrival
+    floors = visit.map(stop => stop.floors).max() else panic("a visit has a stop")
+    now += visit.sum(stop => Int(stop.wait_minutes)) + minutes.per_stop + floors * minutes.per_floor
+    limits = visit.filter_map(stop => stop.not_after).map(time => Int(time.since_midnight))
+    calls.push(Call { place, arrival, early, departure: now, limits })
+  }
+
+  for name, extra in rates.urgencies {
+    if job.urgency == name and extra.within_minutes is some(allowed) {
+      calls[calls.size - 1].limits.push(start + allowed)
+    }
+  }
+
+  calls
+}
+
+fn lateness_of(calls: [Call]) -> Text? {
+  if calls.any(call => call.departure > 23 * 60 + 59) { return "the job runs past midnight" }
+  late = try calls.first_where(call => call.limits.any(limit => call.arrival > limit))
+  limit = hh_mm(try late.limits.min())
+  "no bike or trailer reaches '{late.place}' by {limit}; the earliest is {hh_mm(late.arrival)}"
+}
+
+fn carriers_of(job: Job, rates: Rates) -> List<Vehicle> {
+  peak = peak_of(job)
+  rates.vehicles.filter(vehicle => {
+    peak.grams <= vehicle.max_kg.units and peak.millilitres <= vehicle.max_litres.units
+  })
+}
+
+// Why a job with no faults has no offer.
+fn reason_for_no_offer(job: Job, ways: [Way], rates: Rates) -> Text {
+  fastest = carriers_of(job, rates).max_by(vehicle => vehicle.km_per_hour else panic("it's timed"))
+    else return "no bike or trailer carries the peak load of {peak_of(job).words()}"
+  lateness_of(calls_with(fastest, job, ways, rates)) else panic("the fastest would have an offer")
+}
+
 // A printed line, as its words and its amount in cents.
 type Line = (Text, Int)
 
-fn visit_lines(visit: [Stop], rates: DoorstepRates) -> List<Line> {
+fn visit_lines(visit: [Stop], call: Call?, rates: DoorstepRates) -> List<Line> {
   floors = visit.map(stop => stop.floors).max() else panic("a visit has a stop")
-  waited = visit.sum(stop => Int(stop.wait_minutes))
-  var lines: List<Line> = [("Stop at {visit[0].place}", rates.stop_fee.units)]
+  waited = visit.sum(stop => Int(stop.wait_minutes)) + (call?.early else 0)
+  times = if call is some(timed) {
+    ", {hh_mm(timed.arrival)} to {hh_mm(timed.departure)}"
+  } else {
+    ""
+  }
+
+  var lines: List<Line> = [("Stop at {visit[0].place}{times}", rates.stop_fee.units)]
   if floors > 0 {
     noun = if floors == 1 { "floor" } else { "floors" }
     lines.push(("  {floors} {noun} by stairs", floors * rates.per_floor.units))
@@ -221,12 +292,16 @@ fn leg_lines(way: Way, cargo: Cargo, vehicle: Vehicle) -> List<Line> {
 data Offer { vehicle: Name, lines: List<Line>, work: Int, price: Int, pay: Int }
 
 fn offer_with(vehicle: Vehicle, job: Job, ways: [Way], rates: Rates) -> Offer? {
+  calls = calls_with(vehicle, job, ways, rates)
+  if lateness_of(calls) is not none { return none }
+
   var lines: List<Line> = [
     ("{vehicle.name}, for a peak load of {peak_of(job).words()}", vehicle.call_out.units),
   ]
-  var done = 0
+  var done = 0, visited = 0
   for visit in job.stops.chunks_by(stop => stop.place[..]) {
-    lines.append(visit_lines(visit, rates.doorstep))
+    lines.append(visit_lines(visit, calls.get(visited), rates.doorstep))
+    visited += 1
     done += visit.size
     next = job.stops.get(done) else break
     cargo = cargo_after(job.stops[..done], job)
@@ -292,9 +367,42 @@ fn parcel_faults(name: Name, job: Job) -> List<Text> {
   faults
 }
 
-// All that's wrong with a job, apart from its size. The library may give any one as its reason.
+fn timing_faults(job: Job, rates: Rates) -> List<Text> {
+  var faults = List<Text>()
+  for stop in job.stops {
+    times: List<ClockTime> = [stop.not_before, stop.not_after].filter_map(time => time)
+    if job.start is none and not times.is_empty() {
+      faults.push("the job needs a start, since '{stop.place}' has a not_before or a not_after")
+    }
+
+    if not times.is_sorted() {
+      entry = "an entry at '{stop.place}'"
+      faults.push("{entry} has not_before {times[0]}, later than its not_after {times[1]}")
+    }
+  }
+
+  for name, extra in rates.urgencies {
+    if job.start is none and job.urgency == name and extra.within_minutes is not none {
+      faults.push("the job needs a start, since its urgency has within_minutes")
+    }
+  }
+
+  if job.start is none { return faults }
+  if rates.minutes is none {
+    faults.push("a timed job needs minutes in the rates: per_stop, per_floor and per_ferry")
+  }
+
+  for vehicle in rates.vehicles.filter(vehicle => vehicle.km_per_hour is none) {
+    faults.push("a timed job needs a km_per_hour for '{vehicle.name}' in the rates")
+  }
+
+  faults
+}
+
+// All that's wrong with a job, apart from its size and lateness. The library may give any one as
+// its reason.
 fn faults_of(job: Job, ways: [Way], rates: Rates) -> List<Text> {
-  var faults = List<Text>(), names = job.parcels.keys()
+  var faults = timing_faults(job, rates), names = job.parcels.keys()
   if job.stops.is_empty() { faults.push("the job has no stops") }
   for stop in job.stops { names.append(stop.pick_up + stop.drop_off) }
   for name in names { faults.append(parcel_faults(name, job)) }
@@ -327,8 +435,7 @@ fn compare_with_model(job: Job, ways: [Way], rates: Rates) {
 
   offers = rates.vehicles.filter_map(vehicle => offer_with(vehicle, job, ways, rates))
   best = offers.min_by(offer => offer.work) else {
-    expect refusal_of(job, ways, rates)
-      == "no bike or trailer carries the peak load of {peak_of(job).words()}"
+    expect refusal_of(job, ways, rates) == reason_for_no_offer(job, ways, rates)
     return
   }
 
@@ -447,4 +554,117 @@ test "the slips often leave a parcel at its stop, as a job's only fault" {
   }
 
   expect left >= 25
+}
+
+// Returns none if that's outside the day.
+fn time_at(minute: Int) -> ClockTime? {
+  if 0 <= minute < 1440 { ClockTime { since_midnight: minute } } else { none }
+}
+
+fn add_speeds(edit rates: Rates, edit rng: random.Rng) {
+  rates.minutes = Minutes {
+    per_stop: rng.below(5),
+    per_floor: rng.below(3),
+    per_ferry: rng.below(13),
+  }
+
+  rates.vehicles = rates.vehicles.map(vehicle => {
+    Vehicle { ..vehicle, km_per_hour: KmPerHour.units(9000 + up_to(18_000, edit rng)) }
+  })
+}
+
+// The limits are drawn close to one vehicle's timetable, so that a minute often decides.
+fn add_times(edit job: Job, ways: [Way], edit rates: Rates, edit rng: random.Rng) {
+  add_speeds(edit rates, edit rng)
+  job.start = time_at(0)
+  pacer = copy (rng.choice(rates.vehicles) else return)
+  length = calls_with(pacer, job, ways, rates).last()?.departure else panic("a job has a stop")
+  start = if rng.below(4) == 0 {
+    min(1438 - length + rng.below(3), 1439)
+  } else {
+    up_to(1200, edit rng)
+  }
+
+  job.start = time_at(start)
+
+  var visit = 0
+  for at in 0..job.stops.size {
+    if at > 0 and job.stops[at].place != job.stops[at - 1].place { visit += 1 }
+    arrival = calls_with(pacer, job, ways, rates)[visit].arrival
+    if rng.below(4) == 0 {
+      job.stops[at].not_before = time_at(arrival - 10 + up_to(20, edit rng))
+    }
+
+    if rng.below(6) == 0 {
+      job.stops[at].not_after = time_at(arrival - 1 + rng.below(4))
+    }
+  }
+
+  taken = calls_with(pacer, job, ways, rates)[visit].arrival - start
+  edit rush = rates.urgencies.get("rush") else panic("the rates have a rush")
+  rush.within_minutes = max(taken - 1 + rng.below(3), 0)
+}
+
+test "a timed job's quote or refusal matches the model" (seed: u64) {
+  var rng = random.new(seed)
+  for _ in 0..10 {
+    var job = draw_job(edit rng), rates = draw_rates(peak_of(job), edit rng)
+    ways = draw_ways(edit rng)
+    add_times(edit job, ways, edit rates, edit rng)
+    compare_with_model(job, ways, rates)
+
+    match rng.below(3) {
+      0 => job.start = none
+      1 => rates.minutes = none
+      else => rates.vehicles = rates.vehicles.map(vehicle => {
+        if rng.below(3) == 0 { Vehicle { ..vehicle, km_per_hour: none } } else { vehicle }
+      })
+    }
+
+    compare_with_model(job, ways, rates)
+  }
+}
+
+fn outcome_of(job: Job, ways: [Way], rates: Rates) -> Text {
+  reports.as_text(quote(job, DistanceTable(ways), rates)) catch e { "{e}" }
+}
+
+test "speeds don't change the quote or the refusal of a job with no times" (seed: u64) {
+  var rng = random.new(seed)
+  for slip in Slip.all {
+    var job = draw_job(edit rng), ways = draw_ways(edit rng)
+    var rates = draw_rates(peak_of(job), edit rng)
+    if rng.below(2) == 0 { make_slip(slip, edit job, edit ways, edit rng) }
+    without_speeds = outcome_of(job, ways, rates)
+    add_speeds(edit rates, edit rng)
+    expect outcome_of(job, ways, rates) == without_speeds
+  }
+}
+
+test "the timed draws often reach each way in which the clock decides" {
+  var rng = random.new(1), seen = Map<Text, Int>()
+  for _ in 0..2000 {
+    var job = draw_job(edit rng), rates = draw_rates(peak_of(job), edit rng)
+    ways = draw_ways(edit rng)
+    untimed = rates.vehicles.filter_map(vehicle => offer_with(vehicle, job, ways, rates))
+    usual = untimed.min_by(offer => offer.work) else continue
+    add_times(edit job, ways, edit rates, edit rng)
+    if not faults_of(job, ways, rates).is_empty() {
+      seen.increment("reversed times")
+      continue
+    }
+
+    offers = rates.vehicles.filter_map(vehicle => offer_with(vehicle, job, ways, rates))
+    best = offers.min_by(offer => offer.work) else {
+      reason = reason_for_no_offer(job, ways, rates)
+      seen.increment(if reason.contains("midnight") { "past midnight" } else { "late at a stop" })
+      continue
+    }
+
+    if best.vehicle == usual.vehicle { continue }
+    is_on_time = offers.any(offer => offer.vehicle == usual.vehicle)
+    seen.increment(if is_on_time { "won by waiting less" } else { "won by speed" })
+  }
+
+  expect seen.size == 5 and seen.all((_, count) => count >= 25)
 }
