@@ -1,6 +1,6 @@
 # Cargo bike job pricing
 
-A library that prices a courier job with several pickups and drops, and a small command that drives it. It follows the load along the route, chooses the cheapest bike or trailer that carries it, and charges for each leg, ferry, stop, floor and wait. It then adds urgency, takes off any discount, and gives the customer's price beside the rider's pay.
+A library that prices a courier job with several pickups and drops, and a small command that drives it. It follows the load along the route, chooses the cheapest bike or trailer that carries it on time, and charges for each leg, ferry, stop, floor and wait. It then adds urgency, takes off any discount, and gives the customer's price beside the rider's pay.
 
 ## The command
 
@@ -39,6 +39,37 @@ Start from the files in demo/, whose prices are made up. Euros and percentages h
 
 Entries in a row at one place are one stop, and a job is refused if a parcel is dropped off without leaving the stop where it's picked up. Stairs are charged once at a stop, for its highest floor. If you know that the rider must climb twice, enter the total in one entry: two climbs of 3 floors are `"floors": 6`.
 
+## Timed jobs
+
+A job with a `start`, which is when the rider reaches the first stop, gets a timetable.
+
+    tmp/main demo/timed_job.json --rates demo/timed_rates.json --distances demo/distances.csv
+
+prints
+
+    city bike + trailer, for a peak load of 45 kg, 60 L   9.00
+    Stop at Westerstraat 40, 09:00 to 09:04               2.50
+    Ride 2.1 km with 45 kg, 60 L                          3.05
+    Stop at Singel 600, 09:15 to 09:34                    2.50
+      15 min waiting                                      5.00
+
+    Customer's price (EUR)                               22.05
+    Rider's pay                                          15.44
+    Left for the cooperative                              6.61
+
+The shop opens at 09:30. The bakfiets has the cheaper ride, but would wait there for 19 minutes and come to 22.36.
+
+- In **[the job](demo/timed_job.json)**, an entry in the stops may have `not_before` and `not_after`. Times are "HH:MM", from "00:00" to "23:59".
+- **[The rates](demo/timed_rates.json)** need a `km_per_hour` for every vehicle, above zero and with up to three decimals, and `minutes`, with `per_stop`, `per_floor` and `per_ferry`. An urgency may have `within_minutes`. Minutes are whole.
+
+A leg takes its kilometres at the vehicle's speed, rounded up to a whole minute, plus `per_ferry` for each ferry. **Ferries take a fixed time, with no sailing times.** A rider who is early waits until the latest `not_before` of the stop's entries, and those minutes are charged with its entered waits. The stop then takes its entered waits, `per_stop` once, and `per_floor` for each floor that's charged.
+
+A vehicle is *on time* if it reaches each stop by the earliest `not_after` of its entries, reaches the last stop at most `within_minutes` after the start, and leaves it by 23:59. So **a job fits within one day.** The quote is for the cheapest vehicle that carries the load and is on time, counting its waiting. If none is on time, the refusal goes by the fastest that carries it:
+
+    bike-quote: no bike or trailer reaches 'NDSM-plein 28' by 09:28; the earliest is 09:29
+
+A job is also refused if it has a `not_before`, a `not_after` or an urgency with `within_minutes`, but no `start`, or if an entry's `not_before` is later than its own `not_after`.
+
 [NOTES.md](NOTES.md) has the finer rules.
 
 ## The library
@@ -53,6 +84,9 @@ This returns a `Quote`, with the `price`, the `rider_pay` and the itemized `fare
 
     stet build demo/cake.stet -o tmp/cake
     tmp/cake    # city bike: price 13.02, pay 9.11
+                # bakfiets: there from 09:11 to 09:17
+
+All the fields for times may be left out. In a timed quote, each of `fare.doorsteps` has a `stay`, with its `arrival`, its `departure` and its `wait_minutes`, which include the early ones. A job that can't be put on the clock fails with a case of `TimingProblem`, and one that no vehicle does on time with a case of `Late`.
 
 ## What's proved
 

@@ -1,7 +1,8 @@
-// Calls the library for a job that's built in code.
-import bike_pricing { Job, Load, Stop, read_distances, read_rates }
+// Calls the library for a job that's built in code, first with no times and then on the clock.
+import bike_pricing { ClockTime, Job, Load, Stop, read_distances, read_rates }
 
 const rates: Str = embed "rates.json"
+const timed_rates: Str = embed "timed_rates.json"
 const distances: Str = embed "distances.csv"
 
 fn main() {
@@ -17,4 +18,11 @@ fn main() {
 
   quote = bike_pricing.quote(job, read_distances(distances), read_rates(rates))
   Console.print("{quote.fare.ride.vehicle.name}: price {quote.price}, pay {quote.rider_pay}")
+
+  job.start = ClockTime(9, 0)
+  job.stops[1].not_after = ClockTime(9, 11)  // The city bike would be a minute late.
+  timed = bike_pricing.quote(job, read_distances(distances), read_rates(timed_rates))
+  if timed.fare.doorsteps[1].stay is some(stay) {
+    Console.print("{timed.fare.ride.vehicle.name}: there from {stay.arrival} to {stay.departure}")
+  }
 }

@@ -42,3 +42,20 @@ sed -e '/pick_up/s/"s[0-9]*"/"s0"/' -e '/drop_off/s/"s[0-9]*"/"s1"/' job.json > 
 timeout 60 "$PROGRAM" two_stops.json --rates rates.json --distances distances.csv > out
 grep -q "^exact, for a peak load of $peak kg, $peak L" out
 grep -q "^Customer's price (EUR) *6.00$" out
+
+# The long job on the clock. With a minute for each leg it runs past midnight, and with none it fits.
+sed -e '1s/{/{"start": "09:00", /' -e '/drop_off/s/}/, "not_before": "09:30", "not_after": "09:30"}/' \
+  job.json > timed_job.json
+sed -e 's/"per_ferry": 0/&, "km_per_hour": 60/' \
+  -e '1s/{/{"minutes": {"per_stop": 0, "per_floor": 0, "per_ferry": 0},/' rates.json > timed_rates.json
+quote_timed() { timeout 60 "$PROGRAM" timed_job.json --rates timed_rates.json --distances "$1"; }
+
+code=0
+quote_timed distances.csv 2> err || code=$?
+test "$code" = 1
+test "$(cat err)" = "bike-quote: the job runs past midnight"
+
+sed 's/,1,0$/,0,0/' distances.csv > next_door.csv
+quote_timed next_door.csv > out
+grep -q "^Stop at s$parcels, 09:00 to 09:30 " out
+grep -q "^Customer's price (EUR) *$((4 * parcels + 1)).00$" out

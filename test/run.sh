@@ -8,6 +8,9 @@ quote() { "$PROGRAM" --rates "$demo/rates.json" --distances "$demo/distances.csv
 quote "$demo/job.json" > out
 diff "$demo/quote.txt" out
 
+"$PROGRAM" "$demo/timed_job.json" --rates "$demo/timed_rates.json" --distances "$demo/distances.csv" > out
+diff "$demo/timed_quote.txt" out
+
 code=0
 sed 's/"kg": 45/"kg": 450/' "$demo/job.json" | quote > out 2> err || code=$?
 test "$code" = 1
