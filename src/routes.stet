@@ -72,6 +72,9 @@ fn doorsteps_of(stops: [Stop]) -> List<Doorstep> {
     invariant doorsteps.size == if at == 0 { 0 } else { visit_of(stops, at - 1) + 1 }
     invariant every i in 0..at { 0 <= visit_of(stops, i) < doorsteps.size }
     invariant every number, doorstep in doorsteps { is_visit(doorstep, number, stops, at) }
+    invariant every number, doorstep in doorsteps {
+      has_tightest_times(doorstep, number, stops, at)
+    }
 
     if at == 0 or stop.place != stops[at - 1].place {
       doorsteps.push(Doorstep { place: stop.place, floors: 0, wait_minutes: 0 })
@@ -136,8 +139,10 @@ pub spec fn is_peak_of(peak: Load, legs: [Leg]) -> Bool {
 
 // There's a doorstep for each visit, in order.
 pub spec fn are_doorsteps_of(doorsteps: [Doorstep], stops: [Stop]) -> Bool {
-  doorsteps.size == moves(stops).size + 1
-    and every number, doorstep in doorsteps { is_visit(doorstep, number, stops, stops.size) }
+  doorsteps.size == moves(stops).size + 1 and every number, doorstep in doorsteps {
+    is_visit(doorstep, number, stops, stops.size)
+      and has_tightest_times(doorstep, number, stops, stops.size)
+  }
 }
 
 // The doorstep has the place, the highest floor and the total wait of that visit's entries, among
@@ -155,6 +160,33 @@ spec fn is_visit(doorstep: Doorstep, number: Int, stops: [Stop], end: Int) -> Bo
     and doorstep.wait_minutes == minutes_waited(number, stops, end)
 }
 
+// The doorstep has the latest `not_before` and the earliest `not_after` of those entries.
+spec fn has_tightest_times(doorstep: Doorstep, number: Int, stops: [Stop], end: Int) -> Bool {
+  0 <= end <= stops.size
+    and (every at in 0..end {
+      if visit_of(stops, at) == number { is_as_tight_as(doorstep, stops[at]) }
+    })
+    and (doorstep.not_before is none or any at in 0..end {
+      visit_of(stops, at) == number and stops[at].not_before == doorstep.not_before
+    })
+    and (doorstep.not_after is none or any at in 0..end {
+      visit_of(stops, at) == number and stops[at].not_after == doorstep.not_after
+    })
+}
+
+spec fn is_as_tight_as(doorstep: Doorstep, stop: Stop) -> Bool {
+  (if stop.not_before is some(time) {
+    doorstep.not_before is some(opens) and opens >= time
+  } else {
+    true
+  })
+    and (if stop.not_after is some(time) {
+      doorstep.not_after is some(due) and due <= time
+    } else {
+      true
+    })
+}
+
 pub spec fn wait_overflows(stops: [Stop]) -> Bool {
   any at in 0..stops.size {
     overflows(minutes_waited(visit_of(stops, at), stops, stops.size))
@@ -170,7 +202,9 @@ spec fn minutes_waited(number: Int, stops: [Stop], end: Int) -> Int {
 }
 
 // The number of the visit that an entry is part of, counting from 0.
-spec fn visit_of(stops: [Stop], at: Int) -> Int { range_list(0, at).count(i => moves_on(stops, i)) }
+pub spec fn visit_of(stops: [Stop], at: Int) -> Int {
+  range_list(0, at).count(i => moves_on(stops, i))
+}
 
 // The positions of the stops from which the rider goes on to a different place.
 pub spec fn moves(stops: [Stop]) -> [Int] {

@@ -4,6 +4,8 @@ import ./distances { Way }
 import ./routes { Doorstep, Route }
 import ./units { Count, KmPerHour, Name }
 
+const last_minute = 23 * 60 + 59
+
 // How long things take, apart from riding and waiting. These minutes aren't charged.
 pub data Minutes { per_stop: Count, per_floor: Count, per_ferry: Count }
 
@@ -33,8 +35,19 @@ pub Late is Shown {
 pub fn timetable(route: Route, timing: Timing, speed: KmPerHour) -> List<Stay> {
   require route.doorsteps.size == route.legs.size + 1
 
+  claim succeeds == keeps_time(route, timing, speed)
+  claim (fails Late.past_midnight) == runs_past_midnight(route, timing, speed)
+  claim if succeeds { result.size == route.doorsteps.size }
+  claim if succeeds {
+    every at, stay in result { is_stay_at(stay, route, timing, speed, at) }
+  }
+
+  proof departures_are_in_order(route, timing, speed, route.legs.size)
   var stays: List<Stay> = [stay_at(route.doorsteps[0], timing.start, timing.minutes)]
   for at, leg in route.legs {
+    invariant stays.size == at + 1
+    invariant every i, stay in stays { is_stay_at(stay, route, timing, speed, i) }
+
     arrival = arrival_by(leg.way, stays[at].departure, speed, timing.minutes)
     stays.push(stay_at(route.doorsteps[at + 1], arrival, timing.minutes))
   }
@@ -50,6 +63,10 @@ pub fn timetable(route: Route, timing: Timing, speed: KmPerHour) -> List<Stay> {
 }
 
 fn arrival_by(way: Way, departure: ClockTime, speed: KmPerHour, minutes: Minutes) -> ClockTime {
+  spec exact = departure.since_midnight + leg_minutes(way, speed, minutes)
+  claim fails == (exact > last_minute)
+  claim if succeeds { result.since_midnight == exact } else { fails Late.past_midnight }
+
   riding = way.km.units.mul_div(60, speed.units, :ceiling) else fail Late.past_midnight
   after(after(departure, riding), minutes.per_ferry, times: way.ferries)
 }
@@ -75,4 +92,105 @@ fn tightest_limit(route: Route, timing: Timing, at: Size) -> ClockTime? {
   }
 
   not_after
+}
+
+// The specs count minutes since midnight exactly, however far they run past the day.
+pub spec fn keeps_time(route: Route, timing: Timing, speed: KmPerHour) -> Bool {
+  taken = arrival_minute(route, timing, speed, route.legs.size) - timing.start.since_midnight
+  (every at, doorstep in route.doorsteps {
+    if doorstep.not_after is some(due) {
+      arrival_minute(route, timing, speed, at) <= due.since_midnight
+    }
+  })
+    and not (timing.within_minutes is some(allowed) and taken > allowed)
+    and not runs_past_midnight(route, timing, speed)
+}
+
+spec fn runs_past_midnight(route: Route, timing: Timing, speed: KmPerHour) -> Bool {
+  departure_minute(route, timing, speed, route.legs.size) > last_minute
+}
+
+pub spec fn is_stay_at(
+  stay: Stay,
+  route: Route,
+  timing: Timing,
+  speed: KmPerHour,
+  at: Int,
+) -> Bool {
+  stay.arrival.since_midnight == arrival_minute(route, timing, speed, at)
+    and stay.departure.since_midnight == departure_minute(route, timing, speed, at)
+    and 0 <= at < route.doorsteps.size
+    and stay.wait_minutes == minutes_of_waiting(route.doorsteps[at], stay.arrival.since_midnight)
+}
+
+pub spec fn arrival_minute(route: Route, timing: Timing, speed: KmPerHour, at: Int) -> Int {
+  if at <= 0 or at > route.legs.size or at > route.doorsteps.size {
+    return timing.start.since_midnight
+  }
+
+  previous = arrival_minute(route, timing, speed, at - 1)
+  previous
+    + stop_minutes(route.doorsteps[at - 1], previous, timing.minutes)
+    + leg_minutes(route.legs[at - 1].way, speed, timing.minutes)
+}
+
+spec fn departure_minute(route: Route, timing: Timing, speed: KmPerHour, at: Int) -> Int {
+  arrival = arrival_minute(route, timing, speed, at)
+  doorstep = route.doorsteps.get(at) else return arrival
+  arrival + stop_minutes(doorstep, arrival, timing.minutes)
+}
+
+spec fn stop_minutes(doorstep: Doorstep, arrival: Int, minutes: Minutes) -> Int {
+  minutes_of_waiting(doorstep, arrival) + minutes.per_stop + minutes.per_floor * doorstep.floors
+}
+
+pub spec fn minutes_of_waiting(doorstep: Doorstep, arrival: Int) -> Int {
+  opens = doorstep.not_before else return doorstep.wait_minutes
+  max(opens.since_midnight - arrival, 0) + doorstep.wait_minutes
+}
+
+spec fn leg_minutes(way: Way, speed: KmPerHour, minutes: Minutes) -> Int {
+  claim result >= 0
+
+  (way.km.units * 60 + speed.units - 1) / speed.units + minutes.per_ferry * way.ferries
+}
+
+proof fn departures_are_in_order(route: Route, timing: Timing, speed: KmPerHour, last: Int) {
+  require route.doorsteps.size == route.legs.size + 1, 0 <= last <= route.legs.size
+
+  claim every at in 0..=last {
+    departure_minute(route, timing, speed, at) <= departure_minute(route, timing, speed, last)
+  }
+
+  if last > 0 { departures_are_in_order(route, timing, speed, last - 1) }
+}
+
+pub proof fn faster_keeps_time(route: Route, timing: Timing, slow: KmPerHour, fast: KmPerHour) {
+  require slow <= fast
+
+  claim if keeps_time(route, timing, slow) { keeps_time(route, timing, fast) }
+
+  prove every at: Int {
+    arrival_minute(route, timing, fast, at) <= arrival_minute(route, timing, slow, at)
+  } by {
+    faster_is_never_later(route, timing, slow, fast, at)
+  }
+}
+
+proof fn faster_is_never_later(
+  route: Route,
+  timing: Timing,
+  slow: KmPerHour,
+  fast: KmPerHour,
+  at: Int,
+) {
+  require slow <= fast
+
+  claim arrival_minute(route, timing, fast, at) <= arrival_minute(route, timing, slow, at)
+
+  if 0 < at <= route.legs.size {
+    way = route.legs[at - 1].way
+    prove leg_minutes(way, fast, timing.minutes) <= leg_minutes(way, slow, timing.minutes)
+    faster_is_never_later(route, timing, slow, fast, at - 1)
+  }
 }
