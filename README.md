@@ -95,19 +95,23 @@ All the fields for times may be left out. In a timed quote, each of `fare.doorst
 - it has a stop, and the distance table has a way for each move from one place to another;
 - each parcel is picked up once, and dropped off once after at least one move from one place to another, and no stop names an unlisted one;
 - some vehicle carries the load on every leg;
-- its urgency, if it has one, is in the rates.
+- its urgency, if it has one, is in the rates;
+- with no start, it has no `not_before`, `not_after` or `within_minutes`;
+- with a start, the rates have `minutes` and every speed, and no entry's `not_before` is after its own `not_after`.
 
-Every other job is refused. A sound job gets a quote, unless its numbers are too large. That only happens if a load, a visit's wait, or the fare on even the cheapest vehicle that could do the job doesn't fit in 64 bits. A job is refused as too heavy or bulky only if no vehicle could carry it. `quote` always ends, and never panics.
+Every other job is refused. A sound job gets a quote, unless it's late or its numbers are too large. It's refused as late, or as running past midnight, only if some vehicle carries it and none that does is on time. Without a start, every vehicle is on time. It's too large only if a load, a visit's entered wait, or the fare on even the cheapest vehicle that could do the job on time doesn't fit in 64 bits. A job is refused as too heavy or bulky only if no vehicle could carry it. `quote` always ends, and never panics.
 
 **The distance table** accepts its rows exactly when none contradicts another, and none puts a place at a distance or a ferry from itself. It then gives the row for the direction that's asked for, or else the row for the way back, or else nothing.
 
 **For every quote** that the library returns:
 
 - There is a leg for each move, in order. It has the table's kilometres and ferries between its two stops, and the weight and volume of the parcels that are aboard. The peak load is the most weight and the most volume on any leg.
-- The chosen vehicle is in the rates, and carries the load on every leg. No other that could would charge less for those legs, and a tie goes to the one that's listed first.
+- The chosen vehicle is in the rates, carries the load on every leg, and is on time. No other that does both would charge less for the ride and the doorsteps, waiting included, and a tie goes to the one that's listed first.
+- With a start, each stop's arrival, departure and minutes of waiting follow the rules under "Timed jobs". The rider arrives by each entry's `not_after`, doesn't leave before its `not_before`, and reaches the last stop within the urgency's minutes.
+- With no start, the quote has no times, only the entered waits are charged, and the vehicle is chosen by its ride alone, whatever the speeds.
 - Each parcel is aboard on at least one leg, and is within that vehicle's limits of weight and volume.
 - Each leg's distance and ferries are charged at that vehicle's rates.
-- There is one doorstep, with one stop fee, for each visit to a place, however many parcels it's for. It has that visit's place, highest floor and total wait. Each floor is charged, and so is each minute after the free ones.
+- There is one doorstep, with one stop fee, for each visit to a place, however many parcels it's for. It has that visit's place, highest floor, total entered wait and tightest times. Each floor is charged, and so is each minute of waiting after the free ones.
 - The urgency charge is its percentage of the ride and the doorsteps, plus its amount. The discount is its percentage of the fare, plus its amount, up to the whole fare.
 - The rider's pay is the rider's percentage of the fare before the discount. With any other discount, the job is still quoted, and the pay is the same. With no discount, the price covers the pay.
 - The charges, less the discount, add up to the price, which is never below zero. The rider's pay and the cooperative's part add up to the price too.
@@ -118,11 +122,11 @@ All of these amounts are proved to the cent, with half a cent rounded up.
 
 They begin at the job, the rates and the table's rows as values, and end at the `Quote`. They don't cover running out of memory. These are only tested:
 
-- Reading the JSON and the CSV, finding the table's columns by their headings, that a place is read the same from both, and that damaged input doesn't cause a panic there.
+- Reading the JSON, its times and the CSV, finding the table's columns by their headings, that a place is read the same from both, and that damaged input doesn't cause a panic there.
 - Printing the quote, and the exit codes.
-- Which reason a refusal gives, apart from "too heavy or bulky" and "too large", and the parcel, places or peak load that it names.
-- Speed. test/large.sh quotes a job of 200,000 stops.
+- Which reason a refusal gives, apart from "too heavy or bulky", "late" and "too large", and the parcel, places, vehicle or peak load that it names. That includes whether a late job is said to run past midnight, which stop and times it names if not, and that speeds don't change an untimed job's reason.
+- Speed. test/large.sh quotes a job of 200,000 stops, with and without times.
 
-src/model.tests compares each printed line's words and amount, and each refusal, with a separate slow model on random jobs. Those have loads in grams, vehicles that tie or are a gram too small, mishandled parcels and missing rows.
+src/model.tests compares each printed line's words and amount, and each refusal, with a separate slow model on random jobs. Those have loads in grams, vehicles that tie or are a gram too small, mishandled parcels, missing rows, and limits that are a minute to either side of a timetable.
 
-These are checked at run time: that no amount in the inputs is negative, no share is over 100%, no name is blank and no two vehicles have one name. An input file that breaks one is refused, and a caller's code that builds such a value panics. Nothing checks a `Quote` that a caller builds or edits, and `as_text` panics on one that lacks a leg between two doorsteps.
+These are checked at run time: that no amount in the inputs is negative, no speed is zero, no time is outside the day, no share is over 100%, no name is blank and no two vehicles have one name. An input file that breaks one is refused, and a caller's code that builds such a value panics. Nothing checks a `Quote` that a caller builds or edits, and `as_text` panics on one that lacks a leg between two doorsteps.

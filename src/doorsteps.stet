@@ -18,9 +18,34 @@ pub data DoorstepCharge {
   stay: Stay? = none,  // when the rider is there, if the job is timed
 }
 
-pub fn price_doorstep(doorstep: Doorstep, stay: Stay?, rates: DoorstepRates) -> DoorstepCharge {
-  claim if fails { overflows(visit_cents(doorstep, rates)) }
-  claim if succeeds { result.doorstep == doorstep and is_charged_by(result, rates) }
+// `stays` is empty if the job isn't timed.
+pub fn price_doorsteps(
+  doorsteps: [Doorstep],
+  stays: [Stay],
+  rates: DoorstepRates,
+) -> List<DoorstepCharge> {
+  spec cents = doorsteps.sum(doorstep => fee_and_stairs_cents(doorstep, rates))
+    + all_waiting_cents(doorsteps, stays, rates)
+  claim if fails { overflows(cents) } else { doorstep_cents(result) == cents }
+  claim if succeeds { result.map(charge => charge.doorstep) == doorsteps }
+  claim if succeeds {
+    every at, charge in result {
+      charge.stay == stays.get(at) and is_charged_by(charge, rates)
+    }
+  }
+
+  List.filled_by(doorsteps.size, at => price_doorstep(doorsteps[at], stays.get(at), rates))
+}
+
+fn price_doorstep(doorstep: Doorstep, stay: Stay?, rates: DoorstepRates) -> DoorstepCharge {
+  claim if fails {
+    overflows(fee_and_stairs_cents(doorstep, rates))
+      or overflows(waiting_cents(total_wait(doorstep, stay), rates))
+  }
+
+  claim if succeeds {
+    result.doorstep == doorstep and result.stay == stay and is_charged_by(result, rates)
+  }
 
   DoorstepCharge {
     doorstep,
@@ -31,8 +56,11 @@ pub fn price_doorstep(doorstep: Doorstep, stay: Stay?, rates: DoorstepRates) -> 
   }
 }
 
-// `stays` is empty if the job isn't timed.
+// The part of those charges that depends on the vehicle.
 pub fn price_all_waiting(doorsteps: [Doorstep], stays: [Stay], rates: DoorstepRates) -> Euros {
+  claim fails == overflows(all_waiting_cents(doorsteps, stays, rates))
+  claim if succeeds { result.units == all_waiting_cents(doorsteps, stays, rates) }
+
   var total: Euros = 0
   for at, doorstep in doorsteps {
     total = add(total, price_waiting(doorstep, stays.get(at), rates))
@@ -47,6 +75,9 @@ fn price_waiting(doorstep: Doorstep, stay: Stay?, rates: DoorstepRates) -> Euros
 
 // With no timetable, the rider is never early.
 pub fn total_wait(doorstep: Doorstep, stay: Stay?) -> Count {
+  // The claims about each charge use this too, so they wouldn't notice a slip here.
+  claim result == if stay is some(timed) { timed.wait_minutes } else { doorstep.wait_minutes }
+
   stay?.wait_minutes else doorstep.wait_minutes
 }
 
@@ -65,20 +96,27 @@ pub fn total_of(charges: [DoorstepCharge]) -> Euros {
 pub spec fn is_charged_by(charge: DoorstepCharge, rates: DoorstepRates) -> Bool {
   charge.stop_fee == rates.stop_fee
     and charge.stairs.units == stairs_cents(charge.doorstep, rates)
-    and charge.waiting.units == waiting_cents(charge.doorstep, rates)
+    and charge.waiting.units == waiting_cents(total_wait(charge.doorstep, charge.stay), rates)
 }
 
-pub spec fn visit_cents(doorstep: Doorstep, rates: DoorstepRates) -> Int {
-  rates.stop_fee.units + stairs_cents(doorstep, rates) + waiting_cents(doorstep, rates)
+pub spec fn fee_and_stairs_cents(doorstep: Doorstep, rates: DoorstepRates) -> Int {
+  rates.stop_fee.units + stairs_cents(doorstep, rates)
 }
 
 spec fn stairs_cents(doorstep: Doorstep, rates: DoorstepRates) -> Int {
   rates.per_floor.units * doorstep.floors
 }
 
-spec fn waiting_cents(doorstep: Doorstep, rates: DoorstepRates) -> Int {
-  if doorstep.wait_minutes <= rates.free_wait_minutes { return 0 }
-  rates.per_wait_minute.units * (doorstep.wait_minutes - rates.free_wait_minutes)
+pub spec fn waiting_cents(minutes: Int, rates: DoorstepRates) -> Int {
+  claim result >= 0
+
+  if minutes <= rates.free_wait_minutes { return 0 }
+  rates.per_wait_minute.units * (minutes - rates.free_wait_minutes)
+}
+
+pub spec fn all_waiting_cents(doorsteps: [Doorstep], stays: [Stay], rates: DoorstepRates) -> Int {
+  range_list(0, doorsteps.size)
+    .sum(at => waiting_cents(total_wait(doorsteps[at], stays.get(at)), rates))
 }
 
 pub spec fn doorstep_cents(charges: [DoorstepCharge]) -> Int {

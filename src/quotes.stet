@@ -2,26 +2,27 @@
 import json { Json }
 import ./distances { DistanceTable }
 import ./doorsteps {
-  DoorstepCharge, DoorstepRates, doorstep_cents, is_charged_by, price_doorstep, total_of,
-  visit_cents,
+  DoorstepCharge, DoorstepRates, all_waiting_cents, doorstep_cents, fee_and_stairs_cents,
+  is_charged_by, price_doorsteps, total_of,
 }
 import ./jobs { Discount, Job, Load, Parcels, Stop }
 import ./loads {
   each_parcel_is_weighed, grams_on_leaving, is_aboard, load_overflows, millilitres_on_leaving,
 }
 import ./routes {
-  Route, are_doorsteps_of, are_legs_of, is_peak_of, is_rideable, moves, plan_route, wait_overflows,
+  Route, are_doorsteps_of, are_legs_of, entry_has_doorstep, is_peak_of, is_rideable, moves,
+  plan_route, visit_of, wait_overflows,
 }
-import ./timetables { Minutes, Timing }
-import ./timings { timing_of }
+import ./timetables { Late, Minutes, Stay, Timing }
+import ./timings { has_sound_times, timing_from, timing_of }
 import ./trips { handles_each_parcel_once }
 import ./units {
   Count, Euros, Name, Percent, Share, SignedEuros, TooLarge, add, overflows, percent_of,
   percent_of_cents, share_of,
 }
 import ./vehicles {
-  NothingCarries, Offer, Ride, Vehicle, carries, cheapest_offer, is_first_at_its_price,
-  is_priced_by_rates, ride_cents,
+  NothingCarries, Offer, Ride, Vehicle, can_do, carries, cheapest_offer, cost_cents, have_speeds,
+  is_cheapest, is_on_time, is_priced_by_rates, is_stay_of,
 }
 
 pub data Rates {
@@ -69,12 +70,19 @@ pub UnknownUrgency is Shown {
 }
 
 pub fn quote(job: Job, distance_table: DistanceTable, rates: Rates) -> Quote {
+  spec asked = rates.surcharge_of(job.urgency)
+  spec clock = timing_from(job.start, asked.within_minutes, rates.minutes)
+
   claim never panics
   claim terminates
   claim if succeeds { is_sound(job, distance_table, rates) }
-  claim if is_sound(job, distance_table, rates) { succeeds or fails TooLarge(_) }
+  claim if is_sound(job, distance_table, rates) { succeeds or fails Late(_) or fails TooLarge(_) }
+  claim if fails Late(_) {
+    is_too_late(job.stops, job.parcels, clock, distance_table, rates.vehicles)
+  }
+
   claim if fails TooLarge(_) {
-    is_too_large(job.stops, job.parcels, rates.surcharge_of(job.urgency), distance_table, rates)
+    is_too_large(job.stops, job.parcels, clock, asked, distance_table, rates)
   }
 
   claim if succeeds { handles_each_parcel_once(job.stops, job.parcels) }
@@ -87,9 +95,10 @@ pub fn quote(job: Job, distance_table: DistanceTable, rates: Rates) -> Quote {
   }
 
   claim if succeeds {
-    is_cheapest_that_fits(result.fare.ride, rates.vehicles, job.stops, job.parcels)
+    is_cheapest_on_time(result.fare, job.stops, job.parcels, clock, rates)
   }
 
+  claim if succeeds { follows_timetable(result.fare, clock) }
   claim if fails NothingCarries(_) { nothing_fits(rates.vehicles, job.stops, job.parcels) }
   claim if succeeds {
     has_one_fee_per_stop(result.fare, job.stops, rates.doorstep.stop_fee)
@@ -119,6 +128,12 @@ pub fn quote(job: Job, distance_table: DistanceTable, rates: Rates) -> Quote {
   // No parcel is left out of the price, and no rider comes for one that the bike can't take.
   claim if succeeds { takes_each_parcel(result.fare.ride, job.stops, job.parcels) }
 
+  // No rider is late for an entry or a rush, or leaves before an entry is ready.
+  claim if succeeds { keeps_each_slot(result.fare.doorsteps, job.stops) }
+  claim if succeeds and asked.within_minutes is some(allowed) {
+    arrives_within(result.fare.doorsteps, job, allowed)
+  }
+
   // The customer is never paid to take a job, and only a discount can cost the cooperative money.
   claim if succeeds { 0 <= result.price <= result.fare.total }
   claim if succeeds and job.discount == Discount {} { result.rider_pay <= result.price }
@@ -127,6 +142,7 @@ pub fn quote(job: Job, distance_table: DistanceTable, rates: Rates) -> Quote {
   timing = timing_of(job.start, job.stops, surcharge.within_minutes, rates.minutes, rates.vehicles)
   fare = fare_for(job.stops, job.parcels, timing, surcharge, distance_table, rates)
   proof fitting_ride_takes_each_parcel(fare.ride, job.stops, job.parcels)
+  proof timetable_keeps_each_slot(fare, job.stops, timing)
   rider_pay = share_of(fare.total, rates.rider_percent)
   discount = discount_on(fare.total, job.discount)
   price = fare.total - discount
@@ -142,13 +158,19 @@ fn fare_for(
   distance_table: DistanceTable,
   rates: Rates,
 ) -> Fare {
+  proved require timing is none or have_speeds(rates.vehicles)
+
   claim if succeeds { can_be_done(stops, parcels, distance_table, rates.vehicles) }
   claim if can_be_done(stops, parcels, distance_table, rates.vehicles) {
-    succeeds or fails TooLarge(_)
+    succeeds or fails Late(_) or fails TooLarge(_)
+  }
+
+  claim if fails Late(_) {
+    is_too_late(stops, parcels, timing, distance_table, rates.vehicles)
   }
 
   claim if fails TooLarge(_) {
-    is_too_large(stops, parcels, surcharge, distance_table, rates)
+    is_too_large(stops, parcels, timing, surcharge, distance_table, rates)
   }
 
   claim if succeeds {
@@ -156,10 +178,9 @@ fn fare_for(
   }
 
   claim if succeeds { is_peak_of(result.peak_load, result.ride.route_legs()) }
-  claim if succeeds {
-    is_cheapest_that_fits(result.ride, rates.vehicles, stops, parcels)
-  }
+  claim if succeeds { is_cheapest_on_time(result, stops, parcels, timing, rates) }
 
+  claim if succeeds { follows_timetable(result, timing) }
   claim if fails NothingCarries(_) { nothing_fits(rates.vehicles, stops, parcels) }
   claim if succeeds { has_one_fee_per_stop(result, stops, rates.doorstep.stop_fee) }
   claim if succeeds { charges_each_visit(result.doorsteps, stops, rates.doorstep) }
@@ -170,17 +191,16 @@ fn fare_for(
     carries(vehicle, route.legs) == fits(vehicle, stops, parcels)
   }
 
-  proof overflow_of_any_part(route, surcharge, rates)
-  prove if fare_overflows(route, surcharge, rates) {
-    is_too_large(stops, parcels, surcharge, distance_table, rates)
+  proof overflow_of_any_part(route, timing, surcharge, rates)
+  prove if fare_overflows(route, timing, surcharge, rates) {
+    is_too_large(stops, parcels, timing, surcharge, distance_table, rates)
   }
 
-  Offer { ride, stays, .. } = cheapest_offer(rates.vehicles, route, timing, rates.doorstep)
-  charges = List.filled_by(route.doorsteps.size, at => {
-    price_doorstep(route.doorsteps[at], stays.get(at), rates.doorstep)
-  })
-
-  prove doorstep_cents(charges) == visits_cents(route, rates.doorstep)
+  Offer { ride, stays, cost } = cheapest_offer(rates.vehicles, route, timing, rates.doorstep)
+  prove cost.units == ride.total.units + all_waiting_cents(route.doorsteps, stays, rates.doorstep)
+  charges = price_doorsteps(route.doorsteps, stays, rates.doorstep)
+  prove ride.total.units + doorstep_cents(charges)
+    == work_cents(ride.vehicle, route, timing, rates.doorstep)
   work = add(ride.total, total_of(charges))
   urgency = surcharge.on(work)
   total = add(work, urgency)
@@ -233,8 +253,10 @@ pub proof fn less_work_never_costs_more(
 }
 
 spec fn is_sound(job: Job, distance_table: DistanceTable, rates: Rates) -> Bool {
+  within_minutes = rates.surcharge_of(job.urgency).within_minutes
   can_be_done(job.stops, job.parcels, distance_table, rates.vehicles)
     and rates.has_surcharge(job.urgency)
+    and has_sound_times(job.start, job.stops, within_minutes, rates.minutes, rates.vehicles)
 }
 
 spec fn can_be_done(
@@ -252,39 +274,64 @@ spec fn can_be_done(
 spec fn is_too_large(
   stops: [Stop],
   parcels: Parcels,
+  timing: Timing?,
   surcharge: Surcharge,
   distance_table: DistanceTable,
   rates: Rates,
 ) -> Bool {
   load_overflows(stops, parcels) or wait_overflows(stops) or any route: Route {
-    are_legs_of(route.legs, stops, parcels, distance_table)
-      and are_doorsteps_of(route.doorsteps, stops)
-      and fare_overflows(route, surcharge, rates)
+    is_route_of(route, stops, parcels, distance_table)
+      and fare_overflows(route, timing, surcharge, rates)
   }
 }
 
-spec fn fare_overflows(route: Route, surcharge: Surcharge, rates: Rates) -> Bool {
-  (any vehicle in rates.vehicles { carries(vehicle, route.legs) })
+// Some vehicle carries the job, and none that does is on time.
+spec fn is_too_late(
+  stops: [Stop],
+  parcels: Parcels,
+  timing: Timing?,
+  distance_table: DistanceTable,
+  fleet: [Vehicle],
+) -> Bool {
+  not nothing_fits(fleet, stops, parcels) and any route: Route {
+    is_route_of(route, stops, parcels, distance_table) and every vehicle in fleet {
+      if fits(vehicle, stops, parcels) { not is_on_time(vehicle, route, timing) }
+    }
+  }
+}
+
+spec fn is_route_of(
+  route: Route,
+  stops: [Stop],
+  parcels: Parcels,
+  distance_table: DistanceTable,
+) -> Bool {
+  are_legs_of(route.legs, stops, parcels, distance_table)
+    and are_doorsteps_of(route.doorsteps, stops)
+}
+
+spec fn fare_overflows(route: Route, timing: Timing?, surcharge: Surcharge, rates: Rates) -> Bool {
+  (any vehicle in rates.vehicles { can_do(vehicle, route, timing) })
     and every vehicle in rates.vehicles {
-      if carries(vehicle, route.legs) { overflows(fare_cents(vehicle, route, surcharge, rates)) }
+      if can_do(vehicle, route, timing) {
+        overflows(fare_cents(work_cents(vehicle, route, timing, rates.doorstep), surcharge))
+      }
     }
 }
 
-spec fn fare_cents(vehicle: Vehicle, route: Route, surcharge: Surcharge, rates: Rates) -> Int {
-  work = ride_cents(vehicle, route.legs) + visits_cents(route, rates.doorstep)
-  work + urgency_cents(work, surcharge)
-}
+spec fn fare_cents(work: Int, surcharge: Surcharge) -> Int { work + urgency_cents(work, surcharge) }
 
-spec fn visits_cents(route: Route, rates: DoorstepRates) -> Int {
-  route.doorsteps.sum(doorstep => visit_cents(doorstep, rates))
+// The ride and all that's charged at the doorsteps.
+spec fn work_cents(vehicle: Vehicle, route: Route, timing: Timing?, rates: DoorstepRates) -> Int {
+  cost_cents(vehicle, route, timing, rates)
+    + route.doorsteps.sum(doorstep => fee_and_stairs_cents(doorstep, rates))
 }
 
 // No charge is negative, so if one doesn't fit, nor does the fare.
-proof fn overflow_of_any_part(route: Route, surcharge: Surcharge, rates: Rates) {
+proof fn overflow_of_any_part(route: Route, timing: Timing?, surcharge: Surcharge, rates: Rates) {
   claim every vehicle in rates.vehicles {
-    if overflows(ride_cents(vehicle, route.legs))
-        or any doorstep in route.doorsteps { overflows(visit_cents(doorstep, rates.doorstep)) } {
-      overflows(fare_cents(vehicle, route, surcharge, rates))
+    if overflows(cost_cents(vehicle, route, timing, rates.doorstep)) {
+      overflows(fare_cents(work_cents(vehicle, route, timing, rates.doorstep), surcharge))
     }
   }
 }
@@ -301,20 +348,68 @@ spec fn nothing_fits(fleet: [Vehicle], stops: [Stop], parcels: Parcels) -> Bool 
   every vehicle in fleet { not fits(vehicle, stops, parcels) }
 }
 
-spec fn is_cheapest_that_fits(
-  ride: Ride,
-  fleet: [Vehicle],
+spec fn Fare.route(self) -> Route {
+  Route { doorsteps: @doorsteps.map(charge => charge.doorstep), legs: @ride.route_legs() }
+}
+
+spec fn is_cheapest_on_time(
+  fare: Fare,
   stops: [Stop],
   parcels: Parcels,
+  timing: Timing?,
+  rates: Rates,
 ) -> Bool {
-  legs = ride.route_legs()
-  legs.map(leg => leg.leaves) == moves(stops)
-    and fleet.has(ride.vehicle)
-    and is_first_at_its_price(ride, fleet, legs)
-    and fits(ride.vehicle, stops, parcels)
-    and every other in fleet {
-      if fits(other, stops, parcels) { ride.total.units <= ride_cents(other, legs) }
+  route = fare.route()
+  work = fare.ride.total.units + doorstep_cents(fare.doorsteps)
+  route.legs.map(leg => leg.leaves) == moves(stops)
+    and rates.vehicles.has(fare.ride.vehicle)
+    and is_cheapest(fare.ride.vehicle, rates.vehicles, route, timing, rates.doorstep)
+    and fits(fare.ride.vehicle, stops, parcels)
+    and every other in rates.vehicles {
+      if fits(other, stops, parcels) and is_on_time(other, route, timing) {
+        work <= work_cents(other, route, timing, rates.doorstep)
+      }
     }
+}
+
+spec fn follows_timetable(fare: Fare, timing: Timing?) -> Bool {
+  is_on_time(fare.ride.vehicle, fare.route(), timing) and every at, charge in fare.doorsteps {
+    is_stay_of(charge.stay, fare.ride.vehicle, fare.route(), timing, at)
+  }
+}
+
+// This goes by the entries and the quote's own times, and not by how a timetable is worked out.
+spec fn keeps_each_slot(charges: [DoorstepCharge], stops: [Stop]) -> Bool {
+  every at, stop in stops {
+    charges.get(visit_of(stops, at)) is some(charge) and keeps_slot(charge.stay, stop)
+  }
+}
+
+spec fn keeps_slot(found: Stay?, stop: Stop) -> Bool {
+  stay = found else return stop.not_before is none and stop.not_after is none
+  not (stop.not_after is some(due) and stay.arrival > due)
+    and not (stop.not_before is some(opens) and stay.departure < opens)
+}
+
+proof fn timetable_keeps_each_slot(fare: Fare, stops: [Stop], timing: Timing?) {
+  require follows_timetable(fare, timing), are_doorsteps_of(fare.route().doorsteps, stops)
+  require timing is not none
+    or every stop in stops { stop.not_before is none and stop.not_after is none }
+
+  claim keeps_each_slot(fare.doorsteps, stops)
+
+  prove every at, stop in stops {
+    fare.doorsteps.get(visit_of(stops, at)) is some(charge) and keeps_slot(charge.stay, stop)
+  } by {
+    entry_has_doorstep(fare.route().doorsteps, stops, at)
+  }
+}
+
+spec fn arrives_within(charges: [DoorstepCharge], job: Job, allowed: Int) -> Bool {
+  job.start is some(start)
+    and charges.last() is some(charge)
+    and charge.stay is some(stay)
+    and stay.arrival.since_midnight - start.since_midnight <= allowed
 }
 
 // Each parcel is aboard on some leg, and is within the vehicle's limits.
@@ -359,8 +454,8 @@ spec fn is_surcharged_by(fare: Fare, surcharge: Surcharge) -> Bool {
     == urgency_cents(fare.ride.total.units + doorstep_cents(fare.doorsteps), surcharge)
 }
 
-spec fn urgency_cents(work_cents: Int, surcharge: Surcharge) -> Int {
-  percent_of_cents(work_cents, surcharge.percent) + surcharge.euros.units
+spec fn urgency_cents(work: Int, surcharge: Surcharge) -> Int {
+  percent_of_cents(work, surcharge.percent) + surcharge.euros.units
 }
 
 spec fn discount_cents(total_cents: Int, discount: Discount) -> Int {

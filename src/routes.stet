@@ -187,6 +187,12 @@ spec fn is_as_tight_as(doorstep: Doorstep, stop: Stop) -> Bool {
     })
 }
 
+pub proof fn entry_has_doorstep(doorsteps: [Doorstep], stops: [Stop], at: Int) {
+  require are_doorsteps_of(doorsteps, stops), 0 <= at < stops.size
+
+  claim doorsteps.get(visit_of(stops, at)) is some(doorstep) and is_as_tight_as(doorstep, stops[at])
+}
+
 pub spec fn wait_overflows(stops: [Stop]) -> Bool {
   any at in 0..stops.size {
     overflows(minutes_waited(visit_of(stops, at), stops, stops.size))

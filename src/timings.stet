@@ -3,7 +3,7 @@ import ./clock_times { ClockTime }
 import ./jobs { Stop }
 import ./timetables { Minutes, Timing }
 import ./units { Count, Name }
-import ./vehicles { Vehicle }
+import ./vehicles { Vehicle, have_speeds }
 
 pub type TimingProblem =
   | stop_needs_start(place: Name)
@@ -34,6 +34,9 @@ pub fn timing_of(
   minutes: Minutes?,
   fleet: [Vehicle],
 ) -> Timing? {
+  claim succeeds == has_sound_times(start, stops, within_minutes, minutes, fleet)
+  claim if succeeds { result == timing_from(start, within_minutes, minutes) }
+
   first_arrival = start else {
     for stop in stops {
       if stop.not_before is not none or stop.not_after is not none {
@@ -57,4 +60,25 @@ pub fn timing_of(
   }
 
   Timing { start: first_arrival, minutes: known_minutes, within_minutes }
+}
+
+pub spec fn has_sound_times(
+  start: ClockTime?,
+  stops: [Stop],
+  within_minutes: Count?,
+  minutes: Minutes?,
+  fleet: [Vehicle],
+) -> Bool {
+  if start is none {
+    within_minutes is none
+      and every stop in stops { stop.not_before is none and stop.not_after is none }
+  } else {
+    minutes is not none and have_speeds(fleet) and every stop in stops {
+      if stop.not_before is some(opens) and stop.not_after is some(due) { opens <= due }
+    }
+  }
+}
+
+pub spec fn timing_from(start: ClockTime?, within_minutes: Count?, minutes: Minutes?) -> Timing? {
+  Timing { start: try start, minutes: try minutes, within_minutes }
 }

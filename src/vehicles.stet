@@ -1,8 +1,11 @@
 // The bikes and trailers, what each charges for a ride, and the choice among them.
-import ./doorsteps { DoorstepRates, price_all_waiting }
+import ./doorsteps { DoorstepRates, price_all_waiting, waiting_cents }
 import ./jobs { Load }
 import ./routes { Leg, Route }
-import ./timetables { Late, Stay, Timing, timetable }
+import ./timetables {
+  Late, Stay, Timing, arrival_minute, faster_keeps_time, is_stay_at, keeps_time, minutes_of_waiting,
+  timetable,
+}
 import ./units {
   Euros, Kilograms, KmPerHour, Litres, Name, TooLarge, add, for_distance, overflows, times,
 }
@@ -40,25 +43,18 @@ pub fn cheapest_offer(
   timing: Timing?,
   rates: DoorstepRates,
 ) -> Offer {
-  claim (fails NothingCarries) == not any vehicle in fleet { carries(vehicle, route.legs) }
-  claim if fails TooLarge(_) {
-    every vehicle in fleet {
-      if carries(vehicle, route.legs) { overflows(ride_cents(vehicle, route.legs)) }
-    }
-  }
+  proved require timing is none
+    or (have_speeds(fleet) and route.doorsteps.size == route.legs.size + 1)
 
+  spec is_carried = any vehicle in fleet { carries(vehicle, route.legs) }
+  claim (fails NothingCarries) == not is_carried
+  claim (fails Late(_))
+    == (is_carried and not any vehicle in fleet { can_do(vehicle, route, timing) })
+  claim if fails TooLarge(_) { each_cost_overflows(fleet, route, timing, rates) }
+  claim if succeeds { is_worked_out(result, route, timing, rates) }
   claim if succeeds {
-    fleet.has(result.ride.vehicle) and carries(result.ride.vehicle, route.legs)
+    is_cheapest(result.ride.vehicle, fleet, route, timing, rates)
   }
-
-  claim if succeeds { is_priced_by_rates(result.ride, route.legs) }
-  claim if succeeds {
-    every other in fleet {
-      if carries(other, route.legs) { result.ride.total.units <= ride_cents(other, route.legs) }
-    }
-  }
-
-  claim if succeeds { is_first_at_its_price(result.ride, fleet, route.legs) }
 
   peak = route.peak_load()
   carriers = fleet.filter(vehicle => has_room(vehicle, peak))
@@ -67,11 +63,24 @@ pub fn cheapest_offer(
   // If the fastest is late then so are the rest, and its timetable gives the reason.
   if timing is some(timed) {
     fastest = carriers.max_by(speed_of) else never
+    prove every vehicle in carriers {
+      if is_on_time(vehicle, route, timing) { is_on_time(fastest, route, timing) }
+    } by {
+      faster_keeps_time(route, timed, speed_of(vehicle), speed_of(fastest))
+    }
+
     _ = timetable(route, timed, speed_of(fastest))
   }
 
   var cheapest: Offer? = none
-  for vehicle in fleet {
+  for at, vehicle in fleet {
+    invariant if cheapest is some(best) {
+      is_worked_out(best, route, timing, rates)
+        and is_cheapest(best.ride.vehicle, fleet[..at], route, timing, rates)
+    } else {
+      each_cost_overflows(fleet[..at], route, timing, rates)
+    }
+
     if not has_room(vehicle, peak) { continue }
 
     // An offer that's too large to price costs more than any that isn't.
@@ -88,6 +97,12 @@ fn has_room(vehicle: Vehicle, load: Load) -> Bool {
 }
 
 fn offer_of(vehicle: Vehicle, route: Route, timing: Timing?, rates: DoorstepRates) -> Offer {
+  claim (fails Late(_)) == not is_on_time(vehicle, route, timing)
+  claim if fails TooLarge(_) { overflows(cost_cents(vehicle, route, timing, rates)) }
+  claim if succeeds {
+    result.ride.vehicle == vehicle and is_worked_out(result, route, timing, rates)
+  }
+
   stays = stays_of(vehicle, route, timing)
   ride = price_ride(vehicle, route.legs)
   cost = add(ride.total, price_all_waiting(route.doorsteps, stays, rates))
@@ -121,6 +136,18 @@ fn price_ride(vehicle: Vehicle, legs: [Leg]) -> Ride {
   Ride { vehicle, legs: charges, total }
 }
 
+// So a job with no start gets the cheapest ride that carries it, whatever the speeds.
+pub proof fn untimed_choice_goes_by_the_ride(
+  a: Vehicle,
+  b: Vehicle,
+  route: Route,
+  rates: DoorstepRates,
+) {
+  claim can_do(a, route, none) == carries(a, route.legs)
+  claim cost_cents(a, route, none, rates) - cost_cents(b, route, none, rates)
+    == ride_cents(a, route.legs) - ride_cents(b, route.legs)
+}
+
 pub spec fn Ride.route_legs(self) -> [Leg] { @legs.map(charge => charge.leg) }
 
 pub spec fn carries(vehicle: Vehicle, legs: [Leg]) -> Bool {
@@ -129,13 +156,90 @@ pub spec fn carries(vehicle: Vehicle, legs: [Leg]) -> Bool {
   }
 }
 
-// Each vehicle that's listed before the ride's is too small, or costs more.
-pub spec fn is_first_at_its_price(ride: Ride, fleet: [Vehicle], legs: [Leg]) -> Bool {
-  any at, vehicle in fleet {
-    vehicle == ride.vehicle and every earlier in fleet[..at] {
-      if carries(earlier, legs) { ride.total.units < ride_cents(earlier, legs) }
+pub spec fn have_speeds(fleet: [Vehicle]) -> Bool {
+  every vehicle in fleet { vehicle.km_per_hour is not none }
+}
+
+pub spec fn is_on_time(vehicle: Vehicle, route: Route, timing: Timing?) -> Bool {
+  timed = timing else return true
+  vehicle.km_per_hour is some(speed) and keeps_time(route, timed, speed)
+}
+
+pub spec fn can_do(vehicle: Vehicle, route: Route, timing: Timing?) -> Bool {
+  carries(vehicle, route.legs) and is_on_time(vehicle, route, timing)
+}
+
+// It can do the job. No other that can costs less, and each that's listed before it costs more.
+pub spec fn is_cheapest(
+  chosen: Vehicle,
+  fleet: [Vehicle],
+  route: Route,
+  timing: Timing?,
+  rates: DoorstepRates,
+) -> Bool {
+  cost = cost_cents(chosen, route, timing, rates)
+  can_do(chosen, route, timing)
+    and (every other in fleet {
+      if can_do(other, route, timing) { cost <= cost_cents(other, route, timing, rates) }
+    })
+    and any at, vehicle in fleet {
+      vehicle == chosen and every earlier in fleet[..at] {
+        if can_do(earlier, route, timing) { cost < cost_cents(earlier, route, timing, rates) }
+      }
     }
+}
+
+spec fn each_cost_overflows(
+  fleet: [Vehicle],
+  route: Route,
+  timing: Timing?,
+  rates: DoorstepRates,
+) -> Bool {
+  every vehicle in fleet {
+    if can_do(vehicle, route, timing) { overflows(cost_cents(vehicle, route, timing, rates)) }
   }
+}
+
+spec fn is_worked_out(offer: Offer, route: Route, timing: Timing?, rates: DoorstepRates) -> Bool {
+  is_priced_by_rates(offer.ride, route.legs)
+    and are_stays_of(offer.stays, offer.ride.vehicle, route, timing)
+    and offer.cost.units == cost_cents(offer.ride.vehicle, route, timing, rates)
+}
+
+spec fn are_stays_of(stays: [Stay], vehicle: Vehicle, route: Route, timing: Timing?) -> Bool {
+  every at in 0..route.doorsteps.size { is_stay_of(stays.get(at), vehicle, route, timing, at) }
+}
+
+pub spec fn is_stay_of(
+  found: Stay?,
+  vehicle: Vehicle,
+  route: Route,
+  timing: Timing?,
+  at: Int,
+) -> Bool {
+  timed = timing else return found is none
+  found is some(stay)
+    and vehicle.km_per_hour is some(speed)
+    and is_stay_at(stay, route, timed, speed, at)
+}
+
+pub spec fn cost_cents(
+  vehicle: Vehicle,
+  route: Route,
+  timing: Timing?,
+  rates: DoorstepRates,
+) -> Int {
+  ride_cents(vehicle, route.legs) + range_list(0, route.doorsteps.size)
+    .sum(at => waiting_cents(wait_at(vehicle, route, timing, at), rates))
+}
+
+pub spec fn wait_at(vehicle: Vehicle, route: Route, timing: Timing?, at: Int) -> Int {
+  doorstep = route.doorsteps.get(at) else return 0
+  if timing is some(timed) and vehicle.km_per_hour is some(speed) {
+    return minutes_of_waiting(doorstep, arrival_minute(route, timed, speed, at))
+  }
+
+  doorstep.wait_minutes
 }
 
 pub spec fn is_priced_by_rates(ride: Ride, legs: [Leg]) -> Bool {
