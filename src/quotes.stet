@@ -191,7 +191,6 @@ fn fare_for(
     carries(vehicle, route.legs) == fits(vehicle, stops, parcels)
   }
 
-  proof overflow_of_any_part(route, timing, surcharge, rates)
   prove if fare_overflows(route, timing, surcharge, rates) {
     is_too_large(stops, parcels, timing, surcharge, distance_table, rates)
   }
@@ -325,15 +324,6 @@ spec fn fare_cents(work: Int, surcharge: Surcharge) -> Int { work + urgency_cent
 spec fn work_cents(vehicle: Vehicle, route: Route, timing: Timing?, rates: DoorstepRates) -> Int {
   cost_cents(vehicle, route, timing, rates)
     + route.doorsteps.sum(doorstep => fee_and_stairs_cents(doorstep, rates))
-}
-
-// No charge is negative, so if one doesn't fit, nor does the fare.
-proof fn overflow_of_any_part(route: Route, timing: Timing?, surcharge: Surcharge, rates: Rates) {
-  claim every vehicle in rates.vehicles {
-    if overflows(cost_cents(vehicle, route, timing, rates.doorstep)) {
-      overflows(fare_cents(work_cents(vehicle, route, timing, rates.doorstep), surcharge))
-    }
-  }
 }
 
 // This goes by the job as it was entered, and not by the loads that the code worked out.
