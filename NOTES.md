@@ -1,7 +1,7 @@
 # Notes
 
 ## Open questions
-None.
+- Should a top-up count in the choice of vehicle? The ticket doesn't say, and its cases come out the same either way. It does count, since rule 2 would otherwise break. At a minimum of 30.00, a letter from Albert Cuypstraat 12 to NDSM-plein 28 goes by bakfiets for 22.91 (pay 16.50 for 33 minutes), and not by city bike for 23.35 (pay 18.50 for 37).
 
 ## Rules that always hold
 1. No rider is given a bike that's too small for the weight or the volume on any leg.
@@ -13,11 +13,16 @@ None.
 7. A job that can be done on time gets a quote, unless a total doesn't fit in 64 bits.
 8. No quote has the rider late, and a job is refused as late only if no vehicle that carries it is on time.
 9. A job with no times, and no `within_minutes` in its urgency, gets the same quote or refusal whatever speeds and `minutes` the rates give.
+10. No timed quote pays the rider less than the hourly minimum for its minutes.
+11. Every cent of a top-up goes to the rider, and it's never more than is needed to reach the minimum.
+12. A job with no start gets the same quote or refusal whatever the hourly minimum. Rates with no minimum never give a top-up.
 
 ## Other rules
-- The rider's pay is a share of the price before the discount, so the rider shares in stairs, waiting, ferries and urgency too.
+- The rider's pay is a share of the fare before any top-up or discount, plus the whole top-up. So the rider shares in stairs, waiting, ferries and urgency too.
+- The hourly minimum counts every minute of the timetable, including the free minutes of waiting.
+- The hourly minimum is read like any other amount of euros, so `24`, `24.000` and `"24.00"` all mean 24.00.
 - A discount may leave the cooperative with a loss. The rider is still paid in full, and the quote shows the loss.
-- The cheapest bike is the cheapest for this job, counting its call-out fee, distance, ferries and waiting. A tie goes to the first listed.
+- The cheapest bike is the one with the lowest fare for this job before the discount, counting its call-out fee, distance, ferries, waiting, urgency and top-up. A tie goes to the first listed.
 - A bike with a trailer is a vehicle of its own in the rates.
 - Entries in a row at one place are one stop. Coming back to a place later is a new stop.
 - Stairs are charged once at a stop, for its highest floor. A dispatcher who knows that the rider must climb twice enters the total in one entry.
@@ -39,7 +44,7 @@ None.
 - Names have to match exactly, including their case, but spaces and tabs around a place are dropped as a job or a table is read. No name may be blank, and no two vehicles may share one.
 - A missing distance is refused, and is never worked out from other rows. So are two rows that contradict each other, and a row from a place to itself that isn't zero.
 - The distance table's empty lines are ignored, and so are spaces and tabs around a heading.
-- Numbers have no upper limit, but a job is refused if a total doesn't fit in 64 bits. A vehicle whose ride and waiting don't fit just loses to a cheaper one. A timetable that doesn't fit runs past midnight, but one stop's entered waits that don't add up in 64 bits are too large, timed or not.
+- Numbers have no upper limit, but a job is refused if a total doesn't fit in 64 bits. A vehicle whose fare doesn't fit, top-up included, just loses to a cheaper one. A timetable that doesn't fit runs past midnight, but one stop's entered waits that don't add up in 64 bits are too large, timed or not.
 - A job with several faults is refused for just one of them.
 - A control character in a name, such as a line break, is printed on the quote as U+FFFD.
 - A line of the quote whose words are over 80 bytes is printed in full, and its amount isn't lined up with the others.
