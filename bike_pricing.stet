@@ -8,6 +8,7 @@ import json
 import ./src/clock_times
 import ./src/distances
 import ./src/doorsteps
+import ./src/fares
 import ./src/inputs
 import ./src/jobs
 import ./src/quotes
@@ -56,7 +57,7 @@ pub type Rates = quotes.Rates
 pub type Fleet = quotes.Fleet
 pub type Vehicle = vehicles.Vehicle
 pub type DoorstepRates = doorsteps.DoorstepRates
-pub type Surcharge = quotes.Surcharge
+pub type Surcharge = fares.Surcharge
 pub type Minutes = timetables.Minutes
 
 // The quote.

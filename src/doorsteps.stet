@@ -24,8 +24,7 @@ pub fn price_doorsteps(
   stays: [Stay],
   rates: DoorstepRates,
 ) -> List<DoorstepCharge> {
-  spec cents = doorsteps.sum(doorstep => fee_and_stairs_cents(doorstep, rates))
-    + all_waiting_cents(doorsteps, stays, rates)
+  spec cents = all_visits_cents(doorsteps, stays, rates)
   claim if fails { overflows(cents) } else { doorstep_cents(result) == cents }
   claim if succeeds { result.map(charge => charge.doorstep) == doorsteps }
   claim if succeeds {
@@ -50,23 +49,28 @@ fn price_doorstep(doorstep: Doorstep, stay: Stay?, rates: DoorstepRates) -> Door
   DoorstepCharge {
     doorstep,
     stop_fee: rates.stop_fee,
-    stairs: times(rates.per_floor, doorstep.floors),
+    stairs: price_stairs(doorstep, rates),
     waiting: price_waiting(doorstep, stay, rates),
     stay,
   }
 }
 
-// The part of those charges that depends on the vehicle.
-pub fn price_all_waiting(doorsteps: [Doorstep], stays: [Stay], rates: DoorstepRates) -> Euros {
-  claim fails == overflows(all_waiting_cents(doorsteps, stays, rates))
-  claim if succeeds { result.units == all_waiting_cents(doorsteps, stays, rates) }
+// What `price_doorsteps` comes to. This is called for every vehicle, so it builds no charges.
+pub fn total_of(doorsteps: [Doorstep], stays: [Stay], rates: DoorstepRates) -> Euros {
+  claim fails == overflows(all_visits_cents(doorsteps, stays, rates))
+  claim if succeeds { result.units == all_visits_cents(doorsteps, stays, rates) }
 
   var total: Euros = 0
   for at, doorstep in doorsteps {
-    total = add(total, price_waiting(doorstep, stays.get(at), rates))
+    waiting = price_waiting(doorstep, stays.get(at), rates)
+    total = add(total, add(rates.stop_fee, add(price_stairs(doorstep, rates), waiting)))
   }
 
   total
+}
+
+fn price_stairs(doorstep: Doorstep, rates: DoorstepRates) -> Euros {
+  times(rates.per_floor, doorstep.floors)
 }
 
 fn price_waiting(doorstep: Doorstep, stay: Stay?, rates: DoorstepRates) -> Euros {
@@ -79,18 +83,6 @@ pub fn total_wait(doorstep: Doorstep, stay: Stay?) -> Count {
   claim result == if stay is some(timed) { timed.wait_minutes } else { doorstep.wait_minutes }
 
   stay?.wait_minutes else doorstep.wait_minutes
-}
-
-pub fn total_of(charges: [DoorstepCharge]) -> Euros {
-  claim fails == overflows(doorstep_cents(charges))
-  claim if succeeds { result.units == doorstep_cents(charges) }
-
-  var total: Euros = 0
-  for charge in charges {
-    total = add(total, add(charge.stop_fee, add(charge.stairs, charge.waiting)))
-  }
-
-  total
 }
 
 pub spec fn is_charged_by(charge: DoorstepCharge, rates: DoorstepRates) -> Bool {
@@ -114,9 +106,10 @@ pub spec fn waiting_cents(minutes: Int, rates: DoorstepRates) -> Int {
   rates.per_wait_minute.units * (minutes - rates.free_wait_minutes)
 }
 
-pub spec fn all_waiting_cents(doorsteps: [Doorstep], stays: [Stay], rates: DoorstepRates) -> Int {
-  range_list(0, doorsteps.size)
-    .sum(at => waiting_cents(total_wait(doorsteps[at], stays.get(at)), rates))
+pub spec fn all_visits_cents(doorsteps: [Doorstep], stays: [Stay], rates: DoorstepRates) -> Int {
+  doorsteps.sum(doorstep => fee_and_stairs_cents(doorstep, rates))
+    + range_list(0, doorsteps.size)
+      .sum(at => waiting_cents(total_wait(doorsteps[at], stays.get(at)), rates))
 }
 
 pub spec fn doorstep_cents(charges: [DoorstepCharge]) -> Int {

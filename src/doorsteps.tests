@@ -20,5 +20,5 @@ test "only the minutes after the free ones are charged" {
 }
 
 test "the total has every doorstep's fee, stairs and waiting" {
-  expect total_of([charge_for(0, 0), charge_for(2, 15)]) == 10.50
+  expect total_of([charge_for(0, 0).doorstep, charge_for(2, 15).doorstep], [], usual) == 10.50
 }

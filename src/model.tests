@@ -5,8 +5,9 @@ import random
 import ./clock_times { ClockTime }
 import ./distances { DistanceTable, Way }
 import ./doorsteps { DoorstepRates }
+import ./fares { Surcharge }
 import ./jobs { Discount, Job, Load, Stop }
-import ./quotes { Rates, Surcharge, quote }
+import ./quotes { Rates, quote }
 import ./reports
 import ./timetables { Minutes }
 import ./units { Euros, Kilograms, Kilometres, KmPerHour, Litres, Name, Percent, SignedEuros }

@@ -1,10 +1,8 @@
 // The library's entry point: `quote` prices a job for the customer and for the rider.
 import json { Json }
 import ./distances { DistanceTable }
-import ./doorsteps {
-  DoorstepCharge, DoorstepRates, all_waiting_cents, doorstep_cents, fee_and_stairs_cents,
-  is_charged_by, price_doorsteps, total_of,
-}
+import ./doorsteps { DoorstepCharge, DoorstepRates, doorstep_cents, is_charged_by, price_doorsteps }
+import ./fares { Surcharge, Terms, urgency_cents }
 import ./jobs { Discount, Job, Load, Parcels, Stop }
 import ./loads {
   each_parcel_is_weighed, grams_on_leaving, is_aboard, load_overflows, millilitres_on_leaving,
@@ -16,13 +14,10 @@ import ./routes {
 import ./timetables { Late, Minutes, Stay, Timing }
 import ./timings { has_sound_times, timing_from, timing_of }
 import ./trips { handles_each_parcel_once }
-import ./units {
-  Count, Euros, Name, Percent, Share, SignedEuros, TooLarge, add, overflows, percent_of,
-  percent_of_cents, share_of,
-}
+import ./units { Euros, Name, Share, SignedEuros, TooLarge, overflows, percent_of_cents, share_of }
 import ./vehicles {
   NothingCarries, Offer, Ride, Vehicle, can_do, carries, cheapest_offer, cost_cents, have_speeds,
-  is_cheapest, is_on_time, is_priced_by_rates, is_stay_of,
+  is_cheapest, is_on_time, is_priced_by_rates, is_stay_of, work_cents,
 }
 
 pub data Rates {
@@ -38,13 +33,6 @@ pub Rates is Json
 // A quote tells the rider what to take by its name.
 pub type Fleet = List<Vehicle>
   where Set.of(it.map(vehicle => vehicle.name)).size == it.size, "two vehicles have the same name"
-
-// A percentage of the ride and the doorsteps, and a fixed amount on top.
-pub data Surcharge {
-  percent: Percent = 0,
-  euros: Euros = 0,
-  within_minutes: Count? = none,  // from the start until the rider reaches the last stop
-}
 
 // What a job comes to before any discount.
 pub data Fare {
@@ -95,7 +83,7 @@ pub fn quote(job: Job, distance_table: DistanceTable, rates: Rates) -> Quote {
   }
 
   claim if succeeds {
-    is_cheapest_on_time(result.fare, job.stops, job.parcels, clock, rates)
+    is_cheapest_on_time(result.fare, job.stops, job.parcels, clock, asked, rates)
   }
 
   claim if succeeds { follows_timetable(result.fare, clock) }
@@ -178,7 +166,9 @@ fn fare_for(
   }
 
   claim if succeeds { is_peak_of(result.peak_load, result.ride.route_legs()) }
-  claim if succeeds { is_cheapest_on_time(result, stops, parcels, timing, rates) }
+  claim if succeeds {
+    is_cheapest_on_time(result, stops, parcels, timing, surcharge, rates)
+  }
 
   claim if succeeds { follows_timetable(result, timing) }
   claim if fails NothingCarries(_) { nothing_fits(rates.vehicles, stops, parcels) }
@@ -195,23 +185,25 @@ fn fare_for(
     is_too_large(stops, parcels, timing, surcharge, distance_table, rates)
   }
 
-  Offer { ride, stays, cost } = cheapest_offer(rates.vehicles, route, timing, rates.doorstep)
-  prove cost.units == ride.total.units + all_waiting_cents(route.doorsteps, stays, rates.doorstep)
+  terms = rates.terms(surcharge)
+  Offer { ride, stays, totals } = cheapest_offer(rates.vehicles, route, timing, terms)
   charges = price_doorsteps(route.doorsteps, stays, rates.doorstep)
-  prove ride.total.units + doorstep_cents(charges)
-    == work_cents(ride.vehicle, route, timing, rates.doorstep)
-  work = add(ride.total, total_of(charges))
-  urgency = surcharge.on(work)
-  total = add(work, urgency)
-  Fare { peak_load: route.peak_load(), ride, doorsteps: charges, urgency, total }
+  prove ride.total.units + doorstep_cents(charges) == work_cents(ride.vehicle, route, timing, terms)
+  Fare {
+    peak_load: route.peak_load(),
+    ride,
+    doorsteps: charges,
+    urgency: totals.urgency,
+    total: totals.fare,
+  }
 }
+
+fn Rates.terms(self, surcharge: Surcharge) -> Terms { Terms { doorstep: @doorstep, surcharge } }
 
 fn Rates.surcharge(self, urgency: Name?) -> Surcharge {
   name = urgency else return Surcharge {}
   @urgencies.get(name) else fail UnknownUrgency { name }
 }
-
-fn Surcharge.on(self, amount: Euros) -> Euros { add(percent_of(amount, @percent), @euros) }
 
 // A voucher that's worth more than the rest of the fare makes the job free, and isn't paid out.
 fn discount_on(total: Euros, discount: Discount) -> Euros {
@@ -235,18 +227,9 @@ pub proof fn discounts_never_change_rider_pay(
   claim quote(other, distance_table, rates).rider_pay == quote(job, distance_table, rates).rider_pay
 }
 
-// So the cheapest ride also gives the lowest price, after urgency, discounts and rounding.
-pub proof fn less_work_never_costs_more(
-  less: Euros,
-  more: Euros,
-  surcharge: Surcharge,
-  discount: Discount,
-) {
+// So the lowest fare also gives the lowest price, after discounts and rounding.
+pub proof fn lower_fare_never_costs_more(less: Euros, more: Euros, discount: Discount) {
   require less <= more
-
-  claim if surcharge.on(less) succeeds and surcharge.on(more) succeeds {
-    surcharge.on(less) <= surcharge.on(more)
-  }
 
   claim less - discount_on(less, discount) <= more - discount_on(more, discount)
 }
@@ -313,17 +296,9 @@ spec fn fare_overflows(route: Route, timing: Timing?, surcharge: Surcharge, rate
   (any vehicle in rates.vehicles { can_do(vehicle, route, timing) })
     and every vehicle in rates.vehicles {
       if can_do(vehicle, route, timing) {
-        overflows(fare_cents(work_cents(vehicle, route, timing, rates.doorstep), surcharge))
+        overflows(cost_cents(vehicle, route, timing, rates.terms(surcharge)))
       }
     }
-}
-
-spec fn fare_cents(work: Int, surcharge: Surcharge) -> Int { work + urgency_cents(work, surcharge) }
-
-// The ride and all that's charged at the doorsteps.
-spec fn work_cents(vehicle: Vehicle, route: Route, timing: Timing?, rates: DoorstepRates) -> Int {
-  cost_cents(vehicle, route, timing, rates)
-    + route.doorsteps.sum(doorstep => fee_and_stairs_cents(doorstep, rates))
 }
 
 // This goes by the job as it was entered, and not by the loads that the code worked out.
@@ -347,17 +322,18 @@ spec fn is_cheapest_on_time(
   stops: [Stop],
   parcels: Parcels,
   timing: Timing?,
+  surcharge: Surcharge,
   rates: Rates,
 ) -> Bool {
   route = fare.route()
-  work = fare.ride.total.units + doorstep_cents(fare.doorsteps)
+  terms = rates.terms(surcharge)
   route.legs.map(leg => leg.leaves) == moves(stops)
     and rates.vehicles.has(fare.ride.vehicle)
-    and is_cheapest(fare.ride.vehicle, rates.vehicles, route, timing, rates.doorstep)
+    and is_cheapest(fare.ride.vehicle, rates.vehicles, route, timing, terms)
     and fits(fare.ride.vehicle, stops, parcels)
     and every other in rates.vehicles {
       if fits(other, stops, parcels) and is_on_time(other, route, timing) {
-        work <= work_cents(other, route, timing, rates.doorstep)
+        fare.total.units <= cost_cents(other, route, timing, terms)
       }
     }
 }
@@ -442,10 +418,6 @@ spec fn Rates.surcharge_of(self, urgency: Name?) -> Surcharge {
 spec fn is_surcharged_by(fare: Fare, surcharge: Surcharge) -> Bool {
   fare.urgency.units
     == urgency_cents(fare.ride.total.units + doorstep_cents(fare.doorsteps), surcharge)
-}
-
-spec fn urgency_cents(work: Int, surcharge: Surcharge) -> Int {
-  percent_of_cents(work, surcharge.percent) + surcharge.euros.units
 }
 
 spec fn discount_cents(total_cents: Int, discount: Discount) -> Int {

@@ -1,5 +1,6 @@
 // The bikes and trailers, what each charges for a ride, and the choice among them.
-import ./doorsteps { DoorstepRates, price_all_waiting, waiting_cents }
+import ./doorsteps { fee_and_stairs_cents, total_of, waiting_cents }
+import ./fares { Terms, Totals, are_totals_of, fare_cents, totals_for }
 import ./jobs { Load }
 import ./routes { Leg, Route }
 import ./timetables {
@@ -26,9 +27,8 @@ pub data LegCharge { leg: Leg, distance: Euros, ferries: Euros }
 // `total` is the vehicle's call-out fee and the charges for the legs.
 pub data Ride { vehicle: Vehicle, legs: List<LegCharge>, total: Euros }
 
-// One vehicle's way of doing the job. `cost` is the ride and the waiting, which are all of the work
-// that depends on the vehicle.
-pub data Offer { ride: Ride, stays: List<Stay>, cost: Euros }
+// One vehicle's way of doing the job.
+pub data Offer { ride: Ride, stays: List<Stay>, totals: Totals }
 
 pub data NothingCarries { peak: Load }
 
@@ -36,13 +36,8 @@ pub NothingCarries is Shown {
   fn text(self) -> Text { "no bike or trailer carries the peak load of {@peak}" }
 }
 
-// Of vehicles that cost the same, this chooses the one that's listed first.
-pub fn cheapest_offer(
-  fleet: [Vehicle],
-  route: Route,
-  timing: Timing?,
-  rates: DoorstepRates,
-) -> Offer {
+// Chooses the vehicle with the lowest fare, and of those that tie, the one that's listed first.
+pub fn cheapest_offer(fleet: [Vehicle], route: Route, timing: Timing?, terms: Terms) -> Offer {
   proved require timing is none
     or (have_speeds(fleet) and route.doorsteps.size == route.legs.size + 1)
 
@@ -50,10 +45,10 @@ pub fn cheapest_offer(
   claim (fails NothingCarries) == not is_carried
   claim (fails Late(_))
     == (is_carried and not any vehicle in fleet { can_do(vehicle, route, timing) })
-  claim if fails TooLarge(_) { each_cost_overflows(fleet, route, timing, rates) }
-  claim if succeeds { is_worked_out(result, route, timing, rates) }
+  claim if fails TooLarge(_) { each_cost_overflows(fleet, route, timing, terms) }
+  claim if succeeds { is_worked_out(result, route, timing, terms) }
   claim if succeeds {
-    is_cheapest(result.ride.vehicle, fleet, route, timing, rates)
+    is_cheapest(result.ride.vehicle, fleet, route, timing, terms)
   }
 
   peak = route.peak_load()
@@ -75,17 +70,17 @@ pub fn cheapest_offer(
   var cheapest: Offer? = none
   for at, vehicle in fleet {
     invariant if cheapest is some(best) {
-      is_worked_out(best, route, timing, rates)
-        and is_cheapest(best.ride.vehicle, fleet[..at], route, timing, rates)
+      is_worked_out(best, route, timing, terms)
+        and is_cheapest(best.ride.vehicle, fleet[..at], route, timing, terms)
     } else {
-      each_cost_overflows(fleet[..at], route, timing, rates)
+      each_cost_overflows(fleet[..at], route, timing, terms)
     }
 
     if not has_room(vehicle, peak) { continue }
 
     // An offer that's too large to price costs more than any that isn't.
-    offer = offer_of(vehicle, route, timing, rates) catch Late(_) | TooLarge(_) { continue }
-    if cheapest is some(best) and best.cost <= offer.cost { continue }
+    offer = offer_of(vehicle, route, timing, terms) catch Late(_) | TooLarge(_) { continue }
+    if cheapest is some(best) and best.totals.fare <= offer.totals.fare { continue }
     cheapest = offer
   }
 
@@ -96,17 +91,17 @@ fn has_room(vehicle: Vehicle, load: Load) -> Bool {
   load.kg <= vehicle.max_kg and load.litres <= vehicle.max_litres
 }
 
-fn offer_of(vehicle: Vehicle, route: Route, timing: Timing?, rates: DoorstepRates) -> Offer {
+fn offer_of(vehicle: Vehicle, route: Route, timing: Timing?, terms: Terms) -> Offer {
   claim (fails Late(_)) == not is_on_time(vehicle, route, timing)
-  claim if fails TooLarge(_) { overflows(cost_cents(vehicle, route, timing, rates)) }
+  claim if fails TooLarge(_) { overflows(cost_cents(vehicle, route, timing, terms)) }
   claim if succeeds {
-    result.ride.vehicle == vehicle and is_worked_out(result, route, timing, rates)
+    result.ride.vehicle == vehicle and is_worked_out(result, route, timing, terms)
   }
 
   stays = stays_of(vehicle, route, timing)
   ride = price_ride(vehicle, route.legs)
-  cost = add(ride.total, price_all_waiting(route.doorsteps, stays, rates))
-  Offer { ride, stays, cost }
+  work = add(ride.total, total_of(route.doorsteps, stays, terms.doorstep))
+  Offer { ride, stays, totals: totals_for(work, terms) }
 }
 
 // Returns no stays for a job that isn't timed, and fails if the vehicle is late.
@@ -137,15 +132,10 @@ fn price_ride(vehicle: Vehicle, legs: [Leg]) -> Ride {
 }
 
 // So a job with no start gets the cheapest ride that carries it, whatever the speeds.
-pub proof fn untimed_choice_goes_by_the_ride(
-  a: Vehicle,
-  b: Vehicle,
-  route: Route,
-  rates: DoorstepRates,
-) {
+pub proof fn untimed_choice_goes_by_the_ride(a: Vehicle, b: Vehicle, route: Route, terms: Terms) {
   claim can_do(a, route, none) == carries(a, route.legs)
-  claim cost_cents(a, route, none, rates) - cost_cents(b, route, none, rates)
-    == ride_cents(a, route.legs) - ride_cents(b, route.legs)
+  claim (cost_cents(a, route, none, terms) < cost_cents(b, route, none, terms))
+    == (ride_cents(a, route.legs) < ride_cents(b, route.legs))
 }
 
 pub spec fn Ride.route_legs(self) -> [Leg] { @legs.map(charge => charge.leg) }
@@ -175,35 +165,31 @@ pub spec fn is_cheapest(
   fleet: [Vehicle],
   route: Route,
   timing: Timing?,
-  rates: DoorstepRates,
+  terms: Terms,
 ) -> Bool {
-  cost = cost_cents(chosen, route, timing, rates)
+  cost = cost_cents(chosen, route, timing, terms)
   can_do(chosen, route, timing)
     and (every other in fleet {
-      if can_do(other, route, timing) { cost <= cost_cents(other, route, timing, rates) }
+      if can_do(other, route, timing) { cost <= cost_cents(other, route, timing, terms) }
     })
     and any at, vehicle in fleet {
       vehicle == chosen and every earlier in fleet[..at] {
-        if can_do(earlier, route, timing) { cost < cost_cents(earlier, route, timing, rates) }
+        if can_do(earlier, route, timing) { cost < cost_cents(earlier, route, timing, terms) }
       }
     }
 }
 
-spec fn each_cost_overflows(
-  fleet: [Vehicle],
-  route: Route,
-  timing: Timing?,
-  rates: DoorstepRates,
-) -> Bool {
+spec fn each_cost_overflows(fleet: [Vehicle], route: Route, timing: Timing?, terms: Terms) -> Bool {
   every vehicle in fleet {
-    if can_do(vehicle, route, timing) { overflows(cost_cents(vehicle, route, timing, rates)) }
+    if can_do(vehicle, route, timing) { overflows(cost_cents(vehicle, route, timing, terms)) }
   }
 }
 
-spec fn is_worked_out(offer: Offer, route: Route, timing: Timing?, rates: DoorstepRates) -> Bool {
+spec fn is_worked_out(offer: Offer, route: Route, timing: Timing?, terms: Terms) -> Bool {
+  work = work_cents(offer.ride.vehicle, route, timing, terms)
   is_priced_by_rates(offer.ride, route.legs)
     and are_stays_of(offer.stays, offer.ride.vehicle, route, timing)
-    and offer.cost.units == cost_cents(offer.ride.vehicle, route, timing, rates)
+    and are_totals_of(offer.totals, work, terms)
 }
 
 spec fn are_stays_of(stays: [Stay], vehicle: Vehicle, route: Route, timing: Timing?) -> Bool {
@@ -223,14 +209,17 @@ pub spec fn is_stay_of(
     and is_stay_at(stay, route, timed, speed, at)
 }
 
-pub spec fn cost_cents(
-  vehicle: Vehicle,
-  route: Route,
-  timing: Timing?,
-  rates: DoorstepRates,
-) -> Int {
-  ride_cents(vehicle, route.legs) + range_list(0, route.doorsteps.size)
-    .sum(at => waiting_cents(wait_at(vehicle, route, timing, at), rates))
+// The whole fare on this vehicle.
+pub spec fn cost_cents(vehicle: Vehicle, route: Route, timing: Timing?, terms: Terms) -> Int {
+  fare_cents(work_cents(vehicle, route, timing, terms), terms)
+}
+
+// The ride and all that's charged at the doorsteps.
+pub spec fn work_cents(vehicle: Vehicle, route: Route, timing: Timing?, terms: Terms) -> Int {
+  ride_cents(vehicle, route.legs)
+    + route.doorsteps.sum(doorstep => fee_and_stairs_cents(doorstep, terms.doorstep))
+    + range_list(0, route.doorsteps.size)
+      .sum(at => waiting_cents(wait_at(vehicle, route, timing, at), terms.doorstep))
 }
 
 pub spec fn wait_at(vehicle: Vehicle, route: Route, timing: Timing?, at: Int) -> Int {

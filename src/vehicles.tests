@@ -1,5 +1,6 @@
 import ./clock_times { ClockTime }
 import ./distances { Way }
+import ./doorsteps { DoorstepRates }
 
 const bike = Vehicle {
   name: "bike",
@@ -37,6 +38,10 @@ const euro_a_minute = DoorstepRates {
   free_wait_minutes: 0,
 }
 
+fn terms_with(doorstep: DoorstepRates) -> Terms {
+  Terms { doorstep, surcharge: fares.Surcharge {} }
+}
+
 fn leg_with(
   kg: Kilograms,
   litres: Litres,
@@ -47,7 +52,7 @@ fn leg_with(
 }
 
 fn ride_for(legs: [Leg], fleet: [Vehicle] = all_three) -> Ride {
-  cheapest_offer(fleet, Route { doorsteps: [], legs }, none, euro_a_minute).ride
+  cheapest_offer(fleet, Route { doorsteps: [], legs }, none, terms_with(euro_a_minute)).ride
 }
 
 test "a load that's exactly at the limit fits, and a gram or a millilitre more doesn't" {
@@ -99,7 +104,8 @@ fn choice_for_closed_door(fleet: [Vehicle], rates: DoorstepRates = euro_a_minute
   last = routes.Doorstep { ..first, place: "B", not_before: ClockTime(9, 6) }
   minutes = timetables.Minutes { per_stop: 0, per_floor: 0, per_ferry: 0 }
   route = Route { doorsteps: [first, last], legs: [leg_with(1, 1)] }
-  cheapest_offer(fleet, route, Timing { start: ClockTime(9, 0), minutes }, rates).ride.vehicle.name
+  timing = Timing { start: ClockTime(9, 0), minutes }
+  cheapest_offer(fleet, route, timing, terms_with(rates)).ride.vehicle.name
 }
 
 // The bike's ride costs 3.00 less, and it waits 3 minutes.

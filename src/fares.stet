@@ -1,0 +1,48 @@
+// What a job comes to before any discount: its work, which is the ride and the doorsteps, and then
+// its urgency.
+import ./doorsteps { DoorstepRates }
+import ./units { Count, Euros, Percent, add, overflows, percent_of, percent_of_cents }
+
+// A percentage of the ride and the doorsteps, and a fixed amount on top.
+pub data Surcharge {
+  percent: Percent = 0,
+  euros: Euros = 0,
+  within_minutes: Count? = none,  // from the start until the rider reaches the last stop
+}
+
+// What a job's fare goes by, whichever vehicle does it.
+pub data Terms { doorstep: DoorstepRates, surcharge: Surcharge }
+
+pub data Totals { urgency: Euros, fare: Euros }
+
+pub fn totals_for(work: Euros, terms: Terms) -> Totals {
+  claim fails == overflows(fare_cents(work.units, terms))
+  claim if succeeds { are_totals_of(result, work.units, terms) }
+
+  urgency = terms.surcharge.on(work)
+  Totals { urgency, fare: add(work, urgency) }
+}
+
+fn Surcharge.on(self, amount: Euros) -> Euros { add(percent_of(amount, @percent), @euros) }
+
+// So the lowest fare is the one with the least work, and two fares only tie if their work does.
+pub proof fn less_work_has_a_lower_fare(a: Euros, b: Euros, terms: Terms) {
+  claim if a <= b {
+    urgency_cents(a.units, terms.surcharge) <= urgency_cents(b.units, terms.surcharge)
+  }
+
+  claim (fare_cents(a.units, terms) < fare_cents(b.units, terms)) == (a < b)
+}
+
+pub spec fn are_totals_of(totals: Totals, work: Int, terms: Terms) -> Bool {
+  totals.urgency.units == urgency_cents(work, terms.surcharge)
+    and totals.fare.units == fare_cents(work, terms)
+}
+
+pub spec fn fare_cents(work: Int, terms: Terms) -> Int {
+  work + urgency_cents(work, terms.surcharge)
+}
+
+pub spec fn urgency_cents(work: Int, surcharge: Surcharge) -> Int {
+  percent_of_cents(work, surcharge.percent) + surcharge.euros.units
+}
