@@ -1,7 +1,9 @@
-// What a job comes to before any discount: its work, which is the ride and the doorsteps, and then
-// its urgency.
+// What a job comes to before any discount: its work, which is the ride and the doorsteps, its
+// urgency, and any top-up to the rider's hourly minimum.
 import ./doorsteps { DoorstepRates }
-import ./units { Count, Euros, Percent, add, overflows, percent_of, percent_of_cents }
+import ./units {
+  Count, Euros, Percent, Share, add, for_minutes, overflows, percent_of, percent_of_cents, share_of,
+}
 
 // A percentage of the ride and the doorsteps, and a fixed amount on top.
 pub data Surcharge {
@@ -11,16 +13,30 @@ pub data Surcharge {
 }
 
 // What a job's fare goes by, whichever vehicle does it.
-pub data Terms { doorstep: DoorstepRates, surcharge: Surcharge }
+pub data Terms {
+  doorstep: DoorstepRates,
+  surcharge: Surcharge,
+  rider_percent: Share,
+  minimum_per_hour: Euros?,
+}
 
-pub data Totals { urgency: Euros, fare: Euros }
+pub data Totals { urgency: Euros, top_up: Euros, fare: Euros }
 
-pub fn totals_for(work: Euros, terms: Terms) -> Totals {
+// `minutes` are those that the hourly minimum covers.
+pub fn totals_for(work: Euros, minutes: Count, terms: Terms) -> Totals {
   claim fails == overflows(fare_cents(work.units, terms))
   claim if succeeds { are_totals_of(result, work.units, terms) }
 
   urgency = terms.surcharge.on(work)
-  Totals { urgency, fare: add(work, urgency) }
+  charged = add(work, urgency)
+  top_up = top_up_for(charged, minutes, terms)
+  Totals { urgency, top_up, fare: add(charged, top_up) }
+}
+
+// How far the rider's share of what's charged falls short of the minimum.
+fn top_up_for(charged: Euros, minutes: Count, terms: Terms) -> Euros {
+  per_hour = terms.minimum_per_hour else return 0
+  max(for_minutes(per_hour, minutes) - share_of(charged, terms.rider_percent), 0)
 }
 
 fn Surcharge.on(self, amount: Euros) -> Euros { add(percent_of(amount, @percent), @euros) }

@@ -9,6 +9,7 @@ const demo_job: Str = embed "../demo/job.json"
 const demo_rates: Str = embed "../demo/rates.json"
 const demo_distances: Str = embed "../demo/distances.csv"
 const demo_quote: Str = embed "../demo/quote.txt"
+const timed_job: Str = embed "../demo/timed_job.json"
 const timed_rates: Str = embed "../demo/timed_rates.json"
 const tables = "--rates rates --distances distances"
 
@@ -446,5 +447,111 @@ test "the rider has to leave the last stop by 23:59" with scenarios {
     }
 
     expect last_letter_at(45) == exits(1, "the job runs past midnight")
+  })
+}
+
+const top_up_label = "Top-up to the hourly minimum"
+
+// `minimum` is written into the rates' JSON as it stands.
+fn run_with_minimum(job: Job, minimum: Str) -> CommandResult {
+  field = `"rider_percent": 70`
+  run_timed(job, timed_rates.replace(field, "{field}, \"rider_minimum_per_hour\": {minimum}"))
+}
+
+fn ferry_letter() -> Job { delivery(letter, cuyp, ndsm) }
+
+test "a share that's below the hourly minimum is topped up, to a whole cent" with scenarios {
+  (minimum, top_up, price, pay) = each(
+    ("24.00", "3.49", "19.65", "14.80"),
+    ("20.00", "1.03", "17.19", "12.34"),
+    ("18.35", "0.01", "16.17", "11.32"),
+  )
+
+  with_tool(() => {
+    quoted = run_with_minimum(ferry_letter(), minimum)
+    expect_quote(quoted, "city bike", price, pay)
+    expect has_line(quoted, top_up_label, top_up)
+    expect has_line(quoted, "Left for the cooperative", "4.85")
+  })
+}
+
+test "there's no top-up if the share is enough, or with no minimum or no start" with scenarios {
+  (job, minimum, price, pay) = each(
+    (delivery(letter, wester, singel), "24.00", "11.52", "8.06"),
+    (ferry_letter(), "18.34", "16.16", "11.31"),
+    (ferry_letter(), "0", "16.16", "11.31"),
+    (ferry_letter(), "null", "16.16", "11.31"),
+    (Job { ..ferry_letter(), start: none }, "24.00", "16.16", "11.31"),
+    (Job { ..ferry_letter(), start: none }, "92233720368547758.07", "16.16", "11.31"),
+  )
+
+  with_tool(() => {
+    quoted = run_with_minimum(job, minimum)
+    expect_quote(quoted, "city bike", price, pay)
+    expect not quoted.stdout.contains(top_up_label)
+  })
+}
+
+test "no urgency is charged on a top-up, and a discount comes off it too" with scenarios {
+  with_tool(() => {
+    var job = Job { ..ferry_letter(), urgency: "express" }
+    express = run_with_minimum(job, "24.00")
+    expect_quote(express, "city bike", price: "20.86", pay: "14.80")
+    expect has_line(express, "Urgency", "4.04") and has_line(express, top_up_label, "0.66")
+
+    job.discount.percent = 10
+    discounted = run_with_minimum(job, "24.00")
+    expect_quote(discounted, "city bike", price: "18.77", pay: "14.80")
+    expect has_line(discounted, "Discount", "-2.09")
+    expect has_line(discounted, "Left for the cooperative", "3.97")
+  })
+}
+
+test "the minimum covers the minutes that the rider waits" with scenarios {
+  with_tool(() => {
+    quoted = run_with_minimum(bike_pricing.read_job(timed_job), "30.00")
+    expect_quote(quoted, "city bike + trailer", price: "23.61", pay: "17.00")
+    expect has_line(quoted, top_up_label, "1.56")
+  })
+}
+
+test "a top-up is printed between the urgency and the discount" with scenarios {
+  with_tool(() => {
+    quoted = run_with_minimum(timed_demo(), "30.00")
+    expect_quote(quoted, "bakfiets", price: "43.44", pay: "34.00")
+    words = quoted.stdout.words().list().join(" ")
+    expect words.contains("Urgency 9.51 {top_up_label} 0.71 Discount -4.83")
+  })
+}
+
+// The city bike takes 37 minutes for 16.16, and the bakfiets takes 33 for 21.38. They tie at 26.80.
+test "a faster bike is chosen if it saves more in top-up than its ride adds" with scenarios {
+  (minimum, vehicle, price, pay) = each(
+    ("26.80", "city bike", "21.38", "16.53"),
+    ("26.81", "bakfiets", "21.38", "14.97"),
+    ("30.00", "bakfiets", "22.91", "16.50"),
+  )
+
+  with_tool(() => {
+    var job = ferry_letter()
+    expect_quote(run_with_minimum(job, minimum), vehicle, price, pay)
+
+    // Every vehicle is then free, which mustn't change the choice or the pay.
+    job.discount.percent = 100
+    expect_quote(run_with_minimum(job, minimum), vehicle, "0.00", pay)
+  })
+}
+
+test "a minimum that isn't an amount of euros exits with 2" with scenarios {
+  (minimum, reason) = each(
+    ("-1", "can't be negative"),
+    ("24.001", "must have at most 2 digits after the point"),
+    ("true", "must be a number"),
+    (`"24 euros"`, "isn't valid"),
+  )
+
+  with_tool(() => {
+    expect run_with_minimum(ferry_letter(), minimum)
+      == exits(2, "rates: \"rider_minimum_per_hour\": {reason}")
   })
 }

@@ -26,6 +26,7 @@ pub data Rates {
   urgencies: Map<Name, Surcharge> = Map(),
   rider_percent: Share,
   minutes: Minutes? = none,
+  rider_minimum_per_hour: Euros? = none,  // only for timed jobs
 }
 
 pub Rates is Json
@@ -40,6 +41,7 @@ pub data Fare {
   ride: Ride,
   doorsteps: List<DoorstepCharge>,
   urgency: Euros,
+  top_up: Euros = 0,  // brings the rider's pay up to the hourly minimum
   total: Euros,
 }
 
@@ -131,7 +133,7 @@ pub fn quote(job: Job, distance_table: DistanceTable, rates: Rates) -> Quote {
   fare = fare_for(job.stops, job.parcels, timing, surcharge, distance_table, rates)
   proof fitting_ride_takes_each_parcel(fare.ride, job.stops, job.parcels)
   proof timetable_keeps_each_slot(fare, job.stops, timing)
-  rider_pay = share_of(fare.total, rates.rider_percent)
+  rider_pay = share_of(fare.total - fare.top_up, rates.rider_percent) + fare.top_up
   discount = discount_on(fare.total, job.discount)
   price = fare.total - discount
   Quote { fare, discount, price, rider_pay, cooperative: price - rider_pay }
@@ -194,11 +196,19 @@ fn fare_for(
     ride,
     doorsteps: charges,
     urgency: totals.urgency,
+    top_up: totals.top_up,
     total: totals.fare,
   }
 }
 
-fn Rates.terms(self, surcharge: Surcharge) -> Terms { Terms { doorstep: @doorstep, surcharge } }
+fn Rates.terms(self, surcharge: Surcharge) -> Terms {
+  Terms {
+    doorstep: @doorstep,
+    surcharge,
+    rider_percent: @rider_percent,
+    minimum_per_hour: @rider_minimum_per_hour,
+  }
+}
 
 fn Rates.surcharge(self, urgency: Name?) -> Surcharge {
   name = urgency else return Surcharge {}

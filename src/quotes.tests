@@ -1,3 +1,4 @@
+import ./clock_times { ClockTime }
 import ./distances { Way }
 
 const bike = Vehicle {
@@ -92,4 +93,27 @@ test "a volume that's too large to add up is refused" {
   var job = job_with(["cake", "pie"])
   job.parcels["pie"] = Load { kg: 1, litres: 9_223_372_036_854_775 }
   expect quoted(job) fails TooLarge {}
+}
+
+// Each bike waits for 9 minutes and rides 5 km, and 6.00 of its fare is the cooperative's.
+fn quoted_at(minimum: Euros, speeds: [units.KmPerHour]) -> Quote {
+  rates = Rates {
+    ..usual_rates(),
+    vehicles: speeds.map(speed => Vehicle { ..bike, name: "{speed}", km_per_hour: speed }),
+    minutes: Minutes { per_stop: 0, per_floor: 0, per_ferry: 21 },
+    rider_minimum_per_hour: minimum,
+  }
+
+  job = Job { ..job_with(["cake"]), start: ClockTime(9, 0) }
+  quote(job, DistanceTable([Way { from: "A", to: "B", km: 5, ferries: 1 }]), rates)
+}
+
+test "a vehicle whose top-up is too large loses, and the job is refused only if each one's is" {
+  // At 10 km/h the job takes exactly an hour.
+  most: Euros = Euros.units(Int.max_value() - 600)
+  priced = quoted_at(most, [5, 10])
+  expect priced.price.units == Int.max_value() and priced.rider_pay == most
+  expect priced.fare.top_up == most - 14
+
+  expect quoted_at(most + 0.01, [5, 10]) fails TooLarge {}
 }

@@ -23,6 +23,7 @@ pub fn as_text(quote: Quote) -> Text {
   }
 
   if fare.urgency > 0 { rows.push(row("Urgency", fare.urgency)) }
+  if fare.top_up > 0 { rows.push(row("Top-up to the hourly minimum", fare.top_up)) }
   if quote.discount > 0 { rows.push(row("Discount", -quote.discount)) }
   rows.push([])
   rows.push(row("Customer's price (EUR)", quote.price))

@@ -62,6 +62,12 @@ pub fn timetable(route: Route, timing: Timing, speed: KmPerHour) -> List<Stay> {
   stays
 }
 
+// From the start until the rider leaves the last stop. A job with no timetable has no minutes.
+pub fn minutes_taken(stays: [Stay]) -> Count {
+  last = stays.last() else return 0
+  last.departure.since_midnight - stays[0].arrival.since_midnight
+}
+
 fn arrival_by(way: Way, departure: ClockTime, speed: KmPerHour, minutes: Minutes) -> ClockTime {
   spec exact = departure.since_midnight + leg_minutes(way, speed, minutes)
   claim fails == (exact > last_minute)

@@ -44,6 +44,11 @@ pub fn for_distance(per_km: Euros, distance: Kilometres) -> Euros {
   per_km.mul(distance, :half_up) else fail TooLarge {}
 }
 
+// Rounds up to a whole cent.
+pub fn for_minutes(per_hour: Euros, minutes: Count) -> Euros {
+  per_hour.mul_div(minutes, 60, :ceiling) else fail TooLarge {}
+}
+
 // Rounds to the nearest cent, and half a cent up.
 pub fn percent_of(amount: Euros, percent: Percent) -> Euros {
   claim fails == overflows(percent_of_cents(amount.units, percent))

@@ -5,7 +5,7 @@ import ./jobs { Load }
 import ./routes { Leg, Route }
 import ./timetables {
   Late, Stay, Timing, arrival_minute, faster_keeps_time, is_stay_at, keeps_time, minutes_of_waiting,
-  timetable,
+  minutes_taken, timetable,
 }
 import ./units {
   Euros, Kilograms, KmPerHour, Litres, Name, TooLarge, add, for_distance, overflows, times,
@@ -101,7 +101,7 @@ fn offer_of(vehicle: Vehicle, route: Route, timing: Timing?, terms: Terms) -> Of
   stays = stays_of(vehicle, route, timing)
   ride = price_ride(vehicle, route.legs)
   work = add(ride.total, total_of(route.doorsteps, stays, terms.doorstep))
-  Offer { ride, stays, totals: totals_for(work, terms) }
+  Offer { ride, stays, totals: totals_for(work, minutes_taken(stays), terms) }
 }
 
 // Returns no stays for a job that isn't timed, and fails if the vehicle is late.

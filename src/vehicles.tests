@@ -39,7 +39,7 @@ const euro_a_minute = DoorstepRates {
 }
 
 fn terms_with(doorstep: DoorstepRates) -> Terms {
-  Terms { doorstep, surcharge: fares.Surcharge {} }
+  Terms { doorstep, surcharge: fares.Surcharge {}, rider_percent: 70, minimum_per_hour: none }
 }
 
 fn leg_with(
