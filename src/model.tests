@@ -290,7 +290,26 @@ fn leg_lines(way: Way, cargo: Cargo, vehicle: Vehicle) -> List<Line> {
   lines
 }
 
-data Offer { vehicle: Name, lines: List<Line>, work: Int, price: Int, pay: Int }
+fn minutes_of(calls: [Call], job: Job) -> Int? {
+  (try calls.last()).departure - (try job.start).since_midnight
+}
+
+fn minimum_for(calls: [Call], job: Job, rates: Rates) -> Int {
+  minutes = minutes_of(calls, job) else return 0
+  per_hour = rates.rider_minimum_per_hour else return 0
+  sixtieths = minutes * per_hour.units
+  sixtieths / 60 + if sixtieths % 60 > 0 { 1 } else { 0 }
+}
+
+data Offer {
+  vehicle: Name,
+  lines: List<Line>,
+  work: Int,
+  top_up: Int,
+  fare: Int,
+  price: Int,
+  pay: Int,
+}
 
 fn offer_with(vehicle: Vehicle, job: Job, ways: [Way], rates: Rates) -> Offer? {
   calls = calls_with(vehicle, job, ways, rates)
@@ -320,12 +339,16 @@ fn offer_with(vehicle: Vehicle, job: Job, ways: [Way], rates: Rates) -> Offer? {
     }
   }
 
-  off = rounded(full * job.discount.percent.units, 10_000) + job.discount.euros.units
-  price = max(full - off, 0)
+  share = rounded(full * rates.rider_percent.units, 10_000)
+  pay = max(share, minimum_for(calls, job, rates))
+  top_up = pay - share
+  fare = full + top_up
+  off = rounded(fare * job.discount.percent.units, 10_000) + job.discount.euros.units
+  price = max(fare - off, 0)
   if full > work { lines.push(("Urgency", full - work)) }
-  if price < full { lines.push(("Discount", price - full)) }
-  pay = rounded(full * rates.rider_percent.units, 10_000)
-  Offer { vehicle: vehicle.name, lines, work, price, pay }
+  if top_up > 0 { lines.push(("Top-up to the hourly minimum", top_up)) }
+  if price < fare { lines.push(("Discount", price - fare)) }
+  Offer { vehicle: vehicle.name, lines, work, top_up, fare, price, pay }
 }
 
 fn read_line(text: Str) -> Line {
@@ -435,7 +458,7 @@ fn compare_with_model(job: Job, ways: [Way], rates: Rates) {
   }
 
   offers = rates.vehicles.filter_map(vehicle => offer_with(vehicle, job, ways, rates))
-  best = offers.min_by(offer => offer.work) else {
+  best = offers.min_by(offer => offer.fare) else {
     expect refusal_of(job, ways, rates) == reason_for_no_offer(job, ways, rates)
     return
   }
@@ -443,6 +466,7 @@ fn compare_with_model(job: Job, ways: [Way], rates: Rates) {
   priced = quote(job, DistanceTable(ways), rates)
   expect priced.fare.ride.vehicle.name == best.vehicle
   expect priced.price.units == best.price and priced.rider_pay.units == best.pay
+  expect priced.fare.top_up.units == best.top_up
   expect offers.all(offer => offer.price >= best.price)
 
   report = reports.as_text(priced)
@@ -630,7 +654,9 @@ fn outcome_of(job: Job, ways: [Way], rates: Rates) -> Text {
   reports.as_text(quote(job, DistanceTable(ways), rates)) catch e { "{e}" }
 }
 
-test "speeds don't change the quote or the refusal of a job with no times" (seed: u64) {
+test "speeds and a minimum don't change the quote or the refusal of a job with no times" (
+  seed: u64,
+) {
   var rng = random.new(seed)
   for slip in Slip.all {
     var job = draw_job(edit rng), ways = draw_ways(edit rng)
@@ -638,6 +664,9 @@ test "speeds don't change the quote or the refusal of a job with no times" (seed
     if rng.below(2) == 0 { make_slip(slip, edit job, edit ways, edit rng) }
     without_speeds = outcome_of(job, ways, rates)
     add_speeds(edit rates, edit rng)
+    expect outcome_of(job, ways, rates) == without_speeds
+
+    rates.rider_minimum_per_hour = cents_up_to(1_000_000, edit rng)
     expect outcome_of(job, ways, rates) == without_speeds
   }
 }
@@ -668,4 +697,51 @@ test "the timed draws often reach each way in which the clock decides" {
   }
 
   expect seen.size == 5 and seen.all((_, count) => count >= 25)
+}
+
+// Half of the minimums are within a few cents of what one vehicle's rider earns in an hour anyway.
+fn add_minimum(job: Job, ways: [Way], edit rates: Rates, edit rng: random.Rng) {
+  var cents: Int = up_to(12_000, edit rng)
+  if rng.below(2) == 0
+      and rng.choice(carriers_of(job, rates)) is some(pacer)
+      and offer_with(pacer, job, ways, rates) is some(offer)
+      and minutes_of(calls_with(pacer, job, ways, rates), job) is some(minutes)
+      and minutes > 0 {
+    cents = max(offer.pay * 60 / minutes - 1 + rng.below(4), 0)
+  }
+
+  rates.rider_minimum_per_hour = Euros.units(cents)
+}
+
+test "a job with an hourly minimum matches the model" (seed: u64) {
+  var rng = random.new(seed)
+  for _ in 0..10 {
+    var job = draw_job(edit rng), rates = draw_rates(peak_of(job), edit rng)
+    ways = draw_ways(edit rng)
+    add_times(edit job, ways, edit rates, edit rng)
+    add_minimum(job, ways, edit rates, edit rng)
+    compare_with_model(job, ways, rates)
+  }
+}
+
+test "the drawn minimums often reach each way in which a top-up decides" {
+  var rng = random.new(1), seen = Map<Text, Int>()
+  for _ in 0..3000 {
+    var job = draw_job(edit rng), rates = draw_rates(peak_of(job), edit rng)
+    ways = draw_ways(edit rng)
+    add_times(edit job, ways, edit rates, edit rng)
+    add_minimum(job, ways, edit rates, edit rng)
+    if not faults_of(job, ways, rates).is_empty() { continue }
+
+    offers = rates.vehicles.filter_map(vehicle => offer_with(vehicle, job, ways, rates))
+    best = offers.min_by(offer => offer.fare) else continue
+    if best.top_up == 0 { seen.increment("no top-up") }
+    if best.top_up == 1 { seen.increment("a cent short") }
+    if offers.any(offer => offer.work < best.work) { seen.increment("won by a smaller top-up") }
+    if offers.any(offer => offer.fare == best.fare and offer.work != best.work) {
+      seen.increment("tied by a top-up")
+    }
+  }
+
+  expect seen.size == 4 and seen.all((_, count) => count >= 25)
 }
