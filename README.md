@@ -1,6 +1,6 @@
 # Cargo bike job pricing
 
-A library that prices a courier job with several pickups and drops, and a small command that drives it. It follows the load along the route, chooses the cheapest bike or trailer that carries it on time, and charges for each leg, ferry, stop, floor and wait. It then adds urgency, takes off any discount, and gives the customer's price beside the rider's pay.
+A library that prices a courier job with several pickups and drops, and a small command that drives it. It follows the load along the route, chooses the cheapest bike or trailer that carries it on time, and charges for each leg, ferry, stop, floor and wait. It then adds urgency and any top-up to the rider's hourly minimum, takes off any discount, and gives the customer's price beside the rider's pay.
 
 ## The command
 
@@ -34,7 +34,7 @@ With no job file, it reads standard input. It exits with 1 if the job is refused
 Start from the files in demo/, whose prices are made up. Euros and percentages have up to two decimals, and kilograms, litres and kilometres up to three. No VAT is added. A negative number or an unknown JSON field is refused.
 
 - **[The job](demo/job.json)** has `parcels` by name, and `stops` in order. A stop has a `place`, and may have `pick_up`, `drop_off`, `wait_minutes` and `floors`, which are those climbed by the stairs. The job may name an `urgency` from the rates, and may have a `discount`, which takes off a `percent` and then an amount of `euros`.
-- **[The rates](demo/rates.json)** have the `vehicles`, where a bike with a trailer is an entry of its own, and the `doorstep` charges. Each of the `urgencies` adds a `percent` and then an amount of `euros`. The rider gets `rider_percent` of the price before the discount.
+- **[The rates](demo/rates.json)** have the `vehicles`, where a bike with a trailer is an entry of its own, and the `doorstep` charges. Each of the `urgencies` adds a `percent` and then an amount of `euros`. The rider's *share* is `rider_percent` of the ride, the doorsteps and the urgency.
 - **[The distances](demo/distances.csv)** are CSV, with the columns `from`, `to`, `km` and `ferries`, headed in any mix of capital and small letters. A table that has one of those twice, however it's capitalized, is refused. Other columns are ignored, even if they share a heading. A row also serves for the way back, unless that has its own. A file with semicolons has decimal commas, as a Dutch spreadsheet writes them.
 
 Entries in a row at one place are one stop, and a job is refused if a parcel is dropped off without leaving the stop where it's picked up. Stairs are charged once at a stop, for its highest floor. If you know that the rider must climb twice, enter the total in one entry: two climbs of 3 floors are `"floors": 6`.
@@ -64,11 +64,27 @@ The shop opens at 09:30. The bakfiets has the cheaper ride, but would wait there
 
 A leg takes its kilometres at the vehicle's speed, rounded up to a whole minute, plus `per_ferry` for each ferry. **Ferries take a fixed time, with no sailing times.** A rider who is early waits until the latest `not_before` of the stop's entries, and those minutes are charged with its entered waits. The stop then takes its entered waits, `per_stop` once, and `per_floor` for each floor that's charged.
 
-A vehicle is *on time* if it reaches each stop by the earliest `not_after` of its entries, reaches the last stop at most `within_minutes` after the start, and leaves it by 23:59. So **a job fits within one day.** The quote is for the cheapest vehicle that carries the load and is on time, counting its waiting. If none is on time, the refusal goes by the fastest that carries it:
+A vehicle is *on time* if it reaches each stop by the earliest `not_after` of its entries, reaches the last stop at most `within_minutes` after the start, and leaves it by 23:59. So **a job fits within one day.** The quote is for the cheapest vehicle that carries the load and is on time, counting its waiting and any top-up. If none is on time, the refusal goes by the fastest that carries it:
 
     bike-quote: no bike or trailer reaches 'NDSM-plein 28' by 09:28; the earliest is 09:29
 
 A job is also refused if it has a `not_before`, a `not_after` or an urgency with `within_minutes`, but no `start`, or if an entry's `not_before` is later than its own `not_after`.
+
+## The hourly minimum
+
+The rates may have a `rider_minimum_per_hour`, in euros. If it's left out or `null`, there's no minimum. With `"rider_minimum_per_hour": 30.00` added to the timed rates, the quote above ends:
+
+    Top-up to the hourly minimum                          1.56
+
+    Customer's price (EUR)                               23.61
+    Rider's pay                                          17.00
+    Left for the cooperative                              6.61
+
+A timed job's minutes run from its start until the rider leaves the last stop, and include ferries and all waiting. Its minimum is those minutes at the hourly rate, rounded up to a whole cent: here 17.00 for 34 minutes. If the rider's share is less, the difference is a *top-up*. It's added to the customer's fare, and all of it goes to the rider. No urgency is charged on it. A discount comes off the whole fare, top-up included, and the rider is still paid in full.
+
+The top-up counts in choosing the cheapest vehicle, so a minimum can move a job to a faster bike.
+
+**The minimum doesn't cover a job with no start,** which is quoted as if there were no minimum. **Nor does it cover the rides to the first stop and from the last.**
 
 [NOTES.md](NOTES.md) has the finer rules.
 
@@ -85,8 +101,9 @@ This returns a `Quote`, with the `price`, the `rider_pay` and the itemized `fare
     stet build demo/cake.stet -o tmp/cake
     tmp/cake    # city bike: price 13.02, pay 9.11
                 # bakfiets: there from 09:11 to 09:17
+                # at 45.00 an hour: top-up 0.95, pay 12.75
 
-All the fields for times may be left out. In a timed quote, each of `fare.doorsteps` has a `stay`, with its `arrival`, its `departure` and its `wait_minutes`, which include the early ones. A job that can't be put on the clock fails with a case of `TimingProblem`, and one that no vehicle does on time with a case of `Late`.
+All the fields for times may be left out, and so may `rider_minimum_per_hour`. The top-up is `fare.top_up`, which is part of `fare.total`, and is zero if there's none. In a timed quote, each of `fare.doorsteps` has a `stay`, with its `arrival`, its `departure` and its `wait_minutes`, which include the early ones. A job that can't be put on the clock fails with a case of `TimingProblem`, and one that no vehicle does on time with a case of `Late`.
 
 ## What's proved
 

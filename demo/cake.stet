@@ -1,4 +1,5 @@
-// Calls the library for a job that's built in code, first with no times and then on the clock.
+// Calls the library for a job that's built in code: with no times, on the clock, and with a
+// minimum.
 import bike_pricing { ClockTime, Job, Load, Stop, read_distances, read_rates }
 
 const rates: Str = embed "rates.json"
@@ -21,8 +22,13 @@ fn main() {
 
   job.start = ClockTime(9, 0)
   job.stops[1].not_after = ClockTime(9, 11)  // The city bike would be a minute late.
-  timed = bike_pricing.quote(job, read_distances(distances), read_rates(timed_rates))
+  var clock_rates = read_rates(timed_rates)
+  timed = bike_pricing.quote(job, read_distances(distances), clock_rates)
   if timed.fare.doorsteps[1].stay is some(stay) {
     Console.print("{timed.fare.ride.vehicle.name}: there from {stay.arrival} to {stay.departure}")
   }
+
+  clock_rates.rider_minimum_per_hour = 45
+  topped_up = bike_pricing.quote(job, read_distances(distances), clock_rates)
+  Console.print("at 45.00 an hour: top-up {topped_up.fare.top_up}, pay {topped_up.rider_pay}")
 }

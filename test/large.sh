@@ -59,3 +59,9 @@ sed 's/,1,0$/,0,0/' distances.csv > next_door.csv
 quote_timed next_door.csv > out
 grep -q "^Stop at s$parcels, 09:00 to 09:30 " out
 grep -q "^Customer's price (EUR) *$((4 * parcels + 1)).00$" out
+
+# It takes half an hour, and the share is about two thirds of this minimum.
+sed "1s/{/{\"rider_minimum_per_hour\": $((6 * parcels)),/" timed_rates.json > minimum_rates.json
+timeout 60 "$PROGRAM" timed_job.json --rates minimum_rates.json --distances next_door.csv > out
+grep -q "^Top-up to the hourly minimum *$((parcels - 1)).50$" out
+grep -q "^Rider's pay *$((3 * parcels)).00$" out

@@ -11,4 +11,5 @@ cp "$project/demo/rates.json" "$project/demo/timed_rates.json" "$project/demo/di
 sed 's|^import bike_pricing|import coop/bike_pricing|' "$project/demo/cake.stet" > src/main.stet
 stet build src/main.stet --dev -o cake
 test "$(./cake)" = "city bike: price 13.02, pay 9.11
-bakfiets: there from 09:11 to 09:17"
+bakfiets: there from 09:11 to 09:17
+at 45.00 an hour: top-up 0.95, pay 12.75"
