@@ -123,17 +123,18 @@ Every other job is refused. A sound job gets a quote, unless it's late or its nu
 **For every quote** that the library returns:
 
 - There is a leg for each move, in order. It has the table's kilometres and ferries between its two stops, and the weight and volume of the parcels that are aboard. The peak load is the most weight and the most volume on any leg.
-- The chosen vehicle is in the rates, carries the load on every leg, and is on time. No other that does both would charge less for the ride and the doorsteps, waiting included, and a tie goes to the one that's listed first.
+- The chosen vehicle is in the rates, carries the load on every leg, and is on time. No other that does both would have a lower fare, waiting and top-up included, and a tie goes to the one that's listed first. With no hourly minimum, that's the one that charges least for the ride and the doorsteps.
 - With a start, each stop's arrival, departure and minutes of waiting follow the rules under "Timed jobs". The rider arrives by each entry's `not_after`, doesn't leave before its `not_before`, and reaches the last stop within the urgency's minutes.
-- With no start, the quote has no times, only the entered waits are charged, and the vehicle is chosen by its ride alone, whatever the speeds.
+- With no start, the quote has no times, only the entered waits are charged, and the vehicle is chosen by its ride alone, whatever the speeds and the hourly minimum.
 - Each parcel is aboard on at least one leg, and is within that vehicle's limits of weight and volume.
 - Each leg's distance and ferries are charged at that vehicle's rates.
 - There is one doorstep, with one stop fee, for each visit to a place, however many parcels it's for. It has that visit's place, highest floor, total entered wait and tightest times. Each floor is charged, and so is each minute of waiting after the free ones.
-- The urgency charge is its percentage of the ride and the doorsteps, plus its amount. The discount is its percentage of the fare, plus its amount, up to the whole fare.
-- The rider's pay is the rider's percentage of the fare before the discount. With any other discount, the job is still quoted, and the pay is the same. With no discount, the price covers the pay.
-- The charges, less the discount, add up to the price, which is never below zero. The rider's pay and the cooperative's part add up to the price too.
+- The urgency charge is its percentage of the ride and the doorsteps, plus its amount. The discount is its percentage of the fare, top-up included, plus its amount, up to the whole fare.
+- With a start and an hourly minimum, the rider's pay is at least that rate for the minutes from the start until the rider leaves the last stop. If there's a top-up, a cent less wouldn't reach that. With no start or no minimum, there's no top-up.
+- The rider's pay is the rider's percentage of the ride, the doorsteps and the urgency, plus the whole top-up. With any other discount, the job is still quoted, and the pay is the same. With no discount, the price covers the pay.
+- The charges and the top-up, less the discount, add up to the price, which is never below zero. The rider's pay and the cooperative's part add up to the price too.
 
-All of these amounts are proved to the cent, with half a cent rounded up.
+All of these amounts are proved to the cent, with half a cent rounded up, or any part of a cent for the minimum.
 
 ## Where the proofs stop
 
@@ -142,8 +143,9 @@ They begin at the job, the rates and the table's rows as values, and end at the 
 - Reading the JSON, its times and the CSV, finding the table's columns by their headings, that a place is read the same from both, and that damaged input doesn't cause a panic there.
 - Printing the quote, and the exit codes.
 - Which reason a refusal gives, apart from "too heavy or bulky", "late" and "too large", and the parcel, places, vehicle or peak load that it names. That includes whether a late job is said to run past midnight, which stop and times it names if not, and that speeds don't change an untimed job's reason.
-- Speed. test/large.sh quotes a job of 200,000 stops, with and without times.
+- That a job with no start prints the very same quote or refusal with an hourly minimum as without one.
+- Speed. test/large.sh quotes a job of 200,000 stops, with and without times, and with a top-up.
 
-src/model.tests compares each printed line's words and amount, and each refusal, with a separate slow model on random jobs. Those have loads in grams, vehicles that tie or are a gram too small, mishandled parcels, missing rows, and limits that are a minute to either side of a timetable.
+src/model.tests compares each printed line's words and amount, and each refusal, with a separate slow model on random jobs. Those have loads in grams, vehicles that tie or are a gram too small, mishandled parcels, missing rows, limits that are a minute to either side of a timetable, and shares that are a cent short of the minimum.
 
 These are checked at run time: that no amount in the inputs is negative, no speed is zero, no time is outside the day, no share is over 100%, no name is blank and no two vehicles have one name. An input file that breaks one is refused, and a caller's code that builds such a value panics. Nothing checks a `Quote` that a caller builds or edits, and `as_text` panics on one that lacks a leg between two doorsteps.

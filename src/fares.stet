@@ -2,7 +2,8 @@
 // urgency, and any top-up to the rider's hourly minimum.
 import ./doorsteps { DoorstepRates }
 import ./units {
-  Count, Euros, Percent, Share, add, for_minutes, overflows, percent_of, percent_of_cents, share_of,
+  Count, Euros, Percent, Share, add, for_minutes, hourly_cents, overflows, percent_of,
+  percent_of_cents, share_of,
 }
 
 // A percentage of the ride and the doorsteps, and a fixed amount on top.
@@ -24,8 +25,8 @@ pub data Totals { urgency: Euros, top_up: Euros, fare: Euros }
 
 // `minutes` are those that the hourly minimum covers.
 pub fn totals_for(work: Euros, minutes: Count, terms: Terms) -> Totals {
-  claim fails == overflows(fare_cents(work.units, terms))
-  claim if succeeds { are_totals_of(result, work.units, terms) }
+  claim fails == overflows(fare_cents(work.units, minutes, terms))
+  claim if succeeds { are_totals_of(result, work.units, minutes, terms) }
 
   urgency = terms.surcharge.on(work)
   charged = add(work, urgency)
@@ -41,22 +42,38 @@ fn top_up_for(charged: Euros, minutes: Count, terms: Terms) -> Euros {
 
 fn Surcharge.on(self, amount: Euros) -> Euros { add(percent_of(amount, @percent), @euros) }
 
-// So the lowest fare is the one with the least work, and two fares only tie if their work does.
-pub proof fn less_work_has_a_lower_fare(a: Euros, b: Euros, terms: Terms) {
+// So with no minimum, the lowest fare is the one with the least work, and two fares only
+// tie if their work does.
+pub proof fn less_work_has_a_lower_fare(
+  a: Euros,
+  b: Euros,
+  a_minutes: Count,
+  b_minutes: Count,
+  terms: Terms,
+) {
   claim if a <= b {
     urgency_cents(a.units, terms.surcharge) <= urgency_cents(b.units, terms.surcharge)
   }
 
-  claim (fare_cents(a.units, terms) < fare_cents(b.units, terms)) == (a < b)
+  claim if terms.minimum_per_hour is none {
+    (fare_cents(a.units, a_minutes, terms) < fare_cents(b.units, b_minutes, terms)) == (a < b)
+  }
 }
 
-pub spec fn are_totals_of(totals: Totals, work: Int, terms: Terms) -> Bool {
+pub spec fn are_totals_of(totals: Totals, work: Int, minutes: Int, terms: Terms) -> Bool {
   totals.urgency.units == urgency_cents(work, terms.surcharge)
-    and totals.fare.units == fare_cents(work, terms)
+    and totals.top_up.units == top_up_cents(work + totals.urgency.units, minutes, terms)
+    and totals.fare.units == fare_cents(work, minutes, terms)
 }
 
-pub spec fn fare_cents(work: Int, terms: Terms) -> Int {
-  work + urgency_cents(work, terms.surcharge)
+pub spec fn fare_cents(work: Int, minutes: Int, terms: Terms) -> Int {
+  charged = work + urgency_cents(work, terms.surcharge)
+  charged + top_up_cents(charged, minutes, terms)
+}
+
+pub spec fn top_up_cents(charged: Int, minutes: Int, terms: Terms) -> Int {
+  per_hour = terms.minimum_per_hour else return 0
+  max(hourly_cents(per_hour, minutes) - percent_of_cents(charged, terms.rider_percent), 0)
 }
 
 pub spec fn urgency_cents(work: Int, surcharge: Surcharge) -> Int {

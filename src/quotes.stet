@@ -1,8 +1,10 @@
 // The library's entry point: `quote` prices a job for the customer and for the rider.
 import json { Json }
 import ./distances { DistanceTable }
-import ./doorsteps { DoorstepCharge, DoorstepRates, doorstep_cents, is_charged_by, price_doorsteps }
-import ./fares { Surcharge, Terms, urgency_cents }
+import ./doorsteps {
+  DoorstepCharge, DoorstepRates, all_visits_cents, doorstep_cents, is_charged_by, price_doorsteps,
+}
+import ./fares { Surcharge, Terms, top_up_cents, urgency_cents }
 import ./jobs { Discount, Job, Load, Parcels, Stop }
 import ./loads {
   each_parcel_is_weighed, grams_on_leaving, is_aboard, load_overflows, millilitres_on_leaving,
@@ -16,8 +18,8 @@ import ./timings { has_sound_times, timing_from, timing_of }
 import ./trips { handles_each_parcel_once }
 import ./units { Euros, Name, Share, SignedEuros, TooLarge, overflows, percent_of_cents, share_of }
 import ./vehicles {
-  NothingCarries, Offer, Ride, Vehicle, can_do, carries, cheapest_offer, cost_cents, have_speeds,
-  is_cheapest, is_on_time, is_priced_by_rates, is_stay_of, work_cents,
+  NothingCarries, Offer, Ride, Vehicle, can_do, carries, cheapest_offer, cost_cents,
+  covered_minutes, have_speeds, is_cheapest, is_on_time, is_priced_by_rates, is_stay_of, work_cents,
 }
 
 pub data Rates {
@@ -112,7 +114,22 @@ pub fn quote(job: Job, distance_table: DistanceTable, rates: Rates) -> Quote {
 
   claim if succeeds { result.rider_pay + result.cooperative == result.price }
   claim if succeeds {
-    result.rider_pay.units == percent_of_cents(result.fare.total.units, rates.rider_percent)
+    result.rider_pay.units
+      == percent_of_cents(result.fare.charged_cents(), rates.rider_percent)
+        + result.fare.top_up.units
+  }
+
+  // No rider is paid under the minimum, and no customer pays a cent of top-up that isn't needed.
+  claim if succeeds {
+    meets_minimum(result.rider_pay.units, result.fare.doorsteps, job, rates)
+  }
+
+  claim if succeeds and result.fare.top_up > 0 {
+    not meets_minimum(result.rider_pay.units - 1, result.fare.doorsteps, job, rates)
+  }
+
+  claim if succeeds and (job.start is none or rates.rider_minimum_per_hour is none) {
+    result.fare.top_up == 0
   }
 
   // No parcel is left out of the price, and no rider comes for one that the bike can't take.
@@ -177,6 +194,7 @@ fn fare_for(
   claim if succeeds { has_one_fee_per_stop(result, stops, rates.doorstep.stop_fee) }
   claim if succeeds { charges_each_visit(result.doorsteps, stops, rates.doorstep) }
   claim if succeeds { adds_up(result) and is_surcharged_by(result, surcharge) }
+  claim if succeeds { is_topped_up_by(result, timing, rates.terms(surcharge)) }
 
   route = plan_route(stops, parcels, distance_table)
   prove every vehicle in rates.vehicles {
@@ -189,6 +207,7 @@ fn fare_for(
 
   terms = rates.terms(surcharge)
   Offer { ride, stays, totals } = cheapest_offer(rates.vehicles, route, timing, terms)
+  prove not overflows(all_visits_cents(route.doorsteps, stays, rates.doorstep))
   charges = price_doorsteps(route.doorsteps, stays, rates.doorstep)
   prove ride.total.units + doorstep_cents(charges) == work_cents(ride.vehicle, route, timing, terms)
   Fare {
@@ -430,12 +449,30 @@ spec fn is_surcharged_by(fare: Fare, surcharge: Surcharge) -> Bool {
     == urgency_cents(fare.ride.total.units + doorstep_cents(fare.doorsteps), surcharge)
 }
 
+// The ride, the doorsteps and the urgency, of which the rider gets a share.
+spec fn Fare.charged_cents(self) -> Int {
+  @ride.total.units + doorstep_cents(@doorsteps) + @urgency.units
+}
+
+spec fn is_topped_up_by(fare: Fare, timing: Timing?, terms: Terms) -> Bool {
+  minutes = covered_minutes(fare.ride.vehicle, fare.route(), timing)
+  fare.top_up.units == top_up_cents(fare.charged_cents(), minutes, terms)
+}
+
+// This goes by the job's start and the quote's own times, and doesn't round.
+spec fn meets_minimum(pay_cents: Int, charges: [DoorstepCharge], job: Job, rates: Rates) -> Bool {
+  start = job.start else return true
+  per_hour = rates.rider_minimum_per_hour else return true
+  charges.last() is some(charge)
+    and charge.stay is some(stay)
+    and pay_cents * 60 >= per_hour.units * (stay.departure.since_midnight - start.since_midnight)
+}
+
 spec fn discount_cents(total_cents: Int, discount: Discount) -> Int {
   min(percent_of_cents(total_cents, discount.percent) + discount.euros.units, total_cents)
 }
 
 spec fn adds_up(fare: Fare) -> Bool {
   is_priced_by_rates(fare.ride, fare.ride.route_legs())
-    and fare.total.units
-      == fare.ride.total.units + doorstep_cents(fare.doorsteps) + fare.urgency.units
+    and fare.total.units == fare.charged_cents() + fare.top_up.units
 }

@@ -38,6 +38,7 @@ pub fn timetable(route: Route, timing: Timing, speed: KmPerHour) -> List<Stay> {
   claim succeeds == keeps_time(route, timing, speed)
   claim (fails Late.past_midnight) == runs_past_midnight(route, timing, speed)
   claim if succeeds { result.size == route.doorsteps.size }
+  claim if succeeds { result[route.legs.size].departure >= timing.start }
   claim if succeeds {
     every at, stay in result { is_stay_at(stay, route, timing, speed, at) }
   }
@@ -110,6 +111,10 @@ pub spec fn keeps_time(route: Route, timing: Timing, speed: KmPerHour) -> Bool {
   })
     and not (timing.within_minutes is some(allowed) and taken > allowed)
     and not runs_past_midnight(route, timing, speed)
+}
+
+pub spec fn job_minutes(route: Route, timing: Timing, speed: KmPerHour) -> Int {
+  departure_minute(route, timing, speed, route.legs.size) - timing.start.since_midnight
 }
 
 spec fn runs_past_midnight(route: Route, timing: Timing, speed: KmPerHour) -> Bool {

@@ -46,6 +46,9 @@ pub fn for_distance(per_km: Euros, distance: Kilometres) -> Euros {
 
 // Rounds up to a whole cent.
 pub fn for_minutes(per_hour: Euros, minutes: Count) -> Euros {
+  claim fails == overflows(hourly_cents(per_hour, minutes))
+  claim if succeeds { result.units == hourly_cents(per_hour, minutes) }
+
   per_hour.mul_div(minutes, 60, :ceiling) else fail TooLarge {}
 }
 
@@ -67,6 +70,10 @@ pub fn share_of(amount: Euros, share: Share) -> Euros {
 
 pub spec fn percent_of_cents(cents: Int, percent: Percent) -> Int {
   (cents * percent.units + 5000) / 10_000
+}
+
+pub spec fn hourly_cents(per_hour: Euros, minutes: Int) -> Int {
+  (per_hour.units * minutes + 59) / 60
 }
 
 pub spec fn overflows(units: Int) -> Bool { units > Int.max_value() }

@@ -4,8 +4,8 @@ import ./fares { Terms, Totals, are_totals_of, fare_cents, totals_for }
 import ./jobs { Load }
 import ./routes { Leg, Route }
 import ./timetables {
-  Late, Stay, Timing, arrival_minute, faster_keeps_time, is_stay_at, keeps_time, minutes_of_waiting,
-  minutes_taken, timetable,
+  Late, Stay, Timing, arrival_minute, faster_keeps_time, is_stay_at, job_minutes, keeps_time,
+  minutes_of_waiting, minutes_taken, timetable,
 }
 import ./units {
   Euros, Kilograms, KmPerHour, Litres, Name, TooLarge, add, for_distance, overflows, times,
@@ -131,7 +131,8 @@ fn price_ride(vehicle: Vehicle, legs: [Leg]) -> Ride {
   Ride { vehicle, legs: charges, total }
 }
 
-// So a job with no start gets the cheapest ride that carries it, whatever the speeds.
+// So a job with no start gets the cheapest ride that carries it, whatever the speeds and the
+// minimum.
 pub proof fn untimed_choice_goes_by_the_ride(a: Vehicle, b: Vehicle, route: Route, terms: Terms) {
   claim can_do(a, route, none) == carries(a, route.legs)
   claim (cost_cents(a, route, none, terms) < cost_cents(b, route, none, terms))
@@ -189,7 +190,7 @@ spec fn is_worked_out(offer: Offer, route: Route, timing: Timing?, terms: Terms)
   work = work_cents(offer.ride.vehicle, route, timing, terms)
   is_priced_by_rates(offer.ride, route.legs)
     and are_stays_of(offer.stays, offer.ride.vehicle, route, timing)
-    and are_totals_of(offer.totals, work, terms)
+    and are_totals_of(offer.totals, work, covered_minutes(offer.ride.vehicle, route, timing), terms)
 }
 
 spec fn are_stays_of(stays: [Stay], vehicle: Vehicle, route: Route, timing: Timing?) -> Bool {
@@ -211,7 +212,20 @@ pub spec fn is_stay_of(
 
 // The whole fare on this vehicle.
 pub spec fn cost_cents(vehicle: Vehicle, route: Route, timing: Timing?, terms: Terms) -> Int {
-  fare_cents(work_cents(vehicle, route, timing, terms), terms)
+  fare_cents(
+    work_cents(vehicle, route, timing, terms),
+    covered_minutes(vehicle, route, timing),
+    terms,
+  )
+}
+
+// The minutes that the hourly minimum covers.
+pub spec fn covered_minutes(vehicle: Vehicle, route: Route, timing: Timing?) -> Int {
+  if timing is some(timed) and vehicle.km_per_hour is some(speed) {
+    return job_minutes(route, timed, speed)
+  }
+
+  0
 }
 
 // The ride and all that's charged at the doorsteps.
