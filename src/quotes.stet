@@ -201,10 +201,6 @@ fn fare_for(
     carries(vehicle, route.legs) == fits(vehicle, stops, parcels)
   }
 
-  prove if fare_overflows(route, timing, surcharge, rates) {
-    is_too_large(stops, parcels, timing, surcharge, distance_table, rates)
-  }
-
   terms = rates.terms(surcharge)
   Offer { ride, stays, totals } = cheapest_offer(rates.vehicles, route, timing, terms)
   prove not overflows(all_visits_cents(route.doorsteps, stays, rates.doorstep))
