@@ -107,45 +107,60 @@ All the fields for times may be left out, and so may `rider_minimum_per_hour`. T
 
 ## What's proved
 
+Below, a *stop* is all the entries in a row at one place, and a *leg* is the ride from one stop to the next. The *fare* is what a job comes to before its discount.
+
 **Which jobs are quoted.** A job is *sound* if:
 
-- it has a stop, and the distance table has a way for each move from one place to another;
-- each parcel is picked up once, and dropped off once after at least one move from one place to another, and no stop names an unlisted one;
+- it has a stop, and the distance table has a row for each leg, in either direction;
+- each parcel is picked up once and dropped off once, at a later stop, and no entry names a parcel that isn't listed;
 - some vehicle carries the load on every leg;
 - its urgency, if it has one, is in the rates;
 - with no start, it has no `not_before`, `not_after` or `within_minutes`;
 - with a start, the rates have `minutes` and every speed, and no entry's `not_before` is after its own `not_after`.
 
-Every other job is refused. A sound job gets a quote, unless it's late or its numbers are too large. It's refused as late, or as running past midnight, only if some vehicle carries it and none that does is on time. Without a start, every vehicle is on time. It's too large only if a load, a visit's entered wait, or the fare on even the cheapest vehicle that could do the job on time doesn't fit in 64 bits. A job is refused as too heavy or bulky only if no vehicle could carry it. `quote` always ends, and never panics.
+Every other job is refused. A sound job gets a quote, unless it's late or its numbers are too large. `quote` always ends, and never panics.
 
-**The distance table** accepts its rows exactly when none contradicts another, and none puts a place at a distance or a ferry from itself. It then gives the row for the direction that's asked for, or else the row for the way back, or else nothing.
+**Why a job is refused.** These three reasons are only given when they're true:
 
-**For every quote** that the library returns:
+- *Too heavy or bulky:* no vehicle could carry the job.
+- *Late, or past midnight:* some vehicle carries the job, but none that does is on time. Without a start, every vehicle is on time.
+- *Too large:* a load or one stop's entered waits don't fit in 64 bits, or the fare doesn't, even on the cheapest vehicle that could do the job on time.
 
-- There is a leg for each move, in order. It has the table's kilometres and ferries between its two stops, and the weight and volume of the parcels that are aboard. The peak load is the most weight and the most volume on any leg.
-- The chosen vehicle is in the rates, carries the load on every leg, and is on time. No other that does both would have a lower fare, waiting and top-up included, and a tie goes to the one that's listed first. With no hourly minimum, that's the one that charges least for the ride and the doorsteps.
-- With a start, each stop's arrival, departure and minutes of waiting follow the rules under "Timed jobs". The rider arrives by each entry's `not_after`, doesn't leave before its `not_before`, and reaches the last stop within the urgency's minutes.
-- With no start, the quote has no times, only the entered waits are charged, and the vehicle is chosen by its ride alone, whatever the speeds and the hourly minimum.
-- Each parcel is aboard on at least one leg, and is within that vehicle's limits of weight and volume.
-- Each leg's distance and ferries are charged at that vehicle's rates.
-- There is one doorstep, with one stop fee, for each visit to a place, however many parcels it's for. It has that visit's place, highest floor, total entered wait and tightest times. Each floor is charged, and so is each minute of waiting after the free ones.
-- The urgency charge is its percentage of the ride and the doorsteps, plus its amount. The discount is its percentage of the fare, top-up included, plus its amount, up to the whole fare.
-- With a start and an hourly minimum, the rider's pay is at least that rate for the minutes from the start until the rider leaves the last stop. If there's a top-up, a cent less wouldn't reach that. With no start or no minimum, there's no top-up.
-- The rider's pay is the rider's percentage of the ride, the doorsteps and the urgency, plus the whole top-up. With any other discount, the job is still quoted, and the pay is the same. With no discount, the price covers the pay.
+**The distance table** is accepted unless two rows for the same direction differ, or a row from a place to itself has kilometres or ferries. It gives the row for the direction that's asked for, or else the row for the way back, or else nothing.
+
+**The route and the vehicle,** in every quote that the library returns:
+
+- The legs are all there, in order. Each has the table's kilometres and ferries, and the weight and volume of the parcels that are aboard. The peak load is the most weight and the most volume on any leg.
+- Each parcel is aboard on at least one leg, and is within the chosen vehicle's limits of weight and volume.
+- The chosen vehicle is in the rates, carries the load on every leg, and is on time.
+- No other vehicle that carries the load on time would have a lower fare, waiting and top-up included. A tie goes to the one that's listed first. With no hourly minimum, the lowest fare is the one that charges least for the ride and the stops.
+- With a start, each stop's arrival, departure and minutes of waiting follow the rules under "Timed jobs". The rider arrives by each entry's `not_after`, doesn't leave before its `not_before`, and reaches the last stop within the urgency's minutes. Those deadlines are for arriving, so the rider may still have to wait at the door until after them.
+- With no start, the quote has no times, and only the entered waits are charged. The vehicle is chosen by the cost of its ride alone, whatever the speeds and the hourly minimum.
+
+**The money,** in every such quote:
+
+- The call-out fee, and each leg's distance and ferries, are charged at the chosen vehicle's rates.
+- Each stop has one stop fee, however many parcels it's for. Its stairs are charged up to the highest floor of its entries. Their waits are added up, and each minute of waiting after the free ones is charged.
+- The urgency charge is its percentage of the ride and the stops, plus its amount.
+- The discount is its percentage of the fare, top-up included, plus its amount. It's never more than the fare.
+- The rider's pay is the rider's percentage of the ride, the stops and the urgency, plus the whole top-up.
+- With a start and an hourly minimum, the rider is paid at least that rate, from the start until leaving the last stop. If there's a top-up, a cent less wouldn't be enough. With no start or no minimum, there's no top-up.
+- Changing the discount never changes the rider's pay, or gets the job refused. With no discount, the price covers the pay.
 - The charges and the top-up, less the discount, add up to the price, which is never below zero. The rider's pay and the cooperative's part add up to the price too.
 
-All of these amounts are proved to the cent, with half a cent rounded up, or any part of a cent for the minimum.
+All of these amounts are proved to the cent. The minimum is rounded up to a whole cent. The others are rounded to the nearest cent, and half a cent goes up.
 
 ## Where the proofs stop
 
-They begin at the job, the rates and the table's rows as values, and end at the `Quote`. They don't cover running out of memory. These are only tested:
+They begin once the job, the rates and the table's rows have been read, and end at the `Quote`, before it's printed. They don't cover running out of memory. These are only tested:
 
-- Reading the JSON, its times and the CSV, finding the table's columns by their headings, that a place is read the same from both, and that damaged input doesn't cause a panic there.
+- Reading the JSON, its times and the CSV. That includes finding the table's columns by their headings, reading a place the same way from both files, and not panicking on damaged input.
 - Printing the quote, and the exit codes.
-- Which reason a refusal gives, apart from "too heavy or bulky", "late" and "too large", and the parcel, places, vehicle or peak load that it names. That includes whether a late job is said to run past midnight, which stop and times it names if not, and that speeds don't change an untimed job's reason.
-- That a job with no start prints the very same quote or refusal with an hourly minimum as without one.
+- That a refusal gives the right reason, apart from the three above, and whether a late job is said to be late at a stop or to run past midnight.
+- The parcel, place, vehicle, times or peak load that a refusal names.
+- That a job with no start prints the very same quote or refusal, whatever speeds and hourly minimum the rates have.
 - Speed. test/large.sh quotes a job of 200,000 stops, with and without times, and with a top-up.
 
 src/model.tests compares each printed line's words and amount, and each refusal, with a separate slow model on random jobs. Those have loads in grams, vehicles that tie or are a gram too small, mishandled parcels, missing rows, limits that are a minute to either side of a timetable, and shares that are a cent short of the minimum.
 
-These are checked at run time: that no amount in the inputs is negative, no speed is zero, no time is outside the day, no share is over 100%, no name is blank and no two vehicles have one name. An input file that breaks one is refused, and a caller's code that builds such a value panics. Nothing checks a `Quote` that a caller builds or edits, and `as_text` panics on one that lacks a leg between two doorsteps.
+These are checked at run time: that no amount in the inputs is negative, no speed is zero, no time is outside the day, neither the rider's percentage nor a discount's is over 100, no name is blank and no two vehicles have one name. An input file that breaks one is refused, and a caller's code that builds such a value panics. Nothing checks a `Quote` that a caller builds or edits, and `as_text` panics on one that lacks a leg between two stops.
