@@ -356,27 +356,87 @@ test "a timed quote gives each stop's arrival and departure" with scenarios {
   })
 }
 
+// Entry 1 drops off a letter at Singel 600, and entry 2 picks up the reply there.
+fn letter_and_reply() -> Job {
+  Job {
+    stops: [
+      Stop { place: wester, pick_up: ["letter"] },
+      Stop { place: singel, drop_off: ["letter"], not_after: ClockTime(9, 15), wait_minutes: 20 },
+      Stop { place: singel, pick_up: ["reply"], not_before: ClockTime(10, 0) },
+      Stop { place: cuyp, drop_off: ["reply"] },
+    ],
+    parcels: Map.of_pairs([letter, ("reply", letter.1)]),
+    start: ClockTime(9, 0),
+  }
+}
+
 test "one stop may have a drop that's due before its pickup is ready" with scenarios {
   with_tool(() => {
-    stops: List<Stop> = [
-      Stop { place: wester, pick_up: ["letter"] },
-      Stop {
-        place: singel,
-        drop_off: ["letter"],
-        not_after: ClockTime(9, 15),
-        floors: 2,
-        wait_minutes: 3,
-      },
-      Stop { place: singel, pick_up: ["reply"], not_before: ClockTime(9, 20), floors: 1 },
-      Stop { place: cuyp, drop_off: ["reply"] },
-    ]
+    var job = letter_and_reply()
+    job.stops[1].floors = 2
+    job.stops[1].wait_minutes = 3
+    job.stops[2].floors = 1
+    job.stops[2].not_before = ClockTime(9, 20)
 
-    parcels: Parcels = Map.of_pairs([letter, ("reply", letter.1)])
-    quoted = run_timed(Job { stops, parcels, start: ClockTime(9, 0) })
-    expect_quote(quoted, "city bike", price: "20.44", pay: "14.31")
-    expect stop_times(quoted) == ["09:00 to 09:04", "09:12 to 09:29", "09:35 to 09:39"]
+    quoted = run_timed(job)
+    expect_quote(quoted, "city bike", price: "18.94", pay: "13.26")
+    expect stop_times(quoted) == ["09:00 to 09:04", "09:12 to 09:26", "09:32 to 09:36"]
     expect has_line(quoted, "  2 floors by stairs", "1.50")
-    expect has_line(quoted, "  11 min waiting", "3.00")
+    expect has_line(quoted, "  8 min waiting", "1.50")
+  })
+}
+
+test "a drop's wait is sat out before a later pickup at that stop opens" with scenarios {
+  with_tool(() => {
+    quoted = run_timed(letter_and_reply())
+    expect_quote(quoted, "city bike", price: "37.44", pay: "26.21")
+    expect stop_times(quoted) == ["09:00 to 09:04", "09:12 to 10:04", "10:10 to 10:14"]
+    expect has_line(quoted, "  48 min waiting", "21.50")
+
+    topped_up = run_with_minimum(letter_and_reply(), "24.00")
+    expect_quote(topped_up, "city bike", price: "40.83", pay: "29.60")
+    expect has_line(topped_up, top_up_label, "3.39")
+  })
+}
+
+fn reply_due_at(minute: Int) -> CommandResult {
+  var job = letter_and_reply()
+  job.stops[3].not_after = ClockTime(10, minute)
+  run_timed(job)
+}
+
+test "a wait that's over before a pickup opens doesn't make the next stop late" with scenarios {
+  with_tool(() => {
+    for minute in [15, 10] { expect reply_due_at(minute) == run_timed(letter_and_reply()) }
+
+    tight = reply_due_at(9)
+    expect_quote(tight, "bakfiets", price: "42.42", pay: "29.69")
+    expect has_line(tight, "  49 min waiting", "22.00")
+    expect reply_due_at(8)
+      == exits(1, "no bike or trailer reaches '{cuyp}' by 10:08; the earliest is 10:09")
+  })
+}
+
+fn expect_wait_for_reply(job: Job, until: Str, minutes: Int, price: Str) {
+  quoted = run_timed(job)
+  expect stop_times(quoted)[1] == "09:12 to {until}"
+  expect quoted.stdout.contains("  {minutes} min waiting")
+  expect has_line(quoted, "Customer's price", price)
+}
+
+test "each entry's wait follows its own not_before, in the order entered" with scenarios {
+  with_tool(() => {
+    var slow_drop = letter_and_reply()
+    slow_drop.stops[1].wait_minutes = 60
+    expect_wait_for_reply(slow_drop, until: "10:16", minutes: 60, price: "43.44")
+
+    var slow_pickup = letter_and_reply()
+    slow_pickup.stops[2].wait_minutes = 5
+    expect_wait_for_reply(slow_pickup, until: "10:09", minutes: 53, price: "39.94")
+
+    var pickup_first = letter_and_reply()
+    pickup_first.stops.swap(1, 2)
+    expect_wait_for_reply(pickup_first, until: "10:24", minutes: 68, price: "47.44")
   })
 }
 
