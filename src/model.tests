@@ -212,13 +212,18 @@ fn calls_with(vehicle: Vehicle, job: Job, ways: [Way], rates: Rates) -> List<Cal
     }
 
     arrival = now
-    while visit.any(stop => stop.not_before is some(time) and now < time.since_midnight) {
-      now += 1
+    var early = 0
+    for stop in visit {
+      while stop.not_before is some(time) and now < time.since_midnight {
+        now += 1
+        early += 1
+      }
+
+      now += stop.wait_minutes
     }
 
-    early = now - arrival
     floors = visit.map(stop => stop.floors).max() else panic("a visit has a stop")
-    now += visit.sum(stop => Int(stop.wait_minutes)) + minutes.per_stop + floors * minutes.per_floor
+    now += minutes.per_stop + floors * minutes.per_floor
     limits = visit.filter_map(stop => stop.not_after).map(time => Int(time.since_midnight))
     calls.push(Call { place, arrival, early, departure: now, limits })
   }
@@ -617,7 +622,7 @@ fn add_times(edit job: Job, ways: [Way], edit rates: Rates, edit rng: random.Rng
     if at > 0 and job.stops[at].place != job.stops[at - 1].place { visit += 1 }
     arrival = calls_with(pacer, job, ways, rates)[visit].arrival
     if rng.below(4) == 0 {
-      job.stops[at].not_before = time_at(arrival - 10 + up_to(20, edit rng))
+      job.stops[at].not_before = time_at(arrival - 10 + up_to(40, edit rng))
     }
 
     if rng.below(6) == 0 {
@@ -646,6 +651,30 @@ test "a timed job's quote or refusal matches the model" (seed: u64) {
       })
     }
 
+    compare_with_model(job, ways, rates)
+  }
+}
+
+// Most entries open within half an hour of the rider's arrival, so that their order often decides.
+fn add_openings(edit job: Job, ways: [Way], edit rates: Rates, edit rng: random.Rng) {
+  add_speeds(edit rates, edit rng)
+  job.start = time_at(up_to(1200, edit rng))
+  pacer = rng.choice(rates.vehicles) else return
+  for at in 0..job.stops.size {
+    visit = job.stops[..at + 1].chunks_by(stop => stop.place[..]).size - 1
+    arrival = calls_with(pacer, job, ways, rates)[visit].arrival
+    if rng.below(4) > 0 {
+      job.stops[at].not_before = time_at(arrival - 5 + rng.below(30))
+    }
+  }
+}
+
+test "a job whose entries open at different times matches the model" (seed: u64) {
+  var rng = random.new(seed)
+  for _ in 0..10 {
+    var job = draw_job(edit rng), rates = draw_rates(peak_of(job), edit rng)
+    ways = draw_ways(edit rng)
+    add_openings(edit job, ways, edit rates, edit rng)
     compare_with_model(job, ways, rates)
   }
 }

@@ -10,8 +10,8 @@ import ./loads {
   each_parcel_is_weighed, grams_on_leaving, is_aboard, load_overflows, millilitres_on_leaving,
 }
 import ./routes {
-  Route, are_doorsteps_of, are_legs_of, entry_has_doorstep, is_peak_of, is_rideable, moves,
-  plan_route, visit_of, wait_overflows,
+  Route, are_doorsteps_of, are_legs_of, end_of_waiting, entry_has_doorstep, is_enough_waiting,
+  is_peak_of, is_rideable, moves, plan_route, visit_of, wait_overflows,
 }
 import ./timetables { Late, Minutes, Stay, Timing }
 import ./timings { has_sound_times, timing_from, timing_of }
@@ -91,6 +91,7 @@ pub fn quote(job: Job, distance_table: DistanceTable, rates: Rates) -> Quote {
   }
 
   claim if succeeds { follows_timetable(result.fare, clock) }
+  claim if succeeds { takes_entries_in_order(result.fare.doorsteps, job.stops) }
   claim if fails NothingCarries(_) { nothing_fits(rates.vehicles, job.stops, job.parcels) }
   claim if succeeds {
     has_one_fee_per_stop(result.fare, job.stops, rates.doorstep.stop_fee)
@@ -140,6 +141,9 @@ pub fn quote(job: Job, distance_table: DistanceTable, rates: Rates) -> Quote {
   claim if succeeds and asked.within_minutes is some(allowed) {
     arrives_within(result.fare.doorsteps, job, allowed)
   }
+
+  // No rider is left short of time for a wait, and no customer pays for a minute that isn't needed.
+  claim if succeeds { has_least_waiting(result.fare.doorsteps, job.stops) }
 
   // The customer is never paid to take a job, and only a discount can cost the cooperative money.
   claim if succeeds { 0 <= result.price <= result.fare.total }
@@ -393,6 +397,24 @@ proof fn timetable_keeps_each_slot(fare: Fare, stops: [Stop], timing: Timing?) {
     fare.doorsteps.get(visit_of(stops, at)) is some(charge) and keeps_slot(charge.stay, stop)
   } by {
     entry_has_doorstep(fare.route().doorsteps, stops, at)
+  }
+}
+
+spec fn takes_entries_in_order(charges: [DoorstepCharge], stops: [Stop]) -> Bool {
+  every number, charge in charges {
+    if charge.stay is some(stay) {
+      arrival = stay.arrival.since_midnight
+      arrival + stay.wait_minutes == end_of_waiting(arrival, number, stops, stops.size)
+    }
+  }
+}
+
+spec fn has_least_waiting(charges: [DoorstepCharge], stops: [Stop]) -> Bool {
+  every number, charge in charges {
+    if charge.stay is some(stay) {
+      is_enough_waiting(stay.wait_minutes, stay.arrival.since_midnight, number, stops)
+        and not is_enough_waiting(stay.wait_minutes - 1, stay.arrival.since_midnight, number, stops)
+    }
   }
 }
 

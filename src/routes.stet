@@ -207,6 +207,27 @@ spec fn minutes_waited(number: Int, stops: [Stop], end: Int) -> Int {
   })
 }
 
+// Takes a visit's entries before `end` in order, waiting at each until it opens and then for its
+// own minutes. `arrival` and the result are in minutes since midnight.
+pub spec fn end_of_waiting(arrival: Int, number: Int, stops: [Stop], end: Int) -> Int {
+  if end <= 0 or end > stops.size { return arrival }
+  reached = end_of_waiting(arrival, number, stops, end - 1)
+  if visit_of(stops, end - 1) != number { return reached }
+  opens = stops[end - 1].not_before else return reached + stops[end - 1].wait_minutes
+  max(reached, opens.since_midnight) + stops[end - 1].wait_minutes
+}
+
+// This many minutes have room for all of a visit's waits. Once an entry opens, they still have room
+// for its wait and those after it.
+pub spec fn is_enough_waiting(minutes: Int, arrival: Int, number: Int, stops: [Stop]) -> Bool {
+  entered = minutes_waited(number, stops, stops.size)
+  entered <= minutes and every at, stop in stops {
+    if visit_of(stops, at) == number and stop.not_before is some(opens) {
+      opens.since_midnight + entered - minutes_waited(number, stops, at) <= arrival + minutes
+    }
+  }
+}
+
 // The number of the visit that an entry is part of, counting from 0.
 pub spec fn visit_of(stops: [Stop], at: Int) -> Int {
   range_list(0, at).count(i => moves_on(stops, i))
