@@ -16,6 +16,7 @@
 10. No timed quote pays the rider less than the hourly minimum for its minutes.
 11. Every cent of a top-up goes to the rider, and it's never more than is needed to reach the minimum.
 12. A job with no start gets the same quote or refusal whatever the hourly minimum. Rates with no minimum never give a top-up.
+13. A stop's waiting is the least that lets the rider take its entries in order, with no entry's wait beginning before its own `not_before`.
 
 ## Other rules
 - The rider's pay is a share of the fare before any top-up or discount, plus the whole top-up. So the rider shares in stairs, waiting, ferries and urgency too.
@@ -26,8 +27,7 @@
 - A bike with a trailer is a vehicle of its own in the rates.
 - Entries in a row at one place are one stop. Coming back to a place later is a new stop.
 - Stairs are charged once at a stop, for its highest floor. A dispatcher who knows that the rider must climb twice enters the total in one entry.
-- The waits of a stop's entries, and the minutes that the rider is early, are added before the free minutes come off. That holds at the first stop too. No other minutes are charged.
-- A stop opens at the latest `not_before` of its entries, and its entered waits only begin then.
+- Waiting for an entry to open is charged at the first stop too. No minutes but those of waiting are charged.
 - The earliest `not_after` of a stop's entries, and `within_minutes`, limit when the rider arrives, and not when the stop opens or ends. Only an entry whose own `not_before` is after its own `not_after` is refused.
 - Each leg's riding time is rounded up to a whole minute by itself.
 - A timed job needs `minutes` and every vehicle's speed, even that of one that's too small for it. A job with a `not_before`, a `not_after` or an urgency with `within_minutes` needs a start.

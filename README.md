@@ -62,7 +62,11 @@ The shop opens at 09:30. The bakfiets has the cheaper ride, but would wait there
 - In **[the job](demo/timed_job.json)**, an entry in the stops may have `not_before` and `not_after`. Times are "HH:MM", from "00:00" to "23:59".
 - **[The rates](demo/timed_rates.json)** need a `km_per_hour` for every vehicle, above zero and with up to three decimals, and `minutes`, with `per_stop`, `per_floor` and `per_ferry`. An urgency may have `within_minutes`. Minutes are whole.
 
-A leg takes its kilometres at the vehicle's speed, rounded up to a whole minute, plus `per_ferry` for each ferry. **Ferries take a fixed time, with no sailing times.** A rider who is early waits until the latest `not_before` of the stop's entries, and those minutes are charged with its entered waits. The stop then takes its entered waits, `per_stop` once, and `per_floor` for each floor that's charged.
+A leg takes its kilometres at the vehicle's speed, rounded up to a whole minute, plus `per_ferry` for each ferry. **Ferries take a fixed time, with no sailing times.**
+
+The rider takes a stop's entries in the order entered. At each, the rider waits until its `not_before`, if that's still ahead, and then for its own `wait_minutes`. All those minutes are the stop's waiting, and the free minutes come off once. The stop then takes `per_stop` once, and `per_floor` for each floor that's charged.
+
+So **the order of a stop's entries counts.** Say that a rider arrives at 09:12 for a drop with 20 minutes' wait, and for a pickup from 10:00. If the drop is entered first, the waiting ends at 10:00. If the pickup is, it ends at 10:20.
 
 A vehicle is *on time* if it reaches each stop by the earliest `not_after` of its entries, reaches the last stop at most `within_minutes` after the start, and leaves it by 23:59. So **a job fits within one day.** The quote is for the cheapest vehicle that carries the load and is on time, counting its waiting and any top-up. If none is on time, the refusal goes by the fastest that carries it:
 

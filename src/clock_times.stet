@@ -39,6 +39,12 @@ pub fn ClockTime.plus(self, minutes: Count) -> ClockTime? {
   ClockTime { since_midnight: @since_midnight + minutes }
 }
 
+// Returns none if that's before 00:00.
+pub fn ClockTime.minus(self, minutes: Count) -> ClockTime? {
+  if minutes > @since_midnight { return none }
+  ClockTime { since_midnight: @since_midnight - minutes }
+}
+
 // The earlier of the times that are given.
 pub fn earlier_of(a: ClockTime?, b: ClockTime?) -> ClockTime? {
   if a is some(first) and b is some(second) { min(first, second) } else { a else b }

@@ -10,8 +10,9 @@ import ./loads {
   each_parcel_is_weighed, grams_on_leaving, is_aboard, load_overflows, millilitres_on_leaving,
 }
 import ./routes {
-  Route, are_doorsteps_of, are_legs_of, end_of_waiting, entry_has_doorstep, is_enough_waiting,
-  is_peak_of, is_rideable, moves, plan_route, visit_of, wait_overflows,
+  Route, are_doorsteps_of, are_legs_of, early_minutes_can_come_first, end_of_waiting,
+  entry_has_doorstep, is_enough_waiting, is_peak_of, is_rideable, moves, plan_route, visit_of,
+  wait_overflows,
 }
 import ./timetables { Late, Minutes, Stay, Timing }
 import ./timings { has_sound_times, timing_from, timing_of }
@@ -154,6 +155,7 @@ pub fn quote(job: Job, distance_table: DistanceTable, rates: Rates) -> Quote {
   fare = fare_for(job.stops, job.parcels, timing, surcharge, distance_table, rates)
   proof fitting_ride_takes_each_parcel(fare.ride, job.stops, job.parcels)
   proof timetable_keeps_each_slot(fare, job.stops, timing)
+  proof timetable_waits_for_each_entry(fare, job.stops, timing)
   rider_pay = share_of(fare.total - fare.top_up, rates.rider_percent) + fare.top_up
   discount = discount_on(fare.total, job.discount)
   price = fare.total - discount
@@ -415,6 +417,27 @@ spec fn has_least_waiting(charges: [DoorstepCharge], stops: [Stop]) -> Bool {
       is_enough_waiting(stay.wait_minutes, stay.arrival.since_midnight, number, stops)
         and not is_enough_waiting(stay.wait_minutes - 1, stay.arrival.since_midnight, number, stops)
     }
+  }
+}
+
+proof fn timetable_waits_for_each_entry(fare: Fare, stops: [Stop], timing: Timing?) {
+  require follows_timetable(fare, timing), are_doorsteps_of(fare.route().doorsteps, stops)
+
+  claim takes_entries_in_order(fare.doorsteps, stops)
+  claim has_least_waiting(fare.doorsteps, stops)
+
+  prove every number, charge in fare.doorsteps {
+    if charge.stay is some(stay) {
+      arrival = stay.arrival.since_midnight
+      arrival + stay.wait_minutes == end_of_waiting(arrival, number, stops, stops.size)
+    }
+  } by {
+    early_minutes_can_come_first(
+      charge.stay?.arrival.since_midnight else 0,
+      number,
+      stops,
+      stops.size,
+    )
   }
 }
 

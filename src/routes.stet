@@ -16,6 +16,9 @@ pub data Doorstep {
   wait_minutes: Count,  // as entered, without any minutes that the rider is early
   not_before: ClockTime? = none,
   not_after: ClockTime? = none,  // may be the earlier of the two, if they're from different entries
+
+  // A rider who arrives sooner waits that much longer in all, for entries that aren't open yet.
+  early_until: ClockTime? = none,
 }
 
 // Leg i runs from doorstep i to the next.
@@ -60,7 +63,7 @@ pub fn plan_route(stops: [Stop], parcels: Parcels, distance_table: DistanceTable
 }
 
 // Entries in a row at one place are one visit: the rider climbs once, to the highest of their
-// floors, waits for each of them, and keeps to the times of them all.
+// floors, waits for each of them in turn, and keeps to the times of them all.
 fn doorsteps_of(stops: [Stop]) -> List<Doorstep> {
   require stops.size > 0
 
@@ -76,6 +79,8 @@ fn doorsteps_of(stops: [Stop]) -> List<Doorstep> {
       has_tightest_times(doorstep, number, stops, at)
     }
 
+    invariant every number, doorstep in doorsteps { has_early_until(doorstep, number, stops, at) }
+
     if at == 0 or stop.place != stops[at - 1].place {
       doorsteps.push(Doorstep { place: stop.place, floors: 0, wait_minutes: 0 })
     }
@@ -84,6 +89,11 @@ fn doorsteps_of(stops: [Stop]) -> List<Doorstep> {
     visit.floors = max(visit.floors, stop.floors)
     visit.not_before = later_of(visit.not_before, stop.not_before)
     visit.not_after = earlier_of(visit.not_after, stop.not_after)
+
+    // The rider only comes to this entry after the waits of those before it.
+    if stop.not_before is some(opens) {
+      visit.early_until = later_of(visit.early_until, opens.minus(visit.wait_minutes))
+    }
 
     // The wait so far is part of the whole visit's, so it only overflows if that does.
     prove visit.wait_minutes + stop.wait_minutes
@@ -142,6 +152,7 @@ pub spec fn are_doorsteps_of(doorsteps: [Doorstep], stops: [Stop]) -> Bool {
   doorsteps.size == moves(stops).size + 1 and every number, doorstep in doorsteps {
     is_visit(doorstep, number, stops, stops.size)
       and has_tightest_times(doorstep, number, stops, stops.size)
+      and has_early_until(doorstep, number, stops, stops.size)
   }
 }
 
@@ -187,6 +198,24 @@ spec fn is_as_tight_as(doorstep: Doorstep, stop: Stop) -> Bool {
     })
 }
 
+// The doorstep has the soonest arrival that finds each of those entries open when its turn comes.
+spec fn has_early_until(doorstep: Doorstep, number: Int, stops: [Stop], end: Int) -> Bool {
+  soonest = doorstep.early_until?.since_midnight else 0
+  0 <= end <= stops.size
+    and (every at in 0..end {
+      if visit_of(stops, at) == number { arrival_for_opening(number, stops, at) <= soonest }
+    })
+    and (soonest == 0 or any at in 0..end {
+      visit_of(stops, at) == number and arrival_for_opening(number, stops, at) == soonest
+    })
+}
+
+// When the entry opens, less the waits that come before it in its visit.
+spec fn arrival_for_opening(number: Int, stops: [Stop], at: Int) -> Int {
+  opens = stops.get(at)?.not_before else return 0
+  opens.since_midnight - minutes_waited(number, stops, at)
+}
+
 pub proof fn entry_has_doorstep(doorsteps: [Doorstep], stops: [Stop], at: Int) {
   require are_doorsteps_of(doorsteps, stops), 0 <= at < stops.size
 
@@ -225,6 +254,25 @@ pub spec fn is_enough_waiting(minutes: Int, arrival: Int, number: Int, stops: [S
     if visit_of(stops, at) == number and stop.not_before is some(opens) {
       opens.since_midnight + entered - minutes_waited(number, stops, at) <= arrival + minutes
     }
+  }
+}
+
+// The waiting ends as if the rider had come just late enough to find each entry open.
+pub proof fn early_minutes_can_come_first(arrival: Int, number: Int, stops: [Stop], end: Int) {
+  require 0 <= end <= stops.size
+
+  spec begun = end_of_waiting(arrival, number, stops, end) - minutes_waited(number, stops, end)
+  claim begun >= arrival
+  claim every at in 0..end {
+    if visit_of(stops, at) == number { arrival_for_opening(number, stops, at) <= max(begun, 0) }
+  }
+
+  claim begun == arrival or any at in 0..end {
+    visit_of(stops, at) == number and arrival_for_opening(number, stops, at) == begun
+  }
+
+  if end > 0 {
+    early_minutes_can_come_first(arrival, number, stops, end - 1)
   }
 }
 

@@ -52,6 +52,23 @@ test "a doorstep has the latest not_before of its entries, and the earliest not_
     == [ClockTime(8, 0), ClockTime(10, 0), none]
 }
 
+fn early_until_after(first_wait: Count) -> ClockTime? {
+  doorsteps = doorsteps_of([
+    Stop { place: "A", wait_minutes: first_wait },
+    Stop { place: "A", not_before: ClockTime(0, 30), wait_minutes: 20 },
+    Stop { place: "A", not_before: ClockTime(0, 45), wait_minutes: 7 },
+  ])
+
+  doorsteps[0].early_until
+}
+
+test "an entry's opening only counts as far as the waits before it don't fill the time" {
+  expect early_until_after(0) == ClockTime(0, 30)
+  expect early_until_after(10) == ClockTime(0, 20)
+  expect early_until_after(30) == ClockTime(0, 0)
+  expect early_until_after(each(31, Int.max_value() - 27)) is none
+}
+
 test "a leg that isn't in the distance table is refused" {
   expect route_by([
     Stop { place: "A", pick_up: ["books", "tulips"] },

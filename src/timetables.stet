@@ -79,8 +79,7 @@ fn arrival_by(way: Way, departure: ClockTime, speed: KmPerHour, minutes: Minutes
 }
 
 fn stay_at(doorstep: Doorstep, arrival: ClockTime, minutes: Minutes) -> Stay {
-  opens = max(arrival, doorstep.not_before else arrival)
-  waited = after(opens, doorstep.wait_minutes)
+  waited = after(max(arrival, doorstep.early_until else arrival), doorstep.wait_minutes)
   departure = after(after(waited, minutes.per_stop), minutes.per_floor, times: doorstep.floors)
   Stay { arrival, departure, wait_minutes: waited.since_midnight - arrival.since_midnight }
 }
@@ -156,8 +155,8 @@ spec fn stop_minutes(doorstep: Doorstep, arrival: Int, minutes: Minutes) -> Int 
 }
 
 pub spec fn minutes_of_waiting(doorstep: Doorstep, arrival: Int) -> Int {
-  opens = doorstep.not_before else return doorstep.wait_minutes
-  max(opens.since_midnight - arrival, 0) + doorstep.wait_minutes
+  early_until = doorstep.early_until else return doorstep.wait_minutes
+  max(early_until.since_midnight - arrival, 0) + doorstep.wait_minutes
 }
 
 spec fn leg_minutes(way: Way, speed: KmPerHour, minutes: Minutes) -> Int {

@@ -38,11 +38,11 @@ test "each leg is rounded up by itself, and each ferry and floor takes time" {
   expect times_of(route) == "09:00-09:04 09:39-09:43 09:54-10:04"
 }
 
-test "an early rider waits for the stop to open, and then for its entered waits" {
+test "the minutes that a rider is early are added to the entered waits" {
   var route = three_stops()
-  route.doorsteps[0].not_before = ClockTime(9, 10)
+  route.doorsteps[0].early_until = ClockTime(9, 10)
   route.doorsteps[0].wait_minutes = 3
-  route.doorsteps[1].not_before = ClockTime(9, 20)
+  route.doorsteps[1].early_until = ClockTime(9, 20)
   expect times_of(route) == "09:00-09:17 09:27-09:31 09:41-09:45"
   expect timetable(route, from_nine, 12).map(stay => stay.wait_minutes) == [13, 0, 0]
 }
@@ -85,7 +85,7 @@ test "running past midnight, by however much, is reported ahead of a late stop" 
     3 => route.legs[1].way.ferries = most
     4 => route.doorsteps[2].floors = most
     5 => route.doorsteps[2].wait_minutes = most
-    else => route.doorsteps[2].not_before = ClockTime(23, 56)
+    else => route.doorsteps[2].early_until = ClockTime(23, 56)
   }
 
   expect times_of(route, timing) fails Late.past_midnight

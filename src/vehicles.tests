@@ -101,7 +101,7 @@ test "an empty fleet carries nothing" { expect ride_for([], []) fails NothingCar
 // The ride is 1 km, from 09:00, to a door that opens at 09:06.
 fn choice_for_closed_door(fleet: [Vehicle], rates: DoorstepRates = euro_a_minute) -> Name {
   first = routes.Doorstep { place: "A", floors: 0, wait_minutes: 0 }
-  last = routes.Doorstep { ..first, place: "B", not_before: ClockTime(9, 6) }
+  last = routes.Doorstep { ..first, place: "B", early_until: ClockTime(9, 6) }
   minutes = timetables.Minutes { per_stop: 0, per_floor: 0, per_ferry: 0 }
   route = Route { doorsteps: [first, last], legs: [leg_with(1, 1)] }
   timing = Timing { start: ClockTime(9, 0), minutes }
