@@ -447,6 +447,61 @@ test "a rush that can't be kept is refused" with scenarios {
   })
 }
 
+fn letter_from(opens: ClockTime, urgency: Name = "rush") -> Job {
+  var job = Job { ..delivery(letter, wester, singel), urgency }
+  job.stops[1].not_before = opens
+  job
+}
+
+fn closed_until(opens: Str) -> CommandResult {
+  exits(1, "'Singel 600' doesn't open until {opens}, but the urgency promises 09:45")
+}
+
+test "a rush is refused if its last stop opens after the promised time" with scenarios {
+  with_tool(() => {
+    expect run_timed(letter_from(ClockTime(14, 0))) == closed_until("14:00")
+    expect run_timed(letter_from(ClockTime(9, 46))) == closed_until("09:46")
+  })
+}
+
+test "any entry of the last stop can open too late, and the latest is named" with scenarios {
+  position = each(1..=3)
+  with_tool(() => {
+    var job = letter_from(ClockTime(10, 0))
+    job.stops.push(Stop { place: singel })
+    job.stops.insert(position, Stop { place: singel, not_before: ClockTime(14, 0) })
+    expect run_timed(job) == closed_until("14:00")
+  })
+}
+
+test "a stop may open on the promised minute, or later if there's no promise" with scenarios {
+  with_tool(() => {
+    rush = run_timed(letter_from(ClockTime(9, 45)))
+    expect_quote(rush, "city bike", price: "43.28", pay: "30.30")
+    expect stop_times(rush)[1] == "09:12 to 09:49" and has_line(rush, "Urgency", "17.76")
+
+    express = run_timed(letter_from(ClockTime(9, 46), "express"))
+    expect_quote(express, "city bike", price: "32.53", pay: "22.77")
+  })
+}
+
+test "entered waits may run past a rush's promise" with scenarios {
+  with_tool(() => {
+    var job = letter_from(ClockTime(9, 45))
+    job.stops.insert(1, Stop { place: singel, wait_minutes: 60 })
+    expect stop_times(run_timed(job))[1] == "09:12 to 10:16"
+  })
+}
+
+test "a promise that ends after midnight allows any opening" with scenarios {
+  within_minutes = each(45, Int.max_value())
+  with_tool(() => {
+    job = Job { ..letter_from(ClockTime(23, 50)), start: ClockTime(23, 30) }
+    rates = timed_rates.replace(`"within_minutes": 45`, "\"within_minutes\": {within_minutes}")
+    expect stop_times(run_timed(job, rates))[1] == "23:42 to 23:54"
+  })
+}
+
 fn letter_due_at(minute: Int) -> CommandResult {
   var job = delivery(letter, cuyp, ndsm)
   job.stops[1].not_after = ClockTime(9, minute)
