@@ -396,6 +396,12 @@ fn parcel_faults(name: Name, job: Job) -> List<Text> {
   faults
 }
 
+// The latest `not_before` at the last stop, in minutes since midnight.
+fn last_opening(job: Job) -> Int? {
+  visit = try job.stops.chunks_by(stop => stop.place[..]).last()
+  visit.filter_map(stop => stop.not_before).map(time => Int(time.since_midnight)).max()
+}
+
 fn timing_faults(job: Job, rates: Rates) -> List<Text> {
   var faults = List<Text>()
   for stop in job.stops {
@@ -416,7 +422,17 @@ fn timing_faults(job: Job, rates: Rates) -> List<Text> {
     }
   }
 
-  if job.start is none { return faults }
+  start = job.start?.since_midnight else return faults
+  for name, extra in rates.urgencies {
+    if job.urgency == name
+        and extra.within_minutes is some(allowed)
+        and last_opening(job) is some(opens)
+        and opens > start + allowed {
+      closed = "'{job.stops[job.stops.size - 1].place}' doesn't open until {hh_mm(opens)}"
+      faults.push("{closed}, but the urgency promises {hh_mm(start + allowed)}")
+    }
+  }
+
   if rates.minutes is none {
     faults.push("a timed job needs minutes in the rates: per_stop, per_floor and per_ferry")
   }
@@ -630,7 +646,8 @@ fn add_times(edit job: Job, ways: [Way], edit rates: Rates, edit rng: random.Rng
     }
   }
 
-  taken = calls_with(pacer, job, ways, rates)[visit].arrival - start
+  var taken = calls_with(pacer, job, ways, rates)[visit].arrival - start
+  if last_opening(job) is some(opens) and rng.below(2) == 0 { taken = max(taken, opens - start) }
   edit rush = rates.urgencies.get("rush") else panic("the rates have a rush")
   rush.within_minutes = max(taken - 1 + rng.below(3), 0)
 }
@@ -676,6 +693,12 @@ test "a job whose entries open at different times matches the model" (seed: u64)
     ways = draw_ways(edit rng)
     add_openings(edit job, ways, edit rates, edit rng)
     compare_with_model(job, ways, rates)
+
+    // A rush promises the minute at which the last stop opens, or one to either side of it.
+    (some(start), some(opens)) = (job.start, last_opening(job)) else continue
+    edit rush = rates.urgencies.get("rush") else panic("the rates have a rush")
+    rush.within_minutes = max(opens - start.since_midnight - 1 + rng.below(3), 0)
+    compare_with_model(Job { ..job, urgency: "rush" }, ways, rates)
   }
 }
 
@@ -708,8 +731,8 @@ test "the timed draws often reach each way in which the clock decides" {
     untimed = rates.vehicles.filter_map(vehicle => offer_with(vehicle, job, ways, rates))
     usual = untimed.min_by(offer => offer.work) else continue
     add_times(edit job, ways, edit rates, edit rng)
-    if not faults_of(job, ways, rates).is_empty() {
-      seen.increment("reversed times")
+    if faults_of(job, ways, rates).first() is some(fault) {
+      seen.increment(if fault.contains("promises") { "opens too late" } else { "reversed times" })
       continue
     }
 
@@ -725,7 +748,7 @@ test "the timed draws often reach each way in which the clock decides" {
     seen.increment(if is_on_time { "won by waiting less" } else { "won by speed" })
   }
 
-  expect seen.size == 5 and seen.all((_, count) => count >= 25)
+  expect seen.size == 6 and seen.all((_, count) => count >= 25)
 }
 
 // Half of the minimums are within a few cents of what one vehicle's rider earns in an hour anyway.

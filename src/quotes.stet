@@ -15,7 +15,7 @@ import ./routes {
   wait_overflows,
 }
 import ./timetables { Late, Minutes, Stay, Timing }
-import ./timings { has_sound_times, timing_from, timing_of }
+import ./timings { has_sound_times, opens_by_promise, timing_from, timing_of }
 import ./trips { handles_each_parcel_once }
 import ./units { Euros, Name, Share, SignedEuros, TooLarge, overflows, percent_of_cents, share_of }
 import ./vehicles {
@@ -142,6 +142,9 @@ pub fn quote(job: Job, distance_table: DistanceTable, rates: Rates) -> Quote {
   claim if succeeds and asked.within_minutes is some(allowed) {
     arrives_within(result.fare.doorsteps, job, allowed)
   }
+
+  // No customer pays for an urgency whose promised time passes before the last stop opens.
+  claim if succeeds { opens_by_promise(job.stops, job.start, asked.within_minutes) }
 
   // No rider is left short of time for a wait, and no customer pays for a minute that isn't needed.
   claim if succeeds { has_least_waiting(result.fare.doorsteps, job.stops) }

@@ -1,6 +1,7 @@
 // Decides whether a job is timed, and refuses one that can't be put on the clock.
 import ./clock_times { ClockTime }
 import ./jobs { Stop }
+import ./routes { visit_of }
 import ./timetables { Minutes, Timing }
 import ./units { Count, Name }
 import ./vehicles { Vehicle, have_speeds }
@@ -75,6 +76,17 @@ pub spec fn has_sound_times(
   } else {
     minutes is not none and have_speeds(fleet) and every stop in stops {
       if stop.not_before is some(opens) and stop.not_after is some(due) { opens <= due }
+    }
+  }
+}
+
+// Each entry of the last stop opens by the time that the urgency promises, if it promises one.
+pub spec fn opens_by_promise(stops: [Stop], start: ClockTime?, within_minutes: Count?) -> Bool {
+  first_arrival = start else return true
+  allowed = within_minutes else return true
+  every at, stop in stops {
+    if visit_of(stops, at) == visit_of(stops, stops.size - 1) and stop.not_before is some(opens) {
+      opens.since_midnight <= first_arrival.since_midnight + allowed
     }
   }
 }
