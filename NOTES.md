@@ -10,13 +10,14 @@
 4. Several parcels at one stop cost one stop fee.
 5. A customer's discount never reduces the rider's pay.
 6. The lines of a quote add up to its price, to the cent, and the price is never below zero.
-7. A job that can be done on time gets a quote, unless a total doesn't fit in 64 bits.
+7. A job that can be done on time gets a quote, unless rule 14 forbids it or a total doesn't fit in 64 bits.
 8. No quote has the rider late, and a job is refused as late only if no vehicle that carries it is on time.
 9. A job with no times, and no `within_minutes` in its urgency, gets the same quote or refusal whatever speeds and `minutes` the rates give.
 10. No timed quote pays the rider less than the hourly minimum for its minutes.
 11. Every cent of a top-up goes to the rider, and it's never more than is needed to reach the minimum.
 12. A job with no start gets the same quote or refusal whatever the hourly minimum. Rates with no minimum never give a top-up.
 13. A stop's waiting is the least that lets the rider take its entries in order, with no entry's wait beginning before its own `not_before`.
+14. No quote sells an urgency whose promised time passes before the last stop opens.
 
 ## Other rules
 - The rider's pay is a share of the fare before any top-up or discount, plus the whole top-up. So the rider shares in stairs, waiting, ferries and urgency too.
@@ -28,7 +29,7 @@
 - Entries in a row at one place are one stop. Coming back to a place later is a new stop.
 - Stairs are charged once at a stop, for its highest floor. A dispatcher who knows that the rider must climb twice enters the total in one entry.
 - Waiting for an entry to open is charged at the first stop too. No minutes but those of waiting are charged.
-- The earliest `not_after` of a stop's entries, and `within_minutes`, limit when the rider arrives, and not when the stop opens or ends. Only an entry whose own `not_before` is after its own `not_after` is refused.
+- A `not_after` limits only when the rider arrives at the stop, and not when its entry's turn comes. So one entry may be due before another at that stop opens, in either order.
 - Each leg's riding time is rounded up to a whole minute by itself.
 - A timed job needs `minutes` and every vehicle's speed, even that of one that's too small for it. A job with a `not_before`, a `not_after` or an urgency with `within_minutes` needs a start.
 - A job that no vehicle does on time is refused by the timetable of the fastest that carries it. Leaving the last stop after 23:59 is reported ahead of any late stop.

@@ -72,6 +72,10 @@ A vehicle is *on time* if it reaches each stop by the earliest `not_after` of it
 
     bike-quote: no bike or trailer reaches 'NDSM-plein 28' by 09:28; the earliest is 09:29
 
+An urgency with `within_minutes` is refused if any entry of the last stop opens later than that many minutes after the start. Opening on that very minute is fine, and entered waits may run past it.
+
+    bike-quote: 'Singel 600' doesn't open until 14:00, but the urgency promises 09:45
+
 A job is also refused if it has a `not_before`, a `not_after` or an urgency with `within_minutes`, but no `start`, or if an entry's `not_before` is later than its own `not_after`.
 
 ## The hourly minimum
@@ -107,7 +111,7 @@ This returns a `Quote`, with the `price`, the `rider_pay` and the itemized `fare
                 # bakfiets: there from 09:11 to 09:17
                 # at 45.00 an hour: top-up 0.95, pay 12.75
 
-All the fields for times may be left out, and so may `rider_minimum_per_hour`. The top-up is `fare.top_up`, which is part of `fare.total`, and is zero if there's none. In a timed quote, each of `fare.doorsteps` has a `stay`, with its `arrival`, its `departure` and its `wait_minutes`, which include the early ones. A job that can't be put on the clock fails with a case of `TimingProblem`, and one that no vehicle does on time with a case of `Late`.
+All the fields for times may be left out, and so may `rider_minimum_per_hour`. The top-up is `fare.top_up`, which is part of `fare.total`, and is zero if there's none. In a timed quote, each of `fare.doorsteps` has a `stay`, with its `arrival`, its `departure` and its `wait_minutes`, which include the early ones. A job that can't be put on the clock fails with a case of `TimingProblem`, and one that no vehicle does on time with a case of `Late`. A last stop that opens after the urgency's promise is `TimingProblem.opens_too_late`.
 
 ## What's proved
 
@@ -120,7 +124,8 @@ Below, a *stop* is all the entries in a row at one place, and a *leg* is the rid
 - some vehicle carries the load on every leg;
 - its urgency, if it has one, is in the rates;
 - with no start, it has no `not_before`, `not_after` or `within_minutes`;
-- with a start, the rates have `minutes` and every speed, and no entry's `not_before` is after its own `not_after`.
+- with a start, the rates have `minutes` and every speed, and no entry's `not_before` is after its own `not_after`;
+- if its urgency has `within_minutes`, each entry of the last stop opens by then.
 
 Every other job is refused. A sound job gets a quote, unless it's late or its numbers are too large. `quote` always ends, and never panics.
 

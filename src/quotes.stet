@@ -15,7 +15,10 @@ import ./routes {
   wait_overflows,
 }
 import ./timetables { Late, Minutes, Stay, Timing }
-import ./timings { has_sound_times, opens_by_promise, timing_from, timing_of }
+import ./timings {
+  check_promise, has_sound_times, last_doorstep_decides_promise, opens_by_promise, timing_from,
+  timing_of,
+}
 import ./trips { handles_each_parcel_once }
 import ./units { Euros, Name, Share, SignedEuros, TooLarge, overflows, percent_of_cents, share_of }
 import ./vehicles {
@@ -176,11 +179,10 @@ fn fare_for(
 ) -> Fare {
   proved require timing is none or have_speeds(rates.vehicles)
 
-  claim if succeeds { can_be_done(stops, parcels, distance_table, rates.vehicles) }
-  claim if can_be_done(stops, parcels, distance_table, rates.vehicles) {
-    succeeds or fails Late(_) or fails TooLarge(_)
-  }
-
+  spec is_possible = can_be_done(stops, parcels, distance_table, rates.vehicles)
+    and opens_by_promise(stops, timing?.start, timing?.within_minutes)
+  claim if succeeds { is_possible }
+  claim if is_possible { succeeds or fails Late(_) or fails TooLarge(_) }
   claim if fails Late(_) {
     is_too_late(stops, parcels, timing, distance_table, rates.vehicles)
   }
@@ -206,6 +208,11 @@ fn fare_for(
   claim if succeeds { is_topped_up_by(result, timing, rates.terms(surcharge)) }
 
   route = plan_route(stops, parcels, distance_table)
+  if timing is some(timed) {
+    proof last_doorstep_decides_promise(route.doorsteps, stops, timed)
+    check_promise(route.doorsteps[route.doorsteps.size - 1], timed)
+  }
+
   prove every vehicle in rates.vehicles {
     carries(vehicle, route.legs) == fits(vehicle, stops, parcels)
   }
@@ -273,6 +280,7 @@ spec fn is_sound(job: Job, distance_table: DistanceTable, rates: Rates) -> Bool 
   can_be_done(job.stops, job.parcels, distance_table, rates.vehicles)
     and rates.has_surcharge(job.urgency)
     and has_sound_times(job.start, job.stops, within_minutes, rates.minutes, rates.vehicles)
+    and opens_by_promise(job.stops, job.start, within_minutes)
 }
 
 spec fn can_be_done(

@@ -12,6 +12,9 @@ pub data Minutes { per_stop: Count, per_floor: Count, per_ferry: Count }
 // What a timetable goes by, whichever vehicle does the job.
 pub data Timing { start: ClockTime, minutes: Minutes, within_minutes: Count? = none }
 
+// A `within_minutes` that ends after 23:59 is no limit, since the job has to end before it does.
+pub fn Timing.promised(self) -> ClockTime? { @start.plus(try @within_minutes) }
+
 // The rider's time at one doorstep.
 pub data Stay {
   arrival: ClockTime,
@@ -90,14 +93,9 @@ fn after(time: ClockTime, minutes: Count, times: Count = 1) -> ClockTime {
   time.plus(total) else fail Late.past_midnight
 }
 
-// A `within_minutes` that ends after 23:59 is no limit, since the job has to end before it does.
 fn tightest_limit(route: Route, timing: Timing, at: Size) -> ClockTime? {
   not_after = route.doorsteps[at].not_after
-  if at == route.doorsteps.size - 1 and timing.within_minutes is some(allowed) {
-    return earlier_of(not_after, timing.start.plus(allowed))
-  }
-
-  not_after
+  if at == route.doorsteps.size - 1 { earlier_of(not_after, timing.promised()) } else { not_after }
 }
 
 // The specs count minutes since midnight exactly, however far they run past the day.

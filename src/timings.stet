@@ -1,7 +1,7 @@
 // Decides whether a job is timed, and refuses one that can't be put on the clock.
 import ./clock_times { ClockTime }
 import ./jobs { Stop }
-import ./routes { visit_of }
+import ./routes { Doorstep, are_doorsteps_of, visit_of }
 import ./timetables { Minutes, Timing }
 import ./units { Count, Name }
 import ./vehicles { Vehicle, have_speeds }
@@ -12,6 +12,7 @@ pub type TimingProblem =
   | no_minutes
   | no_speed(vehicle: Name)
   | reversed_times(place: Name, not_before: ClockTime, not_after: ClockTime)
+  | opens_too_late(place: Name, opens: ClockTime, promised: ClockTime)
 
 pub TimingProblem is Shown {
   fn text(self) -> Text {
@@ -23,6 +24,8 @@ pub TimingProblem is Shown {
       :no_speed(vehicle) => "a timed job needs a km_per_hour for '{vehicle}' in the rates"
       :reversed_times(place, not_before, not_after) =>
         "an entry at '{place}' has not_before {not_before}, later than its not_after {not_after}"
+      :opens_too_late(place, opens, promised) =>
+        "'{place}' doesn't open until {opens}, but the urgency promises {promised}"
     }
   }
 }
@@ -63,6 +66,13 @@ pub fn timing_of(
   Timing { start: first_arrival, minutes: known_minutes, within_minutes }
 }
 
+// No vehicle can keep an urgency whose promised time passes before the last stop opens.
+pub fn check_promise(last: Doorstep, timing: Timing) {
+  if timing.promised() is some(promised) and last.not_before is some(opens) and opens > promised {
+    fail TimingProblem.opens_too_late(last.place, opens, promised)
+  }
+}
+
 pub spec fn has_sound_times(
   start: ClockTime?,
   stops: [Stop],
@@ -89,6 +99,15 @@ pub spec fn opens_by_promise(stops: [Stop], start: ClockTime?, within_minutes: C
       opens.since_midnight <= first_arrival.since_midnight + allowed
     }
   }
+}
+
+pub proof fn last_doorstep_decides_promise(doorsteps: [Doorstep], stops: [Stop], timing: Timing) {
+  require stops.size > 0, are_doorsteps_of(doorsteps, stops)
+
+  claim (check_promise(doorsteps[doorsteps.size - 1], timing) succeeds)
+    == opens_by_promise(stops, timing.start, timing.within_minutes)
+
+  prove visit_of(stops, stops.size - 1) == doorsteps.size - 1
 }
 
 pub spec fn timing_from(start: ClockTime?, within_minutes: Count?, minutes: Minutes?) -> Timing? {
