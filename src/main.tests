@@ -204,6 +204,41 @@ test "a table with both km and KM exits with 2" with scenarios {
   })
 }
 
+fn letter_by(distances: Str, from: Name = wester, to: Name = singel) -> CommandResult {
+  write_file("distances", distances)
+  run_timed(delivery(letter, from, to))
+}
+
+test "a blank ferries cell means no ferry" with scenarios {
+  blanked = demo_distances.replace("1.6,0", "1.6, ").replace(",0\n", ",\n")
+  with_tool(() => {
+    expect_quote(letter_by(blanked), "city bike", price: "11.52", pay: "8.06")
+
+    across = letter_by(blanked, cuyp, ndsm)
+    expect_quote(across, "city bike", price: "16.16", pay: "11.31")
+    expect has_line(across, "  1 ferry", "2.00")
+  })
+}
+
+test "any other blank, a short row or a bad ferries cell exits with 2" with scenarios {
+  (row, reason) = each(
+    (",Singel 600,2.1,0", "from: can't be blank"),
+    ("Westerstraat 40, ,2.1,", "to: can't be blank"),
+    (
+      "Westerstraat 40,Singel 600,,0",
+      "km: is empty, but must be a number with at most 3 decimal places",
+    ),
+    ("Westerstraat 40,Singel 600,2.1", "a row has a different number of cells than the header"),
+    ("Westerstraat 40,Singel 600,2.1,-1", "ferries: can't be negative"),
+    ("Westerstraat 40,Singel 600,2.1,null", "ferries: must be a whole number"),
+  )
+
+  with_tool(() => {
+    expect letter_by(demo_distances.replace("Westerstraat 40,Singel 600,2.1,0", row))
+      == exits(2, "distances: {reason}, on line 2")
+  })
+}
+
 test "a place's name can't add a line to the quote" with scenarios {
   with_tool(() => {
     honest = run_command(tables, input: `{"parcels": {}, "stops": [{"place": "Dam"}]}`)
