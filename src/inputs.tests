@@ -179,3 +179,53 @@ test "a place that's spelled the same in both files has its row" (
   entered = read_job(json.encode(Job { parcels: Map(), stops: [jobs.Stop { place }] }))
   expect distance_table.way("A", entered.stops[0].place)?.km == 1
 }
+
+// A cell as it's written in the file: empty, or spaces and tabs, and sometimes in quotes.
+fn blank_cell(edit rng: random.Rng) -> Text {
+  var cell = ""
+  for _ in 0..rng.below(3) { cell.add([" ", "\t"][rng.below(2)]) }
+  if rng.below(4) == 0 { "\"{cell}\"" } else { cell }
+}
+
+// A table's rows, from its header on, with each cell as it's written in the file.
+data Sheet { rows: List<List<Text>>, separator: Text, line_end: Text, byte_order_mark: Text }
+
+fn Sheet.text(self) -> Text {
+  @byte_order_mark + @rows.map(row => row.join(@separator)).join(@line_end)
+}
+
+fn draw_ways(edit rng: random.Rng) -> List<Way> {
+  List.filled_by(1 + rng.below(4), at => {
+    // The lines inside this name only look like blank rows.
+    Way { from: "Dam\n \n,\n;\n{at}", to: "NDSM", km: 1.25, ferries: rng.below(3) }
+  })
+}
+
+fn sheet_of(ways: [Way], edit rng: random.Rng) -> Sheet {
+  (separator, km) = [(",", "1.25"), (";", "1,25")][rng.below(2)]
+  var header = four_headings + ["note"]
+  if rng.below(2) == 0 { header = header.map(heading => as_typed(heading, edit rng)) }
+  var rows: List<List<Text>> = [header], order = [0, 1, 2, 3, 4]
+  for way in ways {
+    rows.push(["\"{way.from}\"", way.to, km, "{way.ferries}", ""])
+  }
+
+  rng.shuffle(edit order)
+  Sheet {
+    rows: rows.map(row => order.map(column => row[column])),
+    separator,
+    line_end: ["\n", "\r\n"][rng.below(2)],
+    byte_order_mark: ["", "\u{feff}"][rng.below(2)],
+  }
+}
+
+test "a table is read back, whichever of its 0s under ferries are blank" (seed: u64) {
+  var rng = random.new(seed)
+  ways = draw_ways(edit rng)
+  var sheet = sheet_of(ways, edit rng)
+  for edit row in sheet.rows {
+    if row.find("0") is some(column) and rng.below(4) > 0 { row[column] = blank_cell(edit rng) }
+  }
+
+  expect read_distances(sheet.text()) == DistanceTable(ways)
+}
