@@ -18,6 +18,7 @@
 12. A job with no start gets the same quote or refusal whatever the hourly minimum. Rates with no minimum never give a top-up.
 13. A stop's waiting is the least that lets the rider take its entries in order, with no entry's wait beginning before its own `not_before`.
 14. No quote sells an urgency whose promised time passes before the last stop opens.
+15. Blanking a 0 under `ferries` never changes a quote.
 
 ## Other rules
 - The rider's pay is a share of the fare before any top-up or discount, plus the whole top-up. So the rider shares in stairs, waiting, ferries and urgency too.

@@ -6,6 +6,7 @@ import json
 import ./distances { DistanceTable, Way }
 import ./jobs { Job }
 import ./quotes { Rates }
+import ./units { Count, Kilometres, Name }
 
 const padding = ascii_set(" \t")
 
@@ -19,21 +20,31 @@ pub fn read_job(text: Str) -> Job {
 
 pub fn read_rates(text: Str) -> Rates { json.decode_strict<Rates>(text) }
 
+// A way as the table gives it. Dispatchers leave `ferries` blank where there's none.
+data Row { from: Name, to: Name, km: Kilometres, ferries: Count? }
+
+Row is csv.Csv
+
 // Reads CSV with the columns from, to, km and ferries, in any capitals. A Dutch spreadsheet saves
 // that with semicolons and decimal commas, which the header gives away.
 pub fn read_distances(text: Str) -> DistanceTable {
-  DistanceTable(
-    if has_semicolons(text) {
-      read_ways(text, ';', csv.RecordOptions { trim_cells: true, decimal_mark: :comma })
-    } else {
-      read_ways(text, ',', csv.RecordOptions { trim_cells: true })
-    }
-  )
+  rows = if has_semicolons(text) {
+    read_rows(text, ';', csv.RecordOptions { trim_cells: true, decimal_mark: :comma })
+  } else {
+    read_rows(text, ',', csv.RecordOptions { trim_cells: true })
+  }
+
+  var ways = List<Way>()
+  for row in take rows {
+    ways.push(Way { from: row.from, to: row.to, km: row.km, ferries: row.ferries else 0 })
+  }
+
+  DistanceTable(ways)
 }
 
-fn read_ways(text: Str, separator: csv.Separator, options: csv.RecordOptions) -> List<Way> {
+fn read_rows(text: Str, separator: csv.Separator, options: csv.RecordOptions) -> List<Row> {
   changes = header_changes(text, separator)
-  if changes.is_empty() { return csv.decode<Way>(text, separator, options) }
+  if changes.is_empty() { return csv.decode<Row>(text, separator, options) }
 
   mended = csv.with_changes(
     text,
@@ -43,14 +54,14 @@ fn read_ways(text: Str, separator: csv.Separator, options: csv.RecordOptions) ->
     panic("the header is a row of the text")
   }
 
-  csv.decode<Way>(mended, separator, options)
+  csv.decode<Row>(mended, separator, options)
 }
 
 // `csv.decode` needs the four headings in small letters, and no other heading twice.
 fn header_changes(text: Str, separator: csv.Separator) -> List<csv.Change> {
   var header = csv.reader(text, separator), changes = List<csv.Change>(), seen = Set<Text>()
   _ = header.next()
-  needed = csv.column_names<Way>()
+  needed = csv.column_names<Row>()
   for column, heading in header.row {
     var name = heading.lower_ascii()
     trimmed = copy name.trim_chars(padding)
@@ -85,7 +96,7 @@ fn has_semicolons(text: Str) -> Bool {
 }
 
 fn has_each_column(header: [Text]) -> Bool {
-  csv.column_names<Way>().all(name => header.any(heading => heading.trim() == name))
+  csv.column_names<Row>().all(name => header.any(heading => heading.trim() == name))
 }
 
 fn headings(text: Str, separator: csv.Separator) -> List<Text> {
