@@ -239,6 +239,26 @@ test "any other blank, a short row or a bad ferries cell exits with 2" with scen
   })
 }
 
+test "blank rows are skipped in a Dutch table, but count as lines" with scenarios {
+  text = ";;;\nfrom;to;km;ferries\n ; ; ; \nWesterstraat 40;Singel 600;2,1;\n"
+  with_tool(() => {
+    expect_quote(letter_by(text), "city bike", price: "11.52", pay: "8.06")
+
+    refusal = letter_by(text.replace("2,1", "x"))
+    expect refusal.exit_code == 2 and refusal.stderr.ends_with(", on line 4\n")
+  })
+}
+
+test "blank rows of any length are skipped, and aren't a table by themselves" with scenarios {
+  (above, below) = ("  \n,,,\n", "  \n,\n")
+  with_tool(() => {
+    quoted = letter_by("{above}{demo_distances}{below}")
+    expect_quote(quoted, "city bike", price: "11.52", pay: "8.06")
+    expect letter_by("{above}{below}")
+      == exits(2, "distances: from: there's no column with this name, on line 1")
+  })
+}
+
 test "a place's name can't add a line to the quote" with scenarios {
   with_tool(() => {
     honest = run_command(tables, input: `{"parcels": {}, "stops": [{"place": "Dam"}]}`)
