@@ -229,3 +229,47 @@ test "a table is read back, whichever of its 0s under ferries are blank" (seed: 
 
   expect read_distances(sheet.text()) == DistanceTable(ways)
 }
+
+fn add_blank_rows(edit sheet: Sheet, edit rng: random.Rng) {
+  for _ in 0..1 + rng.below(4) {
+    row = List.filled_by(1 + rng.below(8), _ => blank_cell(edit rng))
+    sheet.rows.insert(rng.below(sheet.rows.size + 1), row)
+  }
+}
+
+test "a table is read back, whatever blank rows are added to it" (seed: u64) {
+  var rng = random.new(seed)
+  ways = draw_ways(edit rng)
+  var sheet = sheet_of(ways, edit rng)
+  add_blank_rows(edit sheet, edit rng)
+  expect read_distances(sheet.text()) == DistanceTable(ways)
+}
+
+fn refused_line(text: Str) -> Int? {
+  _ = read_distances(text) catch e {
+    return match e {
+      csv.ParseError(problem) => problem.line
+      csv.RecordError(problem) => problem.line
+      distances.TableProblem(_) => none
+    }
+  }
+
+  none
+}
+
+test "a row that's blank but for one cell is refused, with its line in the file" (seed: u64) {
+  var rng = random.new(seed)
+  var sheet = sheet_of(draw_ways(edit rng), edit rng)
+  var row = List.filled_by(1 + rng.below(8), _ => blank_cell(edit rng))
+  row[rng.below(row.size)] = "?"
+  sheet.rows.insert(1 + rng.below(sheet.rows.size), row)
+  add_blank_rows(edit sheet, edit rng)
+
+  text = sheet.text()
+  expect refused_line(text) == 1 + text.cut('?').0.count("\n")
+}
+
+test "only spaces and tabs are blank, and the other kind of file's separator isn't" {
+  row = each("\"\n\",,,", "\u{a0},,,", ";;;")
+  expect refused_line("from,to,km,ferries\n{row}\nA,B,1,0\n") == 2
+}
