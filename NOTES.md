@@ -18,7 +18,7 @@
 12. A job with no start gets the same quote or refusal whatever the hourly minimum. Rates with no minimum never give a top-up.
 13. A stop's waiting is the least that lets the rider take its entries in order, with no entry's wait beginning before its own `not_before`.
 14. No quote sells an urgency whose promised time passes before the last stop opens.
-15. Blanking a 0 under `ferries` never changes a quote.
+15. Adding blank rows to a table, or blanking a 0 under `ferries`, never changes a quote.
 
 ## Other rules
 - The rider's pay is a share of the fare before any top-up or discount, plus the whole top-up. So the rider shares in stairs, waiting, ferries and urgency too.
@@ -45,7 +45,8 @@
 - A discount that's worth more than the fare makes the job free, and the rest isn't paid out.
 - Names have to match exactly, including their case, but spaces and tabs around a place are dropped as a job or a table is read. No name may be blank, and no two vehicles may share one.
 - A missing distance is refused, and is never worked out from other rows. So are two rows that contradict each other, and a row from a place to itself that isn't zero.
-- The distance table's empty lines are ignored, and so are spaces and tabs around a heading.
+- Spaces and tabs around a heading in the distance table are ignored.
+- A row's cells go by the table's own separator, so `;;;` isn't a blank row in a table with commas. Nor is a row that only has a note in a column that's ignored.
 - Numbers have no upper limit, but a job is refused if a total doesn't fit in 64 bits. A vehicle whose fare doesn't fit, top-up included, just loses to a cheaper one. A timetable that doesn't fit runs past midnight, but one stop's entered waits that don't add up in 64 bits are too large, timed or not.
 - A job with several faults is refused for just one of them.
 - A control character in a name, such as a line break, is printed on the quote as U+FFFD.

@@ -35,7 +35,7 @@ Start from the files in demo/, whose prices are made up. Euros and percentages h
 
 - **[The job](demo/job.json)** has `parcels` by name, and `stops` in order. A stop has a `place`, and may have `pick_up`, `drop_off`, `wait_minutes` and `floors`, which are those climbed by the stairs. The job may name an `urgency` from the rates, and may have a `discount`, which takes off a `percent` and then an amount of `euros`.
 - **[The rates](demo/rates.json)** have the `vehicles`, where a bike with a trailer is an entry of its own, and the `doorstep` charges. Each of the `urgencies` adds a `percent` and then an amount of `euros`. The rider's *share* is `rider_percent` of the ride, the doorsteps and the urgency.
-- **[The distances](demo/distances.csv)** are CSV, with the columns `from`, `to`, `km` and `ferries`, headed in any mix of capital and small letters. A table that has one of those twice, however it's capitalized, is refused. Other columns are ignored, even if they share a heading. A row also serves for the way back, unless that has its own. A file with semicolons has decimal commas, as a Dutch spreadsheet writes them. A cell is *blank* if it's empty or holds only spaces and tabs. A blank under `ferries` means 0, but a blank `from`, `to` or `km` is refused, and so is a row with too few cells.
+- **[The distances](demo/distances.csv)** are CSV, with the columns `from`, `to`, `km` and `ferries`, headed in any mix of capital and small letters. A table that has one of those twice, however it's capitalized, is refused. Other columns are ignored, even if they share a heading. A row also serves for the way back, unless that has its own. A file with semicolons has decimal commas, as a Dutch spreadsheet writes them. A cell is *blank* if it's empty or holds only spaces and tabs. A blank under `ferries` means 0, but a blank `from`, `to` or `km` is refused, and so is a row with too few cells. A row whose cells are all blank is skipped, above the headings or below, though line numbers in messages still count it.
 
 Entries in a row at one place are one stop, and a job is refused if a parcel is dropped off without leaving the stop where it's picked up. Stairs are charged once at a stop, for its highest floor. If you know that the rider must climb twice, enter the total in one entry: two climbs of 3 floors are `"floors": 6`.
 

@@ -42,7 +42,8 @@ pub fn read_distances(text: Str) -> DistanceTable {
   DistanceTable(ways)
 }
 
-fn read_rows(text: Str, separator: csv.Separator, options: csv.RecordOptions) -> List<Row> {
+fn read_rows(file: Str, separator: csv.Separator, options: csv.RecordOptions) -> List<Row> {
+  text = with_blank_rows_emptied(file, separator)
   changes = header_changes(text, separator)
   if changes.is_empty() { return csv.decode<Row>(text, separator, options) }
 
@@ -56,6 +57,29 @@ fn read_rows(text: Str, separator: csv.Separator, options: csv.RecordOptions) ->
 
   csv.decode<Row>(mended, separator, options)
 }
+
+// The CSV readers skip an empty line, but still count it in their messages.
+fn with_blank_rows_emptied(text: Str, separator: csv.Separator) -> Text {
+  var reader = csv.reader(text, separator), blank_lines = Set<Int>()
+
+  // A row that doesn't parse is left for `csv.decode` to report, after any fault above it.
+  while reader.next() catch _ { false } {
+    if is_blank(reader.row) { blank_lines.add(reader.line) }
+  }
+
+  if blank_lines.is_empty() { return text }
+
+  var emptied = "", number = 0
+  for line in text.split('\n') {
+    if number > 0 { emptied.push('\n') }
+    number += 1
+    if not blank_lines.has(number) { emptied.add(line) }
+  }
+
+  emptied
+}
+
+fn is_blank(cells: [Text]) -> Bool { cells.all(cell => cell.trim_chars(padding).is_empty()) }
 
 // `csv.decode` needs the four headings in small letters, and no other heading twice.
 fn header_changes(text: Str, separator: csv.Separator) -> List<csv.Change> {
@@ -103,6 +127,9 @@ fn headings(text: Str, separator: csv.Separator) -> List<Text> {
   var reader = csv.reader(text, separator)
 
   // With the wrong separator, a header that has quotes doesn't parse.
-  _ = reader.next() catch _ { return [] }
-  reader.row
+  while reader.next() catch _ { false } {
+    if not is_blank(reader.row) { return reader.row }
+  }
+
+  []
 }
