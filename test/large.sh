@@ -65,3 +65,14 @@ sed "1s/{/{\"rider_minimum_per_hour\": $((6 * parcels)),/" timed_rates.json > mi
 timeout 60 "$PROGRAM" timed_job.json --rates minimum_rates.json --distances next_door.csv > out
 grep -q "^Top-up to the hourly minimum *$((parcels - 1)).50$" out
 grep -q "^Rider's pay *$((3 * parcels)).00$" out
+
+# The same table with each ferry left blank, and a blank row above each line.
+sed 's/,0$/,/' next_door.csv | awk '{ print " ,"; print }' > blanks.csv
+timeout 60 "$PROGRAM" timed_job.json --rates minimum_rates.json --distances blanks.csv | cmp - out
+
+# All the drops at one stop. The first has a wait, which is over before the others open.
+sed -e '1s/{/{"start": "09:00", /' \
+  -e '/drop_off": \["p0"/s/}/, "wait_minutes": 20}/' \
+  -e '/drop_off": \["p[1-9]/s/}/, "not_before": "09:30"}/' two_stops.json > one_door.json
+timeout 60 "$PROGRAM" one_door.json --rates timed_rates.json --distances distances.csv > out
+grep -q "^Stop at s1, 09:01 to 09:30 " out
