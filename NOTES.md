@@ -1,7 +1,7 @@
 # Notes
 
 ## Open questions
-- Should a top-up count in the choice of vehicle? The ticket doesn't say, and its cases come out the same either way. It does count, since rule 2 would otherwise break. At a minimum of 30.00, a letter from Albert Cuypstraat 12 to NDSM-plein 28 goes by bakfiets for 22.91 (pay 16.50 for 33 minutes), and not by city bike for 23.35 (pay 18.50 for 37).
+None.
 
 ## Rules that always hold
 1. No rider is given a bike that's too small for the weight or the volume on any leg.

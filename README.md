@@ -94,6 +94,12 @@ The top-up counts in choosing the cheapest vehicle, so a minimum can move a job 
 
 **The minimum doesn't cover a job with no start,** which is quoted as if there were no minimum. **Nor does it cover the rides to the first stop and from the last.**
 
+## Limits
+
+- An urgency without `within_minutes` promises no time, and may even go by a slower bike.
+- Each stop has its own free minutes, so moving a wait can change the price.
+- A table that's cut short or mistyped, but still valid, is believed. That includes a ferry that's left blank.
+
 [NOTES.md](NOTES.md) has the finer rules.
 
 ## The library
@@ -143,7 +149,8 @@ Every other job is refused. A sound job gets a quote, unless it's late or its nu
 - Each parcel is aboard on at least one leg, and is within the chosen vehicle's limits of weight and volume.
 - The chosen vehicle is in the rates, carries the load on every leg, and is on time.
 - No other vehicle that carries the load on time would have a lower fare, waiting and top-up included. A tie goes to the one that's listed first. With no hourly minimum, the lowest fare is the one that charges least for the ride and the stops.
-- With a start, each stop's arrival, departure and minutes of waiting follow the rules under "Timed jobs". The rider arrives by each entry's `not_after`, doesn't leave before its `not_before`, and reaches the last stop within the urgency's minutes. Those deadlines are for arriving, so the rider may still have to wait at the door until after them.
+- With a start, each stop's arrival, departure and minutes of waiting follow the rules under "Timed jobs". The rider arrives by each entry's `not_after`, doesn't leave before its `not_before`, and reaches the last stop within the urgency's minutes. Those deadlines are for arriving. Any waiting may run past a `not_after`, and entered waits may run past the urgency's minutes.
+- With a start, each stop's waiting is enough to take its entries in order, with no entry's wait beginning before its own `not_before`. A minute less wouldn't be enough.
 - With no start, the quote has no times, and only the entered waits are charged. The vehicle is chosen by the cost of its ride alone, whatever the speeds and the hourly minimum.
 
 **The money,** in every such quote:
@@ -163,13 +170,13 @@ All of these amounts are proved to the cent. The minimum is rounded up to a whol
 
 They begin once the job, the rates and the table's rows have been read, and end at the `Quote`, before it's printed. They don't cover running out of memory. These are only tested:
 
-- Reading the JSON, its times and the CSV. That includes finding the table's columns by their headings, reading a place the same way from both files, and not panicking on damaged input.
+- Reading the JSON, its times and the CSV. That includes finding the table's columns by their headings, skipping its blank rows, reading a blank ferry as 0, reading a place the same way from both files, and not panicking on damaged input.
 - Printing the quote, and the exit codes.
 - That a refusal gives the right reason, apart from the three above, and whether a late job is said to be late at a stop or to run past midnight.
 - The parcel, place, vehicle, times or peak load that a refusal names.
 - That a job with no start prints the very same quote or refusal, whatever speeds and hourly minimum the rates have.
-- Speed. test/large.sh quotes a job of 200,000 stops, with and without times, and with a top-up.
+- Speed. test/large.sh quotes a job of 200,000 stops, with and without times, with a top-up, and from a table full of blanks.
 
-src/model.tests compares each printed line's words and amount, and each refusal, with a separate slow model on random jobs. Those have loads in grams, vehicles that tie or are a gram too small, mishandled parcels, missing rows, limits that are a minute to either side of a timetable, and shares that are a cent short of the minimum.
+src/model.tests compares each printed line's words and amount, and each refusal, with a separate slow model on random jobs. Those have loads in grams, vehicles that tie or are a gram too small, mishandled parcels, missing rows, limits that are a minute to either side of a timetable, entries at one stop that open at different times, promises that are a minute to either side of the last opening, and shares that are a cent short of the minimum.
 
 These are checked at run time: that no amount in the inputs is negative, no speed is zero, no time is outside the day, neither the rider's percentage nor a discount's is over 100, no name is blank and no two vehicles have one name. An input file that breaks one is refused, and a caller's code that builds such a value panics. Nothing checks a `Quote` that a caller builds or edits, and `as_text` panics on one that lacks a leg between two stops.

@@ -1,5 +1,7 @@
 # Reviews
 
+The owner has decided all the points below, and none is still open. README.md and NOTES.md say what holds today.
+
 ## 2027-01-08, of 683c3a8 (after the hourly minimum)
 
 **No bug found.**
