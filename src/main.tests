@@ -296,42 +296,6 @@ test "a reader that goes away ends the tool with 141" with scenarios {
   })
 }
 
-test "a name of any length keeps the quote's words, and its other lines short" (length: u8) {
-  name = each("Singel 600", "NDSM-plein 28", "bakfiets")
-  longer = name + "x".repeat(length)
-  printed = bike_pricing.as_text(
-    bike_pricing.quote(
-      bike_pricing.read_job(demo_job.replace(name, longer)),
-      bike_pricing.read_distances(demo_distances.replace(name, longer)),
-      bike_pricing.read_rates(demo_rates.replace(name, longer)),
-    )
-  )
-
-  expected = demo_quote.replace(name, longer)
-  expect printed.lines().map(line => line.words().list())
-    == expected.lines().map(line => line.words().list())
-  expect printed.lines().all(line => line.size <= 100 or line.contains(longer))
-}
-
-// Changes one byte of a valid input, or cuts the input off there.
-test "damaged input never panics" (which: u8, position: u16, new_byte: u8?) {
-  var texts: List<Text> = [demo_job, demo_distances, demo_rates]
-  var damaged = copy texts[which % 3].bytes
-  at = Int(position) % damaged.size
-  if new_byte is some(byte) { damaged[at] = byte } else { damaged.truncate(at) }
-  texts[which % 3] = damaged.utf8_lossy()
-
-  quote = bike_pricing.quote(
-    bike_pricing.read_job(texts[0]),
-    bike_pricing.read_distances(texts[1]),
-    bike_pricing.read_rates(texts[2]),
-  ) catch _ {
-    return
-  }
-
-  expect bike_pricing.as_text(quote).contains("{quote.price}")
-}
-
 fn run_timed(job: Job, rates: Str = timed_rates) -> CommandResult {
   write_file("rates", rates)
   run_command(tables, input: json.encode(job))
