@@ -6,60 +6,13 @@ import ./jobs { Job, Load, Parcels, Stop }
 import ./units { Name }
 
 const demo_job: Str = embed "../demo/job.json"
-const demo_rates: Str = embed "../demo/rates.json"
+const untimed_rates: Str = embed "../demo/rates.json"
 const demo_distances: Str = embed "../demo/distances.csv"
 const demo_quote: Str = embed "../demo/quote.txt"
 const timed_job: Str = embed "../demo/timed_job.json"
 const timed_rates: Str = embed "../demo/timed_rates.json"
 const tables = "--rates rates --distances distances"
-
-fn with_tool(scene: fn()) {
-  scenarios.run(
-    main,
-    autostart: false,
-    files: [("job", demo_job), ("rates", demo_rates), ("distances", demo_distances)],
-    scene,
-  )
-}
-
-fn run_edited(right: Str, wrong: Str) -> CommandResult {
-  run_command(tables, input: demo_job.replace(right, wrong))
-}
-
-fn exits(exit_code: u8, message: Str) -> CommandResult {
-  CommandResult { exit_code, stderr: "bike-quote: {message}\n" }
-}
-
-test "the demo is quoted, from a file or from standard input" with scenarios {
-  with_tool(() => {
-    expect run_command("job {tables}") == CommandResult { stdout: demo_quote }
-    expect run_command(tables, input: demo_job) == CommandResult { stdout: demo_quote }
-  })
-}
-
-test "a stray space after a place, in both files, doesn't change the quote" with scenarios {
-  with_tool(() => {
-    write_file("distances", demo_distances.replace("Singel 600", "Singel 600 "))
-    expect run_edited("Singel 600", "Singel 600 ") == CommandResult { stdout: demo_quote }
-  })
-}
-
-test "a job that can't be done exits with 1, and says why" with scenarios {
-  with_tool(() => {
-    expect run_edited("45", "450")
-      == exits(1, "no bike or trailer carries the peak load of 464.5 kg, 285 L")
-    expect run_edited(`["tulips"]`, "[]") == exits(1, "parcel 'tulips' is never picked up")
-    expect run_edited(`["tulips"]`, `["bread"]`)
-      == exits(1, "parcel 'bread' is picked up more than once")
-    expect run_edited(`["cheese"]`, `["gouda"]`)
-      == exits(1, "parcel 'gouda' is dropped off, but isn't listed")
-    expect run_edited("Singel 600", "Dam")
-      == exits(1, "the distance table has no row between 'Westerstraat 40' and 'Dam'")
-    expect run_edited("express", "now") == exits(1, "the rates have no urgency named 'now'")
-    expect run_edited(": 12", ": {Int.max_value()}")
-      == exits(1, "the job's numbers are too large to work with")
-  })
-}
+const top_up_label = "Top-up to the hourly minimum"
 
 const wester = "Westerstraat 40"
 const singel = "Singel 600"
@@ -68,15 +21,98 @@ const ndsm = "NDSM-plein 28"
 const cheese: (Name, Load) = ("cheese", Load { kg: 45, litres: 60 })
 const letter: (Name, Load) = ("letter", Load { kg: 1, litres: 1 })
 
-fn run_job(parcels: [(Name, Load)], stops: [Stop]) -> CommandResult {
-  run_command(tables, input: json.encode(Job { parcels: Map.of_pairs(parcels), stops }))
+// ---- Running the command. Only a helper whose name begins with `run_` does that. ----
+
+fn with_tool(scene: fn()) {
+  scenarios.run(
+    main,
+    autostart: false,
+    files: [("job", demo_job), ("rates", untimed_rates), ("distances", demo_distances)],
+    scene,
+  )
 }
 
-fn take_cheese_to(place: Name) -> CommandResult {
-  run_job(
-    [cheese],
-    [Stop { place: wester, pick_up: ["cheese"] }, Stop { place, drop_off: ["cheese"] }],
-  )
+// Each run writes both tables, so that none depends on what an earlier one left behind.
+fn run_text(job: Str, rates: Str = timed_rates, distances: Str = demo_distances) -> CommandResult {
+  write_file("rates", rates)
+  write_file("distances", distances)
+  run_command(tables, input: job)
+}
+
+fn run_job(job: Job, rates: Str = timed_rates, distances: Str = demo_distances) -> CommandResult {
+  run_text(json.encode(job), rates, distances)
+}
+
+fn run_edited_demo(right: Str, wrong: Str) -> CommandResult {
+  run_text(demo_job.replace(right, wrong), untimed_rates)
+}
+
+// ---- Jobs and rates. A job starts at 09:00, unless its helper's name says that it's untimed. ----
+
+fn untimed_job(parcels: [(Name, Load)], stops: [Stop]) -> Job {
+  Job { parcels: Map.of_pairs(parcels), stops }
+}
+
+fn untimed(job: Job) -> Job { Job { ..job, start: none } }
+
+fn delivery(parcel: (Name, Load), from: Name, to: Name) -> Job {
+  Job {
+    parcels: Map.of_pairs([parcel]),
+    stops: [Stop { place: from, pick_up: [parcel.0] }, Stop { place: to, drop_off: [parcel.0] }],
+    start: ClockTime(9, 0),
+  }
+}
+
+fn town_letter() -> Job { delivery(letter, wester, singel) }
+
+fn ferry_letter() -> Job { delivery(letter, cuyp, ndsm) }
+
+fn early_cheese() -> Job {
+  var job = delivery(cheese, wester, singel)
+  job.stops[1].not_before = ClockTime(9, 30)
+  job
+}
+
+fn timed_demo() -> Job {
+  Job { ..bike_pricing.read_job(demo_job), start: ClockTime(9, 0) }
+}
+
+// Entry 1 drops off a letter at Singel 600, and entry 2 picks up the reply there.
+fn letter_and_reply() -> Job {
+  Job {
+    stops: [
+      Stop { place: wester, pick_up: ["letter"] },
+      Stop { place: singel, drop_off: ["letter"], not_after: ClockTime(9, 15), wait_minutes: 20 },
+      Stop { place: singel, pick_up: ["reply"], not_before: ClockTime(10, 0) },
+      Stop { place: cuyp, drop_off: ["reply"] },
+    ],
+    parcels: Map.of_pairs([letter, ("reply", letter.1)]),
+    start: ClockTime(9, 0),
+  }
+}
+
+fn letter_opening_at(opens: ClockTime, urgency: Name = "rush") -> Job {
+  var job = Job { ..town_letter(), urgency }
+  job.stops[1].not_before = opens
+  job
+}
+
+// Gives the job's last entry this `not_after`.
+fn due_by(take job: Job, due: ClockTime) -> Job {
+  job.stops[job.stops.size - 1].not_after = due
+  job
+}
+
+// `minimum` is written into the rates' JSON as it stands.
+fn rates_with_minimum(minimum: Str) -> Text {
+  field = `"rider_percent": 70`
+  timed_rates.replace(field, "{field}, \"rider_minimum_per_hour\": {minimum}")
+}
+
+// ---- Reading what the command printed ----
+
+fn exits(exit_code: u8, message: Str) -> CommandResult {
+  CommandResult { exit_code, stderr: "bike-quote: {message}\n" }
 }
 
 fn has_line(quoted: CommandResult, start: Str, amount: Str) -> Bool {
@@ -89,16 +125,56 @@ fn expect_quote(quoted: CommandResult, vehicle: Str, price: Str, pay: Str) {
   expect has_line(quoted, "Customer's price", price) and has_line(quoted, "Rider's pay", pay)
 }
 
+fn stop_times(quoted: CommandResult) -> List<Text> {
+  stop_lines = quoted.stdout.lines().filter(line => line.starts_with("Stop at "))
+  stop_lines.map(line => {
+    (_, some(rest)) = line.cut_text(", ") else panic("the stop has no times")
+    copy rest.cut_text("  ").0
+  })
+}
+
+test "the demo is quoted, from a file or from standard input" with scenarios {
+  with_tool(() => {
+    expect run_command("job {tables}") == CommandResult { stdout: demo_quote }
+    expect run_command(tables, input: demo_job) == CommandResult { stdout: demo_quote }
+  })
+}
+
+test "a stray space after a place, in both files, doesn't change the quote" with scenarios {
+  with_tool(() => {
+    job = demo_job.replace("Singel 600", "Singel 600 ")
+    distances = demo_distances.replace("Singel 600", "Singel 600 ")
+    expect run_text(job, untimed_rates, distances) == CommandResult { stdout: demo_quote }
+  })
+}
+
+test "a job that can't be done exits with 1, and says why" with scenarios {
+  with_tool(() => {
+    expect run_edited_demo("45", "450")
+      == exits(1, "no bike or trailer carries the peak load of 464.5 kg, 285 L")
+    expect run_edited_demo(`["tulips"]`, "[]") == exits(1, "parcel 'tulips' is never picked up")
+    expect run_edited_demo(`["tulips"]`, `["bread"]`)
+      == exits(1, "parcel 'bread' is picked up more than once")
+    expect run_edited_demo(`["cheese"]`, `["gouda"]`)
+      == exits(1, "parcel 'gouda' is dropped off, but isn't listed")
+    expect run_edited_demo("Singel 600", "Dam")
+      == exits(1, "the distance table has no row between 'Westerstraat 40' and 'Dam'")
+    expect run_edited_demo("express", "now") == exits(1, "the rates have no urgency named 'now'")
+    expect run_edited_demo(": 12", ": {Int.max_value()}")
+      == exits(1, "the job's numbers are too large to work with")
+  })
+}
+
 test "a parcel that's dropped off in the next entry at its place is refused" with scenarios {
   with_tool(() => {
-    expect take_cheese_to(wester)
+    expect run_job(untimed(delivery(cheese, wester, wester)), untimed_rates)
       == exits(1, "parcel 'cheese' is dropped off without leaving 'Westerstraat 40'")
   })
 }
 
 test "stairs, a stray space and another parcel's ride don't hide one that stays" with scenarios {
   with_tool(() => {
-    refusal = run_job(
+    job = untimed_job(
       [("safe", Load { kg: 1000, litres: 400 }), letter],
       [
         Stop { place: wester, pick_up: ["safe", "letter"] },
@@ -108,13 +184,14 @@ test "stairs, a stray space and another parcel's ride don't hide one that stays"
       ],
     )
 
-    expect refusal == exits(1, "parcel 'safe' is dropped off without leaving 'Westerstraat 40'")
+    expect run_job(job, untimed_rates)
+      == exits(1, "parcel 'safe' is dropped off without leaving 'Westerstraat 40'")
   })
 }
 
 test "a parcel that rides somewhere else and comes back is quoted" with scenarios {
   with_tool(() => {
-    quoted = run_job(
+    job = untimed_job(
       [cheese],
       [
         Stop { place: wester, pick_up: ["cheese"] },
@@ -123,13 +200,14 @@ test "a parcel that rides somewhere else and comes back is quoted" with scenario
       ],
     )
 
+    quoted = run_job(job, untimed_rates)
     expect_quote(quoted, "bakfiets", price: "21.22", pay: "14.85")
   })
 }
 
 test "parcels that only meet at a stop aren't weighed together" with scenarios {
   with_tool(() => {
-    quoted = run_job(
+    job = untimed_job(
       [("a", Load { kg: 10, litres: 40 }), ("b", Load { kg: 12, litres: 50 })],
       [
         Stop { place: wester, pick_up: ["a"] },
@@ -139,6 +217,7 @@ test "parcels that only meet at a stop aren't weighed together" with scenarios {
       ],
     )
 
+    quoted = run_job(job, untimed_rates)
     expect_quote(quoted, "city bike", price: "15.94", pay: "11.16")
     expect has_line(quoted, "city bike, for a peak load of 12 kg, 50 L", "4.00")
   })
@@ -146,7 +225,7 @@ test "parcels that only meet at a stop aren't weighed together" with scenarios {
 
 test "stairs are charged once at a stop, for its highest floor" with scenarios {
   with_tool(() => {
-    quoted = run_job(
+    job = untimed_job(
       [letter],
       [
         Stop { place: wester, pick_up: ["letter"] },
@@ -156,6 +235,7 @@ test "stairs are charged once at a stop, for its highest floor" with scenarios {
       ],
     )
 
+    quoted = run_job(job, untimed_rates)
     expect_quote(quoted, "city bike", price: "13.77", pay: "9.64")
     expect has_line(quoted, "  3 floors by stairs", "2.25")
   })
@@ -164,7 +244,8 @@ test "stairs are charged once at a stop, for its highest floor" with scenarios {
 test "input that can't be read exits with 2, and says which" with scenarios {
   with_tool(() => {
     expect run_command("x {tables}") == exits(2, `job: "x": no such file or folder`)
-    expect run_edited(": 12", ": -1") == exits(2, `job: "stops[1].wait_minutes": can't be negative`)
+    expect run_edited_demo(": 12", ": -1")
+      == exits(2, `job: "stops[1].wait_minutes": can't be negative`)
   })
 }
 
@@ -191,30 +272,26 @@ test "a table is read with capitals in its headings, or two postcode columns" wi
   )
 
   with_tool(() => {
-    write_file("distances", text)
-    expect_quote(take_cheese_to(singel), "bakfiets", price: "15.36", pay: "10.75")
+    quoted = run_job(untimed(delivery(cheese, wester, singel)), untimed_rates, text)
+    expect_quote(quoted, "bakfiets", price: "15.36", pay: "10.75")
   })
 }
 
 test "a table with both km and KM exits with 2" with scenarios {
   with_tool(() => {
-    write_file("distances", "from,to,km,ferries,KM\nWesterstraat 40,Singel 600,2.1,0,9\n")
-    expect take_cheese_to(singel)
+    text = "from,to,km,ferries,KM\nWesterstraat 40,Singel 600,2.1,0,9\n"
+    expect run_job(untimed(delivery(cheese, wester, singel)), untimed_rates, text)
       == exits(2, "distances: two columns have the same name, on line 1")
   })
-}
-
-fn letter_by(distances: Str, from: Name = wester, to: Name = singel) -> CommandResult {
-  write_file("distances", distances)
-  run_timed(delivery(letter, from, to))
 }
 
 test "a blank ferries cell means no ferry" with scenarios {
   blanked = demo_distances.replace("1.6,0", "1.6, ").replace(",0\n", ",\n")
   with_tool(() => {
-    expect_quote(letter_by(blanked), "city bike", price: "11.52", pay: "8.06")
+    quoted = run_job(town_letter(), distances: blanked)
+    expect_quote(quoted, "city bike", price: "11.52", pay: "8.06")
 
-    across = letter_by(blanked, cuyp, ndsm)
+    across = run_job(ferry_letter(), distances: blanked)
     expect_quote(across, "city bike", price: "16.16", pay: "11.31")
     expect has_line(across, "  1 ferry", "2.00")
   })
@@ -234,17 +311,18 @@ test "any other blank, a short row or a bad ferries cell exits with 2" with scen
   )
 
   with_tool(() => {
-    expect letter_by(demo_distances.replace("Westerstraat 40,Singel 600,2.1,0", row))
-      == exits(2, "distances: {reason}, on line 2")
+    text = demo_distances.replace("Westerstraat 40,Singel 600,2.1,0", row)
+    expect run_job(town_letter(), distances: text) == exits(2, "distances: {reason}, on line 2")
   })
 }
 
 test "blank rows are skipped in a Dutch table, but count as lines" with scenarios {
   text = ";;;\nfrom;to;km;ferries\n ; ; ; \nWesterstraat 40;Singel 600;2,1;\n"
   with_tool(() => {
-    expect_quote(letter_by(text), "city bike", price: "11.52", pay: "8.06")
+    quoted = run_job(town_letter(), distances: text)
+    expect_quote(quoted, "city bike", price: "11.52", pay: "8.06")
 
-    refusal = letter_by(text.replace("2,1", "x"))
+    refusal = run_job(town_letter(), distances: text.replace("2,1", "x"))
     expect refusal.exit_code == 2 and refusal.stderr.ends_with(", on line 4\n")
   })
 }
@@ -252,18 +330,18 @@ test "blank rows are skipped in a Dutch table, but count as lines" with scenario
 test "blank rows of any length are skipped, and aren't a table by themselves" with scenarios {
   (above, below) = ("  \n,,,\n", "  \n,\n")
   with_tool(() => {
-    quoted = letter_by("{above}{demo_distances}{below}")
+    quoted = run_job(town_letter(), distances: "{above}{demo_distances}{below}")
     expect_quote(quoted, "city bike", price: "11.52", pay: "8.06")
-    expect letter_by("{above}{below}")
+    expect run_job(town_letter(), distances: "{above}{below}")
       == exits(2, "distances: from: there's no column with this name, on line 1")
   })
 }
 
 test "a place's name can't add a line to the quote" with scenarios {
   with_tool(() => {
-    honest = run_command(tables, input: `{"parcels": {}, "stops": [{"place": "Dam"}]}`)
+    honest = run_text(`{"parcels": {}, "stops": [{"place": "Dam"}]}`, untimed_rates)
     forged =
-      run_command(tables, input: `{"parcels": {}, "stops": [{"place": "Dam\nDiscount\u001b[2J"}]}`)
+      run_text(`{"parcels": {}, "stops": [{"place": "Dam\nDiscount\u001b[2J"}]}`, untimed_rates)
     expect forged.exit_code == 0 and not forged.stdout.contains("\u{1b}")
     expect forged.stdout.lines().size == honest.stdout.lines().size
   })
@@ -272,10 +350,10 @@ test "a place's name can't add a line to the quote" with scenarios {
 test "one long name doesn't make the quote many times larger than the job" with scenarios {
   with_tool(() => {
     long = "x".repeat(2000)
-    write_file("distances", "from,to,km,ferries\n{long},A,1,0\nA,B,1,0\n")
+    distances = "from,to,km,ferries\n{long},A,1,0\nA,B,1,0\n"
     shuttles = `, {"place": "A"}, {"place": "B"}`.repeat(20)
     job = `{"parcels": {}, "stops": [{"place": "` + long + `"}` + shuttles + "]}"
-    quoted = run_command(tables, input: job)
+    quoted = run_text(job, untimed_rates, distances)
     expect quoted.exit_code == 0 and quoted.stdout.contains(long)
     expect quoted.stdout.size < 3 * job.size
   })
@@ -283,7 +361,7 @@ test "one long name doesn't make the quote many times larger than the job" with 
 
 test "a name can't send control characters to the terminal" with scenarios {
   with_tool(() => {
-    refusal = run_edited("express", `\u001b[2J`)
+    refusal = run_edited_demo("express", `\u001b[2J`)
     expect refusal.exit_code == 1 and not refusal.stderr.contains("\u{1b}")
   })
 }
@@ -296,47 +374,28 @@ test "a reader that goes away ends the tool with 141" with scenarios {
   })
 }
 
-fn run_timed(job: Job, rates: Str = timed_rates) -> CommandResult {
-  write_file("rates", rates)
-  run_command(tables, input: json.encode(job))
-}
-
-fn delivery(parcel: (Name, Load), from: Name, to: Name) -> Job {
-  Job {
-    parcels: Map.of_pairs([parcel]),
-    stops: [Stop { place: from, pick_up: [parcel.0] }, Stop { place: to, drop_off: [parcel.0] }],
-    start: ClockTime(9, 0),
-  }
-}
-
-fn early_cheese() -> Job {
-  var job = delivery(cheese, wester, singel)
-  job.stops[1].not_before = ClockTime(9, 30)
-  job
-}
-
-test "a job with no times is quoted as before, though the rates have speeds" with scenarios {
+test "speeds in the rates don't change the quote for a job with no times" with scenarios {
   with_tool(() => {
-    expect run_timed(bike_pricing.read_job(demo_job)) == CommandResult { stdout: demo_quote }
+    expect run_job(bike_pricing.read_job(demo_job)) == CommandResult { stdout: demo_quote }
   })
 }
 
 test "a job that can't be put on the clock exits with 1, and says what to mend" with scenarios {
   with_tool(() => {
     var job = early_cheese()
-    expect run_timed(Job { ..job, start: none })
+    expect run_job(untimed(job))
       == exits(1, "the job needs a start, since 'Singel 600' has a not_before or a not_after")
-    expect run_edited("express", "rush")
+    expect run_text(demo_job.replace("express", "rush"), timed_rates)
       == exits(1, "the job needs a start, since its urgency has within_minutes")
 
     no_minutes = timed_rates.lines().filter(line => not line.contains(`"minutes"`)).join("")
-    expect run_timed(job, no_minutes)
+    expect run_job(job, no_minutes)
       == exits(1, "a timed job needs minutes in the rates: per_stop, per_floor and per_ferry")
-    expect run_timed(job, timed_rates.replace(`, "km_per_hour": 14`, ""))
+    expect run_job(job, timed_rates.replace(`, "km_per_hour": 14`, ""))
       == exits(1, "a timed job needs a km_per_hour for 'bakfiets + trailer' in the rates")
 
     job.stops[1].not_after = ClockTime(9, 29)
-    expect run_timed(job)
+    expect run_job(job)
       == exits(1, "an entry at 'Singel 600' has not_before 09:30, later than its not_after 09:29")
   })
 }
@@ -344,49 +403,23 @@ test "a job that can't be put on the clock exits with 1, and says what to mend" 
 test "a time in any other form, or a speed of 0, exits with 2" with scenarios {
   with_tool(() => {
     for start in ["9:00", "24:00"] {
-      expect run_command(tables, input: json.encode(early_cheese()).replace("09:00", start))
+      expect run_text(json.encode(early_cheese()).replace("09:00", start), untimed_rates)
         == exits(2, `job: "start": must be a time as HH:MM, from 00:00 to 23:59`)
     }
 
-    expect run_timed(early_cheese(), timed_rates.replace(": 16", ": 0"))
+    expect run_job(early_cheese(), timed_rates.replace(": 16", ": 0"))
       == exits(2, `rates: "vehicles[0].km_per_hour": has to be above zero`)
   })
 }
 
-fn stop_times(quoted: CommandResult) -> List<Text> {
-  stop_lines = quoted.stdout.lines().filter(line => line.starts_with("Stop at "))
-  stop_lines.map(line => {
-    (_, some(rest)) = line.cut_text(", ") else panic("the stop has no times")
-    copy rest.cut_text("  ").0
-  })
-}
-
-fn timed_demo() -> Job {
-  Job { ..bike_pricing.read_job(demo_job), start: ClockTime(9, 0) }
-}
-
 test "a timed quote gives each stop's arrival and departure" with scenarios {
   with_tool(() => {
-    quoted = run_timed(timed_demo())
+    quoted = run_job(timed_demo())
     expect_quote(quoted, "bakfiets", price: "42.80", pay: "33.29")
     expect has_line(quoted, "Stop at Singel 600, 09:11 to 09:27 ", "2.50")
     expect stop_times(quoted)
       == ["09:00 to 09:04", "09:11 to 09:27", "09:32 to 09:36", "10:01 to 10:08"]
   })
-}
-
-// Entry 1 drops off a letter at Singel 600, and entry 2 picks up the reply there.
-fn letter_and_reply() -> Job {
-  Job {
-    stops: [
-      Stop { place: wester, pick_up: ["letter"] },
-      Stop { place: singel, drop_off: ["letter"], not_after: ClockTime(9, 15), wait_minutes: 20 },
-      Stop { place: singel, pick_up: ["reply"], not_before: ClockTime(10, 0) },
-      Stop { place: cuyp, drop_off: ["reply"] },
-    ],
-    parcels: Map.of_pairs([letter, ("reply", letter.1)]),
-    start: ClockTime(9, 0),
-  }
 }
 
 test "one stop may have a drop that's due before its pickup is ready" with scenarios {
@@ -397,7 +430,7 @@ test "one stop may have a drop that's due before its pickup is ready" with scena
     job.stops[2].floors = 1
     job.stops[2].not_before = ClockTime(9, 20)
 
-    quoted = run_timed(job)
+    quoted = run_job(job)
     expect_quote(quoted, "city bike", price: "18.94", pay: "13.26")
     expect stop_times(quoted) == ["09:00 to 09:04", "09:12 to 09:26", "09:32 to 09:36"]
     expect has_line(quoted, "  2 floors by stairs", "1.50")
@@ -407,37 +440,33 @@ test "one stop may have a drop that's due before its pickup is ready" with scena
 
 test "a drop's wait is sat out before a later pickup at that stop opens" with scenarios {
   with_tool(() => {
-    quoted = run_timed(letter_and_reply())
+    quoted = run_job(letter_and_reply())
     expect_quote(quoted, "city bike", price: "37.44", pay: "26.21")
     expect stop_times(quoted) == ["09:00 to 09:04", "09:12 to 10:04", "10:10 to 10:14"]
     expect has_line(quoted, "  48 min waiting", "21.50")
 
-    topped_up = run_with_minimum(letter_and_reply(), "24.00")
+    topped_up = run_job(letter_and_reply(), rates_with_minimum("24.00"))
     expect_quote(topped_up, "city bike", price: "40.83", pay: "29.60")
     expect has_line(topped_up, top_up_label, "3.39")
   })
 }
 
-fn reply_due_at(minute: Int) -> CommandResult {
-  var job = letter_and_reply()
-  job.stops[3].not_after = ClockTime(10, minute)
-  run_timed(job)
-}
-
 test "a wait that's over before a pickup opens doesn't make the next stop late" with scenarios {
   with_tool(() => {
-    for minute in [15, 10] { expect reply_due_at(minute) == run_timed(letter_and_reply()) }
+    for minute in [15, 10] {
+      expect run_job(due_by(letter_and_reply(), ClockTime(10, minute)))
+        == run_job(letter_and_reply())
+    }
 
-    tight = reply_due_at(9)
+    tight = run_job(due_by(letter_and_reply(), ClockTime(10, 9)))
     expect_quote(tight, "bakfiets", price: "42.42", pay: "29.69")
     expect has_line(tight, "  49 min waiting", "22.00")
-    expect reply_due_at(8)
+    expect run_job(due_by(letter_and_reply(), ClockTime(10, 8)))
       == exits(1, "no bike or trailer reaches '{cuyp}' by 10:08; the earliest is 10:09")
   })
 }
 
-fn expect_wait_for_reply(job: Job, until: Str, minutes: Int, price: Str) {
-  quoted = run_timed(job)
+fn expect_wait_for_reply(quoted: CommandResult, until: Str, minutes: Int, price: Str) {
   expect stop_times(quoted)[1] == "09:12 to {until}"
   expect quoted.stdout.contains("  {minutes} min waiting")
   expect has_line(quoted, "Customer's price", price)
@@ -447,29 +476,23 @@ test "each entry's wait follows its own not_before, in the order entered" with s
   with_tool(() => {
     var slow_drop = letter_and_reply()
     slow_drop.stops[1].wait_minutes = 60
-    expect_wait_for_reply(slow_drop, until: "10:16", minutes: 60, price: "43.44")
+    expect_wait_for_reply(run_job(slow_drop), until: "10:16", minutes: 60, price: "43.44")
 
     var slow_pickup = letter_and_reply()
     slow_pickup.stops[2].wait_minutes = 5
-    expect_wait_for_reply(slow_pickup, until: "10:09", minutes: 53, price: "39.94")
+    expect_wait_for_reply(run_job(slow_pickup), until: "10:09", minutes: 53, price: "39.94")
 
     var pickup_first = letter_and_reply()
     pickup_first.stops.swap(1, 2)
-    expect_wait_for_reply(pickup_first, until: "10:24", minutes: 68, price: "47.44")
+    expect_wait_for_reply(run_job(pickup_first), until: "10:24", minutes: 68, price: "47.44")
   })
 }
 
 test "a rush that can't be kept is refused" with scenarios {
   with_tool(() => {
-    expect run_timed(Job { ..timed_demo(), urgency: "rush" })
+    expect run_job(Job { ..timed_demo(), urgency: "rush" })
       == exits(1, "no bike or trailer reaches 'NDSM-plein 28' by 09:45; the earliest is 10:01")
   })
-}
-
-fn letter_from(opens: ClockTime, urgency: Name = "rush") -> Job {
-  var job = Job { ..delivery(letter, wester, singel), urgency }
-  job.stops[1].not_before = opens
-  job
 }
 
 fn closed_until(opens: Str) -> CommandResult {
@@ -478,75 +501,69 @@ fn closed_until(opens: Str) -> CommandResult {
 
 test "a rush is refused if its last stop opens after the promised time" with scenarios {
   with_tool(() => {
-    expect run_timed(letter_from(ClockTime(14, 0))) == closed_until("14:00")
-    expect run_timed(letter_from(ClockTime(9, 46))) == closed_until("09:46")
+    expect run_job(letter_opening_at(ClockTime(14, 0))) == closed_until("14:00")
+    expect run_job(letter_opening_at(ClockTime(9, 46))) == closed_until("09:46")
   })
 }
 
 test "any entry of the last stop can open too late, and the latest is named" with scenarios {
   position = each(1..=3)
   with_tool(() => {
-    var job = letter_from(ClockTime(10, 0))
+    var job = letter_opening_at(ClockTime(10, 0))
     job.stops.push(Stop { place: singel })
     job.stops.insert(position, Stop { place: singel, not_before: ClockTime(14, 0) })
-    expect run_timed(job) == closed_until("14:00")
+    expect run_job(job) == closed_until("14:00")
   })
 }
 
 test "a stop may open on the promised minute, or later if there's no promise" with scenarios {
   with_tool(() => {
-    rush = run_timed(letter_from(ClockTime(9, 45)))
+    rush = run_job(letter_opening_at(ClockTime(9, 45)))
     expect_quote(rush, "city bike", price: "43.28", pay: "30.30")
     expect stop_times(rush)[1] == "09:12 to 09:49" and has_line(rush, "Urgency", "17.76")
 
-    express = run_timed(letter_from(ClockTime(9, 46), "express"))
+    express = run_job(letter_opening_at(ClockTime(9, 46), "express"))
     expect_quote(express, "city bike", price: "32.53", pay: "22.77")
   })
 }
 
 test "entered waits may run past a rush's promise" with scenarios {
   with_tool(() => {
-    var job = letter_from(ClockTime(9, 45))
+    var job = letter_opening_at(ClockTime(9, 45))
     job.stops.insert(1, Stop { place: singel, wait_minutes: 60 })
-    expect stop_times(run_timed(job))[1] == "09:12 to 10:16"
+    expect stop_times(run_job(job))[1] == "09:12 to 10:16"
   })
 }
 
 test "a promise that ends after midnight allows any opening" with scenarios {
   within_minutes = each(45, Int.max_value())
   with_tool(() => {
-    job = Job { ..letter_from(ClockTime(23, 50)), start: ClockTime(23, 30) }
+    job = Job { ..letter_opening_at(ClockTime(23, 50)), start: ClockTime(23, 30) }
     rates = timed_rates.replace(`"within_minutes": 45`, "\"within_minutes\": {within_minutes}")
-    expect stop_times(run_timed(job, rates))[1] == "23:42 to 23:54"
+    expect stop_times(run_job(job, rates))[1] == "23:42 to 23:54"
   })
-}
-
-fn letter_due_at(minute: Int) -> CommandResult {
-  var job = delivery(letter, cuyp, ndsm)
-  job.stops[1].not_after = ClockTime(9, minute)
-  run_timed(job)
 }
 
 test "a tighter slot takes a faster bike, until none is fast enough" with scenarios {
   with_tool(() => {
-    easy = letter_due_at(33)
+    easy = run_job(due_by(ferry_letter(), ClockTime(9, 33)))
     expect_quote(easy, "city bike", price: "16.16", pay: "11.31")
     expect stop_times(easy)[1] == "09:33 to 09:37"
 
     for minute in [32, 29] {
-      tight = letter_due_at(minute)
+      tight = run_job(due_by(ferry_letter(), ClockTime(9, minute)))
       expect_quote(tight, "bakfiets", price: "21.38", pay: "14.97")
       expect stop_times(tight)[1] == "09:29 to 09:33"
     }
 
-    expect letter_due_at(28)
+    expect run_job(due_by(ferry_letter(), ClockTime(9, 28)))
       == exits(1, "no bike or trailer reaches 'NDSM-plein 28' by 09:28; the earliest is 09:29")
   })
 }
 
 test "a slower bike is chosen if it saves more in waiting than its ride adds" with scenarios {
   with_tool(() => {
-    quoted = run_timed(early_cheese())
+    quoted = run_job(early_cheese())
     expect_quote(quoted, "city bike + trailer", price: "22.05", pay: "15.44")
     expect stop_times(quoted)[1] == "09:15 to 09:34"
     expect has_line(quoted, "  15 min waiting", "5.00")
@@ -560,39 +577,26 @@ test "a rush takes a bike that keeps it, and the rest follows from that fare" wi
     job.stops[0].wait_minutes = 5
     job.stops.insert(1, Stop { place: cuyp })
 
-    quoted = run_timed(job)
+    quoted = run_job(job)
     expect_quote(quoted, "bakfiets", price: "40.19", pay: "31.26")
     expect stop_times(quoted)[2] == "09:43 to 09:47"
     expect has_line(quoted, "Urgency", "18.22") and has_line(quoted, "Discount", "-4.47")
   })
 }
 
-fn last_letter_at(minute: Int) -> CommandResult {
-  run_timed(Job { ..delivery(letter, wester, singel), start: ClockTime(23, minute) })
-}
-
 test "the rider has to leave the last stop by 23:59" with scenarios {
   with_tool(() => {
     for (minute, vehicle, price) in [(43, "city bike", "11.52"), (44, "bakfiets", "15.36")] {
-      quoted = last_letter_at(minute)
+      quoted = run_job(Job { ..town_letter(), start: ClockTime(23, minute) })
       expect quoted.stdout.starts_with("{vehicle}, ")
         and has_line(quoted, "Customer's price", price)
       expect stop_times(quoted)[1] == "23:55 to 23:59"
     }
 
-    expect last_letter_at(45) == exits(1, "the job runs past midnight")
+    expect run_job(Job { ..town_letter(), start: ClockTime(23, 45) })
+      == exits(1, "the job runs past midnight")
   })
 }
-
-const top_up_label = "Top-up to the hourly minimum"
-
-// `minimum` is written into the rates' JSON as it stands.
-fn run_with_minimum(job: Job, minimum: Str) -> CommandResult {
-  field = `"rider_percent": 70`
-  run_timed(job, timed_rates.replace(field, "{field}, \"rider_minimum_per_hour\": {minimum}"))
-}
-
-fn ferry_letter() -> Job { delivery(letter, cuyp, ndsm) }
 
 test "a share that's below the hourly minimum is topped up, to a whole cent" with scenarios {
   (minimum, top_up, price, pay) = each(
@@ -602,7 +606,7 @@ test "a share that's below the hourly minimum is topped up, to a whole cent" wit
   )
 
   with_tool(() => {
-    quoted = run_with_minimum(ferry_letter(), minimum)
+    quoted = run_job(ferry_letter(), rates_with_minimum(minimum))
     expect_quote(quoted, "city bike", price, pay)
     expect has_line(quoted, top_up_label, top_up)
     expect has_line(quoted, "Left for the cooperative", "4.85")
@@ -611,16 +615,16 @@ test "a share that's below the hourly minimum is topped up, to a whole cent" wit
 
 test "there's no top-up if the share is enough, or with no minimum or no start" with scenarios {
   (job, minimum, price, pay) = each(
-    (delivery(letter, wester, singel), "24.00", "11.52", "8.06"),
+    (town_letter(), "24.00", "11.52", "8.06"),
     (ferry_letter(), "18.34", "16.16", "11.31"),
     (ferry_letter(), "0", "16.16", "11.31"),
     (ferry_letter(), "null", "16.16", "11.31"),
-    (Job { ..ferry_letter(), start: none }, "24.00", "16.16", "11.31"),
-    (Job { ..ferry_letter(), start: none }, "92233720368547758.07", "16.16", "11.31"),
+    (untimed(ferry_letter()), "24.00", "16.16", "11.31"),
+    (untimed(ferry_letter()), "92233720368547758.07", "16.16", "11.31"),
   )
 
   with_tool(() => {
-    quoted = run_with_minimum(job, minimum)
+    quoted = run_job(job, rates_with_minimum(minimum))
     expect_quote(quoted, "city bike", price, pay)
     expect not quoted.stdout.contains(top_up_label)
   })
@@ -629,12 +633,12 @@ test "there's no top-up if the share is enough, or with no minimum or no start" 
 test "no urgency is charged on a top-up, and a discount comes off it too" with scenarios {
   with_tool(() => {
     var job = Job { ..ferry_letter(), urgency: "express" }
-    express = run_with_minimum(job, "24.00")
+    express = run_job(job, rates_with_minimum("24.00"))
     expect_quote(express, "city bike", price: "20.86", pay: "14.80")
     expect has_line(express, "Urgency", "4.04") and has_line(express, top_up_label, "0.66")
 
     job.discount.percent = 10
-    discounted = run_with_minimum(job, "24.00")
+    discounted = run_job(job, rates_with_minimum("24.00"))
     expect_quote(discounted, "city bike", price: "18.77", pay: "14.80")
     expect has_line(discounted, "Discount", "-2.09")
     expect has_line(discounted, "Left for the cooperative", "3.97")
@@ -643,7 +647,7 @@ test "no urgency is charged on a top-up, and a discount comes off it too" with s
 
 test "the minimum covers the minutes that the rider waits" with scenarios {
   with_tool(() => {
-    quoted = run_with_minimum(bike_pricing.read_job(timed_job), "30.00")
+    quoted = run_job(bike_pricing.read_job(timed_job), rates_with_minimum("30.00"))
     expect_quote(quoted, "city bike + trailer", price: "23.61", pay: "17.00")
     expect has_line(quoted, top_up_label, "1.56")
   })
@@ -651,7 +655,7 @@ test "the minimum covers the minutes that the rider waits" with scenarios {
 
 test "a top-up is printed between the urgency and the discount" with scenarios {
   with_tool(() => {
-    quoted = run_with_minimum(timed_demo(), "30.00")
+    quoted = run_job(timed_demo(), rates_with_minimum("30.00"))
     expect_quote(quoted, "bakfiets", price: "43.44", pay: "34.00")
     words = quoted.stdout.words().list().join(" ")
     expect words.contains("Urgency 9.51 {top_up_label} 0.71 Discount -4.83")
@@ -668,11 +672,11 @@ test "a faster bike is chosen if it saves more in top-up than its ride adds" wit
 
   with_tool(() => {
     var job = ferry_letter()
-    expect_quote(run_with_minimum(job, minimum), vehicle, price, pay)
+    expect_quote(run_job(job, rates_with_minimum(minimum)), vehicle, price, pay)
 
     // Every vehicle is then free, which mustn't change the choice or the pay.
     job.discount.percent = 100
-    expect_quote(run_with_minimum(job, minimum), vehicle, "0.00", pay)
+    expect_quote(run_job(job, rates_with_minimum(minimum)), vehicle, "0.00", pay)
   })
 }
 
@@ -685,7 +689,7 @@ test "a minimum that isn't an amount of euros exits with 2" with scenarios {
   )
 
   with_tool(() => {
-    expect run_with_minimum(ferry_letter(), minimum)
+    expect run_job(ferry_letter(), rates_with_minimum(minimum))
       == exits(2, "rates: \"rider_minimum_per_hour\": {reason}")
   })
 }
