@@ -133,18 +133,12 @@ fn stop_times(quoted: CommandResult) -> List<Text> {
   })
 }
 
+// ---- The command ----
+
 test "the demo is quoted, from a file or from standard input" with scenarios {
   with_tool(() => {
     expect run_command("job {tables}") == CommandResult { stdout: demo_quote }
     expect run_command(tables, input: demo_job) == CommandResult { stdout: demo_quote }
-  })
-}
-
-test "a stray space after a place, in both files, doesn't change the quote" with scenarios {
-  with_tool(() => {
-    job = demo_job.replace("Singel 600", "Singel 600 ")
-    distances = demo_distances.replace("Singel 600", "Singel 600 ")
-    expect run_text(job, untimed_rates, distances) == CommandResult { stdout: demo_quote }
   })
 }
 
@@ -165,81 +159,15 @@ test "a job that can't be done exits with 1, and says why" with scenarios {
   })
 }
 
-test "a parcel that's dropped off in the next entry at its place is refused" with scenarios {
+test "a reader that goes away ends the tool with 141" with scenarios {
   with_tool(() => {
-    expect run_job(untimed(delivery(cheese, wester, wester)), untimed_rates)
-      == exits(1, "parcel 'cheese' is dropped off without leaving 'Westerstraat 40'")
+    process = start_command("job {tables}")
+    process.close_output()
+    expect process.wait_for_exit(1m) == 141
   })
 }
 
-test "stairs, a stray space and another parcel's ride don't hide one that stays" with scenarios {
-  with_tool(() => {
-    job = untimed_job(
-      [("safe", Load { kg: 1000, litres: 400 }), letter],
-      [
-        Stop { place: wester, pick_up: ["safe", "letter"] },
-        Stop { place: wester },
-        Stop { place: "{wester} ", drop_off: ["safe"], floors: 2 },
-        Stop { place: singel, drop_off: ["letter"] },
-      ],
-    )
-
-    expect run_job(job, untimed_rates)
-      == exits(1, "parcel 'safe' is dropped off without leaving 'Westerstraat 40'")
-  })
-}
-
-test "a parcel that rides somewhere else and comes back is quoted" with scenarios {
-  with_tool(() => {
-    job = untimed_job(
-      [cheese],
-      [
-        Stop { place: wester, pick_up: ["cheese"] },
-        Stop { place: singel },
-        Stop { place: wester, drop_off: ["cheese"] },
-      ],
-    )
-
-    quoted = run_job(job, untimed_rates)
-    expect_quote(quoted, "bakfiets", price: "21.22", pay: "14.85")
-  })
-}
-
-test "parcels that only meet at a stop aren't weighed together" with scenarios {
-  with_tool(() => {
-    job = untimed_job(
-      [("a", Load { kg: 10, litres: 40 }), ("b", Load { kg: 12, litres: 50 })],
-      [
-        Stop { place: wester, pick_up: ["a"] },
-        Stop { place: singel, pick_up: ["b"] },
-        Stop { place: singel, drop_off: ["a"] },
-        Stop { place: "Albert Cuypstraat 12", drop_off: ["b"] },
-      ],
-    )
-
-    quoted = run_job(job, untimed_rates)
-    expect_quote(quoted, "city bike", price: "15.94", pay: "11.16")
-    expect has_line(quoted, "city bike, for a peak load of 12 kg, 50 L", "4.00")
-  })
-}
-
-test "stairs are charged once at a stop, for its highest floor" with scenarios {
-  with_tool(() => {
-    job = untimed_job(
-      [letter],
-      [
-        Stop { place: wester, pick_up: ["letter"] },
-        Stop { place: singel, floors: 3 },
-        Stop { place: singel },
-        Stop { place: singel, drop_off: ["letter"], floors: 3 },
-      ],
-    )
-
-    quoted = run_job(job, untimed_rates)
-    expect_quote(quoted, "city bike", price: "13.77", pay: "9.64")
-    expect has_line(quoted, "  3 floors by stairs", "2.25")
-  })
-}
+// ---- Reading the job and the rates ----
 
 test "input that can't be read exits with 2, and says which" with scenarios {
   with_tool(() => {
@@ -248,6 +176,42 @@ test "input that can't be read exits with 2, and says which" with scenarios {
       == exits(2, `job: "stops[1].wait_minutes": can't be negative`)
   })
 }
+
+test "a stray space after a place, in both files, doesn't change the quote" with scenarios {
+  with_tool(() => {
+    job = demo_job.replace("Singel 600", "Singel 600 ")
+    distances = demo_distances.replace("Singel 600", "Singel 600 ")
+    expect run_text(job, untimed_rates, distances) == CommandResult { stdout: demo_quote }
+  })
+}
+
+test "a time in any other form, or a speed of 0, exits with 2" with scenarios {
+  with_tool(() => {
+    for start in ["9:00", "24:00"] {
+      expect run_text(json.encode(early_cheese()).replace("09:00", start), untimed_rates)
+        == exits(2, `job: "start": must be a time as HH:MM, from 00:00 to 23:59`)
+    }
+
+    expect run_job(early_cheese(), timed_rates.replace(": 16", ": 0"))
+      == exits(2, `rates: "vehicles[0].km_per_hour": has to be above zero`)
+  })
+}
+
+test "a minimum that isn't an amount of euros exits with 2" with scenarios {
+  (minimum, reason) = each(
+    ("-1", "can't be negative"),
+    ("24.001", "must have at most 2 digits after the point"),
+    ("true", "must be a number"),
+    (`"24 euros"`, "isn't valid"),
+  )
+
+  with_tool(() => {
+    expect run_job(ferry_letter(), rates_with_minimum(minimum))
+      == exits(2, "rates: \"rider_minimum_per_hour\": {reason}")
+  })
+}
+
+// ---- Reading the distance table ----
 
 test "a table that's unsound or isn't UTF-8 exits with 2, and says why" with scenarios {
   with_tool(() => {
@@ -337,42 +301,85 @@ test "blank rows of any length are skipped, and aren't a table by themselves" wi
   })
 }
 
-test "a place's name can't add a line to the quote" with scenarios {
+// ---- Parcels, stops and stairs ----
+
+test "a parcel that's dropped off in the next entry at its place is refused" with scenarios {
   with_tool(() => {
-    honest = run_text(`{"parcels": {}, "stops": [{"place": "Dam"}]}`, untimed_rates)
-    forged =
-      run_text(`{"parcels": {}, "stops": [{"place": "Dam\nDiscount\u001b[2J"}]}`, untimed_rates)
-    expect forged.exit_code == 0 and not forged.stdout.contains("\u{1b}")
-    expect forged.stdout.lines().size == honest.stdout.lines().size
+    expect run_job(untimed(delivery(cheese, wester, wester)), untimed_rates)
+      == exits(1, "parcel 'cheese' is dropped off without leaving 'Westerstraat 40'")
   })
 }
 
-test "one long name doesn't make the quote many times larger than the job" with scenarios {
+test "stairs, a stray space and another parcel's ride don't hide one that stays" with scenarios {
   with_tool(() => {
-    long = "x".repeat(2000)
-    distances = "from,to,km,ferries\n{long},A,1,0\nA,B,1,0\n"
-    shuttles = `, {"place": "A"}, {"place": "B"}`.repeat(20)
-    job = `{"parcels": {}, "stops": [{"place": "` + long + `"}` + shuttles + "]}"
-    quoted = run_text(job, untimed_rates, distances)
-    expect quoted.exit_code == 0 and quoted.stdout.contains(long)
-    expect quoted.stdout.size < 3 * job.size
+    job = untimed_job(
+      [("safe", Load { kg: 1000, litres: 400 }), letter],
+      [
+        Stop { place: wester, pick_up: ["safe", "letter"] },
+        Stop { place: wester },
+        Stop { place: "{wester} ", drop_off: ["safe"], floors: 2 },
+        Stop { place: singel, drop_off: ["letter"] },
+      ],
+    )
+
+    expect run_job(job, untimed_rates)
+      == exits(1, "parcel 'safe' is dropped off without leaving 'Westerstraat 40'")
   })
 }
 
-test "a name can't send control characters to the terminal" with scenarios {
+test "a parcel that rides somewhere else and comes back is quoted" with scenarios {
   with_tool(() => {
-    refusal = run_edited_demo("express", `\u001b[2J`)
-    expect refusal.exit_code == 1 and not refusal.stderr.contains("\u{1b}")
+    job = untimed_job(
+      [cheese],
+      [
+        Stop { place: wester, pick_up: ["cheese"] },
+        Stop { place: singel },
+        Stop { place: wester, drop_off: ["cheese"] },
+      ],
+    )
+
+    quoted = run_job(job, untimed_rates)
+    expect_quote(quoted, "bakfiets", price: "21.22", pay: "14.85")
   })
 }
 
-test "a reader that goes away ends the tool with 141" with scenarios {
+test "parcels that only meet at a stop aren't weighed together" with scenarios {
   with_tool(() => {
-    process = start_command("job {tables}")
-    process.close_output()
-    expect process.wait_for_exit(1m) == 141
+    job = untimed_job(
+      [("a", Load { kg: 10, litres: 40 }), ("b", Load { kg: 12, litres: 50 })],
+      [
+        Stop { place: wester, pick_up: ["a"] },
+        Stop { place: singel, pick_up: ["b"] },
+        Stop { place: singel, drop_off: ["a"] },
+        Stop { place: "Albert Cuypstraat 12", drop_off: ["b"] },
+      ],
+    )
+
+    quoted = run_job(job, untimed_rates)
+    expect_quote(quoted, "city bike", price: "15.94", pay: "11.16")
+    expect has_line(quoted, "city bike, for a peak load of 12 kg, 50 L", "4.00")
   })
 }
+
+test "stairs are charged once at a stop, for its highest floor" with scenarios {
+  with_tool(() => {
+    job = untimed_job(
+      [letter],
+      [
+        Stop { place: wester, pick_up: ["letter"] },
+        Stop { place: singel, floors: 3 },
+        Stop { place: singel },
+        Stop { place: singel, drop_off: ["letter"], floors: 3 },
+      ],
+    )
+
+    quoted = run_job(job, untimed_rates)
+    expect_quote(quoted, "city bike", price: "13.77", pay: "9.64")
+    expect has_line(quoted, "  3 floors by stairs", "2.25")
+  })
+}
+
+// ---- Timetables and deadlines ----
 
 test "speeds in the rates don't change the quote for a job with no times" with scenarios {
   with_tool(() => {
@@ -400,18 +407,6 @@ test "a job that can't be put on the clock exits with 1, and says what to mend" 
   })
 }
 
-test "a time in any other form, or a speed of 0, exits with 2" with scenarios {
-  with_tool(() => {
-    for start in ["9:00", "24:00"] {
-      expect run_text(json.encode(early_cheese()).replace("09:00", start), untimed_rates)
-        == exits(2, `job: "start": must be a time as HH:MM, from 00:00 to 23:59`)
-    }
-
-    expect run_job(early_cheese(), timed_rates.replace(": 16", ": 0"))
-      == exits(2, `rates: "vehicles[0].km_per_hour": has to be above zero`)
-  })
-}
-
 test "a timed quote gives each stop's arrival and departure" with scenarios {
   with_tool(() => {
     quoted = run_job(timed_demo())
@@ -419,6 +414,48 @@ test "a timed quote gives each stop's arrival and departure" with scenarios {
     expect has_line(quoted, "Stop at Singel 600, 09:11 to 09:27 ", "2.50")
     expect stop_times(quoted)
       == ["09:00 to 09:04", "09:11 to 09:27", "09:32 to 09:36", "10:01 to 10:08"]
+  })
+}
+
+test "a tighter slot takes a faster bike, until none is fast enough" with scenarios {
+  with_tool(() => {
+    easy = run_job(due_by(ferry_letter(), ClockTime(9, 33)))
+    expect_quote(easy, "city bike", price: "16.16", pay: "11.31")
+    expect stop_times(easy)[1] == "09:33 to 09:37"
+
+    for minute in [32, 29] {
+      tight = run_job(due_by(ferry_letter(), ClockTime(9, minute)))
+      expect_quote(tight, "bakfiets", price: "21.38", pay: "14.97")
+      expect stop_times(tight)[1] == "09:29 to 09:33"
+    }
+
+    expect run_job(due_by(ferry_letter(), ClockTime(9, 28)))
+      == exits(1, "no bike or trailer reaches 'NDSM-plein 28' by 09:28; the earliest is 09:29")
+  })
+}
+
+test "the rider has to leave the last stop by 23:59" with scenarios {
+  with_tool(() => {
+    for (minute, vehicle, price) in [(43, "city bike", "11.52"), (44, "bakfiets", "15.36")] {
+      quoted = run_job(Job { ..town_letter(), start: ClockTime(23, minute) })
+      expect quoted.stdout.starts_with("{vehicle}, ")
+        and has_line(quoted, "Customer's price", price)
+      expect stop_times(quoted)[1] == "23:55 to 23:59"
+    }
+
+    expect run_job(Job { ..town_letter(), start: ClockTime(23, 45) })
+      == exits(1, "the job runs past midnight")
+  })
+}
+
+// ---- Waiting ----
+
+test "a slower bike is chosen if it saves more in waiting than its ride adds" with scenarios {
+  with_tool(() => {
+    quoted = run_job(early_cheese())
+    expect_quote(quoted, "city bike + trailer", price: "22.05", pay: "15.44")
+    expect stop_times(quoted)[1] == "09:15 to 09:34"
+    expect has_line(quoted, "  15 min waiting", "5.00")
   })
 }
 
@@ -488,6 +525,22 @@ test "each entry's wait follows its own not_before, in the order entered" with s
   })
 }
 
+// ---- An urgency's promise ----
+
+test "a rush takes a bike that keeps it, and the rest follows from that fare" with scenarios {
+  with_tool(() => {
+    var job = Job { ..delivery(letter, singel, ndsm), urgency: "rush" }
+    job.discount.percent = 10
+    job.stops[0].wait_minutes = 5
+    job.stops.insert(1, Stop { place: cuyp })
+
+    quoted = run_job(job)
+    expect_quote(quoted, "bakfiets", price: "40.19", pay: "31.26")
+    expect stop_times(quoted)[2] == "09:43 to 09:47"
+    expect has_line(quoted, "Urgency", "18.22") and has_line(quoted, "Discount", "-4.47")
+  })
+}
+
 test "a rush that can't be kept is refused" with scenarios {
   with_tool(() => {
     expect run_job(Job { ..timed_demo(), urgency: "rush" })
@@ -544,59 +597,7 @@ test "a promise that ends after midnight allows any opening" with scenarios {
   })
 }
 
-test "a tighter slot takes a faster bike, until none is fast enough" with scenarios {
-  with_tool(() => {
-    easy = run_job(due_by(ferry_letter(), ClockTime(9, 33)))
-    expect_quote(easy, "city bike", price: "16.16", pay: "11.31")
-    expect stop_times(easy)[1] == "09:33 to 09:37"
-
-    for minute in [32, 29] {
-      tight = run_job(due_by(ferry_letter(), ClockTime(9, minute)))
-      expect_quote(tight, "bakfiets", price: "21.38", pay: "14.97")
-      expect stop_times(tight)[1] == "09:29 to 09:33"
-    }
-
-    expect run_job(due_by(ferry_letter(), ClockTime(9, 28)))
-      == exits(1, "no bike or trailer reaches 'NDSM-plein 28' by 09:28; the earliest is 09:29")
-  })
-}
-
-test "a slower bike is chosen if it saves more in waiting than its ride adds" with scenarios {
-  with_tool(() => {
-    quoted = run_job(early_cheese())
-    expect_quote(quoted, "city bike + trailer", price: "22.05", pay: "15.44")
-    expect stop_times(quoted)[1] == "09:15 to 09:34"
-    expect has_line(quoted, "  15 min waiting", "5.00")
-  })
-}
-
-test "a rush takes a bike that keeps it, and the rest follows from that fare" with scenarios {
-  with_tool(() => {
-    var job = Job { ..delivery(letter, singel, ndsm), urgency: "rush" }
-    job.discount.percent = 10
-    job.stops[0].wait_minutes = 5
-    job.stops.insert(1, Stop { place: cuyp })
-
-    quoted = run_job(job)
-    expect_quote(quoted, "bakfiets", price: "40.19", pay: "31.26")
-    expect stop_times(quoted)[2] == "09:43 to 09:47"
-    expect has_line(quoted, "Urgency", "18.22") and has_line(quoted, "Discount", "-4.47")
-  })
-}
-
-test "the rider has to leave the last stop by 23:59" with scenarios {
-  with_tool(() => {
-    for (minute, vehicle, price) in [(43, "city bike", "11.52"), (44, "bakfiets", "15.36")] {
-      quoted = run_job(Job { ..town_letter(), start: ClockTime(23, minute) })
-      expect quoted.stdout.starts_with("{vehicle}, ")
-        and has_line(quoted, "Customer's price", price)
-      expect stop_times(quoted)[1] == "23:55 to 23:59"
-    }
-
-    expect run_job(Job { ..town_letter(), start: ClockTime(23, 45) })
-      == exits(1, "the job runs past midnight")
-  })
-}
+// ---- The hourly minimum ----
 
 test "a share that's below the hourly minimum is topped up, to a whole cent" with scenarios {
   (minimum, top_up, price, pay) = each(
@@ -653,15 +654,6 @@ test "the minimum covers the minutes that the rider waits" with scenarios {
   })
 }
 
-test "a top-up is printed between the urgency and the discount" with scenarios {
-  with_tool(() => {
-    quoted = run_job(timed_demo(), rates_with_minimum("30.00"))
-    expect_quote(quoted, "bakfiets", price: "43.44", pay: "34.00")
-    words = quoted.stdout.words().list().join(" ")
-    expect words.contains("Urgency 9.51 {top_up_label} 0.71 Discount -4.83")
-  })
-}
-
 // The city bike takes 37 minutes for 16.16, and the bakfiets takes 33 for 21.38. They tie at 26.80.
 test "a faster bike is chosen if it saves more in top-up than its ride adds" with scenarios {
   (minimum, vehicle, price, pay) = each(
@@ -680,16 +672,42 @@ test "a faster bike is chosen if it saves more in top-up than its ride adds" wit
   })
 }
 
-test "a minimum that isn't an amount of euros exits with 2" with scenarios {
-  (minimum, reason) = each(
-    ("-1", "can't be negative"),
-    ("24.001", "must have at most 2 digits after the point"),
-    ("true", "must be a number"),
-    (`"24 euros"`, "isn't valid"),
-  )
+// ---- Printing ----
 
+test "a top-up is printed between the urgency and the discount" with scenarios {
   with_tool(() => {
-    expect run_job(ferry_letter(), rates_with_minimum(minimum))
-      == exits(2, "rates: \"rider_minimum_per_hour\": {reason}")
+    quoted = run_job(timed_demo(), rates_with_minimum("30.00"))
+    expect_quote(quoted, "bakfiets", price: "43.44", pay: "34.00")
+    words = quoted.stdout.words().list().join(" ")
+    expect words.contains("Urgency 9.51 {top_up_label} 0.71 Discount -4.83")
+  })
+}
+
+test "a place's name can't add a line to the quote" with scenarios {
+  with_tool(() => {
+    honest = run_text(`{"parcels": {}, "stops": [{"place": "Dam"}]}`, untimed_rates)
+    forged =
+      run_text(`{"parcels": {}, "stops": [{"place": "Dam\nDiscount\u001b[2J"}]}`, untimed_rates)
+    expect forged.exit_code == 0 and not forged.stdout.contains("\u{1b}")
+    expect forged.stdout.lines().size == honest.stdout.lines().size
+  })
+}
+
+test "a name can't send control characters to the terminal" with scenarios {
+  with_tool(() => {
+    refusal = run_edited_demo("express", `\u001b[2J`)
+    expect refusal.exit_code == 1 and not refusal.stderr.contains("\u{1b}")
+  })
+}
+
+test "one long name doesn't make the quote many times larger than the job" with scenarios {
+  with_tool(() => {
+    long = "x".repeat(2000)
+    distances = "from,to,km,ferries\n{long},A,1,0\nA,B,1,0\n"
+    shuttles = `, {"place": "A"}, {"place": "B"}`.repeat(20)
+    job = `{"parcels": {}, "stops": [{"place": "` + long + `"}` + shuttles + "]}"
+    quoted = run_text(job, untimed_rates, distances)
+    expect quoted.exit_code == 0 and quoted.stdout.contains(long)
+    expect quoted.stdout.size < 3 * job.size
   })
 }
