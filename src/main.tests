@@ -67,6 +67,8 @@ fn town_letter() -> Job { delivery(letter, wester, singel) }
 
 fn ferry_letter() -> Job { delivery(letter, cuyp, ndsm) }
 
+fn untimed_entry_at(place: Name) -> Job { untimed_job([], [Stop { place }]) }
+
 fn early_cheese() -> Job {
   var job = delivery(cheese, wester, singel)
   job.stops[1].not_before = ClockTime(9, 30)
@@ -115,6 +117,10 @@ fn exits(exit_code: u8, message: Str) -> CommandResult {
   CommandResult { exit_code, stderr: "bike-quote: {message}\n" }
 }
 
+fn closed_until(opens: Str) -> CommandResult {
+  exits(1, "'Singel 600' doesn't open until {opens}, but the urgency promises 09:45")
+}
+
 fn has_line(quoted: CommandResult, start: Str, amount: Str) -> Bool {
   quoted.stdout.lines().any(line => line.starts_with(start) and line.ends_with(" {amount}"))
 }
@@ -131,6 +137,16 @@ fn stop_times(quoted: CommandResult) -> List<Text> {
     (_, some(rest)) = line.cut_text(", ") else panic("the stop has no times")
     copy rest.cut_text("  ").0
   })
+}
+
+fn line_lengths(quoted: CommandResult) -> List<Int> {
+  quoted.stdout.lines().map(line => Int(line.char_count()))
+}
+
+fn expect_wait_for_reply(quoted: CommandResult, until: Str, minutes: Int, price: Str) {
+  expect stop_times(quoted)[1] == "09:12 to {until}"
+  expect quoted.stdout.contains("  {minutes} min waiting")
+  expect has_line(quoted, "Customer's price", price)
 }
 
 // ---- The command ----
@@ -156,6 +172,36 @@ test "a job that can't be done exits with 1, and says why" with scenarios {
     expect run_edited_demo("express", "now") == exits(1, "the rates have no urgency named 'now'")
     expect run_edited_demo(": 12", ": {Int.max_value()}")
       == exits(1, "the job's numbers are too large to work with")
+  })
+}
+
+// Each step adds a fault that's reported ahead of all those that the job already has.
+test "a job with several faults is refused for the one that's looked for first" with scenarios {
+  with_tool(() => {
+    var job = due_by(Job { ..town_letter(), urgency: "rush" }, ClockTime(9, 1))
+    expect run_job(job).stderr.contains("reaches 'Singel 600' by 09:01")
+
+    job.parcels["letter"] = Load { kg: 1000, litres: 1 }
+    expect run_job(job).stderr.contains("carries the peak load")
+
+    job.stops.push(Stop { place: singel, not_before: ClockTime(14, 0) })
+    expect run_job(job) == closed_until("14:00")
+
+    job.stops[1].wait_minutes = 1
+    job.stops[2].wait_minutes = Int.max_value()
+    expect run_job(job).stderr.contains("too large")
+
+    job.stops[0].place = "Dam"
+    expect run_job(job).stderr.contains("has no row")
+
+    job.stops[1].drop_off.clear()
+    expect run_job(job).stderr.contains("is never dropped off")
+
+    job.start = none
+    expect run_job(job).stderr.contains("needs a start")
+
+    job.urgency = "now"
+    expect run_job(job).stderr.contains("no urgency named")
   })
 }
 
@@ -208,6 +254,34 @@ test "a minimum that isn't an amount of euros exits with 2" with scenarios {
   with_tool(() => {
     expect run_job(ferry_letter(), rates_with_minimum(minimum))
       == exits(2, "rates: \"rider_minimum_per_hour\": {reason}")
+  })
+}
+
+// A letter whose times and urgency are `null`.
+const null_letter = """
+  \{"start": null, "urgency": null, "parcels": \{"letter": \{"kg": 1, "litres": 1}}, "stops": [
+    \{"place": "Westerstraat 40", "pick_up": ["letter"], "not_before": null},
+    \{"place": "Singel 600", "drop_off": ["letter"], "not_after": null}
+  ]}
+  """
+
+test "a null counts as left out" with scenarios {
+  with_tool(() => {
+    quoted = run_text(null_letter)
+    expect_quote(quoted, "city bike", price: "11.52", pay: "8.06")
+    expect not quoted.stdout.contains(":")
+
+    rush = run_text(
+      null_letter.replace(`"urgency": null`, `"urgency": "rush"`),
+      timed_rates.replace(`"within_minutes": 45`, `"within_minutes": null`),
+    )
+
+    expect_quote(rush, "city bike", price: "22.28", pay: "15.60")
+    expect has_line(rush, "Urgency", "10.76")
+
+    no_speed = timed_rates.replace(`"km_per_hour": 14`, `"km_per_hour": null`)
+    expect run_job(town_letter(), no_speed)
+      == exits(1, "a timed job needs a km_per_hour for 'bakfiets + trailer' in the rates")
   })
 }
 
@@ -379,6 +453,19 @@ test "stairs are charged once at a stop, for its highest floor" with scenarios {
   })
 }
 
+test "a job with one entry and no parcels is quoted, with no row in the table" with scenarios {
+  with_tool(() => {
+    job = Job { ..untimed_entry_at("Dam"), start: ClockTime(9, 0) }
+    quoted = run_job(job)
+    expect_quote(quoted, "city bike", price: "6.50", pay: "4.55")
+    expect has_line(quoted, "Stop at Dam, 09:00 to 09:04", "2.50")
+
+    topped_up = run_job(job, rates_with_minimum("90.00"))
+    expect_quote(topped_up, "city bike", price: "7.95", pay: "6.00")
+    expect has_line(topped_up, top_up_label, "1.45")
+  })
+}
+
 // ---- Timetables and deadlines ----
 
 test "speeds in the rates don't change the quote for a job with no times" with scenarios {
@@ -503,12 +590,6 @@ test "a wait that's over before a pickup opens doesn't make the next stop late" 
   })
 }
 
-fn expect_wait_for_reply(quoted: CommandResult, until: Str, minutes: Int, price: Str) {
-  expect stop_times(quoted)[1] == "09:12 to {until}"
-  expect quoted.stdout.contains("  {minutes} min waiting")
-  expect has_line(quoted, "Customer's price", price)
-}
-
 test "each entry's wait follows its own not_before, in the order entered" with scenarios {
   with_tool(() => {
     var slow_drop = letter_and_reply()
@@ -522,6 +603,38 @@ test "each entry's wait follows its own not_before, in the order entered" with s
     var pickup_first = letter_and_reply()
     pickup_first.stops.swap(1, 2)
     expect_wait_for_reply(run_job(pickup_first), until: "10:24", minutes: 68, price: "47.44")
+  })
+}
+
+test "waiting for the first stop to open is charged" with scenarios {
+  with_tool(() => {
+    var job = town_letter()
+    job.stops[0].not_before = ClockTime(9, 20)
+    quoted = run_job(job)
+    expect_quote(quoted, "city bike", price: "19.02", pay: "13.31")
+    expect stop_times(quoted) == ["09:00 to 09:24", "09:32 to 09:36"]
+    expect has_line(quoted, "  20 min waiting", "7.50")
+  })
+}
+
+test "each stop has its own free minutes, so an added wait can lower the price" with scenarios {
+  with_tool(() => {
+    var job = bike_pricing.read_job(timed_job)
+    job.stops[0].wait_minutes = 5
+    quoted = run_job(job)
+    expect_quote(quoted, "city bike + trailer", price: "19.55", pay: "13.69")
+    expect stop_times(quoted)[1] == "09:20 to 09:34"
+  })
+}
+
+test "the longest wait runs past midnight, and a minute more is too large" with scenarios {
+  with_tool(() => {
+    var job = town_letter()
+    job.stops[1].wait_minutes = Int.max_value()
+    expect run_job(job) == exits(1, "the job runs past midnight")
+
+    job.stops.push(Stop { place: singel, wait_minutes: 1 })
+    expect run_job(job) == exits(1, "the job's numbers are too large to work with")
   })
 }
 
@@ -546,10 +659,6 @@ test "a rush that can't be kept is refused" with scenarios {
     expect run_job(Job { ..timed_demo(), urgency: "rush" })
       == exits(1, "no bike or trailer reaches 'NDSM-plein 28' by 09:45; the earliest is 10:01")
   })
-}
-
-fn closed_until(opens: Str) -> CommandResult {
-  exits(1, "'Singel 600' doesn't open until {opens}, but the urgency promises 09:45")
 }
 
 test "a rush is refused if its last stop opens after the promised time" with scenarios {
@@ -594,6 +703,15 @@ test "a promise that ends after midnight allows any opening" with scenarios {
     job = Job { ..letter_opening_at(ClockTime(23, 50)), start: ClockTime(23, 30) }
     rates = timed_rates.replace(`"within_minutes": 45`, "\"within_minutes\": {within_minutes}")
     expect stop_times(run_job(job, rates))[1] == "23:42 to 23:54"
+  })
+}
+
+test "a rush whose first stop opens too late is refused as late" with scenarios {
+  with_tool(() => {
+    var job = Job { ..town_letter(), urgency: "rush" }
+    job.stops[0].not_before = ClockTime(10, 0)
+    expect run_job(job)
+      == exits(1, "no bike or trailer reaches 'Singel 600' by 09:45; the earliest is 10:11")
   })
 }
 
@@ -672,6 +790,32 @@ test "a faster bike is chosen if it saves more in top-up than its ride adds" wit
   })
 }
 
+test "a minimum may be written in any form, and is paid though the job is free" with scenarios {
+  rates = rates_with_minimum(each("24", "24.000", `"24.00"`))
+  with_tool(() => {
+    var job = ferry_letter()
+    quoted = run_job(job, rates)
+    expect_quote(quoted, "city bike", price: "19.65", pay: "14.80")
+    expect has_line(quoted, top_up_label, "3.49")
+
+    job.discount.euros = 50
+    free = run_job(job, rates)
+    expect_quote(free, "city bike", price: "0.00", pay: "14.80")
+    expect has_line(free, "Discount", "-19.65")
+    expect has_line(free, "Left for the cooperative", "-14.80")
+  })
+}
+
+// Without the urgency, this minimum sends the letter by bakfiets, which arrives at 09:29.
+test "an urgency that promises no time may go by a slower bike" with scenarios {
+  with_tool(() => {
+    quoted = run_job(Job { ..ferry_letter(), urgency: "express" }, rates_with_minimum("30.00"))
+    expect_quote(quoted, "city bike", price: "24.56", pay: "18.50")
+    expect stop_times(quoted)[1] == "09:33 to 09:37"
+    expect has_line(quoted, "Urgency", "4.04") and has_line(quoted, top_up_label, "4.36")
+  })
+}
+
 // ---- Printing ----
 
 test "a top-up is printed between the urgency and the discount" with scenarios {
@@ -709,5 +853,18 @@ test "one long name doesn't make the quote many times larger than the job" with 
     quoted = run_text(job, untimed_rates, distances)
     expect quoted.exit_code == 0 and quoted.stdout.contains(long)
     expect quoted.stdout.size < 3 * job.size
+  })
+}
+
+test "amounts are lined up with a stop whose words are 80 bytes, but not 81" with scenarios {
+  with_tool(() => {
+    expect line_lengths(run_job(untimed_entry_at("x".repeat(72)))) == [86, 86, 0, 86, 86, 86]
+    expect line_lengths(run_job(untimed_entry_at("x".repeat(73)))) == [45, 87, 0, 45, 45, 45]
+  })
+}
+
+test "a line break in a name is printed as U+FFFD" with scenarios {
+  with_tool(() => {
+    expect has_line(run_job(untimed_entry_at("Dam\nNoord")), "Stop at Dam\u{fffd}Noord", "2.50")
   })
 }
