@@ -1,6 +1,11 @@
 // Prices a courier job with several pickups and drops, for the customer and for the rider.
 //
 // This is all that other projects can use. The code and its claims are in src/.
+//
+// The code in src/ has one word for each thing, and two of them differ from what a user sees:
+// - An *entry* is one item of a job's `stops`. Callers know its type as `Stop`.
+// - A *doorstep* is all the entries in a row at one place. README.md, the printed quote and the
+//   messages call that a stop, and so do public names such as `stop_fee`, `per_stop` and `at_stop`.
 pub module
 
 import csv
@@ -45,7 +50,7 @@ pub fn as_text(priced: Quote) -> Text { reports.as_text(priced) }
 
 // The job.
 pub type Job = jobs.Job
-pub type Stop = jobs.Stop
+pub type Stop = jobs.Entry
 pub type Parcels = jobs.Parcels
 pub type Load = jobs.Load
 pub type Discount = jobs.Discount

@@ -1,4 +1,4 @@
-// What a visit costs: the stop fee, the stairs and the waiting.
+// What a doorstep costs: the stop fee, the stairs and the waiting.
 import ./routes { Doorstep }
 import ./timetables { Stay }
 import ./units { Count, Euros, add, overflows, times }
@@ -24,8 +24,8 @@ pub fn price_doorsteps(
   stays: [Stay],
   rates: DoorstepRates,
 ) -> List<DoorstepCharge> {
-  spec cents = all_visits_cents(doorsteps, stays, rates)
-  claim if fails { overflows(cents) } else { doorstep_cents(result) == cents }
+  spec cents = all_doorsteps_cents(doorsteps, stays, rates)
+  claim if fails { overflows(cents) } else { charges_cents(result) == cents }
   claim if succeeds { result.map(charge => charge.doorstep) == doorsteps }
   claim if succeeds {
     every at, charge in result {
@@ -57,8 +57,8 @@ fn price_doorstep(doorstep: Doorstep, stay: Stay?, rates: DoorstepRates) -> Door
 
 // What `price_doorsteps` comes to. This is called for every vehicle, so it builds no charges.
 pub fn total_of(doorsteps: [Doorstep], stays: [Stay], rates: DoorstepRates) -> Euros {
-  claim fails == overflows(all_visits_cents(doorsteps, stays, rates))
-  claim if succeeds { result.units == all_visits_cents(doorsteps, stays, rates) }
+  claim fails == overflows(all_doorsteps_cents(doorsteps, stays, rates))
+  claim if succeeds { result.units == all_doorsteps_cents(doorsteps, stays, rates) }
 
   var total: Euros = 0
   for at, doorstep in doorsteps {
@@ -106,12 +106,12 @@ pub spec fn waiting_cents(minutes: Int, rates: DoorstepRates) -> Int {
   rates.per_wait_minute.units * (minutes - rates.free_wait_minutes)
 }
 
-pub spec fn all_visits_cents(doorsteps: [Doorstep], stays: [Stay], rates: DoorstepRates) -> Int {
+pub spec fn all_doorsteps_cents(doorsteps: [Doorstep], stays: [Stay], rates: DoorstepRates) -> Int {
   doorsteps.sum(doorstep => fee_and_stairs_cents(doorstep, rates))
     + range_list(0, doorsteps.size)
       .sum(at => waiting_cents(total_wait(doorsteps[at], stays.get(at)), rates))
 }
 
-pub spec fn doorstep_cents(charges: [DoorstepCharge]) -> Int {
+pub spec fn charges_cents(charges: [DoorstepCharge]) -> Int {
   charges.sum(charge => charge.stop_fee.units + charge.stairs.units + charge.waiting.units)
 }

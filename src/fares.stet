@@ -10,7 +10,7 @@ import ./units {
 pub data Surcharge {
   percent: Percent = 0,
   euros: Euros = 0,
-  within_minutes: Count? = none,  // from the start until the rider reaches the last stop
+  within_minutes: Count? = none,  // from the start until the rider reaches the last doorstep
 }
 
 // What a job's fare goes by, whichever vehicle does it.

@@ -14,7 +14,7 @@ pub fn read_job(text: Str) -> Job {
   var job = json.decode_strict<Job>(text)
 
   // The distance table's cells are trimmed, so a place that kept its padding could have no row.
-  for edit stop in job.stops { stop.place = stop.place.trim_chars(padding) }
+  for edit entry in job.stops { entry.place = entry.place.trim_chars(padding) }
   job
 }
 

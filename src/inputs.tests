@@ -16,7 +16,7 @@ fn rates_problem(right: Str, wrong: Str) -> Text {
 
 test "a job's extras may be left out" {
   expect read_job(`{"parcels": {}, "stops": [{"place": "Dam"}]}`)
-    == Job { parcels: Map(), stops: [jobs.Stop { place: "Dam" }] }
+    == Job { parcels: Map(), stops: [jobs.Entry { place: "Dam" }] }
 }
 
 test "a mistake in a job is refused, with where it is" {
@@ -39,7 +39,7 @@ test "a mistake in the rates is refused, with where it is" {
     == `"vehicles": two vehicles have the same name`
 }
 
-test "a stop's times have to be HH:MM" {
+test "an entry's times have to be HH:MM" {
   field = each("not_before", "not_after")
   time = each(`"9:30"`, `"09:30:00"`, `""`, "930", "true")
   expect read_job(job.replace(`"floors": 3`, "\"{field}\": {time}")) fails json.Error(_)
@@ -176,7 +176,7 @@ test "a place that's spelled the same in both files has its row" (
   place = "{spelled(start)}Dam{spelled(end)}"
   rows: List<List<Text>> = [["from", "to", "km", "ferries"], ["A", place, "1", "0"]]
   distance_table = read_distances(as_csv(rows, each(',', ';')))
-  entered = read_job(json.encode(Job { parcels: Map(), stops: [jobs.Stop { place }] }))
+  entered = read_job(json.encode(Job { parcels: Map(), stops: [jobs.Entry { place }] }))
   expect distance_table.way("A", entered.stops[0].place)?.km == 1
 }
 

@@ -16,7 +16,8 @@ pub Load is Shown {
 
 pub type Parcels = Map<Name, Load>
 
-pub data Stop {
+// One item of a job's `stops`. Entries in a row at one place make one doorstep.
+pub data Entry {
   place: Name,
   pick_up: List<Name> = [],
   drop_off: List<Name> = [],
@@ -31,11 +32,11 @@ pub data Discount { percent: Share = 0, euros: Euros = 0 }
 
 // `urgency` names one of those in the rates.
 pub data Job {
-  stops: List<Stop>,
+  stops: List<Entry>,
   parcels: Parcels,
   urgency: Name? = none,
   discount: Discount = Discount {},
-  start: ClockTime? = none,  // when the rider reaches the first stop, if the job is timed
+  start: ClockTime? = none,  // when the rider reaches the first doorstep, if the job is timed
 }
 
 pub Job is Json
@@ -45,7 +46,7 @@ pub table Handling | words: Str {
   drop_off         | "dropped off"
 }
 
-pub fn Stop.parcels(self, handling: Handling) -> [Name] {
+pub fn Entry.parcels(self, handling: Handling) -> [Name] {
   // The claims about parcels use this too, so they wouldn't notice a slip here.
   claim if handling == :pick_up { result == @pick_up } else { result == @drop_off }
 
@@ -56,6 +57,6 @@ pub fn Stop.parcels(self, handling: Handling) -> [Name] {
 }
 
 // The next entry is at a different place.
-pub spec fn moves_on(stops: [Stop], at: Int) -> Bool {
-  0 <= at < stops.size - 1 and stops[at].place != stops[at + 1].place
+pub spec fn moves_on(entries: [Entry], at: Int) -> Bool {
+  0 <= at < entries.size - 1 and entries[at].place != entries[at + 1].place
 }

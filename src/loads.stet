@@ -1,51 +1,51 @@
-// Follows the load along the stops.
-import ./jobs { Load, Parcels, Stop, moves_on }
+// Follows the load from one entry to the next.
+import ./jobs { Load, Parcels, Entry, moves_on }
 import ./trips { ParcelProblem, Trip, find_trips, handles_each_parcel_once }
 import ./units { Name, TooLarge, overflows }
 
 const empty = Load { kg: 0, litres: 0 }
 
-// Returns what the rider has on leaving each stop, after both its drops and its pickups.
-pub fn loads_on_leaving(stops: [Stop], parcels: Parcels) -> List<Load> {
-  claim if succeeds { handles_each_parcel_once(stops, parcels) }
-  claim if fails ParcelProblem(_) { not handles_each_parcel_once(stops, parcels) }
-  claim if fails TooLarge(_) { load_overflows(stops, parcels) }
-  claim if succeeds { result.size == stops.size }
+// Returns what the rider has on leaving each entry, after both its drops and its pickups.
+pub fn loads_on_leaving(entries: [Entry], parcels: Parcels) -> List<Load> {
+  claim if succeeds { handles_each_parcel_once(entries, parcels) }
+  claim if fails ParcelProblem(_) { not handles_each_parcel_once(entries, parcels) }
+  claim if fails TooLarge(_) { load_overflows(entries, parcels) }
+  claim if succeeds { result.size == entries.size }
   claim if succeeds {
-    every at, load in result { is_load_on_leaving(load, stops, parcels, at) }
+    every at, load in result { is_load_on_leaving(load, entries, parcels, at) }
   }
 
-  all_trips = find_trips(stops, parcels)
-  prove every at in 0..stops.size {
-    grams_on_leaving(stops, parcels, at)
+  all_trips = find_trips(entries, parcels)
+  prove every at in 0..entries.size {
+    grams_on_leaving(entries, parcels, at)
         == grams_of(all_trips, trip => trip.on_at <= at < trip.off_at)
-      and millilitres_on_leaving(stops, parcels, at)
+      and millilitres_on_leaving(entries, parcels, at)
         == millilitres_of(all_trips, trip => trip.on_at <= at < trip.off_at)
   }
 
-  running_loads(all_trips, stops.size)
+  running_loads(all_trips, entries.size)
 }
 
-fn running_loads(all_trips: [Trip], stop_count: Size) -> List<Load> {
-  proved require every trip in all_trips { trip.off_at < stop_count }
+fn running_loads(all_trips: [Trip], entry_count: Size) -> List<Load> {
+  proved require every trip in all_trips { trip.off_at < entry_count }
 
   claim if fails {
-    any at in 0..stop_count { overflows_after(all_trips, at) }
+    any at in 0..entry_count { overflows_after(all_trips, at) }
   }
 
-  claim if succeeds { result.size == stop_count }
+  claim if succeeds { result.size == entry_count }
   claim if succeeds {
     every at, load in result {
       is_total(load, all_trips, trip => trip.on_at <= at < trip.off_at)
     }
   }
 
-  var loaded = List.filled(stop_count, empty), unloaded = List.filled(stop_count, empty)
+  var loaded = List.filled(entry_count, empty), unloaded = List.filled(entry_count, empty)
   for done, trip in all_trips {
     invariant every at, load in loaded { is_total(load, all_trips[..done], t => t.on_at == at) }
     invariant every at, load in unloaded { is_total(load, all_trips[..done], t => t.off_at == at) }
 
-    // What comes on or off at one stop is part of the load on leaving that stop, or the one before.
+    // What comes on or off at one entry is part of the load on leaving it, or the one before.
     proof part_overflows(all_trips, done + 1, t => t.on_at == trip.on_at, trip.on_at)
     proof part_overflows(all_trips, done + 1, t => t.off_at == trip.off_at, trip.off_at - 1)
     prove grams_of(all_trips[..done + 1], t => t.off_at == trip.off_at)
@@ -57,7 +57,7 @@ fn running_loads(all_trips: [Trip], stop_count: Size) -> List<Load> {
   }
 
   var loads = List<Load>(), aboard = empty
-  for at in 0..stop_count {
+  for at in 0..entry_count {
     invariant is_total(aboard, all_trips, trip => trip.on_at <= at - 1 < trip.off_at)
     invariant every i, load in loads {
       is_total(load, all_trips, trip => trip.on_at <= i < trip.off_at)
@@ -88,30 +88,31 @@ fn minus(whole: Load, part: Load) -> Load {
   Load { kg: whole.kg - part.kg, litres: whole.litres - part.litres }
 }
 
-// The load is that of the parcels that were picked up by this stop, and not yet dropped off.
-pub spec fn is_load_on_leaving(load: Load, stops: [Stop], parcels: Parcels, at: Int) -> Bool {
-  load.kg.units == grams_on_leaving(stops, parcels, at)
-    and load.litres.units == millilitres_on_leaving(stops, parcels, at)
+// The load is that of the parcels that were picked up by this entry, and not yet dropped off.
+pub spec fn is_load_on_leaving(load: Load, entries: [Entry], parcels: Parcels, at: Int) -> Bool {
+  load.kg.units == grams_on_leaving(entries, parcels, at)
+    and load.litres.units == millilitres_on_leaving(entries, parcels, at)
 }
 
-pub spec fn load_overflows(stops: [Stop], parcels: Parcels) -> Bool {
-  any at in 0..stops.size {
-    overflows(grams_on_leaving(stops, parcels, at))
-      or overflows(millilitres_on_leaving(stops, parcels, at))
+pub spec fn load_overflows(entries: [Entry], parcels: Parcels) -> Bool {
+  any at in 0..entries.size {
+    overflows(grams_on_leaving(entries, parcels, at))
+      or overflows(millilitres_on_leaving(entries, parcels, at))
   }
 }
 
-pub spec fn grams_on_leaving(stops: [Stop], parcels: Parcels, at: Int) -> Int {
-  parcels.entry_list().sum(p => if is_aboard(stops, p.key, at) { p.value.kg.units } else { 0 })
+pub spec fn grams_on_leaving(entries: [Entry], parcels: Parcels, at: Int) -> Int {
+  parcels.entry_list().sum(p => if is_aboard(entries, p.key, at) { p.value.kg.units } else { 0 })
 }
 
-pub spec fn millilitres_on_leaving(stops: [Stop], parcels: Parcels, at: Int) -> Int {
-  parcels.entry_list().sum(p => if is_aboard(stops, p.key, at) { p.value.litres.units } else { 0 })
+pub spec fn millilitres_on_leaving(entries: [Entry], parcels: Parcels, at: Int) -> Int {
+  parcels.entry_list()
+    .sum(p => if is_aboard(entries, p.key, at) { p.value.litres.units } else { 0 })
 }
 
-pub spec fn is_aboard(stops: [Stop], parcel: Name, at: Int) -> Bool {
-  (any i, stop in stops { i <= at and stop.pick_up.has(parcel) })
-    and not any i, stop in stops { i <= at and stop.drop_off.has(parcel) }
+pub spec fn is_aboard(entries: [Entry], parcel: Name, at: Int) -> Bool {
+  (any i, entry in entries { i <= at and entry.pick_up.has(parcel) })
+    and not any i, entry in entries { i <= at and entry.drop_off.has(parcel) }
 }
 
 spec fn grams_of(all_trips: [Trip], counts: fn(Trip) -> Bool) -> Int {
@@ -151,15 +152,15 @@ proof fn part_overflows(all_trips: [Trip], end: Int, part: fn(Trip) -> Bool, at:
     <= millilitres_of(all_trips, trip => trip.on_at <= at < trip.off_at)
 }
 
-pub proof fn each_parcel_is_weighed(stops: [Stop], parcels: Parcels) {
-  require handles_each_parcel_once(stops, parcels)
+pub proof fn each_parcel_is_weighed(entries: [Entry], parcels: Parcels) {
+  require handles_each_parcel_once(entries, parcels)
 
   claim every parcel in parcels.entry_list() {
-    any at in 0..stops.size {
-      moves_on(stops, at)
-        and is_aboard(stops, parcel.key, at)
-        and parcel.value.kg.units <= grams_on_leaving(stops, parcels, at)
-        and parcel.value.litres.units <= millilitres_on_leaving(stops, parcels, at)
+    any at in 0..entries.size {
+      moves_on(entries, at)
+        and is_aboard(entries, parcel.key, at)
+        and parcel.value.kg.units <= grams_on_leaving(entries, parcels, at)
+        and parcel.value.litres.units <= millilitres_on_leaving(entries, parcels, at)
     }
   }
 }

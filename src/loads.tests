@@ -1,8 +1,8 @@
 const round = [
-  Stop { place: "A", pick_up: ["books"] },
-  Stop { place: "B", pick_up: ["tulips"] },
-  Stop { place: "C", drop_off: ["books"], pick_up: ["cheese"] },
-  Stop { place: "D", drop_off: ["cheese", "tulips"] },
+  Entry { place: "A", pick_up: ["books"] },
+  Entry { place: "B", pick_up: ["tulips"] },
+  Entry { place: "C", drop_off: ["books"], pick_up: ["cheese"] },
+  Entry { place: "D", drop_off: ["cheese", "tulips"] },
 ]
 
 fn parcels_with_books_of(kg: units.Kilograms) -> Parcels {

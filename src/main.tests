@@ -1,8 +1,9 @@
-// These tests run the real main on a simulated machine.
+// These tests run the real main on a simulated machine. Like the command, they call a doorstep a
+// stop.
 import json
 import server/scenarios { CommandResult, run_command, start_command, write_file }
 import ./clock_times { ClockTime }
-import ./jobs { Job, Load, Parcels, Stop }
+import ./jobs { Job, Load, Parcels, Entry }
 import ./units { Name }
 
 const demo_job: Str = embed "../demo/job.json"
@@ -49,8 +50,8 @@ fn run_edited_demo(right: Str, wrong: Str) -> CommandResult {
 
 // ---- Jobs and rates. A job starts at 09:00, unless its helper's name says that it's untimed. ----
 
-fn untimed_job(parcels: [(Name, Load)], stops: [Stop]) -> Job {
-  Job { parcels: Map.of_pairs(parcels), stops }
+fn untimed_job(parcels: [(Name, Load)], entries: [Entry]) -> Job {
+  Job { parcels: Map.of_pairs(parcels), stops: entries }
 }
 
 fn untimed(job: Job) -> Job { Job { ..job, start: none } }
@@ -58,7 +59,7 @@ fn untimed(job: Job) -> Job { Job { ..job, start: none } }
 fn delivery(parcel: (Name, Load), from: Name, to: Name) -> Job {
   Job {
     parcels: Map.of_pairs([parcel]),
-    stops: [Stop { place: from, pick_up: [parcel.0] }, Stop { place: to, drop_off: [parcel.0] }],
+    stops: [Entry { place: from, pick_up: [parcel.0] }, Entry { place: to, drop_off: [parcel.0] }],
     start: ClockTime(9, 0),
   }
 }
@@ -67,7 +68,7 @@ fn town_letter() -> Job { delivery(letter, wester, singel) }
 
 fn ferry_letter() -> Job { delivery(letter, cuyp, ndsm) }
 
-fn untimed_entry_at(place: Name) -> Job { untimed_job([], [Stop { place }]) }
+fn untimed_entry_at(place: Name) -> Job { untimed_job([], [Entry { place }]) }
 
 fn early_cheese() -> Job {
   var job = delivery(cheese, wester, singel)
@@ -83,10 +84,10 @@ fn timed_demo() -> Job {
 fn letter_and_reply() -> Job {
   Job {
     stops: [
-      Stop { place: wester, pick_up: ["letter"] },
-      Stop { place: singel, drop_off: ["letter"], not_after: ClockTime(9, 15), wait_minutes: 20 },
-      Stop { place: singel, pick_up: ["reply"], not_before: ClockTime(10, 0) },
-      Stop { place: cuyp, drop_off: ["reply"] },
+      Entry { place: wester, pick_up: ["letter"] },
+      Entry { place: singel, drop_off: ["letter"], not_after: ClockTime(9, 15), wait_minutes: 20 },
+      Entry { place: singel, pick_up: ["reply"], not_before: ClockTime(10, 0) },
+      Entry { place: cuyp, drop_off: ["reply"] },
     ],
     parcels: Map.of_pairs([letter, ("reply", letter.1)]),
     start: ClockTime(9, 0),
@@ -184,7 +185,7 @@ test "a job with several faults is refused for the one that's looked for first" 
     job.parcels["letter"] = Load { kg: 1000, litres: 1 }
     expect run_job(job).stderr.contains("carries the peak load")
 
-    job.stops.push(Stop { place: singel, not_before: ClockTime(14, 0) })
+    job.stops.push(Entry { place: singel, not_before: ClockTime(14, 0) })
     expect run_job(job) == closed_until("14:00")
 
     job.stops[1].wait_minutes = 1
@@ -389,10 +390,10 @@ test "stairs, a stray space and another parcel's ride don't hide one that stays"
     job = untimed_job(
       [("safe", Load { kg: 1000, litres: 400 }), letter],
       [
-        Stop { place: wester, pick_up: ["safe", "letter"] },
-        Stop { place: wester },
-        Stop { place: "{wester} ", drop_off: ["safe"], floors: 2 },
-        Stop { place: singel, drop_off: ["letter"] },
+        Entry { place: wester, pick_up: ["safe", "letter"] },
+        Entry { place: wester },
+        Entry { place: "{wester} ", drop_off: ["safe"], floors: 2 },
+        Entry { place: singel, drop_off: ["letter"] },
       ],
     )
 
@@ -406,9 +407,9 @@ test "a parcel that rides somewhere else and comes back is quoted" with scenario
     job = untimed_job(
       [cheese],
       [
-        Stop { place: wester, pick_up: ["cheese"] },
-        Stop { place: singel },
-        Stop { place: wester, drop_off: ["cheese"] },
+        Entry { place: wester, pick_up: ["cheese"] },
+        Entry { place: singel },
+        Entry { place: wester, drop_off: ["cheese"] },
       ],
     )
 
@@ -422,10 +423,10 @@ test "parcels that only meet at a stop aren't weighed together" with scenarios {
     job = untimed_job(
       [("a", Load { kg: 10, litres: 40 }), ("b", Load { kg: 12, litres: 50 })],
       [
-        Stop { place: wester, pick_up: ["a"] },
-        Stop { place: singel, pick_up: ["b"] },
-        Stop { place: singel, drop_off: ["a"] },
-        Stop { place: "Albert Cuypstraat 12", drop_off: ["b"] },
+        Entry { place: wester, pick_up: ["a"] },
+        Entry { place: singel, pick_up: ["b"] },
+        Entry { place: singel, drop_off: ["a"] },
+        Entry { place: "Albert Cuypstraat 12", drop_off: ["b"] },
       ],
     )
 
@@ -440,10 +441,10 @@ test "stairs are charged once at a stop, for its highest floor" with scenarios {
     job = untimed_job(
       [letter],
       [
-        Stop { place: wester, pick_up: ["letter"] },
-        Stop { place: singel, floors: 3 },
-        Stop { place: singel },
-        Stop { place: singel, drop_off: ["letter"], floors: 3 },
+        Entry { place: wester, pick_up: ["letter"] },
+        Entry { place: singel, floors: 3 },
+        Entry { place: singel },
+        Entry { place: singel, drop_off: ["letter"], floors: 3 },
       ],
     )
 
@@ -633,7 +634,7 @@ test "the longest wait runs past midnight, and a minute more is too large" with 
     job.stops[1].wait_minutes = Int.max_value()
     expect run_job(job) == exits(1, "the job runs past midnight")
 
-    job.stops.push(Stop { place: singel, wait_minutes: 1 })
+    job.stops.push(Entry { place: singel, wait_minutes: 1 })
     expect run_job(job) == exits(1, "the job's numbers are too large to work with")
   })
 }
@@ -645,7 +646,7 @@ test "a rush takes a bike that keeps it, and the rest follows from that fare" wi
     var job = Job { ..delivery(letter, singel, ndsm), urgency: "rush" }
     job.discount.percent = 10
     job.stops[0].wait_minutes = 5
-    job.stops.insert(1, Stop { place: cuyp })
+    job.stops.insert(1, Entry { place: cuyp })
 
     quoted = run_job(job)
     expect_quote(quoted, "bakfiets", price: "40.19", pay: "31.26")
@@ -672,8 +673,8 @@ test "any entry of the last stop can open too late, and the latest is named" wit
   position = each(1..=3)
   with_tool(() => {
     var job = letter_opening_at(ClockTime(10, 0))
-    job.stops.push(Stop { place: singel })
-    job.stops.insert(position, Stop { place: singel, not_before: ClockTime(14, 0) })
+    job.stops.push(Entry { place: singel })
+    job.stops.insert(position, Entry { place: singel, not_before: ClockTime(14, 0) })
     expect run_job(job) == closed_until("14:00")
   })
 }
@@ -692,7 +693,7 @@ test "a stop may open on the promised minute, or later if there's no promise" wi
 test "entered waits may run past a rush's promise" with scenarios {
   with_tool(() => {
     var job = letter_opening_at(ClockTime(9, 45))
-    job.stops.insert(1, Stop { place: singel, wait_minutes: 60 })
+    job.stops.insert(1, Entry { place: singel, wait_minutes: 60 })
     expect stop_times(run_job(job))[1] == "09:12 to 10:16"
   })
 }

@@ -6,7 +6,7 @@ import ./clock_times { ClockTime }
 import ./distances { DistanceTable, Way }
 import ./doorsteps { DoorstepRates }
 import ./fares { Surcharge }
-import ./jobs { Discount, Job, Load, Stop }
+import ./jobs { Discount, Job, Load, Entry }
 import ./quotes { Rates, quote }
 import ./reports
 import ./timetables { Minutes }
@@ -39,7 +39,7 @@ fn add_parcel(edit job: Job, on_at: Int, off_at: Int, edit rng: random.Rng) {
 fn draw_job(edit rng: random.Rng) -> Job {
   var job = Job { stops: [], parcels: Map() }
   for _ in 0..1 + rng.below(7) {
-    job.stops.push(Stop {
+    job.stops.push(Entry {
       place: places[rng.below(3)],
       floors: rng.below(4),
       wait_minutes: rng.below(9),
@@ -153,11 +153,11 @@ data Cargo { grams: Int = 0, millilitres: Int = 0 }
 
 fn Cargo.words(self) -> Text { "{thousandths(@grams)} kg, {thousandths(@millilitres)} L" }
 
-fn cargo_after(stops_done: [Stop], job: Job) -> Cargo {
+fn cargo_after(entries_done: [Entry], job: Job) -> Cargo {
   var cargo = Cargo {}
   for name, load in job.parcels {
-    if stops_done.any(stop => stop.pick_up.has(name))
-        and not stops_done.any(stop => stop.drop_off.has(name)) {
+    if entries_done.any(entry => entry.pick_up.has(name))
+        and not entries_done.any(entry => entry.drop_off.has(name)) {
       cargo.grams += load.kg.units
       cargo.millilitres += load.litres.units
     }
@@ -194,7 +194,7 @@ fn hh_mm(minute: Int) -> Text {
   "{minute / 600}{minute / 60 % 10}:{minute % 60 / 10}{minute % 10}"
 }
 
-// The rider's time at one stop, in minutes since midnight, which may run on past the day.
+// The rider's time at one doorstep, in minutes since midnight, which may run on past the day.
 data Call { place: Name, arrival: Int, early: Int, departure: Int, limits: List<Int> }
 
 // Rides a minute at a time. There are no calls if the job isn't timed.
@@ -203,8 +203,8 @@ fn calls_with(vehicle: Vehicle, job: Job, ways: [Way], rates: Rates) -> List<Cal
   minutes = rates.minutes else panic("the job has no faults")
   speed = vehicle.km_per_hour else panic("the job has no faults")
   var calls = List<Call>(), now: Int = start
-  for visit in job.stops.chunks_by(stop => stop.place[..]) {
-    place = visit[0].place
+  for doorstep in job.stops.chunks_by(entry => entry.place[..]) {
+    place = doorstep[0].place
     if calls.last() is some(previous) {
       way = row_between(previous.place, place, ways) else panic("the job has no faults")
       while (now - previous.departure) * speed.units < way.km.units * 60 { now += 1 }
@@ -213,18 +213,18 @@ fn calls_with(vehicle: Vehicle, job: Job, ways: [Way], rates: Rates) -> List<Cal
 
     arrival = now
     var early = 0
-    for stop in visit {
-      while stop.not_before is some(time) and now < time.since_midnight {
+    for entry in doorstep {
+      while entry.not_before is some(time) and now < time.since_midnight {
         now += 1
         early += 1
       }
 
-      now += stop.wait_minutes
+      now += entry.wait_minutes
     }
 
-    floors = visit.map(stop => stop.floors).max() else panic("a visit has a stop")
+    floors = doorstep.map(entry => entry.floors).max() else panic("a doorstep has an entry")
     now += minutes.per_stop + floors * minutes.per_floor
-    limits = visit.filter_map(stop => stop.not_after).map(time => Int(time.since_midnight))
+    limits = doorstep.filter_map(entry => entry.not_after).map(time => Int(time.since_midnight))
     calls.push(Call { place, arrival, early, departure: now, limits })
   }
 
@@ -261,16 +261,16 @@ fn reason_for_no_offer(job: Job, ways: [Way], rates: Rates) -> Text {
 // A printed line, as its words and its amount in cents.
 type Line = (Text, Int)
 
-fn visit_lines(visit: [Stop], call: Call?, rates: DoorstepRates) -> List<Line> {
-  floors = visit.map(stop => stop.floors).max() else panic("a visit has a stop")
-  waited = visit.sum(stop => Int(stop.wait_minutes)) + (call?.early else 0)
+fn doorstep_lines(doorstep: [Entry], call: Call?, rates: DoorstepRates) -> List<Line> {
+  floors = doorstep.map(entry => entry.floors).max() else panic("a doorstep has an entry")
+  waited = doorstep.sum(entry => Int(entry.wait_minutes)) + (call?.early else 0)
   times = if call is some(timed) {
     ", {hh_mm(timed.arrival)} to {hh_mm(timed.departure)}"
   } else {
     ""
   }
 
-  var lines: List<Line> = [("Stop at {visit[0].place}{times}", rates.stop_fee.units)]
+  var lines: List<Line> = [("Stop at {doorstep[0].place}{times}", rates.stop_fee.units)]
   if floors > 0 {
     noun = if floors == 1 { "floor" } else { "floors" }
     lines.push(("  {floors} {noun} by stairs", floors * rates.per_floor.units))
@@ -323,16 +323,16 @@ fn offer_with(vehicle: Vehicle, job: Job, ways: [Way], rates: Rates) -> Offer? {
   var lines: List<Line> = [
     ("{vehicle.name}, for a peak load of {peak_of(job).words()}", vehicle.call_out.units),
   ]
-  var done = 0, visited = 0
-  for visit in job.stops.chunks_by(stop => stop.place[..]) {
-    lines.append(visit_lines(visit, calls.get(visited), rates.doorstep))
-    visited += 1
-    done += visit.size
+  var done = 0, number = 0
+  for doorstep in job.stops.chunks_by(entry => entry.place[..]) {
+    lines.append(doorstep_lines(doorstep, calls.get(number), rates.doorstep))
+    number += 1
+    done += doorstep.size
     next = job.stops.get(done) else break
     cargo = cargo_after(job.stops[..done], job)
     if cargo.grams > vehicle.max_kg.units { return none }
     if cargo.millilitres > vehicle.max_litres.units { return none }
-    way = row_between(visit[0].place, next.place, ways) else panic("the job has no faults")
+    way = row_between(doorstep[0].place, next.place, ways) else panic("the job has no faults")
     lines.append(leg_lines(way, cargo, vehicle))
   }
 
@@ -364,12 +364,12 @@ fn read_line(text: Str) -> Line {
 
 fn parcel_faults(name: Name, job: Job) -> List<Text> {
   var faults = List<Text>(), pickups = List<Int>(), drops = List<Int>()
-  for at, stop in job.stops {
-    for named in stop.pick_up {
+  for at, entry in job.stops {
+    for named in entry.pick_up {
       if named == name { pickups.push(at) }
     }
 
-    for named in stop.drop_off {
+    for named in entry.drop_off {
       if named == name { drops.push(at) }
     }
   }
@@ -388,7 +388,7 @@ fn parcel_faults(name: Name, job: Job) -> List<Text> {
     place = job.stops[pickups[0]].place
     if drops[0] <= pickups[0] {
       faults.push("parcel '{name}' has to be picked up at an earlier stop than its drop")
-    } else if job.stops[pickups[0]..drops[0] + 1].all(stop => stop.place == place) {
+    } else if job.stops[pickups[0]..drops[0] + 1].all(entry => entry.place == place) {
       faults.push("parcel '{name}' is dropped off without leaving '{place}'")
     }
   }
@@ -396,23 +396,23 @@ fn parcel_faults(name: Name, job: Job) -> List<Text> {
   faults
 }
 
-// The latest `not_before` at the last stop, in minutes since midnight.
+// The latest `not_before` at the last doorstep, in minutes since midnight.
 fn last_opening(job: Job) -> Int? {
-  visit = try job.stops.chunks_by(stop => stop.place[..]).last()
-  visit.filter_map(stop => stop.not_before).map(time => Int(time.since_midnight)).max()
+  doorstep = try job.stops.chunks_by(entry => entry.place[..]).last()
+  doorstep.filter_map(entry => entry.not_before).map(time => Int(time.since_midnight)).max()
 }
 
 fn timing_faults(job: Job, rates: Rates) -> List<Text> {
   var faults = List<Text>()
-  for stop in job.stops {
-    times: List<ClockTime> = [stop.not_before, stop.not_after].filter_map(time => time)
+  for entry in job.stops {
+    times: List<ClockTime> = [entry.not_before, entry.not_after].filter_map(time => time)
     if job.start is none and not times.is_empty() {
-      faults.push("the job needs a start, since '{stop.place}' has a not_before or a not_after")
+      faults.push("the job needs a start, since '{entry.place}' has a not_before or a not_after")
     }
 
     if not times.is_sorted() {
-      entry = "an entry at '{stop.place}'"
-      faults.push("{entry} has not_before {times[0]}, later than its not_after {times[1]}")
+      named = "an entry at '{entry.place}'"
+      faults.push("{named} has not_before {times[0]}, later than its not_after {times[1]}")
     }
   }
 
@@ -449,7 +449,7 @@ fn timing_faults(job: Job, rates: Rates) -> List<Text> {
 fn faults_of(job: Job, ways: [Way], rates: Rates) -> List<Text> {
   var faults = timing_faults(job, rates), names = job.parcels.keys()
   if job.stops.is_empty() { faults.push("the job has no stops") }
-  for stop in job.stops { names.append(stop.pick_up + stop.drop_off) }
+  for entry in job.stops { names.append(entry.pick_up + entry.drop_off) }
   for name in names { faults.append(parcel_faults(name, job)) }
   for at in 1..job.stops.size {
     from = job.stops[at - 1].place
@@ -521,8 +521,8 @@ type Slip =
   | unlisted_parcel
   | parcel_between_any_entries
   | copied_place
-  | swapped_stops
-  | merged_stops
+  | swapped_entries
+  | merged_entries
   | no_stops
   | place_in_lower_case
   | urgency_in_upper_case
@@ -543,8 +543,8 @@ fn make_slip(slip: Slip, edit job: Job, edit ways: List<Way>, edit rng: random.R
       add_parcel(edit job, on_at, at, edit rng)
     }
     :copied_place => if at > 0 { job.stops[at].place = job.stops[at - 1].place }
-    :swapped_stops => job.stops.swap(at, rng.below(job.stops.size))
-    :merged_stops => if at > 0 {
+    :swapped_entries => job.stops.swap(at, rng.below(job.stops.size))
+    :merged_entries => if at > 0 {
       gone = job.stops.remove(at)
       job.stops[at - 1].pick_up.extend(gone.pick_up)
       job.stops[at - 1].drop_off.extend(gone.drop_off)
@@ -588,7 +588,7 @@ test "the draws often reach a tie, a full vehicle and a near miss" {
   expect ties >= 25 and full >= 25 and near_misses >= 25
 }
 
-test "the slips often leave a parcel at its stop, as a job's only fault" {
+test "the slips often leave a parcel at its doorstep, as a job's only fault" {
   slip = each(Slip.parcel_between_any_entries, Slip.copied_place)
   var rng = random.new(1), left = 0
   for _ in 0..500 {
@@ -624,7 +624,7 @@ fn add_times(edit job: Job, ways: [Way], edit rates: Rates, edit rng: random.Rng
   add_speeds(edit rates, edit rng)
   job.start = time_at(0)
   pacer = copy (rng.choice(rates.vehicles) else return)
-  length = calls_with(pacer, job, ways, rates).last()?.departure else panic("a job has a stop")
+  length = calls_with(pacer, job, ways, rates).last()?.departure else panic("a job has an entry")
   start = if rng.below(4) == 0 {
     min(1438 - length + rng.below(3), 1439)
   } else {
@@ -633,10 +633,10 @@ fn add_times(edit job: Job, ways: [Way], edit rates: Rates, edit rng: random.Rng
 
   job.start = time_at(start)
 
-  var visit = 0
+  var doorstep = 0
   for at in 0..job.stops.size {
-    if at > 0 and job.stops[at].place != job.stops[at - 1].place { visit += 1 }
-    arrival = calls_with(pacer, job, ways, rates)[visit].arrival
+    if at > 0 and job.stops[at].place != job.stops[at - 1].place { doorstep += 1 }
+    arrival = calls_with(pacer, job, ways, rates)[doorstep].arrival
     if rng.below(4) == 0 {
       job.stops[at].not_before = time_at(arrival - 10 + up_to(40, edit rng))
     }
@@ -646,7 +646,7 @@ fn add_times(edit job: Job, ways: [Way], edit rates: Rates, edit rng: random.Rng
     }
   }
 
-  var taken = calls_with(pacer, job, ways, rates)[visit].arrival - start
+  var taken = calls_with(pacer, job, ways, rates)[doorstep].arrival - start
   if last_opening(job) is some(opens) and rng.below(2) == 0 { taken = max(taken, opens - start) }
   edit rush = rates.urgencies.get("rush") else panic("the rates have a rush")
   rush.within_minutes = max(taken - 1 + rng.below(3), 0)
@@ -678,8 +678,8 @@ fn add_openings(edit job: Job, ways: [Way], edit rates: Rates, edit rng: random.
   job.start = time_at(up_to(1200, edit rng))
   pacer = rng.choice(rates.vehicles) else return
   for at in 0..job.stops.size {
-    visit = job.stops[..at + 1].chunks_by(stop => stop.place[..]).size - 1
-    arrival = calls_with(pacer, job, ways, rates)[visit].arrival
+    doorstep = job.stops[..at + 1].chunks_by(entry => entry.place[..]).size - 1
+    arrival = calls_with(pacer, job, ways, rates)[doorstep].arrival
     if rng.below(4) > 0 {
       job.stops[at].not_before = time_at(arrival - 5 + rng.below(30))
     }
@@ -694,7 +694,7 @@ test "a job whose entries open at different times matches the model" (seed: u64)
     add_openings(edit job, ways, edit rates, edit rng)
     compare_with_model(job, ways, rates)
 
-    // A rush promises the minute at which the last stop opens, or one to either side of it.
+    // A rush promises the minute at which the last doorstep opens, or one to either side of it.
     (some(start), some(opens)) = (job.start, last_opening(job)) else continue
     edit rush = rates.urgencies.get("rush") else panic("the rates have a rush")
     rush.within_minutes = max(opens - start.since_midnight - 1 + rng.below(3), 0)
@@ -739,7 +739,9 @@ test "the timed draws often reach each way in which the clock decides" {
     offers = rates.vehicles.filter_map(vehicle => offer_with(vehicle, job, ways, rates))
     best = offers.min_by(offer => offer.work) else {
       reason = reason_for_no_offer(job, ways, rates)
-      seen.increment(if reason.contains("midnight") { "past midnight" } else { "late at a stop" })
+      seen.increment(
+        if reason.contains("midnight") { "past midnight" } else { "late at a doorstep" }
+      )
       continue
     }
 

@@ -2,17 +2,17 @@
 import json { Json }
 import ./distances { DistanceTable }
 import ./doorsteps {
-  DoorstepCharge, DoorstepRates, all_visits_cents, doorstep_cents, is_charged_by, price_doorsteps,
+  DoorstepCharge, DoorstepRates, all_doorsteps_cents, charges_cents, is_charged_by, price_doorsteps,
 }
 import ./fares { Surcharge, Terms, top_up_cents, urgency_cents }
-import ./jobs { Discount, Job, Load, Parcels, Stop }
+import ./jobs { Discount, Job, Load, Parcels, Entry }
 import ./loads {
   each_parcel_is_weighed, grams_on_leaving, is_aboard, load_overflows, millilitres_on_leaving,
 }
 import ./routes {
   Route, are_doorsteps_of, are_legs_of, early_minutes_can_come_first, end_of_waiting,
-  entry_has_doorstep, is_enough_waiting, is_peak_of, is_rideable, moves, plan_route, visit_of,
-  wait_overflows,
+  entry_has_doorstep, is_enough_waiting, is_peak_of, is_rideable, moves, plan_route,
+  doorstep_number, wait_overflows,
 }
 import ./timetables { Late, Minutes, Stay, Timing }
 import ./timings {
@@ -22,7 +22,7 @@ import ./timings {
 import ./trips { handles_each_parcel_once }
 import ./units { Euros, Name, Share, SignedEuros, TooLarge, overflows, percent_of_cents, share_of }
 import ./vehicles {
-  NothingCarries, Offer, Ride, Vehicle, can_do, carries, cheapest_offer, cost_cents,
+  NothingCarries, Offer, Ride, Vehicle, can_do, carries, cheapest_offer, fare_cents_on,
   covered_minutes, have_speeds, is_cheapest, is_on_time, is_priced_by_rates, is_stay_of, work_cents,
 }
 
@@ -98,11 +98,11 @@ pub fn quote(job: Job, distance_table: DistanceTable, rates: Rates) -> Quote {
   claim if succeeds { takes_entries_in_order(result.fare.doorsteps, job.stops) }
   claim if fails NothingCarries(_) { nothing_fits(rates.vehicles, job.stops, job.parcels) }
   claim if succeeds {
-    has_one_fee_per_stop(result.fare, job.stops, rates.doorstep.stop_fee)
+    has_one_fee_per_doorstep(result.fare, job.stops, rates.doorstep.stop_fee)
   }
 
   claim if succeeds {
-    charges_each_visit(result.fare.doorsteps, job.stops, rates.doorstep)
+    charges_each_doorstep(result.fare.doorsteps, job.stops, rates.doorstep)
   }
 
   claim if succeeds {
@@ -146,7 +146,7 @@ pub fn quote(job: Job, distance_table: DistanceTable, rates: Rates) -> Quote {
     arrives_within(result.fare.doorsteps, job, allowed)
   }
 
-  // No customer pays for an urgency whose promised time passes before the last stop opens.
+  // No customer pays for an urgency whose promised time passes before the last doorstep opens.
   claim if succeeds { opens_by_promise(job.stops, job.start, asked.within_minutes) }
 
   // No rider is left short of time for a wait, and no customer pays for a minute that isn't needed.
@@ -170,7 +170,7 @@ pub fn quote(job: Job, distance_table: DistanceTable, rates: Rates) -> Quote {
 
 // This isn't given the whole job, so that the discount can't affect the vehicle or the rider's pay.
 fn fare_for(
-  stops: [Stop],
+  entries: [Entry],
   parcels: Parcels,
   timing: Timing?,
   surcharge: Surcharge,
@@ -179,49 +179,55 @@ fn fare_for(
 ) -> Fare {
   proved require timing is none or have_speeds(rates.vehicles)
 
-  spec is_possible = can_be_done(stops, parcels, distance_table, rates.vehicles)
-    and opens_by_promise(stops, timing?.start, timing?.within_minutes)
+  spec is_possible = can_be_done(entries, parcels, distance_table, rates.vehicles)
+    and opens_by_promise(entries, timing?.start, timing?.within_minutes)
   claim if succeeds { is_possible }
   claim if is_possible { succeeds or fails Late(_) or fails TooLarge(_) }
   claim if fails Late(_) {
-    is_too_late(stops, parcels, timing, distance_table, rates.vehicles)
+    is_too_late(entries, parcels, timing, distance_table, rates.vehicles)
   }
 
   claim if fails TooLarge(_) {
-    is_too_large(stops, parcels, timing, surcharge, distance_table, rates)
+    is_too_large(entries, parcels, timing, surcharge, distance_table, rates)
   }
 
   claim if succeeds {
-    are_legs_of(result.ride.route_legs(), stops, parcels, distance_table)
+    are_legs_of(result.ride.route_legs(), entries, parcels, distance_table)
   }
 
   claim if succeeds { is_peak_of(result.peak_load, result.ride.route_legs()) }
   claim if succeeds {
-    is_cheapest_on_time(result, stops, parcels, timing, surcharge, rates)
+    is_cheapest_on_time(result, entries, parcels, timing, surcharge, rates)
   }
 
   claim if succeeds { follows_timetable(result, timing) }
-  claim if fails NothingCarries(_) { nothing_fits(rates.vehicles, stops, parcels) }
-  claim if succeeds { has_one_fee_per_stop(result, stops, rates.doorstep.stop_fee) }
-  claim if succeeds { charges_each_visit(result.doorsteps, stops, rates.doorstep) }
+  claim if fails NothingCarries(_) { nothing_fits(rates.vehicles, entries, parcels) }
+  claim if succeeds {
+    has_one_fee_per_doorstep(result, entries, rates.doorstep.stop_fee)
+  }
+
+  claim if succeeds {
+    charges_each_doorstep(result.doorsteps, entries, rates.doorstep)
+  }
+
   claim if succeeds { adds_up(result) and is_surcharged_by(result, surcharge) }
   claim if succeeds { is_topped_up_by(result, timing, rates.terms(surcharge)) }
 
-  route = plan_route(stops, parcels, distance_table)
+  route = plan_route(entries, parcels, distance_table)
   if timing is some(timed) {
-    proof last_doorstep_decides_promise(route.doorsteps, stops, timed)
+    proof last_doorstep_decides_promise(route.doorsteps, entries, timed)
     check_promise(route.doorsteps[route.doorsteps.size - 1], timed)
   }
 
   prove every vehicle in rates.vehicles {
-    carries(vehicle, route.legs) == fits(vehicle, stops, parcels)
+    carries(vehicle, route.legs) == fits(vehicle, entries, parcels)
   }
 
   terms = rates.terms(surcharge)
   Offer { ride, stays, totals } = cheapest_offer(rates.vehicles, route, timing, terms)
-  prove not overflows(all_visits_cents(route.doorsteps, stays, rates.doorstep))
+  prove not overflows(all_doorsteps_cents(route.doorsteps, stays, rates.doorstep))
   charges = price_doorsteps(route.doorsteps, stays, rates.doorstep)
-  prove ride.total.units + doorstep_cents(charges) == work_cents(ride.vehicle, route, timing, terms)
+  prove ride.total.units + charges_cents(charges) == work_cents(ride.vehicle, route, timing, terms)
   Fare {
     peak_load: route.peak_load(),
     ride,
@@ -284,75 +290,75 @@ spec fn is_sound(job: Job, distance_table: DistanceTable, rates: Rates) -> Bool 
 }
 
 spec fn can_be_done(
-  stops: [Stop],
+  entries: [Entry],
   parcels: Parcels,
   distance_table: DistanceTable,
   fleet: [Vehicle],
 ) -> Bool {
-  handles_each_parcel_once(stops, parcels)
-    and is_rideable(stops, distance_table)
-    and not nothing_fits(fleet, stops, parcels)
+  handles_each_parcel_once(entries, parcels)
+    and is_rideable(entries, distance_table)
+    and not nothing_fits(fleet, entries, parcels)
 }
 
 // A load or a wait doesn't fit in 64 bits, or the fare doesn't, whichever vehicle does the job.
 spec fn is_too_large(
-  stops: [Stop],
+  entries: [Entry],
   parcels: Parcels,
   timing: Timing?,
   surcharge: Surcharge,
   distance_table: DistanceTable,
   rates: Rates,
 ) -> Bool {
-  load_overflows(stops, parcels) or wait_overflows(stops) or any route: Route {
-    is_route_of(route, stops, parcels, distance_table)
+  load_overflows(entries, parcels) or wait_overflows(entries) or any route: Route {
+    is_route_of(route, entries, parcels, distance_table)
       and fare_overflows(route, timing, surcharge, rates)
   }
 }
 
 // Some vehicle carries the job, and none that does is on time.
 spec fn is_too_late(
-  stops: [Stop],
+  entries: [Entry],
   parcels: Parcels,
   timing: Timing?,
   distance_table: DistanceTable,
   fleet: [Vehicle],
 ) -> Bool {
-  not nothing_fits(fleet, stops, parcels) and any route: Route {
-    is_route_of(route, stops, parcels, distance_table) and every vehicle in fleet {
-      if fits(vehicle, stops, parcels) { not is_on_time(vehicle, route, timing) }
+  not nothing_fits(fleet, entries, parcels) and any route: Route {
+    is_route_of(route, entries, parcels, distance_table) and every vehicle in fleet {
+      if fits(vehicle, entries, parcels) { not is_on_time(vehicle, route, timing) }
     }
   }
 }
 
 spec fn is_route_of(
   route: Route,
-  stops: [Stop],
+  entries: [Entry],
   parcels: Parcels,
   distance_table: DistanceTable,
 ) -> Bool {
-  are_legs_of(route.legs, stops, parcels, distance_table)
-    and are_doorsteps_of(route.doorsteps, stops)
+  are_legs_of(route.legs, entries, parcels, distance_table)
+    and are_doorsteps_of(route.doorsteps, entries)
 }
 
 spec fn fare_overflows(route: Route, timing: Timing?, surcharge: Surcharge, rates: Rates) -> Bool {
   (any vehicle in rates.vehicles { can_do(vehicle, route, timing) })
     and every vehicle in rates.vehicles {
       if can_do(vehicle, route, timing) {
-        overflows(cost_cents(vehicle, route, timing, rates.terms(surcharge)))
+        overflows(fare_cents_on(vehicle, route, timing, rates.terms(surcharge)))
       }
     }
 }
 
 // This goes by the job as it was entered, and not by the loads that the code worked out.
-spec fn fits(vehicle: Vehicle, stops: [Stop], parcels: Parcels) -> Bool {
-  every at in moves(stops) {
-    grams_on_leaving(stops, parcels, at) <= vehicle.max_kg.units
-      and millilitres_on_leaving(stops, parcels, at) <= vehicle.max_litres.units
+spec fn fits(vehicle: Vehicle, entries: [Entry], parcels: Parcels) -> Bool {
+  every at in moves(entries) {
+    grams_on_leaving(entries, parcels, at) <= vehicle.max_kg.units
+      and millilitres_on_leaving(entries, parcels, at) <= vehicle.max_litres.units
   }
 }
 
-spec fn nothing_fits(fleet: [Vehicle], stops: [Stop], parcels: Parcels) -> Bool {
-  every vehicle in fleet { not fits(vehicle, stops, parcels) }
+spec fn nothing_fits(fleet: [Vehicle], entries: [Entry], parcels: Parcels) -> Bool {
+  every vehicle in fleet { not fits(vehicle, entries, parcels) }
 }
 
 spec fn Fare.route(self) -> Route {
@@ -361,7 +367,7 @@ spec fn Fare.route(self) -> Route {
 
 spec fn is_cheapest_on_time(
   fare: Fare,
-  stops: [Stop],
+  entries: [Entry],
   parcels: Parcels,
   timing: Timing?,
   surcharge: Surcharge,
@@ -369,13 +375,13 @@ spec fn is_cheapest_on_time(
 ) -> Bool {
   route = fare.route()
   terms = rates.terms(surcharge)
-  route.legs.map(leg => leg.leaves) == moves(stops)
+  route.legs.map(leg => leg.leaves) == moves(entries)
     and rates.vehicles.has(fare.ride.vehicle)
     and is_cheapest(fare.ride.vehicle, rates.vehicles, route, timing, terms)
-    and fits(fare.ride.vehicle, stops, parcels)
+    and fits(fare.ride.vehicle, entries, parcels)
     and every other in rates.vehicles {
-      if fits(other, stops, parcels) and is_on_time(other, route, timing) {
-        fare.total.units <= cost_cents(other, route, timing, terms)
+      if fits(other, entries, parcels) and is_on_time(other, route, timing) {
+        fare.total.units <= fare_cents_on(other, route, timing, terms)
       }
     }
 }
@@ -387,67 +393,73 @@ spec fn follows_timetable(fare: Fare, timing: Timing?) -> Bool {
 }
 
 // This goes by the entries and the quote's own times, and not by how a timetable is worked out.
-spec fn keeps_each_slot(charges: [DoorstepCharge], stops: [Stop]) -> Bool {
-  every at, stop in stops {
-    charges.get(visit_of(stops, at)) is some(charge) and keeps_slot(charge.stay, stop)
+spec fn keeps_each_slot(charges: [DoorstepCharge], entries: [Entry]) -> Bool {
+  every at, entry in entries {
+    charges.get(doorstep_number(entries, at)) is some(charge) and keeps_slot(charge.stay, entry)
   }
 }
 
-spec fn keeps_slot(found: Stay?, stop: Stop) -> Bool {
-  stay = found else return stop.not_before is none and stop.not_after is none
-  not (stop.not_after is some(due) and stay.arrival > due)
-    and not (stop.not_before is some(opens) and stay.departure < opens)
+spec fn keeps_slot(found: Stay?, entry: Entry) -> Bool {
+  stay = found else return entry.not_before is none and entry.not_after is none
+  not (entry.not_after is some(due) and stay.arrival > due)
+    and not (entry.not_before is some(opens) and stay.departure < opens)
 }
 
-proof fn timetable_keeps_each_slot(fare: Fare, stops: [Stop], timing: Timing?) {
-  require follows_timetable(fare, timing), are_doorsteps_of(fare.route().doorsteps, stops)
+proof fn timetable_keeps_each_slot(fare: Fare, entries: [Entry], timing: Timing?) {
+  require follows_timetable(fare, timing), are_doorsteps_of(fare.route().doorsteps, entries)
   require timing is not none
-    or every stop in stops { stop.not_before is none and stop.not_after is none }
+    or every entry in entries { entry.not_before is none and entry.not_after is none }
 
-  claim keeps_each_slot(fare.doorsteps, stops)
+  claim keeps_each_slot(fare.doorsteps, entries)
 
-  prove every at, stop in stops {
-    fare.doorsteps.get(visit_of(stops, at)) is some(charge) and keeps_slot(charge.stay, stop)
+  prove every at, entry in entries {
+    fare.doorsteps.get(doorstep_number(entries, at)) is some(charge)
+      and keeps_slot(charge.stay, entry)
   } by {
-    entry_has_doorstep(fare.route().doorsteps, stops, at)
+    entry_has_doorstep(fare.route().doorsteps, entries, at)
   }
 }
 
-spec fn takes_entries_in_order(charges: [DoorstepCharge], stops: [Stop]) -> Bool {
+spec fn takes_entries_in_order(charges: [DoorstepCharge], entries: [Entry]) -> Bool {
   every number, charge in charges {
     if charge.stay is some(stay) {
       arrival = stay.arrival.since_midnight
-      arrival + stay.wait_minutes == end_of_waiting(arrival, number, stops, stops.size)
+      arrival + stay.wait_minutes == end_of_waiting(arrival, number, entries, entries.size)
     }
   }
 }
 
-spec fn has_least_waiting(charges: [DoorstepCharge], stops: [Stop]) -> Bool {
+spec fn has_least_waiting(charges: [DoorstepCharge], entries: [Entry]) -> Bool {
   every number, charge in charges {
     if charge.stay is some(stay) {
-      is_enough_waiting(stay.wait_minutes, stay.arrival.since_midnight, number, stops)
-        and not is_enough_waiting(stay.wait_minutes - 1, stay.arrival.since_midnight, number, stops)
+      is_enough_waiting(stay.wait_minutes, stay.arrival.since_midnight, number, entries)
+        and not is_enough_waiting(
+          stay.wait_minutes - 1,
+          stay.arrival.since_midnight,
+          number,
+          entries,
+        )
     }
   }
 }
 
-proof fn timetable_waits_for_each_entry(fare: Fare, stops: [Stop], timing: Timing?) {
-  require follows_timetable(fare, timing), are_doorsteps_of(fare.route().doorsteps, stops)
+proof fn timetable_waits_for_each_entry(fare: Fare, entries: [Entry], timing: Timing?) {
+  require follows_timetable(fare, timing), are_doorsteps_of(fare.route().doorsteps, entries)
 
-  claim takes_entries_in_order(fare.doorsteps, stops)
-  claim has_least_waiting(fare.doorsteps, stops)
+  claim takes_entries_in_order(fare.doorsteps, entries)
+  claim has_least_waiting(fare.doorsteps, entries)
 
   prove every number, charge in fare.doorsteps {
     if charge.stay is some(stay) {
       arrival = stay.arrival.since_midnight
-      arrival + stay.wait_minutes == end_of_waiting(arrival, number, stops, stops.size)
+      arrival + stay.wait_minutes == end_of_waiting(arrival, number, entries, entries.size)
     }
   } by {
     early_minutes_can_come_first(
       charge.stay?.arrival.since_midnight else 0,
       number,
-      stops,
-      stops.size,
+      entries,
+      entries.size,
     )
   }
 }
@@ -460,30 +472,34 @@ spec fn arrives_within(charges: [DoorstepCharge], job: Job, allowed: Int) -> Boo
 }
 
 // Each parcel is aboard on some leg, and is within the vehicle's limits.
-spec fn takes_each_parcel(ride: Ride, stops: [Stop], parcels: Parcels) -> Bool {
+spec fn takes_each_parcel(ride: Ride, entries: [Entry], parcels: Parcels) -> Bool {
   every parcel in parcels.entry_list() {
-    (any leg in ride.route_legs() { is_aboard(stops, parcel.key, leg.leaves) })
+    (any leg in ride.route_legs() { is_aboard(entries, parcel.key, leg.leaves) })
       and parcel.value.kg <= ride.vehicle.max_kg
       and parcel.value.litres <= ride.vehicle.max_litres
   }
 }
 
-proof fn fitting_ride_takes_each_parcel(ride: Ride, stops: [Stop], parcels: Parcels) {
-  require handles_each_parcel_once(stops, parcels), fits(ride.vehicle, stops, parcels)
-  require ride.route_legs().map(leg => leg.leaves) == moves(stops)
+proof fn fitting_ride_takes_each_parcel(ride: Ride, entries: [Entry], parcels: Parcels) {
+  require handles_each_parcel_once(entries, parcels), fits(ride.vehicle, entries, parcels)
+  require ride.route_legs().map(leg => leg.leaves) == moves(entries)
 
-  claim takes_each_parcel(ride, stops, parcels)
+  claim takes_each_parcel(ride, entries, parcels)
 
-  each_parcel_is_weighed(stops, parcels)
+  each_parcel_is_weighed(entries, parcels)
 }
 
-spec fn has_one_fee_per_stop(fare: Fare, stops: [Stop], stop_fee: Euros) -> Bool {
-  fare.doorsteps.size == moves(stops).size + 1
+spec fn has_one_fee_per_doorstep(fare: Fare, entries: [Entry], stop_fee: Euros) -> Bool {
+  fare.doorsteps.size == moves(entries).size + 1
     and every charge in fare.doorsteps { charge.stop_fee == stop_fee }
 }
 
-spec fn charges_each_visit(charges: [DoorstepCharge], stops: [Stop], rates: DoorstepRates) -> Bool {
-  are_doorsteps_of(charges.map(charge => charge.doorstep), stops)
+spec fn charges_each_doorstep(
+  charges: [DoorstepCharge],
+  entries: [Entry],
+  rates: DoorstepRates,
+) -> Bool {
+  are_doorsteps_of(charges.map(charge => charge.doorstep), entries)
     and every charge in charges { is_charged_by(charge, rates) }
 }
 
@@ -498,12 +514,12 @@ spec fn Rates.surcharge_of(self, urgency: Name?) -> Surcharge {
 
 spec fn is_surcharged_by(fare: Fare, surcharge: Surcharge) -> Bool {
   fare.urgency.units
-    == urgency_cents(fare.ride.total.units + doorstep_cents(fare.doorsteps), surcharge)
+    == urgency_cents(fare.ride.total.units + charges_cents(fare.doorsteps), surcharge)
 }
 
 // The ride, the doorsteps and the urgency, of which the rider gets a share.
 spec fn Fare.charged_cents(self) -> Int {
-  @ride.total.units + doorstep_cents(@doorsteps) + @urgency.units
+  @ride.total.units + charges_cents(@doorsteps) + @urgency.units
 }
 
 spec fn is_topped_up_by(fare: Fare, timing: Timing?, terms: Terms) -> Bool {

@@ -30,8 +30,8 @@ fn usual_rates() -> Rates {
 fn job_with(names: List<Name>) -> Job {
   Job {
     stops: [
-      Stop { place: "A", pick_up: names },
-      Stop { place: "B", drop_off: names, floors: 3, wait_minutes: 9 },
+      Entry { place: "A", pick_up: names },
+      Entry { place: "B", drop_off: names, floors: 3, wait_minutes: 9 },
     ],
     parcels: Map.of(names, name => (name, Load { kg: 2, litres: 5 })),
   }
@@ -46,7 +46,7 @@ test "the fare is the ride and the doorsteps, and the rider gets a share" {
   expect priced.fare.urgency == 0 and priced.price == 20 and priced.rider_pay == 14
 }
 
-test "three parcels at one stop cost the same as one" {
+test "three parcels at one doorstep cost the same as one" {
   expect quoted(job_with(["cake", "pie", "tart"])).price == 20
 }
 
@@ -85,7 +85,7 @@ test "the largest fare that fits is quoted, and a cent more is refused" {
 }
 
 test "waits that are too long to add up are refused" {
-  long = Stop { place: "A", wait_minutes: Int.max_value() }
+  long = Entry { place: "A", wait_minutes: Int.max_value() }
   expect quoted(Job { stops: [long, long], parcels: Map() }) fails TooLarge {}
 }
 

@@ -59,14 +59,14 @@ fn leg_rows(charge: LegCharge) -> List<Row> {
 }
 
 fn doorstep_rows(charge: DoorstepCharge) -> List<Row> {
-  visit = charge.doorstep
+  doorstep = charge.doorstep
   times = if charge.stay is some(stay) { ", {stay.arrival} to {stay.departure}" } else { "" }
-  var rows: List<Row> = [row("Stop at {visit.place}{times}", charge.stop_fee)]
-  if visit.floors > 0 {
-    rows.push(row("  {visit.floors.with_noun("floor", "floors")} by stairs", charge.stairs))
+  var rows: List<Row> = [row("Stop at {doorstep.place}{times}", charge.stop_fee)]
+  if doorstep.floors > 0 {
+    rows.push(row("  {doorstep.floors.with_noun("floor", "floors")} by stairs", charge.stairs))
   }
 
-  waited = total_wait(visit, charge.stay)
+  waited = total_wait(doorstep, charge.stay)
   if waited > 0 { rows.push(row("  {waited} min waiting", charge.waiting)) }
   rows
 }

@@ -1,15 +1,15 @@
-// Turns a job's stops into the legs and the doorsteps that are charged for.
+// Turns a job's entries into the legs and the doorsteps that are charged for.
 import ./clock_times { ClockTime, earlier_of, later_of }
 import ./distances { DistanceTable, Way }
-import ./jobs { Load, Parcels, Stop, moves_on }
+import ./jobs { Load, Parcels, Entry, moves_on }
 import ./loads { is_load_on_leaving, load_overflows, loads_on_leaving }
 import ./trips { ParcelProblem, handles_each_parcel_once }
 import ./units { Count, Name, TooLarge, overflows }
 
-// A ride between two places. `leaves` is the position in the job of the stop where it begins.
+// A ride between two places. `leaves` is the position in the job of the entry where it begins.
 pub data Leg { leaves: Size, way: Way, load: Load }
 
-// One visit to a place, however many parcels and entries in the job it's for.
+// All the entries in a row at one place, however many parcels they're for.
 pub data Doorstep {
   place: Name,
   floors: Count,
@@ -35,72 +35,73 @@ pub RouteProblem is Shown {
   }
 }
 
-pub fn plan_route(stops: [Stop], parcels: Parcels, distance_table: DistanceTable) -> Route {
-  claim if succeeds { is_rideable(stops, distance_table) }
-  claim if fails RouteProblem(_) { not is_rideable(stops, distance_table) }
-  claim if fails ParcelProblem(_) { not handles_each_parcel_once(stops, parcels) }
-  claim if fails TooLarge(_) { load_overflows(stops, parcels) or wait_overflows(stops) }
-  claim if succeeds { handles_each_parcel_once(stops, parcels) }
-  claim if succeeds { are_doorsteps_of(result.doorsteps, stops) }
-  claim if succeeds { are_legs_of(result.legs, stops, parcels, distance_table) }
+pub fn plan_route(entries: [Entry], parcels: Parcels, distance_table: DistanceTable) -> Route {
+  claim if succeeds { is_rideable(entries, distance_table) }
+  claim if fails RouteProblem(_) { not is_rideable(entries, distance_table) }
+  claim if fails ParcelProblem(_) { not handles_each_parcel_once(entries, parcels) }
+  claim if fails TooLarge(_) { load_overflows(entries, parcels) or wait_overflows(entries) }
+  claim if succeeds { handles_each_parcel_once(entries, parcels) }
+  claim if succeeds { are_doorsteps_of(result.doorsteps, entries) }
+  claim if succeeds { are_legs_of(result.legs, entries, parcels, distance_table) }
 
-  if stops.is_empty() { fail RouteProblem.no_stops }
-  aboard = loads_on_leaving(stops, parcels)
+  if entries.is_empty() { fail RouteProblem.no_stops }
+  aboard = loads_on_leaving(entries, parcels)
 
   var legs = List<Leg>()
-  for at in 0..stops.size - 1 {
+  for at in 0..entries.size - 1 {
     // Without this, the proof takes a long search.
-    invariant legs.map(leg => leg.leaves) == range_list(0, at).filter(i => moves_on(stops, i))
+    invariant legs.map(leg => leg.leaves) == range_list(0, at).filter(i => moves_on(entries, i))
 
-    from = stops[at].place
-    to = stops[at + 1].place
+    from = entries[at].place
+    to = entries[at + 1].place
     if from == to { continue }
     way = distance_table.way(from, to) else fail RouteProblem.no_distance(from, to)
     legs.push(Leg { leaves: at, way, load: aboard[at] })
   }
 
-  Route { doorsteps: doorsteps_of(stops), legs }
+  Route { doorsteps: doorsteps_of(entries), legs }
 }
 
-// Entries in a row at one place are one visit: the rider climbs once, to the highest of their
+// Entries in a row at one place are one doorstep: the rider climbs once, to the highest of their
 // floors, waits for each of them in turn, and keeps to the times of them all.
-fn doorsteps_of(stops: [Stop]) -> List<Doorstep> {
-  require stops.size > 0
+fn doorsteps_of(entries: [Entry]) -> List<Doorstep> {
+  require entries.size > 0
 
-  claim if fails { wait_overflows(stops) }
-  claim if succeeds { are_doorsteps_of(result, stops) }
+  claim if fails { wait_overflows(entries) }
+  claim if succeeds { are_doorsteps_of(result, entries) }
 
   var doorsteps = List<Doorstep>()
-  for at, stop in stops {
-    invariant doorsteps.size == if at == 0 { 0 } else { visit_of(stops, at - 1) + 1 }
-    invariant every i in 0..at { 0 <= visit_of(stops, i) < doorsteps.size }
-    invariant every number, doorstep in doorsteps { is_visit(doorstep, number, stops, at) }
+  for at, entry in entries {
+    invariant doorsteps.size == if at == 0 { 0 } else { doorstep_number(entries, at - 1) + 1 }
+    invariant every i in 0..at { 0 <= doorstep_number(entries, i) < doorsteps.size }
+    invariant every number, doorstep in doorsteps { gathers_entries(doorstep, number, entries, at) }
     invariant every number, doorstep in doorsteps {
-      has_tightest_times(doorstep, number, stops, at)
+      has_tightest_times(doorstep, number, entries, at)
     }
 
-    invariant every number, doorstep in doorsteps { has_early_until(doorstep, number, stops, at) }
+    invariant every number, doorstep in doorsteps { has_early_until(doorstep, number, entries, at) }
 
-    if at == 0 or stop.place != stops[at - 1].place {
-      doorsteps.push(Doorstep { place: stop.place, floors: 0, wait_minutes: 0 })
+    if at == 0 or entry.place != entries[at - 1].place {
+      doorsteps.push(Doorstep { place: entry.place, floors: 0, wait_minutes: 0 })
     }
 
-    edit visit = doorsteps[doorsteps.size - 1]
-    visit.floors = max(visit.floors, stop.floors)
-    visit.not_before = later_of(visit.not_before, stop.not_before)
-    visit.not_after = earlier_of(visit.not_after, stop.not_after)
+    edit doorstep = doorsteps[doorsteps.size - 1]
+    doorstep.floors = max(doorstep.floors, entry.floors)
+    doorstep.not_before = later_of(doorstep.not_before, entry.not_before)
+    doorstep.not_after = earlier_of(doorstep.not_after, entry.not_after)
 
     // The rider only comes to this entry after the waits of those before it.
-    if stop.not_before is some(opens) {
-      visit.early_until = later_of(visit.early_until, opens.minus(visit.wait_minutes))
+    if entry.not_before is some(opens) {
+      doorstep.early_until = later_of(doorstep.early_until, opens.minus(doorstep.wait_minutes))
     }
 
-    // The wait so far is part of the whole visit's, so it only overflows if that does.
-    prove visit.wait_minutes + stop.wait_minutes
-      == minutes_waited(visit_of(stops, at), stops, at + 1)
-    prove minutes_waited(visit_of(stops, at), stops, at + 1)
-      <= minutes_waited(visit_of(stops, at), stops, stops.size)
-    visit.wait_minutes = visit.wait_minutes.checked_add(stop.wait_minutes) else fail TooLarge {}
+    // The wait so far is part of the whole doorstep's, so it only overflows if that does.
+    prove doorstep.wait_minutes + entry.wait_minutes
+      == minutes_waited(doorstep_number(entries, at), entries, at + 1)
+    prove minutes_waited(doorstep_number(entries, at), entries, at + 1)
+      <= minutes_waited(doorstep_number(entries, at), entries, entries.size)
+    doorstep.wait_minutes = doorstep.wait_minutes.checked_add(entry.wait_minutes)
+      else fail TooLarge {}
   }
 
   doorsteps
@@ -118,26 +119,26 @@ pub fn Route.peak_load(self) -> Load {
   peak
 }
 
-// There's a stop, and the table has a way for each move from one place to another.
-pub spec fn is_rideable(stops: [Stop], distance_table: DistanceTable) -> Bool {
-  stops.size > 0 and every at in 0..stops.size - 1 {
-    stops[at].place == stops[at + 1].place
-      or distance_table.way(stops[at].place, stops[at + 1].place) is not none
+// There's an entry, and the table has a way for each move from one place to another.
+pub spec fn is_rideable(entries: [Entry], distance_table: DistanceTable) -> Bool {
+  entries.size > 0 and every at in 0..entries.size - 1 {
+    entries[at].place == entries[at + 1].place
+      or distance_table.way(entries[at].place, entries[at + 1].place) is not none
   }
 }
 
-// There's a leg for each move, in order, with the table's way between its two stops and the parcels
-// that are aboard.
+// There's a leg for each move, in order, with the table's way between its two places and the
+// parcels that are aboard.
 pub spec fn are_legs_of(
   legs: [Leg],
-  stops: [Stop],
+  entries: [Entry],
   parcels: Parcels,
   distance_table: DistanceTable,
 ) -> Bool {
-  legs.map(leg => leg.leaves) == moves(stops) and every leg in legs {
-    leg.leaves + 1 < stops.size
-      and distance_table.way(stops[leg.leaves].place, stops[leg.leaves + 1].place) == leg.way
-      and is_load_on_leaving(leg.load, stops, parcels, leg.leaves)
+  legs.map(leg => leg.leaves) == moves(entries) and every leg in legs {
+    leg.leaves + 1 < entries.size
+      and distance_table.way(entries[leg.leaves].place, entries[leg.leaves + 1].place) == leg.way
+      and is_load_on_leaving(leg.load, entries, parcels, leg.leaves)
   }
 }
 
@@ -147,51 +148,51 @@ pub spec fn is_peak_of(peak: Load, legs: [Leg]) -> Bool {
     and (peak.litres == 0 or any leg in legs { leg.load.litres == peak.litres })
 }
 
-// There's a doorstep for each visit, in order.
-pub spec fn are_doorsteps_of(doorsteps: [Doorstep], stops: [Stop]) -> Bool {
-  doorsteps.size == moves(stops).size + 1 and every number, doorstep in doorsteps {
-    is_visit(doorstep, number, stops, stops.size)
-      and has_tightest_times(doorstep, number, stops, stops.size)
-      and has_early_until(doorstep, number, stops, stops.size)
+// There's a doorstep for each run of entries at one place, in order.
+pub spec fn are_doorsteps_of(doorsteps: [Doorstep], entries: [Entry]) -> Bool {
+  doorsteps.size == moves(entries).size + 1 and every number, doorstep in doorsteps {
+    gathers_entries(doorstep, number, entries, entries.size)
+      and has_tightest_times(doorstep, number, entries, entries.size)
+      and has_early_until(doorstep, number, entries, entries.size)
   }
 }
 
-// The doorstep has the place, the highest floor and the total wait of that visit's entries, among
+// The doorstep has the place, the highest floor and the total wait of its entries, among
 // those before `end`.
-spec fn is_visit(doorstep: Doorstep, number: Int, stops: [Stop], end: Int) -> Bool {
-  0 <= end <= stops.size
+spec fn gathers_entries(doorstep: Doorstep, number: Int, entries: [Entry], end: Int) -> Bool {
+  0 <= end <= entries.size
     and (every at in 0..end {
-      if visit_of(stops, at) == number {
-        stops[at].place == doorstep.place and stops[at].floors <= doorstep.floors
+      if doorstep_number(entries, at) == number {
+        entries[at].place == doorstep.place and entries[at].floors <= doorstep.floors
       }
     })
     and (any at in 0..end {
-      visit_of(stops, at) == number and stops[at].floors == doorstep.floors
+      doorstep_number(entries, at) == number and entries[at].floors == doorstep.floors
     })
-    and doorstep.wait_minutes == minutes_waited(number, stops, end)
+    and doorstep.wait_minutes == minutes_waited(number, entries, end)
 }
 
 // The doorstep has the latest `not_before` and the earliest `not_after` of those entries.
-spec fn has_tightest_times(doorstep: Doorstep, number: Int, stops: [Stop], end: Int) -> Bool {
-  0 <= end <= stops.size
+spec fn has_tightest_times(doorstep: Doorstep, number: Int, entries: [Entry], end: Int) -> Bool {
+  0 <= end <= entries.size
     and (every at in 0..end {
-      if visit_of(stops, at) == number { is_as_tight_as(doorstep, stops[at]) }
+      if doorstep_number(entries, at) == number { is_as_tight_as(doorstep, entries[at]) }
     })
     and (doorstep.not_before is none or any at in 0..end {
-      visit_of(stops, at) == number and stops[at].not_before == doorstep.not_before
+      doorstep_number(entries, at) == number and entries[at].not_before == doorstep.not_before
     })
     and (doorstep.not_after is none or any at in 0..end {
-      visit_of(stops, at) == number and stops[at].not_after == doorstep.not_after
+      doorstep_number(entries, at) == number and entries[at].not_after == doorstep.not_after
     })
 }
 
-spec fn is_as_tight_as(doorstep: Doorstep, stop: Stop) -> Bool {
-  (if stop.not_before is some(time) {
+spec fn is_as_tight_as(doorstep: Doorstep, entry: Entry) -> Bool {
+  (if entry.not_before is some(time) {
     doorstep.not_before is some(opens) and opens >= time
   } else {
     true
   })
-    and (if stop.not_after is some(time) {
+    and (if entry.not_after is some(time) {
       doorstep.not_after is some(due) and due <= time
     } else {
       true
@@ -199,89 +200,95 @@ spec fn is_as_tight_as(doorstep: Doorstep, stop: Stop) -> Bool {
 }
 
 // The doorstep has the soonest arrival that finds each of those entries open when its turn comes.
-spec fn has_early_until(doorstep: Doorstep, number: Int, stops: [Stop], end: Int) -> Bool {
+spec fn has_early_until(doorstep: Doorstep, number: Int, entries: [Entry], end: Int) -> Bool {
   soonest = doorstep.early_until?.since_midnight else 0
-  0 <= end <= stops.size
+  0 <= end <= entries.size
     and (every at in 0..end {
-      if visit_of(stops, at) == number { arrival_for_opening(number, stops, at) <= soonest }
+      if doorstep_number(entries, at) == number {
+        arrival_for_opening(number, entries, at) <= soonest
+      }
     })
     and (soonest == 0 or any at in 0..end {
-      visit_of(stops, at) == number and arrival_for_opening(number, stops, at) == soonest
+      doorstep_number(entries, at) == number and arrival_for_opening(number, entries, at) == soonest
     })
 }
 
-// When the entry opens, less the waits that come before it in its visit.
-spec fn arrival_for_opening(number: Int, stops: [Stop], at: Int) -> Int {
-  opens = stops.get(at)?.not_before else return 0
-  opens.since_midnight - minutes_waited(number, stops, at)
+// When the entry opens, less the waits that come before it at its doorstep.
+spec fn arrival_for_opening(number: Int, entries: [Entry], at: Int) -> Int {
+  opens = entries.get(at)?.not_before else return 0
+  opens.since_midnight - minutes_waited(number, entries, at)
 }
 
-pub proof fn entry_has_doorstep(doorsteps: [Doorstep], stops: [Stop], at: Int) {
-  require are_doorsteps_of(doorsteps, stops), 0 <= at < stops.size
+pub proof fn entry_has_doorstep(doorsteps: [Doorstep], entries: [Entry], at: Int) {
+  require are_doorsteps_of(doorsteps, entries), 0 <= at < entries.size
 
-  claim doorsteps.get(visit_of(stops, at)) is some(doorstep) and is_as_tight_as(doorstep, stops[at])
+  claim doorsteps.get(doorstep_number(entries, at)) is some(doorstep)
+    and is_as_tight_as(doorstep, entries[at])
 }
 
-pub spec fn wait_overflows(stops: [Stop]) -> Bool {
-  any at in 0..stops.size {
-    overflows(minutes_waited(visit_of(stops, at), stops, stops.size))
+pub spec fn wait_overflows(entries: [Entry]) -> Bool {
+  any at in 0..entries.size {
+    overflows(minutes_waited(doorstep_number(entries, at), entries, entries.size))
   }
 }
 
-spec fn minutes_waited(number: Int, stops: [Stop], end: Int) -> Int {
-  range_list(0, end).sum(at => if 0 <= at < stops.size and visit_of(stops, at) == number {
-    stops[at].wait_minutes
-  } else {
-    0
-  })
+spec fn minutes_waited(number: Int, entries: [Entry], end: Int) -> Int {
+  range_list(0, end)
+    .sum(at => if 0 <= at < entries.size and doorstep_number(entries, at) == number {
+      entries[at].wait_minutes
+    } else {
+      0
+    })
 }
 
-// Takes a visit's entries before `end` in order, waiting at each until it opens and then for its
+// Takes a doorstep's entries before `end` in order, waiting at each until it opens and then for its
 // own minutes. `arrival` and the result are in minutes since midnight.
-pub spec fn end_of_waiting(arrival: Int, number: Int, stops: [Stop], end: Int) -> Int {
-  if end <= 0 or end > stops.size { return arrival }
-  reached = end_of_waiting(arrival, number, stops, end - 1)
-  if visit_of(stops, end - 1) != number { return reached }
-  opens = stops[end - 1].not_before else return reached + stops[end - 1].wait_minutes
-  max(reached, opens.since_midnight) + stops[end - 1].wait_minutes
+pub spec fn end_of_waiting(arrival: Int, number: Int, entries: [Entry], end: Int) -> Int {
+  if end <= 0 or end > entries.size { return arrival }
+  reached = end_of_waiting(arrival, number, entries, end - 1)
+  if doorstep_number(entries, end - 1) != number { return reached }
+  opens = entries[end - 1].not_before else return reached + entries[end - 1].wait_minutes
+  max(reached, opens.since_midnight) + entries[end - 1].wait_minutes
 }
 
-// This many minutes have room for all of a visit's waits. Once an entry opens, they still have room
-// for its wait and those after it.
-pub spec fn is_enough_waiting(minutes: Int, arrival: Int, number: Int, stops: [Stop]) -> Bool {
-  entered = minutes_waited(number, stops, stops.size)
-  entered <= minutes and every at, stop in stops {
-    if visit_of(stops, at) == number and stop.not_before is some(opens) {
-      opens.since_midnight + entered - minutes_waited(number, stops, at) <= arrival + minutes
+// This many minutes have room for all of a doorstep's waits. Once an entry opens, they still have
+// room for its wait and those after it.
+pub spec fn is_enough_waiting(minutes: Int, arrival: Int, number: Int, entries: [Entry]) -> Bool {
+  entered = minutes_waited(number, entries, entries.size)
+  entered <= minutes and every at, entry in entries {
+    if doorstep_number(entries, at) == number and entry.not_before is some(opens) {
+      opens.since_midnight + entered - minutes_waited(number, entries, at) <= arrival + minutes
     }
   }
 }
 
 // The waiting ends as if the rider had come just late enough to find each entry open.
-pub proof fn early_minutes_can_come_first(arrival: Int, number: Int, stops: [Stop], end: Int) {
-  require 0 <= end <= stops.size
+pub proof fn early_minutes_can_come_first(arrival: Int, number: Int, entries: [Entry], end: Int) {
+  require 0 <= end <= entries.size
 
-  spec begun = end_of_waiting(arrival, number, stops, end) - minutes_waited(number, stops, end)
+  spec begun = end_of_waiting(arrival, number, entries, end) - minutes_waited(number, entries, end)
   claim begun >= arrival
   claim every at in 0..end {
-    if visit_of(stops, at) == number { arrival_for_opening(number, stops, at) <= max(begun, 0) }
+    if doorstep_number(entries, at) == number {
+      arrival_for_opening(number, entries, at) <= max(begun, 0)
+    }
   }
 
   claim begun == arrival or any at in 0..end {
-    visit_of(stops, at) == number and arrival_for_opening(number, stops, at) == begun
+    doorstep_number(entries, at) == number and arrival_for_opening(number, entries, at) == begun
   }
 
   if end > 0 {
-    early_minutes_can_come_first(arrival, number, stops, end - 1)
+    early_minutes_can_come_first(arrival, number, entries, end - 1)
   }
 }
 
-// The number of the visit that an entry is part of, counting from 0.
-pub spec fn visit_of(stops: [Stop], at: Int) -> Int {
-  range_list(0, at).count(i => moves_on(stops, i))
+// The number of the doorstep that an entry is part of, counting from 0.
+pub spec fn doorstep_number(entries: [Entry], at: Int) -> Int {
+  range_list(0, at).count(i => moves_on(entries, i))
 }
 
-// The positions of the stops from which the rider goes on to a different place.
-pub spec fn moves(stops: [Stop]) -> [Int] {
-  range_list(0, stops.size - 1).filter(at => moves_on(stops, at))
+// The positions of the entries from which the rider goes on to a different place.
+pub spec fn moves(entries: [Entry]) -> [Int] {
+  range_list(0, entries.size - 1).filter(at => moves_on(entries, at))
 }

@@ -3,18 +3,18 @@ const b_to_c = Way { from: "B", to: "C", km: 3, ferries: 1 }
 const books = Load { kg: 30, litres: 40 }
 const tulips = Load { kg: 3, litres: 120 }
 
-fn route_by(stops: [Stop]) -> Route {
+fn route_by(entries: [Entry]) -> Route {
   var parcels = Parcels()
   parcels["books"] = books
   parcels["tulips"] = tulips
-  plan_route(stops, parcels, DistanceTable([a_to_b, b_to_c]))
+  plan_route(entries, parcels, DistanceTable([a_to_b, b_to_c]))
 }
 
 test "the peaks of weight and volume can be on different legs" {
   route = route_by([
-    Stop { place: "A", pick_up: ["books"] },
-    Stop { place: "B", pick_up: ["tulips"], drop_off: ["books"] },
-    Stop { place: "C", drop_off: ["tulips"] },
+    Entry { place: "A", pick_up: ["books"] },
+    Entry { place: "B", pick_up: ["tulips"], drop_off: ["books"] },
+    Entry { place: "C", drop_off: ["tulips"] },
   ])
 
   expect route.legs
@@ -24,10 +24,10 @@ test "the peaks of weight and volume can be on different legs" {
 
 test "entries in a row at one place are one doorstep, and coming back is another" {
   route = route_by([
-    Stop { place: "A", pick_up: ["books"] },
-    Stop { place: "B", pick_up: ["tulips"], floors: 3, wait_minutes: 4 },
-    Stop { place: "B", drop_off: ["books"], floors: 2, wait_minutes: 5 },
-    Stop { place: "A", drop_off: ["tulips"] },
+    Entry { place: "A", pick_up: ["books"] },
+    Entry { place: "B", pick_up: ["tulips"], floors: 3, wait_minutes: 4 },
+    Entry { place: "B", drop_off: ["books"], floors: 2, wait_minutes: 5 },
+    Entry { place: "A", drop_off: ["tulips"] },
   ])
 
   expect route.doorsteps.map(doorstep => doorstep.place) == ["A", "B", "A"]
@@ -39,12 +39,12 @@ test "entries in a row at one place are one doorstep, and coming back is another
 
 test "a doorstep has the latest not_before of its entries, and the earliest not_after" {
   route = route_by([
-    Stop { place: "A", pick_up: ["books", "tulips"], not_after: ClockTime(8, 0) },
-    Stop { place: "B", not_before: ClockTime(9, 0), not_after: ClockTime(12, 0) },
-    Stop { place: "B", not_before: ClockTime(11, 0) },
-    Stop { place: "B", not_after: ClockTime(10, 0) },
-    Stop { place: "B", not_before: ClockTime(9, 30), not_after: ClockTime(13, 0) },
-    Stop { place: "A", drop_off: ["books", "tulips"] },
+    Entry { place: "A", pick_up: ["books", "tulips"], not_after: ClockTime(8, 0) },
+    Entry { place: "B", not_before: ClockTime(9, 0), not_after: ClockTime(12, 0) },
+    Entry { place: "B", not_before: ClockTime(11, 0) },
+    Entry { place: "B", not_after: ClockTime(10, 0) },
+    Entry { place: "B", not_before: ClockTime(9, 30), not_after: ClockTime(13, 0) },
+    Entry { place: "A", drop_off: ["books", "tulips"] },
   ])
 
   expect route.doorsteps.map(doorstep => doorstep.not_before) == [none, ClockTime(11, 0), none]
@@ -54,9 +54,9 @@ test "a doorstep has the latest not_before of its entries, and the earliest not_
 
 fn early_until_after(first_wait: Count) -> ClockTime? {
   doorsteps = doorsteps_of([
-    Stop { place: "A", wait_minutes: first_wait },
-    Stop { place: "A", not_before: ClockTime(0, 30), wait_minutes: 20 },
-    Stop { place: "A", not_before: ClockTime(0, 45), wait_minutes: 7 },
+    Entry { place: "A", wait_minutes: first_wait },
+    Entry { place: "A", not_before: ClockTime(0, 30), wait_minutes: 20 },
+    Entry { place: "A", not_before: ClockTime(0, 45), wait_minutes: 7 },
   ])
 
   doorsteps[0].early_until
@@ -71,9 +71,9 @@ test "an entry's opening only counts as far as the waits before it don't fill th
 
 test "a leg that isn't in the distance table is refused" {
   expect route_by([
-    Stop { place: "A", pick_up: ["books", "tulips"] },
-    Stop { place: "C", drop_off: ["books", "tulips"] },
+    Entry { place: "A", pick_up: ["books", "tulips"] },
+    Entry { place: "C", drop_off: ["books", "tulips"] },
   ]) fails RouteProblem.no_distance("A", "C")
 }
 
-test "a job needs a stop" { expect route_by([]) fails RouteProblem.no_stops }
+test "a job needs an entry" { expect route_by([]) fails RouteProblem.no_stops }

@@ -1,4 +1,4 @@
-// Works out when the rider reaches and leaves each stop, and whether that's on time.
+// Works out when the rider reaches and leaves each doorstep, and whether that's on time.
 import ./clock_times { ClockTime, earlier_of }
 import ./distances { Way }
 import ./routes { Doorstep, Route }
@@ -56,7 +56,7 @@ pub fn timetable(route: Route, timing: Timing, speed: KmPerHour) -> List<Stay> {
     stays.push(stay_at(route.doorsteps[at + 1], arrival, timing.minutes))
   }
 
-  // This comes last, since running past midnight is reported ahead of any late stop.
+  // This comes last, since running past midnight is reported ahead of any late doorstep.
   for at, stay in stays {
     if tightest_limit(route, timing, at) is some(limit) and stay.arrival > limit {
       fail Late.at_stop(route.doorsteps[at].place, limit, stay.arrival)
@@ -66,7 +66,7 @@ pub fn timetable(route: Route, timing: Timing, speed: KmPerHour) -> List<Stay> {
   stays
 }
 
-// From the start until the rider leaves the last stop. A job with no timetable has no minutes.
+// From the start until the rider leaves the last doorstep. A job with no timetable has no minutes.
 pub fn minutes_taken(stays: [Stay]) -> Count {
   last = stays.last() else return 0
   last.departure.since_midnight - stays[0].arrival.since_midnight
@@ -138,17 +138,17 @@ pub spec fn arrival_minute(route: Route, timing: Timing, speed: KmPerHour, at: I
 
   previous = arrival_minute(route, timing, speed, at - 1)
   previous
-    + stop_minutes(route.doorsteps[at - 1], previous, timing.minutes)
+    + doorstep_minutes(route.doorsteps[at - 1], previous, timing.minutes)
     + leg_minutes(route.legs[at - 1].way, speed, timing.minutes)
 }
 
 spec fn departure_minute(route: Route, timing: Timing, speed: KmPerHour, at: Int) -> Int {
   arrival = arrival_minute(route, timing, speed, at)
   doorstep = route.doorsteps.get(at) else return arrival
-  arrival + stop_minutes(doorstep, arrival, timing.minutes)
+  arrival + doorstep_minutes(doorstep, arrival, timing.minutes)
 }
 
-spec fn stop_minutes(doorstep: Doorstep, arrival: Int, minutes: Minutes) -> Int {
+spec fn doorstep_minutes(doorstep: Doorstep, arrival: Int, minutes: Minutes) -> Int {
   minutes_of_waiting(doorstep, arrival) + minutes.per_stop + minutes.per_floor * doorstep.floors
 }
 

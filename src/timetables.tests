@@ -8,7 +8,7 @@ const from_nine = Timing {
 }
 
 // At 12 km per hour, each leg takes 10 minutes.
-fn three_stops() -> Route {
+fn three_doorsteps() -> Route {
   leg = routes.Leg {
     leaves: 0,
     way: Way { from: "A", to: "B", km: 2 },
@@ -27,7 +27,7 @@ fn times_of(route: Route, timing: Timing = from_nine) -> Text {
 }
 
 test "each leg is rounded up by itself, and each ferry and floor takes time" {
-  var route = three_stops()
+  var route = three_doorsteps()
   expect times_of(route) == "09:00-09:04 09:14-09:18 09:28-09:32"
 
   for edit leg in route.legs { leg.way.km = 2.001 }
@@ -39,7 +39,7 @@ test "each leg is rounded up by itself, and each ferry and floor takes time" {
 }
 
 test "the minutes that a rider is early are added to the entered waits" {
-  var route = three_stops()
+  var route = three_doorsteps()
   route.doorsteps[0].early_until = ClockTime(9, 10)
   route.doorsteps[0].wait_minutes = 3
   route.doorsteps[1].early_until = ClockTime(9, 20)
@@ -47,8 +47,8 @@ test "the minutes that a rider is early are added to the entered waits" {
   expect timetable(route, from_nine, 12).map(stay => stay.wait_minutes) == [13, 0, 0]
 }
 
-test "arriving at the limit is on time, and the first late stop is named" {
-  var route = three_stops()
+test "arriving at the limit is on time, and the first late doorstep is named" {
+  var route = three_doorsteps()
   route.doorsteps[1].not_after = ClockTime(9, 14)
   route.doorsteps[2].not_after = ClockTime(9, 0)
   expect times_of(route) fails Late.at_stop("C", _, _)
@@ -61,13 +61,13 @@ test "arriving at the limit is on time, and the first late stop is named" {
 }
 
 fn verdict_with(not_after: ClockTime?, within_minutes: Count) -> Text {
-  var route = three_stops()
+  var route = three_doorsteps()
   route.doorsteps[2].not_after = not_after
   _ = times_of(route, Timing { ..from_nine, within_minutes }) catch e { return "{e}" }
   "on time"
 }
 
-test "the last stop's limit is the tighter of its not_after and the urgency's" {
+test "the last doorstep's limit is the tighter of its not_after and the urgency's" {
   expect verdict_with(none, each(28, most)) == "on time"
   expect verdict_with(each<ClockTime?>(none, ClockTime(9, 20)), 5)
     == "no bike or trailer reaches 'C' by 09:05; the earliest is 09:28"
@@ -75,8 +75,8 @@ test "the last stop's limit is the tighter of its not_after and the urgency's" {
     == "no bike or trailer reaches 'C' by 09:20; the earliest is 09:28"
 }
 
-test "running past midnight, by however much, is reported ahead of a late stop" {
-  var route = three_stops(), timing = from_nine
+test "running past midnight, by however much, is reported ahead of a late doorstep" {
+  var route = three_doorsteps(), timing = from_nine
   route.doorsteps[0].not_after = ClockTime(8, 0)
   match each(0..7) {
     0 => timing.start = ClockTime(23, 28)

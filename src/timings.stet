@@ -1,7 +1,7 @@
 // Decides whether a job is timed, and refuses one that can't be put on the clock.
 import ./clock_times { ClockTime }
-import ./jobs { Stop }
-import ./routes { Doorstep, are_doorsteps_of, visit_of }
+import ./jobs { Entry }
+import ./routes { Doorstep, are_doorsteps_of, doorstep_number }
 import ./timetables { Minutes, Timing }
 import ./units { Count, Name }
 import ./vehicles { Vehicle, have_speeds }
@@ -33,18 +33,18 @@ pub TimingProblem is Shown {
 // Returns none for a job that isn't timed.
 pub fn timing_of(
   start: ClockTime?,
-  stops: [Stop],
+  entries: [Entry],
   within_minutes: Count?,
   minutes: Minutes?,
   fleet: [Vehicle],
 ) -> Timing? {
-  claim succeeds == has_sound_times(start, stops, within_minutes, minutes, fleet)
+  claim succeeds == has_sound_times(start, entries, within_minutes, minutes, fleet)
   claim if succeeds { result == timing_from(start, within_minutes, minutes) }
 
   first_arrival = start else {
-    for stop in stops {
-      if stop.not_before is not none or stop.not_after is not none {
-        fail TimingProblem.stop_needs_start(stop.place)
+    for entry in entries {
+      if entry.not_before is not none or entry.not_after is not none {
+        fail TimingProblem.stop_needs_start(entry.place)
       }
     }
 
@@ -52,9 +52,9 @@ pub fn timing_of(
     return none
   }
 
-  for stop in stops {
-    if stop.not_before is some(opens) and stop.not_after is some(due) and opens > due {
-      fail TimingProblem.reversed_times(stop.place, opens, due)
+  for entry in entries {
+    if entry.not_before is some(opens) and entry.not_after is some(due) and opens > due {
+      fail TimingProblem.reversed_times(entry.place, opens, due)
     }
   }
 
@@ -66,7 +66,7 @@ pub fn timing_of(
   Timing { start: first_arrival, minutes: known_minutes, within_minutes }
 }
 
-// No vehicle can keep an urgency whose promised time passes before the last stop opens.
+// No vehicle can keep an urgency whose promised time passes before the last doorstep opens.
 pub fn check_promise(last: Doorstep, timing: Timing) {
   if timing.promised() is some(promised) and last.not_before is some(opens) and opens > promised {
     fail TimingProblem.opens_too_late(last.place, opens, promised)
@@ -75,39 +75,44 @@ pub fn check_promise(last: Doorstep, timing: Timing) {
 
 pub spec fn has_sound_times(
   start: ClockTime?,
-  stops: [Stop],
+  entries: [Entry],
   within_minutes: Count?,
   minutes: Minutes?,
   fleet: [Vehicle],
 ) -> Bool {
   if start is none {
     within_minutes is none
-      and every stop in stops { stop.not_before is none and stop.not_after is none }
+      and every entry in entries { entry.not_before is none and entry.not_after is none }
   } else {
-    minutes is not none and have_speeds(fleet) and every stop in stops {
-      if stop.not_before is some(opens) and stop.not_after is some(due) { opens <= due }
+    minutes is not none and have_speeds(fleet) and every entry in entries {
+      if entry.not_before is some(opens) and entry.not_after is some(due) { opens <= due }
     }
   }
 }
 
-// Each entry of the last stop opens by the time that the urgency promises, if it promises one.
-pub spec fn opens_by_promise(stops: [Stop], start: ClockTime?, within_minutes: Count?) -> Bool {
+// Each entry of the last doorstep opens by the time that the urgency promises, if it promises one.
+pub spec fn opens_by_promise(entries: [Entry], start: ClockTime?, within_minutes: Count?) -> Bool {
   first_arrival = start else return true
   allowed = within_minutes else return true
-  every at, stop in stops {
-    if visit_of(stops, at) == visit_of(stops, stops.size - 1) and stop.not_before is some(opens) {
+  every at, entry in entries {
+    if doorstep_number(entries, at) == doorstep_number(entries, entries.size - 1)
+        and entry.not_before is some(opens) {
       opens.since_midnight <= first_arrival.since_midnight + allowed
     }
   }
 }
 
-pub proof fn last_doorstep_decides_promise(doorsteps: [Doorstep], stops: [Stop], timing: Timing) {
-  require stops.size > 0, are_doorsteps_of(doorsteps, stops)
+pub proof fn last_doorstep_decides_promise(
+  doorsteps: [Doorstep],
+  entries: [Entry],
+  timing: Timing,
+) {
+  require entries.size > 0, are_doorsteps_of(doorsteps, entries)
 
   claim (check_promise(doorsteps[doorsteps.size - 1], timing) succeeds)
-    == opens_by_promise(stops, timing.start, timing.within_minutes)
+    == opens_by_promise(entries, timing.start, timing.within_minutes)
 
-  prove visit_of(stops, stops.size - 1) == doorsteps.size - 1
+  prove doorstep_number(entries, entries.size - 1) == doorsteps.size - 1
 }
 
 pub spec fn timing_from(start: ClockTime?, within_minutes: Count?, minutes: Minutes?) -> Timing? {

@@ -45,7 +45,7 @@ pub fn cheapest_offer(fleet: [Vehicle], route: Route, timing: Timing?, terms: Te
   claim (fails NothingCarries) == not is_carried
   claim (fails Late(_))
     == (is_carried and not any vehicle in fleet { can_do(vehicle, route, timing) })
-  claim if fails TooLarge(_) { each_cost_overflows(fleet, route, timing, terms) }
+  claim if fails TooLarge(_) { each_fare_overflows(fleet, route, timing, terms) }
   claim if succeeds { is_worked_out(result, route, timing, terms) }
   claim if succeeds {
     is_cheapest(result.ride.vehicle, fleet, route, timing, terms)
@@ -73,12 +73,12 @@ pub fn cheapest_offer(fleet: [Vehicle], route: Route, timing: Timing?, terms: Te
       is_worked_out(best, route, timing, terms)
         and is_cheapest(best.ride.vehicle, fleet[..at], route, timing, terms)
     } else {
-      each_cost_overflows(fleet[..at], route, timing, terms)
+      each_fare_overflows(fleet[..at], route, timing, terms)
     }
 
     if not has_room(vehicle, peak) { continue }
 
-    // An offer that's too large to price costs more than any that isn't.
+    // An offer that's too large to price has a higher fare than any that isn't.
     offer = offer_of(vehicle, route, timing, terms) catch Late(_) | TooLarge(_) { continue }
     if cheapest is some(best) and best.totals.fare <= offer.totals.fare { continue }
     cheapest = offer
@@ -93,7 +93,7 @@ fn has_room(vehicle: Vehicle, load: Load) -> Bool {
 
 fn offer_of(vehicle: Vehicle, route: Route, timing: Timing?, terms: Terms) -> Offer {
   claim (fails Late(_)) == not is_on_time(vehicle, route, timing)
-  claim if fails TooLarge(_) { overflows(cost_cents(vehicle, route, timing, terms)) }
+  claim if fails TooLarge(_) { overflows(fare_cents_on(vehicle, route, timing, terms)) }
   claim if succeeds {
     result.ride.vehicle == vehicle and is_worked_out(result, route, timing, terms)
   }
@@ -135,7 +135,7 @@ fn price_ride(vehicle: Vehicle, legs: [Leg]) -> Ride {
 // minimum.
 pub proof fn untimed_choice_goes_by_the_ride(a: Vehicle, b: Vehicle, route: Route, terms: Terms) {
   claim can_do(a, route, none) == carries(a, route.legs)
-  claim (cost_cents(a, route, none, terms) < cost_cents(b, route, none, terms))
+  claim (fare_cents_on(a, route, none, terms) < fare_cents_on(b, route, none, terms))
     == (ride_cents(a, route.legs) < ride_cents(b, route.legs))
 }
 
@@ -160,7 +160,7 @@ pub spec fn can_do(vehicle: Vehicle, route: Route, timing: Timing?) -> Bool {
   carries(vehicle, route.legs) and is_on_time(vehicle, route, timing)
 }
 
-// It can do the job. No other that can costs less, and each that's listed before it costs more.
+// It can do the job. No other that can has a lower fare, and none that's listed before it ties.
 pub spec fn is_cheapest(
   chosen: Vehicle,
   fleet: [Vehicle],
@@ -168,21 +168,21 @@ pub spec fn is_cheapest(
   timing: Timing?,
   terms: Terms,
 ) -> Bool {
-  cost = cost_cents(chosen, route, timing, terms)
+  fare = fare_cents_on(chosen, route, timing, terms)
   can_do(chosen, route, timing)
     and (every other in fleet {
-      if can_do(other, route, timing) { cost <= cost_cents(other, route, timing, terms) }
+      if can_do(other, route, timing) { fare <= fare_cents_on(other, route, timing, terms) }
     })
     and any at, vehicle in fleet {
       vehicle == chosen and every earlier in fleet[..at] {
-        if can_do(earlier, route, timing) { cost < cost_cents(earlier, route, timing, terms) }
+        if can_do(earlier, route, timing) { fare < fare_cents_on(earlier, route, timing, terms) }
       }
     }
 }
 
-spec fn each_cost_overflows(fleet: [Vehicle], route: Route, timing: Timing?, terms: Terms) -> Bool {
+spec fn each_fare_overflows(fleet: [Vehicle], route: Route, timing: Timing?, terms: Terms) -> Bool {
   every vehicle in fleet {
-    if can_do(vehicle, route, timing) { overflows(cost_cents(vehicle, route, timing, terms)) }
+    if can_do(vehicle, route, timing) { overflows(fare_cents_on(vehicle, route, timing, terms)) }
   }
 }
 
@@ -211,7 +211,7 @@ pub spec fn is_stay_of(
 }
 
 // The whole fare on this vehicle.
-pub spec fn cost_cents(vehicle: Vehicle, route: Route, timing: Timing?, terms: Terms) -> Int {
+pub spec fn fare_cents_on(vehicle: Vehicle, route: Route, timing: Timing?, terms: Terms) -> Int {
   fare_cents(
     work_cents(vehicle, route, timing, terms),
     covered_minutes(vehicle, route, timing),
