@@ -16,7 +16,9 @@ import ./src/doorsteps
 import ./src/fares
 import ./src/inputs
 import ./src/jobs
+import ./src/offers
 import ./src/quotes
+import ./src/rates
 import ./src/reports
 import ./src/routes
 import ./src/timetables
@@ -58,16 +60,16 @@ pub type Discount = jobs.Discount
 // The distances and the rates.
 pub type DistanceTable = distances.DistanceTable
 pub type Way = distances.Way
-pub type Rates = quotes.Rates
-pub type Fleet = quotes.Fleet
+pub type Rates = rates.Rates
+pub type Fleet = rates.Fleet
 pub type Vehicle = vehicles.Vehicle
 pub type DoorstepRates = doorsteps.DoorstepRates
 pub type Surcharge = fares.Surcharge
-pub type Minutes = timetables.Minutes
+pub type Minutes = timings.Minutes
 
 // The quote.
 pub type Quote = quotes.Quote
-pub type Fare = quotes.Fare
+pub type Fare = fares.Fare
 pub type Ride = vehicles.Ride
 pub type LegCharge = vehicles.LegCharge
 pub type Leg = routes.Leg
@@ -80,9 +82,9 @@ pub type ParcelProblem = trips.ParcelProblem
 pub type Handling = jobs.Handling
 pub type RouteProblem = routes.RouteProblem
 pub type TimingProblem = timings.TimingProblem
-pub type NothingCarries = vehicles.NothingCarries
+pub type NothingCarries = offers.NothingCarries
 pub type Late = timetables.Late
-pub type UnknownUrgency = quotes.UnknownUrgency
+pub type UnknownUrgency = rates.UnknownUrgency
 pub type TooLarge = units.TooLarge
 pub type TableProblem = distances.TableProblem
 

@@ -1,9 +1,20 @@
 // What a job comes to before any discount: its work, which is the ride and the doorsteps, its
 // urgency, and any top-up to the rider's hourly minimum.
-import ./doorsteps { DoorstepRates }
+import ./doorsteps { DoorstepCharge, DoorstepRates }
+import ./jobs { Load }
 import ./units {
   Count, Euros, Percent, Share, add, for_minutes, hourly_cents, overflows, percent_of,
   percent_of_cents, share_of,
+}
+import ./vehicles { Ride }
+
+pub data Fare {
+  peak_load: Load,
+  ride: Ride,
+  doorsteps: List<DoorstepCharge>,
+  urgency: Euros,
+  top_up: Euros = 0,  // brings the rider's pay up to the hourly minimum
+  total: Euros,
 }
 
 // A percentage of the ride and the doorsteps, and a fixed amount on top.

@@ -5,7 +5,7 @@ import csv
 import json
 import ./distances { DistanceTable, Way }
 import ./jobs { Job }
-import ./quotes { Rates }
+import ./rates { Rates }
 import ./units { Count, Kilometres, Name }
 
 const padding = ascii_set(" \t")

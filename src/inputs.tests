@@ -1,22 +1,24 @@
 import random
+import ./distances { TableProblem }
+import ./jobs { Entry }
 
-const job: Str = embed "../demo/job.json"
-const rates: Str = embed "../demo/rates.json"
+const demo_job: Str = embed "../demo/job.json"
+const demo_rates: Str = embed "../demo/rates.json"
 const timed_rates: Str = embed "../demo/timed_rates.json"
 
 fn job_problem(right: Str, wrong: Str) -> Text {
-  _ = read_job(job.replace(right, wrong)) catch e { return "{e}" }
+  _ = read_job(demo_job.replace(right, wrong)) catch e { return "{e}" }
   "accepted"
 }
 
 fn rates_problem(right: Str, wrong: Str) -> Text {
-  _ = read_rates(rates.replace(right, wrong)) catch e { return "{e}" }
+  _ = read_rates(demo_rates.replace(right, wrong)) catch e { return "{e}" }
   "accepted"
 }
 
 test "a job's extras may be left out" {
   expect read_job(`{"parcels": {}, "stops": [{"place": "Dam"}]}`)
-    == Job { parcels: Map(), stops: [jobs.Entry { place: "Dam" }] }
+    == Job { parcels: Map(), stops: [Entry { place: "Dam" }] }
 }
 
 test "a mistake in a job is refused, with where it is" {
@@ -42,7 +44,7 @@ test "a mistake in the rates is refused, with where it is" {
 test "an entry's times have to be HH:MM" {
   field = each("not_before", "not_after")
   time = each(`"9:30"`, `"09:30:00"`, `""`, "930", "true")
-  expect read_job(job.replace(`"floors": 3`, "\"{field}\": {time}")) fails json.Error(_)
+  expect read_job(demo_job.replace(`"floors": 3`, "\"{field}\": {time}")) fails json.Error(_)
 }
 
 test "a speed has up to three decimals, and minutes are whole, complete and never negative" {
@@ -176,7 +178,7 @@ test "a place that's spelled the same in both files has its row" (
   place = "{spelled(start)}Dam{spelled(end)}"
   rows: List<List<Text>> = [["from", "to", "km", "ferries"], ["A", place, "1", "0"]]
   distance_table = read_distances(as_csv(rows, each(',', ';')))
-  entered = read_job(json.encode(Job { parcels: Map(), stops: [jobs.Entry { place }] }))
+  entered = read_job(json.encode(Job { parcels: Map(), stops: [Entry { place }] }))
   expect distance_table.way("A", entered.stops[0].place)?.km == 1
 }
 
@@ -250,7 +252,7 @@ fn refused_line(text: Str) -> Int? {
     return match e {
       csv.ParseError(problem) => problem.line
       csv.RecordError(problem) => problem.line
-      distances.TableProblem(_) => none
+      TableProblem(_) => none
     }
   }
 

@@ -1,5 +1,5 @@
 // Follows the load from one entry to the next.
-import ./jobs { Load, Parcels, Entry, moves_on }
+import ./jobs { Entry, Load, Parcels, moves_on }
 import ./trips { ParcelProblem, Trip, find_trips, handles_each_parcel_once }
 import ./units { Name, TooLarge, overflows }
 

@@ -1,3 +1,5 @@
+import ./units { Kilograms }
+
 const round = [
   Entry { place: "A", pick_up: ["books"] },
   Entry { place: "B", pick_up: ["tulips"] },
@@ -5,7 +7,7 @@ const round = [
   Entry { place: "D", drop_off: ["cheese", "tulips"] },
 ]
 
-fn parcels_with_books_of(kg: units.Kilograms) -> Parcels {
+fn parcels_with_books_of(kg: Kilograms) -> Parcels {
   var parcels = Parcels()
   parcels["cheese"] = Load { kg: 12.5, litres: 15 }
   parcels["books"] = Load { kg, litres: 40 }

@@ -3,7 +3,7 @@
 import json
 import server/scenarios { CommandResult, run_command, start_command, write_file }
 import ./clock_times { ClockTime }
-import ./jobs { Job, Load, Parcels, Entry }
+import ./jobs { Entry, Job, Load }
 import ./units { Name }
 
 const demo_job: Str = embed "../demo/job.json"

@@ -6,10 +6,11 @@ import ./clock_times { ClockTime }
 import ./distances { DistanceTable, Way }
 import ./doorsteps { DoorstepRates }
 import ./fares { Surcharge }
-import ./jobs { Discount, Job, Load, Entry }
-import ./quotes { Rates, quote }
+import ./jobs { Discount, Entry, Job, Load }
+import ./quotes { quote }
+import ./rates { Rates }
 import ./reports
-import ./timetables { Minutes }
+import ./timings { Minutes }
 import ./units { Euros, Kilograms, Kilometres, KmPerHour, Litres, Name, Percent, SignedEuros }
 import ./vehicles { Vehicle }
 

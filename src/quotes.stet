@@ -1,55 +1,31 @@
-// The library's entry point: `quote` prices a job for the customer and for the rider.
-import json { Json }
+// Prices a job for the customer and for the rider.
 import ./distances { DistanceTable }
 import ./doorsteps {
   DoorstepCharge, DoorstepRates, all_doorsteps_cents, charges_cents, is_charged_by, price_doorsteps,
 }
-import ./fares { Surcharge, Terms, top_up_cents, urgency_cents }
-import ./jobs { Discount, Job, Load, Parcels, Entry }
+import ./fares { Fare, Surcharge, Terms, top_up_cents, urgency_cents }
+import ./jobs { Discount, Entry, Job, Parcels }
 import ./loads {
   each_parcel_is_weighed, grams_on_leaving, is_aboard, load_overflows, millilitres_on_leaving,
 }
-import ./routes {
-  Route, are_doorsteps_of, are_legs_of, early_minutes_can_come_first, end_of_waiting,
-  entry_has_doorstep, is_enough_waiting, is_peak_of, is_rideable, moves, plan_route,
-  doorstep_number, wait_overflows,
+import ./offers {
+  NothingCarries, Offer, can_do, cheapest_offer, covered_minutes, fare_cents_on, is_cheapest,
+  is_on_time, is_stay_of, work_cents,
 }
-import ./timetables { Late, Minutes, Stay, Timing }
+import ./rates { Rates, find_surcharge, has_surcharge, surcharge_of, terms_of }
+import ./routes {
+  Route, are_doorsteps_of, are_legs_of, doorstep_number, early_minutes_can_come_first,
+  end_of_waiting, entry_has_doorstep, is_enough_waiting, is_peak_of, is_rideable, moves, plan_route,
+  wait_overflows,
+}
+import ./timetables { Late, Stay }
 import ./timings {
-  check_promise, has_sound_times, last_doorstep_decides_promise, opens_by_promise, timing_from,
-  timing_of,
+  Timing, check_promise, has_sound_times, last_doorstep_decides_promise, opens_by_promise,
+  timing_from, timing_of,
 }
 import ./trips { handles_each_parcel_once }
-import ./units { Euros, Name, Share, SignedEuros, TooLarge, overflows, percent_of_cents, share_of }
-import ./vehicles {
-  NothingCarries, Offer, Ride, Vehicle, can_do, carries, cheapest_offer, fare_cents_on,
-  covered_minutes, have_speeds, is_cheapest, is_on_time, is_priced_by_rates, is_stay_of, work_cents,
-}
-
-pub data Rates {
-  vehicles: Fleet,
-  doorstep: DoorstepRates,
-  urgencies: Map<Name, Surcharge> = Map(),
-  rider_percent: Share,
-  minutes: Minutes? = none,
-  rider_minimum_per_hour: Euros? = none,  // only for timed jobs
-}
-
-pub Rates is Json
-
-// A quote tells the rider what to take by its name.
-pub type Fleet = List<Vehicle>
-  where Set.of(it.map(vehicle => vehicle.name)).size == it.size, "two vehicles have the same name"
-
-// What a job comes to before any discount.
-pub data Fare {
-  peak_load: Load,
-  ride: Ride,
-  doorsteps: List<DoorstepCharge>,
-  urgency: Euros,
-  top_up: Euros = 0,  // brings the rider's pay up to the hourly minimum
-  total: Euros,
-}
+import ./units { Euros, SignedEuros, TooLarge, overflows, percent_of_cents, share_of }
+import ./vehicles { Ride, Vehicle, carries, have_speeds, is_priced_by_rates }
 
 pub data Quote {
   fare: Fare,
@@ -59,14 +35,8 @@ pub data Quote {
   cooperative: SignedEuros,  // what's left of the price, which a deep discount makes negative
 }
 
-pub data UnknownUrgency { name: Name }
-
-pub UnknownUrgency is Shown {
-  fn text(self) -> Text { "the rates have no urgency named '{@name}'" }
-}
-
 pub fn quote(job: Job, distance_table: DistanceTable, rates: Rates) -> Quote {
-  spec asked = rates.surcharge_of(job.urgency)
+  spec asked = surcharge_of(rates, job.urgency)
   spec clock = timing_from(job.start, asked.within_minutes, rates.minutes)
 
   claim never panics
@@ -110,7 +80,7 @@ pub fn quote(job: Job, distance_table: DistanceTable, rates: Rates) -> Quote {
   }
 
   claim if succeeds {
-    is_surcharged_by(result.fare, rates.surcharge_of(job.urgency))
+    is_surcharged_by(result.fare, surcharge_of(rates, job.urgency))
   }
 
   claim if succeeds {
@@ -120,7 +90,7 @@ pub fn quote(job: Job, distance_table: DistanceTable, rates: Rates) -> Quote {
   claim if succeeds { result.rider_pay + result.cooperative == result.price }
   claim if succeeds {
     result.rider_pay.units
-      == percent_of_cents(result.fare.charged_cents(), rates.rider_percent)
+      == percent_of_cents(charged_cents(result.fare), rates.rider_percent)
         + result.fare.top_up.units
   }
 
@@ -156,7 +126,7 @@ pub fn quote(job: Job, distance_table: DistanceTable, rates: Rates) -> Quote {
   claim if succeeds { 0 <= result.price <= result.fare.total }
   claim if succeeds and job.discount == Discount {} { result.rider_pay <= result.price }
 
-  surcharge = rates.surcharge(job.urgency)
+  surcharge = find_surcharge(rates, job.urgency)
   timing = timing_of(job.start, job.stops, surcharge.within_minutes, rates.minutes, rates.vehicles)
   fare = fare_for(job.stops, job.parcels, timing, surcharge, distance_table, rates)
   proof fitting_ride_takes_each_parcel(fare.ride, job.stops, job.parcels)
@@ -211,7 +181,7 @@ fn fare_for(
   }
 
   claim if succeeds { adds_up(result) and is_surcharged_by(result, surcharge) }
-  claim if succeeds { is_topped_up_by(result, timing, rates.terms(surcharge)) }
+  claim if succeeds { is_topped_up_by(result, timing, terms_of(rates, surcharge)) }
 
   route = plan_route(entries, parcels, distance_table)
   if timing is some(timed) {
@@ -223,7 +193,7 @@ fn fare_for(
     carries(vehicle, route.legs) == fits(vehicle, entries, parcels)
   }
 
-  terms = rates.terms(surcharge)
+  terms = terms_of(rates, surcharge)
   Offer { ride, stays, totals } = cheapest_offer(rates.vehicles, route, timing, terms)
   prove not overflows(all_doorsteps_cents(route.doorsteps, stays, rates.doorstep))
   charges = price_doorsteps(route.doorsteps, stays, rates.doorstep)
@@ -236,20 +206,6 @@ fn fare_for(
     top_up: totals.top_up,
     total: totals.fare,
   }
-}
-
-fn Rates.terms(self, surcharge: Surcharge) -> Terms {
-  Terms {
-    doorstep: @doorstep,
-    surcharge,
-    rider_percent: @rider_percent,
-    minimum_per_hour: @rider_minimum_per_hour,
-  }
-}
-
-fn Rates.surcharge(self, urgency: Name?) -> Surcharge {
-  name = urgency else return Surcharge {}
-  @urgencies.get(name) else fail UnknownUrgency { name }
 }
 
 // A voucher that's worth more than the rest of the fare makes the job free, and isn't paid out.
@@ -282,9 +238,9 @@ pub proof fn lower_fare_never_costs_more(less: Euros, more: Euros, discount: Dis
 }
 
 spec fn is_sound(job: Job, distance_table: DistanceTable, rates: Rates) -> Bool {
-  within_minutes = rates.surcharge_of(job.urgency).within_minutes
+  within_minutes = surcharge_of(rates, job.urgency).within_minutes
   can_be_done(job.stops, job.parcels, distance_table, rates.vehicles)
-    and rates.has_surcharge(job.urgency)
+    and has_surcharge(rates, job.urgency)
     and has_sound_times(job.start, job.stops, within_minutes, rates.minutes, rates.vehicles)
     and opens_by_promise(job.stops, job.start, within_minutes)
 }
@@ -344,7 +300,7 @@ spec fn fare_overflows(route: Route, timing: Timing?, surcharge: Surcharge, rate
   (any vehicle in rates.vehicles { can_do(vehicle, route, timing) })
     and every vehicle in rates.vehicles {
       if can_do(vehicle, route, timing) {
-        overflows(fare_cents_on(vehicle, route, timing, rates.terms(surcharge)))
+        overflows(fare_cents_on(vehicle, route, timing, terms_of(rates, surcharge)))
       }
     }
 }
@@ -361,8 +317,8 @@ spec fn nothing_fits(fleet: [Vehicle], entries: [Entry], parcels: Parcels) -> Bo
   every vehicle in fleet { not fits(vehicle, entries, parcels) }
 }
 
-spec fn Fare.route(self) -> Route {
-  Route { doorsteps: @doorsteps.map(charge => charge.doorstep), legs: @ride.route_legs() }
+spec fn route_of(fare: Fare) -> Route {
+  Route { doorsteps: fare.doorsteps.map(charge => charge.doorstep), legs: fare.ride.route_legs() }
 }
 
 spec fn is_cheapest_on_time(
@@ -373,8 +329,8 @@ spec fn is_cheapest_on_time(
   surcharge: Surcharge,
   rates: Rates,
 ) -> Bool {
-  route = fare.route()
-  terms = rates.terms(surcharge)
+  route = route_of(fare)
+  terms = terms_of(rates, surcharge)
   route.legs.map(leg => leg.leaves) == moves(entries)
     and rates.vehicles.has(fare.ride.vehicle)
     and is_cheapest(fare.ride.vehicle, rates.vehicles, route, timing, terms)
@@ -387,8 +343,8 @@ spec fn is_cheapest_on_time(
 }
 
 spec fn follows_timetable(fare: Fare, timing: Timing?) -> Bool {
-  is_on_time(fare.ride.vehicle, fare.route(), timing) and every at, charge in fare.doorsteps {
-    is_stay_of(charge.stay, fare.ride.vehicle, fare.route(), timing, at)
+  is_on_time(fare.ride.vehicle, route_of(fare), timing) and every at, charge in fare.doorsteps {
+    is_stay_of(charge.stay, fare.ride.vehicle, route_of(fare), timing, at)
   }
 }
 
@@ -406,7 +362,7 @@ spec fn keeps_slot(found: Stay?, entry: Entry) -> Bool {
 }
 
 proof fn timetable_keeps_each_slot(fare: Fare, entries: [Entry], timing: Timing?) {
-  require follows_timetable(fare, timing), are_doorsteps_of(fare.route().doorsteps, entries)
+  require follows_timetable(fare, timing), are_doorsteps_of(route_of(fare).doorsteps, entries)
   require timing is not none
     or every entry in entries { entry.not_before is none and entry.not_after is none }
 
@@ -416,7 +372,7 @@ proof fn timetable_keeps_each_slot(fare: Fare, entries: [Entry], timing: Timing?
     fare.doorsteps.get(doorstep_number(entries, at)) is some(charge)
       and keeps_slot(charge.stay, entry)
   } by {
-    entry_has_doorstep(fare.route().doorsteps, entries, at)
+    entry_has_doorstep(route_of(fare).doorsteps, entries, at)
   }
 }
 
@@ -444,7 +400,7 @@ spec fn has_least_waiting(charges: [DoorstepCharge], entries: [Entry]) -> Bool {
 }
 
 proof fn timetable_waits_for_each_entry(fare: Fare, entries: [Entry], timing: Timing?) {
-  require follows_timetable(fare, timing), are_doorsteps_of(fare.route().doorsteps, entries)
+  require follows_timetable(fare, timing), are_doorsteps_of(route_of(fare).doorsteps, entries)
 
   claim takes_entries_in_order(fare.doorsteps, entries)
   claim has_least_waiting(fare.doorsteps, entries)
@@ -503,28 +459,19 @@ spec fn charges_each_doorstep(
     and every charge in charges { is_charged_by(charge, rates) }
 }
 
-spec fn Rates.has_surcharge(self, urgency: Name?) -> Bool {
-  if urgency is some(name) { @urgencies.has(name) } else { true }
-}
-
-spec fn Rates.surcharge_of(self, urgency: Name?) -> Surcharge {
-  if urgency is some(name) and @urgencies.get(name) is some(surcharge) { return surcharge }
-  Surcharge { percent: 0, euros: 0 }
-}
-
 spec fn is_surcharged_by(fare: Fare, surcharge: Surcharge) -> Bool {
   fare.urgency.units
     == urgency_cents(fare.ride.total.units + charges_cents(fare.doorsteps), surcharge)
 }
 
 // The ride, the doorsteps and the urgency, of which the rider gets a share.
-spec fn Fare.charged_cents(self) -> Int {
-  @ride.total.units + charges_cents(@doorsteps) + @urgency.units
+spec fn charged_cents(fare: Fare) -> Int {
+  fare.ride.total.units + charges_cents(fare.doorsteps) + fare.urgency.units
 }
 
 spec fn is_topped_up_by(fare: Fare, timing: Timing?, terms: Terms) -> Bool {
-  minutes = covered_minutes(fare.ride.vehicle, fare.route(), timing)
-  fare.top_up.units == top_up_cents(fare.charged_cents(), minutes, terms)
+  minutes = covered_minutes(fare.ride.vehicle, route_of(fare), timing)
+  fare.top_up.units == top_up_cents(charged_cents(fare), minutes, terms)
 }
 
 // This goes by the job's start and the quote's own times, and doesn't round.
@@ -542,5 +489,5 @@ spec fn discount_cents(total_cents: Int, discount: Discount) -> Int {
 
 spec fn adds_up(fare: Fare) -> Bool {
   is_priced_by_rates(fare.ride, fare.ride.route_legs())
-    and fare.total.units == fare.charged_cents() + fare.top_up.units
+    and fare.total.units == charged_cents(fare) + fare.top_up.units
 }

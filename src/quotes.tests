@@ -1,5 +1,9 @@
 import ./clock_times { ClockTime }
 import ./distances { Way }
+import ./jobs { Load }
+import ./rates { UnknownUrgency }
+import ./timings { Minutes }
+import ./units { KmPerHour, Name }
 
 const bike = Vehicle {
   name: "bike",
@@ -96,7 +100,7 @@ test "a volume that's too large to add up is refused" {
 }
 
 // Each bike waits for 9 minutes and rides 5 km, and 6.00 of its fare is the cooperative's.
-fn quoted_at(minimum: Euros, speeds: [units.KmPerHour]) -> Quote {
+fn quoted_at(minimum: Euros, speeds: [KmPerHour]) -> Quote {
   rates = Rates {
     ..usual_rates(),
     vehicles: speeds.map(speed => Vehicle { ..bike, name: "{speed}", km_per_hour: speed }),

@@ -1,7 +1,7 @@
 // Turns a job's entries into the legs and the doorsteps that are charged for.
 import ./clock_times { ClockTime, earlier_of, later_of }
 import ./distances { DistanceTable, Way }
-import ./jobs { Load, Parcels, Entry, moves_on }
+import ./jobs { Entry, Load, Parcels, moves_on }
 import ./loads { is_load_on_leaving, load_overflows, loads_on_leaving }
 import ./trips { ParcelProblem, handles_each_parcel_once }
 import ./units { Count, Name, TooLarge, overflows }

@@ -2,18 +2,10 @@
 import ./clock_times { ClockTime, earlier_of }
 import ./distances { Way }
 import ./routes { Doorstep, Route }
+import ./timings { Minutes, Timing }
 import ./units { Count, KmPerHour, Name }
 
 const last_minute = 23 * 60 + 59
-
-// How long things take, apart from riding and waiting. These minutes aren't charged.
-pub data Minutes { per_stop: Count, per_floor: Count, per_ferry: Count }
-
-// What a timetable goes by, whichever vehicle does the job.
-pub data Timing { start: ClockTime, minutes: Minutes, within_minutes: Count? = none }
-
-// A `within_minutes` that ends after 23:59 is no limit, since the job has to end before it does.
-pub fn Timing.promised(self) -> ClockTime? { @start.plus(try @within_minutes) }
 
 // The rider's time at one doorstep.
 pub data Stay {

@@ -1,4 +1,6 @@
-import ./jobs
+import ./jobs { Load }
+import ./routes { Leg }
+import ./units { Kilometres }
 
 const most = Int.max_value()
 
@@ -9,11 +11,7 @@ const from_nine = Timing {
 
 // At 12 km per hour, each leg takes 10 minutes.
 fn three_doorsteps() -> Route {
-  leg = routes.Leg {
-    leaves: 0,
-    way: Way { from: "A", to: "B", km: 2 },
-    load: jobs.Load { kg: 0, litres: 0 },
-  }
+  leg = Leg { leaves: 0, way: Way { from: "A", to: "B", km: 2 }, load: Load { kg: 0, litres: 0 } }
 
   places: List<Name> = ["A", "B", "C"]
   Route {
@@ -81,7 +79,7 @@ test "running past midnight, by however much, is reported ahead of a late doorst
   match each(0..7) {
     0 => timing.start = ClockTime(23, 28)
     1 => timing.minutes.per_stop = most
-    2 => route.legs[1].way.km = units.Kilometres.units(most)
+    2 => route.legs[1].way.km = Kilometres.units(most)
     3 => route.legs[1].way.ferries = most
     4 => route.doorsteps[2].floors = most
     5 => route.doorsteps[2].wait_minutes = most

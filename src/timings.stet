@@ -2,9 +2,17 @@
 import ./clock_times { ClockTime }
 import ./jobs { Entry }
 import ./routes { Doorstep, are_doorsteps_of, doorstep_number }
-import ./timetables { Minutes, Timing }
 import ./units { Count, Name }
 import ./vehicles { Vehicle, have_speeds }
+
+// How long things take, apart from riding and waiting. These minutes aren't charged.
+pub data Minutes { per_stop: Count, per_floor: Count, per_ferry: Count }
+
+// What a timetable goes by, whichever vehicle does the job.
+pub data Timing { start: ClockTime, minutes: Minutes, within_minutes: Count? = none }
+
+// A `within_minutes` that ends after 23:59 is no limit, since the job has to end before it does.
+pub fn Timing.promised(self) -> ClockTime? { @start.plus(try @within_minutes) }
 
 pub type TimingProblem =
   | stop_needs_start(place: Name)

@@ -1,5 +1,5 @@
 // Finds where each parcel comes on and off, and refuses a job that mishandles one.
-import ./jobs { Handling, Load, Parcels, Entry, moves_on }
+import ./jobs { Entry, Handling, Load, Parcels, moves_on }
 import ./units { Name }
 
 // One parcel's time on the bike, between two positions in the list of entries.

@@ -1,6 +1,10 @@
 import ./clock_times { ClockTime }
 import ./distances { Way }
 import ./doorsteps { DoorstepRates }
+import ./fares { Surcharge }
+import ./routes { Doorstep, Leg }
+import ./timings { Minutes }
+import ./units { Count, Euros, Kilograms, Kilometres, Litres, Name }
 
 const bike = Vehicle {
   name: "bike",
@@ -39,15 +43,10 @@ const euro_a_minute = DoorstepRates {
 }
 
 fn terms_with(doorstep: DoorstepRates) -> Terms {
-  Terms { doorstep, surcharge: fares.Surcharge {}, rider_percent: 70, minimum_per_hour: none }
+  Terms { doorstep, surcharge: Surcharge {}, rider_percent: 70, minimum_per_hour: none }
 }
 
-fn leg_with(
-  kg: Kilograms,
-  litres: Litres,
-  km: units.Kilometres = 1,
-  ferries: units.Count = 0,
-) -> Leg {
+fn leg_with(kg: Kilograms, litres: Litres, km: Kilometres = 1, ferries: Count = 0) -> Leg {
   Leg { leaves: 0, way: Way { from: "A", to: "B", km, ferries }, load: Load { kg, litres } }
 }
 
@@ -100,9 +99,9 @@ test "an empty fleet carries nothing" { expect ride_for([], []) fails NothingCar
 
 // The ride is 1 km, from 09:00, to a door that opens at 09:06.
 fn choice_for_closed_door(fleet: [Vehicle], rates: DoorstepRates = euro_a_minute) -> Name {
-  first = routes.Doorstep { place: "A", floors: 0, wait_minutes: 0 }
-  last = routes.Doorstep { ..first, place: "B", early_until: ClockTime(9, 6) }
-  minutes = timetables.Minutes { per_stop: 0, per_floor: 0, per_ferry: 0 }
+  first = Doorstep { place: "A", floors: 0, wait_minutes: 0 }
+  last = Doorstep { ..first, place: "B", early_until: ClockTime(9, 6) }
+  minutes = Minutes { per_stop: 0, per_floor: 0, per_ferry: 0 }
   route = Route { doorsteps: [first, last], legs: [leg_with(1, 1)] }
   timing = Timing { start: ClockTime(9, 0), minutes }
   cheapest_offer(fleet, route, timing, terms_with(rates)).ride.vehicle.name
