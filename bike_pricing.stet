@@ -12,6 +12,7 @@ import csv
 import json
 import ./src/clock_times
 import ./src/distances
+import ./src/doorstep_charges
 import ./src/doorsteps
 import ./src/fares
 import ./src/inputs
@@ -63,7 +64,7 @@ pub type Way = distances.Way
 pub type Rates = rates.Rates
 pub type Fleet = rates.Fleet
 pub type Vehicle = vehicles.Vehicle
-pub type DoorstepRates = doorsteps.DoorstepRates
+pub type DoorstepRates = doorstep_charges.DoorstepRates
 pub type Surcharge = fares.Surcharge
 pub type Minutes = timings.Minutes
 
@@ -73,8 +74,8 @@ pub type Fare = fares.Fare
 pub type Ride = vehicles.Ride
 pub type LegCharge = vehicles.LegCharge
 pub type Leg = routes.Leg
-pub type DoorstepCharge = doorsteps.DoorstepCharge
-pub type Doorstep = routes.Doorstep
+pub type DoorstepCharge = doorstep_charges.DoorstepCharge
+pub type Doorstep = doorsteps.Doorstep
 pub type Stay = timetables.Stay
 
 // The reasons for a refusal.

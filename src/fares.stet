@@ -1,6 +1,6 @@
 // What a job comes to before any discount: its work, which is the ride and the doorsteps, its
 // urgency, and any top-up to the rider's hourly minimum.
-import ./doorsteps { DoorstepCharge, DoorstepRates }
+import ./doorstep_charges { DoorstepCharge, DoorstepRates }
 import ./jobs { Load }
 import ./units {
   Count, Euros, Percent, Share, add, for_minutes, hourly_cents, overflows, percent_of,

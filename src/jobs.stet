@@ -60,3 +60,13 @@ pub fn Entry.parcels(self, handling: Handling) -> [Name] {
 pub spec fn moves_on(entries: [Entry], at: Int) -> Bool {
   0 <= at < entries.size - 1 and entries[at].place != entries[at + 1].place
 }
+
+// The positions of the entries from which the rider goes on to a different place.
+pub spec fn moves(entries: [Entry]) -> [Int] {
+  range_list(0, entries.size - 1).filter(at => moves_on(entries, at))
+}
+
+// The number of the doorstep that an entry is part of, counting from 0.
+pub spec fn doorstep_number(entries: [Entry], at: Int) -> Int {
+  range_list(0, at).count(i => moves_on(entries, i))
+}

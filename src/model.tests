@@ -4,7 +4,7 @@
 import random
 import ./clock_times { ClockTime }
 import ./distances { DistanceTable, Way }
-import ./doorsteps { DoorstepRates }
+import ./doorstep_charges { DoorstepRates }
 import ./fares { Surcharge }
 import ./jobs { Discount, Entry, Job, Load }
 import ./quotes { quote }

@@ -1,5 +1,5 @@
 // Works out each vehicle's offer for a route, and chooses among them.
-import ./doorsteps { fee_and_stairs_cents, total_of, waiting_cents }
+import ./doorstep_charges { fee_and_stairs_cents, total_of, waiting_cents }
 import ./fares { Terms, Totals, are_totals_of, fare_cents, totals_for }
 import ./jobs { Load }
 import ./routes { Route }

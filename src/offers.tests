@@ -1,8 +1,9 @@
 import ./clock_times { ClockTime }
 import ./distances { Way }
-import ./doorsteps { DoorstepRates }
+import ./doorstep_charges { DoorstepRates }
+import ./doorsteps { Doorstep }
 import ./fares { Surcharge }
-import ./routes { Doorstep, Leg }
+import ./routes { Leg }
 import ./timings { Minutes }
 import ./units { Count, Euros, Kilograms, Kilometres, Litres, Name }
 

@@ -1,10 +1,14 @@
 // Prices a job for the customer and for the rider.
 import ./distances { DistanceTable }
-import ./doorsteps {
+import ./doorstep_charges {
   DoorstepCharge, DoorstepRates, all_doorsteps_cents, charges_cents, is_charged_by, price_doorsteps,
 }
+import ./doorsteps {
+  are_doorsteps_of, early_minutes_can_come_first, end_of_waiting, entry_has_doorstep,
+  is_enough_waiting, wait_overflows,
+}
 import ./fares { Fare, Surcharge, Terms, top_up_cents, urgency_cents }
-import ./jobs { Discount, Entry, Job, Parcels }
+import ./jobs { Discount, Entry, Job, Parcels, doorstep_number, moves }
 import ./loads {
   each_parcel_is_weighed, grams_on_leaving, is_aboard, load_overflows, millilitres_on_leaving,
 }
@@ -13,11 +17,7 @@ import ./offers {
   is_on_time, is_stay_of, work_cents,
 }
 import ./rates { Rates, find_surcharge, has_surcharge, surcharge_of, terms_of }
-import ./routes {
-  Route, are_doorsteps_of, are_legs_of, doorstep_number, early_minutes_can_come_first,
-  end_of_waiting, entry_has_doorstep, is_enough_waiting, is_peak_of, is_rideable, moves, plan_route,
-  wait_overflows,
-}
+import ./routes { Route, are_legs_of, is_peak_of, is_rideable, plan_route }
 import ./timetables { Late, Stay }
 import ./timings {
   Timing, check_promise, has_sound_times, last_doorstep_decides_promise, opens_by_promise,

@@ -1,6 +1,6 @@
 // The cooperative's rates, and the part of them that applies to one job.
 import json { Json }
-import ./doorsteps { DoorstepRates }
+import ./doorstep_charges { DoorstepRates }
 import ./fares { Surcharge, Terms }
 import ./timings { Minutes }
 import ./units { Euros, Name, Share }

@@ -1,6 +1,6 @@
 // Writes a quote out.
 import unicode
-import ./doorsteps { DoorstepCharge, total_wait }
+import ./doorstep_charges { DoorstepCharge, total_wait }
 import ./quotes { Quote }
 import ./units { SignedEuros }
 import ./vehicles { LegCharge }

@@ -1,7 +1,8 @@
 // Works out when the rider reaches and leaves each doorstep, and whether that's on time.
 import ./clock_times { ClockTime, earlier_of }
 import ./distances { Way }
-import ./routes { Doorstep, Route }
+import ./doorsteps { Doorstep }
+import ./routes { Route }
 import ./timings { Minutes, Timing }
 import ./units { Count, KmPerHour, Name }
 

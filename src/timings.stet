@@ -1,7 +1,7 @@
 // Decides whether a job is timed, and refuses one that can't be put on the clock.
 import ./clock_times { ClockTime }
-import ./jobs { Entry }
-import ./routes { Doorstep, are_doorsteps_of, doorstep_number }
+import ./doorsteps { Doorstep, are_doorsteps_of }
+import ./jobs { Entry, doorstep_number }
 import ./units { Count, Name }
 import ./vehicles { Vehicle, have_speeds }
 
