@@ -76,7 +76,7 @@ pub type LegCharge = vehicles.LegCharge
 pub type Leg = routes.Leg
 pub type DoorstepCharge = doorstep_charges.DoorstepCharge
 pub type Doorstep = doorsteps.Doorstep
-pub type Stay = timetables.Stay
+pub type Stay = doorsteps.Stay
 
 // The reasons for a refusal.
 pub type ParcelProblem = trips.ParcelProblem

@@ -1,7 +1,7 @@
 // What a doorstep costs: the stop fee, the stairs and the waiting.
-import ./doorsteps { Doorstep }
-import ./timetables { Stay }
+import ./doorsteps { Doorstep, Stay }
 import ./units { Count, Euros, add, overflows, times }
+import ./waits { full_wait }
 
 pub data DoorstepRates {
   stop_fee: Euros,
@@ -39,7 +39,7 @@ pub fn price_doorsteps(
 fn price_doorstep(doorstep: Doorstep, stay: Stay?, rates: DoorstepRates) -> DoorstepCharge {
   claim if fails {
     overflows(fee_and_stairs_cents(doorstep, rates))
-      or overflows(waiting_cents(total_wait(doorstep, stay), rates))
+      or overflows(waiting_cents(full_wait(doorstep, stay), rates))
   }
 
   claim if succeeds {
@@ -74,21 +74,13 @@ fn price_stairs(doorstep: Doorstep, rates: DoorstepRates) -> Euros {
 }
 
 fn price_waiting(doorstep: Doorstep, stay: Stay?, rates: DoorstepRates) -> Euros {
-  times(rates.per_wait_minute, max(total_wait(doorstep, stay) - rates.free_wait_minutes, 0))
-}
-
-// With no timetable, the rider is never early.
-pub fn total_wait(doorstep: Doorstep, stay: Stay?) -> Count {
-  // The claims about each charge use this too, so they wouldn't notice a slip here.
-  claim result == if stay is some(timed) { timed.wait_minutes } else { doorstep.wait_minutes }
-
-  stay?.wait_minutes else doorstep.wait_minutes
+  times(rates.per_wait_minute, max(full_wait(doorstep, stay) - rates.free_wait_minutes, 0))
 }
 
 pub spec fn is_charged_by(charge: DoorstepCharge, rates: DoorstepRates) -> Bool {
   charge.stop_fee == rates.stop_fee
     and charge.stairs.units == stairs_cents(charge.doorstep, rates)
-    and charge.waiting.units == waiting_cents(total_wait(charge.doorstep, charge.stay), rates)
+    and charge.waiting.units == waiting_cents(full_wait(charge.doorstep, charge.stay), rates)
 }
 
 pub spec fn fee_and_stairs_cents(doorstep: Doorstep, rates: DoorstepRates) -> Int {
@@ -109,7 +101,7 @@ pub spec fn waiting_cents(minutes: Int, rates: DoorstepRates) -> Int {
 pub spec fn all_doorsteps_cents(doorsteps: [Doorstep], stays: [Stay], rates: DoorstepRates) -> Int {
   doorsteps.sum(doorstep => fee_and_stairs_cents(doorstep, rates))
     + range_list(0, doorsteps.size)
-      .sum(at => waiting_cents(total_wait(doorsteps[at], stays.get(at)), rates))
+      .sum(at => waiting_cents(full_wait(doorsteps[at], stays.get(at)), rates))
 }
 
 pub spec fn charges_cents(charges: [DoorstepCharge]) -> Int {

@@ -1,17 +1,19 @@
 // Works out each vehicle's offer for a route, and chooses among them.
 import ./doorstep_charges { fee_and_stairs_cents, total_of, waiting_cents }
+import ./doorsteps { Stay }
 import ./fares { Terms, Totals, are_totals_of, fare_cents, totals_for }
 import ./jobs { Load }
 import ./routes { Route }
 import ./timetables {
-  Late, Stay, arrival_minute, faster_keeps_time, is_stay_at, job_minutes, keeps_time,
-  minutes_of_waiting, minutes_taken, timetable,
+  Late, arrival_minute, faster_keeps_time, is_stay_at, job_minutes, keeps_time, minutes_taken,
+  timetable,
 }
 import ./timings { Timing }
 import ./units { KmPerHour, TooLarge, add, overflows }
 import ./vehicles {
   Ride, Vehicle, carries, have_speeds, is_priced_by_rates, price_ride, ride_cents,
 }
+import ./waits { full_wait_from }
 
 // One vehicle's way of doing the job.
 pub data Offer { ride: Ride, stays: List<Stay>, totals: Totals }
@@ -189,15 +191,13 @@ pub spec fn covered_minutes(vehicle: Vehicle, route: Route, timing: Timing?) -> 
 pub spec fn work_cents(vehicle: Vehicle, route: Route, timing: Timing?, terms: Terms) -> Int {
   ride_cents(vehicle, route.legs)
     + route.doorsteps.sum(doorstep => fee_and_stairs_cents(doorstep, terms.doorstep))
-    + range_list(0, route.doorsteps.size)
-      .sum(at => waiting_cents(wait_at(vehicle, route, timing, at), terms.doorstep))
+    + range_list(0, route.doorsteps.size).sum(at => {
+      minutes = full_wait_from(arrival_on(vehicle, route, timing, at), route.doorsteps[at])
+      waiting_cents(minutes, terms.doorstep)
+    })
 }
 
-pub spec fn wait_at(vehicle: Vehicle, route: Route, timing: Timing?, at: Int) -> Int {
-  doorstep = route.doorsteps.get(at) else return 0
-  if timing is some(timed) and vehicle.km_per_hour is some(speed) {
-    return minutes_of_waiting(doorstep, arrival_minute(route, timed, speed, at))
-  }
-
-  doorstep.wait_minutes
+// When this vehicle reaches a doorstep, in minutes since midnight, if the job is timed.
+spec fn arrival_on(vehicle: Vehicle, route: Route, timing: Timing?, at: Int) -> Int? {
+  arrival_minute(route, try timing, try vehicle.km_per_hour, at)
 }

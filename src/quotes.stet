@@ -3,10 +3,7 @@ import ./distances { DistanceTable }
 import ./doorstep_charges {
   DoorstepCharge, DoorstepRates, all_doorsteps_cents, charges_cents, is_charged_by, price_doorsteps,
 }
-import ./doorsteps {
-  are_doorsteps_of, early_minutes_can_come_first, end_of_waiting, entry_has_doorstep,
-  is_enough_waiting, wait_overflows,
-}
+import ./doorsteps { Stay, are_doorsteps_of, entry_has_doorstep }
 import ./fares { Fare, Surcharge, Terms, top_up_cents, urgency_cents }
 import ./jobs { Discount, Entry, Job, Parcels, doorstep_number, moves }
 import ./loads {
@@ -18,7 +15,7 @@ import ./offers {
 }
 import ./rates { Rates, find_surcharge, has_surcharge, surcharge_of, terms_of }
 import ./routes { Route, are_legs_of, is_peak_of, is_rideable, plan_route }
-import ./timetables { Late, Stay }
+import ./timetables { Late }
 import ./timings {
   Timing, check_promise, has_sound_times, last_doorstep_decides_promise, opens_by_promise,
   timing_from, timing_of,
@@ -26,6 +23,9 @@ import ./timings {
 import ./trips { handles_each_parcel_once }
 import ./units { Euros, SignedEuros, TooLarge, overflows, percent_of_cents, share_of }
 import ./vehicles { Ride, Vehicle, carries, have_speeds, is_priced_by_rates }
+import ./waits {
+  early_minutes_can_come_first, end_of_full_wait, entered_wait_overflows, is_enough_waiting,
+}
 
 pub data Quote {
   fare: Fare,
@@ -265,7 +265,7 @@ spec fn is_too_large(
   distance_table: DistanceTable,
   rates: Rates,
 ) -> Bool {
-  load_overflows(entries, parcels) or wait_overflows(entries) or any route: Route {
+  load_overflows(entries, parcels) or entered_wait_overflows(entries) or any route: Route {
     is_route_of(route, entries, parcels, distance_table)
       and fare_overflows(route, timing, surcharge, rates)
   }
@@ -380,7 +380,7 @@ spec fn takes_entries_in_order(charges: [DoorstepCharge], entries: [Entry]) -> B
   every number, charge in charges {
     if charge.stay is some(stay) {
       arrival = stay.arrival.since_midnight
-      arrival + stay.wait_minutes == end_of_waiting(arrival, number, entries, entries.size)
+      arrival + stay.wait_minutes == end_of_full_wait(arrival, number, entries, entries.size)
     }
   }
 }
@@ -408,7 +408,7 @@ proof fn timetable_waits_for_each_entry(fare: Fare, entries: [Entry], timing: Ti
   prove every number, charge in fare.doorsteps {
     if charge.stay is some(stay) {
       arrival = stay.arrival.since_midnight
-      arrival + stay.wait_minutes == end_of_waiting(arrival, number, entries, entries.size)
+      arrival + stay.wait_minutes == end_of_full_wait(arrival, number, entries, entries.size)
     }
   } by {
     early_minutes_can_come_first(

@@ -1,9 +1,10 @@
 // Writes a quote out.
 import unicode
-import ./doorstep_charges { DoorstepCharge, total_wait }
+import ./doorstep_charges { DoorstepCharge }
 import ./quotes { Quote }
 import ./units { SignedEuros }
 import ./vehicles { LegCharge }
+import ./waits { full_wait }
 
 // A label that's longer than this fills a terminal's line by itself.
 const max_aligned_bytes = 80
@@ -66,7 +67,7 @@ fn doorstep_rows(charge: DoorstepCharge) -> List<Row> {
     rows.push(row("  {doorstep.floors.with_noun("floor", "floors")} by stairs", charge.stairs))
   }
 
-  waited = total_wait(doorstep, charge.stay)
+  waited = full_wait(doorstep, charge.stay)
   if waited > 0 { rows.push(row("  {waited} min waiting", charge.waiting)) }
   rows
 }

@@ -1,10 +1,11 @@
 // Turns a job's entries into the legs and the doorsteps that are charged for.
 import ./distances { DistanceTable, Way }
-import ./doorsteps { Doorstep, are_doorsteps_of, doorsteps_of, wait_overflows }
+import ./doorsteps { Doorstep, are_doorsteps_of, doorsteps_of }
 import ./jobs { Entry, Load, Parcels, moves, moves_on }
 import ./loads { is_load_on_leaving, load_overflows, loads_on_leaving }
 import ./trips { ParcelProblem, handles_each_parcel_once }
 import ./units { Name, TooLarge }
+import ./waits { entered_wait_overflows }
 
 // A ride between two places. `leaves` is the position in the job of the entry where it begins.
 pub data Leg { leaves: Size, way: Way, load: Load }
@@ -27,7 +28,10 @@ pub fn plan_route(entries: [Entry], parcels: Parcels, distance_table: DistanceTa
   claim if succeeds { is_rideable(entries, distance_table) }
   claim if fails RouteProblem(_) { not is_rideable(entries, distance_table) }
   claim if fails ParcelProblem(_) { not handles_each_parcel_once(entries, parcels) }
-  claim if fails TooLarge(_) { load_overflows(entries, parcels) or wait_overflows(entries) }
+  claim if fails TooLarge(_) {
+    load_overflows(entries, parcels) or entered_wait_overflows(entries)
+  }
+
   claim if succeeds { handles_each_parcel_once(entries, parcels) }
   claim if succeeds { are_doorsteps_of(result.doorsteps, entries) }
   claim if succeeds { are_legs_of(result.legs, entries, parcels, distance_table) }

@@ -1,19 +1,13 @@
 // Works out when the rider reaches and leaves each doorstep, and whether that's on time.
 import ./clock_times { ClockTime, earlier_of }
 import ./distances { Way }
-import ./doorsteps { Doorstep }
+import ./doorsteps { Doorstep, Stay }
 import ./routes { Route }
 import ./timings { Minutes, Timing }
 import ./units { Count, KmPerHour, Name }
+import ./waits { full_wait_from }
 
 const last_minute = 23 * 60 + 59
-
-// The rider's time at one doorstep.
-pub data Stay {
-  arrival: ClockTime,
-  departure: ClockTime,
-  wait_minutes: Count,  // the entered waits, and the minutes that the rider is early
-}
 
 pub type Late = past_midnight | at_stop(place: Name, limit: ClockTime, arrival: ClockTime)
 
@@ -74,10 +68,14 @@ fn arrival_by(way: Way, departure: ClockTime, speed: KmPerHour, minutes: Minutes
   after(after(departure, riding), minutes.per_ferry, times: way.ferries)
 }
 
+// The rider really waits at each entry in turn, but a stay only has the minute at which that ends.
+// It's the same if all the early minutes come first, as `early_minutes_can_come_first` proves. So
+// each vehicle's timetable can do without the entries.
 fn stay_at(doorstep: Doorstep, arrival: ClockTime, minutes: Minutes) -> Stay {
-  waited = after(max(arrival, doorstep.early_until else arrival), doorstep.wait_minutes)
-  departure = after(after(waited, minutes.per_stop), minutes.per_floor, times: doorstep.floors)
-  Stay { arrival, departure, wait_minutes: waited.since_midnight - arrival.since_midnight }
+  early_end = max(arrival, doorstep.early_until else arrival)
+  wait_end = after(early_end, doorstep.wait_minutes)
+  departure = after(after(wait_end, minutes.per_stop), minutes.per_floor, times: doorstep.floors)
+  Stay { arrival, departure, wait_minutes: wait_end.since_midnight - arrival.since_midnight }
 }
 
 // Minutes that don't fit in 64 bits don't fit in the day either.
@@ -121,7 +119,7 @@ pub spec fn is_stay_at(
   stay.arrival.since_midnight == arrival_minute(route, timing, speed, at)
     and stay.departure.since_midnight == departure_minute(route, timing, speed, at)
     and 0 <= at < route.doorsteps.size
-    and stay.wait_minutes == minutes_of_waiting(route.doorsteps[at], stay.arrival.since_midnight)
+    and stay.wait_minutes == full_wait_from(stay.arrival.since_midnight, route.doorsteps[at])
 }
 
 pub spec fn arrival_minute(route: Route, timing: Timing, speed: KmPerHour, at: Int) -> Int {
@@ -142,12 +140,7 @@ spec fn departure_minute(route: Route, timing: Timing, speed: KmPerHour, at: Int
 }
 
 spec fn doorstep_minutes(doorstep: Doorstep, arrival: Int, minutes: Minutes) -> Int {
-  minutes_of_waiting(doorstep, arrival) + minutes.per_stop + minutes.per_floor * doorstep.floors
-}
-
-pub spec fn minutes_of_waiting(doorstep: Doorstep, arrival: Int) -> Int {
-  early_until = doorstep.early_until else return doorstep.wait_minutes
-  max(early_until.since_midnight - arrival, 0) + doorstep.wait_minutes
+  full_wait_from(arrival, doorstep) + minutes.per_stop + minutes.per_floor * doorstep.floors
 }
 
 spec fn leg_minutes(way: Way, speed: KmPerHour, minutes: Minutes) -> Int {
