@@ -1,9 +1,11 @@
 import ./clock_times { ClockTime }
 import ./distances { Way }
+import ./doorstep_charges { DoorstepRates }
 import ./jobs { Load }
 import ./rates { UnknownUrgency }
 import ./timings { Minutes }
 import ./units { KmPerHour, Name }
+import ./vehicles { Vehicle }
 
 const bike = Vehicle {
   name: "bike",
