@@ -1,30 +1,31 @@
-// Prices a job for the customer and for the rider.
+// Prices a job for the customer and for the rider. The claims on `quote` are the rules that users
+// rely on, and src/rules/ defines their terms.
 import ./distances { DistanceTable }
 import ./doorstep_charges { all_doorsteps_cents, charges_cents, price_doorsteps }
-import ./fares { Fare, Surcharge }
-import ./jobs { Discount, Entry, Job, Parcels }
-import ./offers { NothingCarries, Offer, cheapest_offer, work_cents }
+import ./fares { Fare, Terms }
+import ./jobs { Discount, Job }
+import ./offers {
+  NothingCarries, Offer, can_do, cheapest_offer, fare_cents_on, is_cheapest, work_cents,
+}
 import ./rates { Rates, find_surcharge, surcharge_of, terms_of }
-import ./routes { are_legs_of, is_peak_of, plan_route }
+import ./routes { Route, is_peak_of, plan_route }
 import ./rules/choice {
-  fits, fitting_ride_takes_each_parcel, is_cheapest_on_time, nothing_fits, takes_each_parcel,
+  fits, fitting_ride_takes_each_parcel, is_cheapest_on_time, is_route_of, route_of,
+  takes_each_parcel,
 }
 import ./rules/money {
-  adds_up, charged_cents, charges_each_doorstep, discount_cents, has_one_fee_per_doorstep,
-  is_surcharged_by, is_topped_up_by, meets_minimum,
+  adds_up, charges_each_doorstep, discount_cents, is_surcharged_by, is_topped_up_by, meets_minimum,
+  pay_cents, terms_for,
 }
-import ./rules/refusals { can_be_done, is_sound, is_too_large, is_too_late }
+import ./rules/refusals { fare_overflows, is_sound, is_too_large, is_too_late, nothing_fits }
 import ./rules/times {
-  arrives_within, follows_timetable, has_least_waiting, keeps_each_slot, takes_entries_in_order,
-  timetable_keeps_each_slot, timetable_waits_for_each_entry,
+  follows_timetable, has_least_waiting, keeps_each_slot, keeps_promise, takes_entries_in_order,
+  timetable_keeps_each_slot, timetable_waits_for_each_entry, timing_for,
 }
 import ./timetables { Late }
-import ./timings {
-  Timing, check_promise, last_doorstep_decides_promise, opens_by_promise, timing_from, timing_of,
-}
-import ./trips { handles_each_parcel_once }
-import ./units { Euros, SignedEuros, TooLarge, overflows, percent_of_cents, share_of }
-import ./vehicles { carries, have_speeds }
+import ./timings { Timing, check_promise, last_doorstep_decides_promise, timing_of }
+import ./units { Euros, SignedEuros, TooLarge, overflows, share_of }
+import ./vehicles { Vehicle, carries, have_speeds }
 
 pub data Quote {
   fare: Fare,
@@ -35,167 +36,138 @@ pub data Quote {
 }
 
 pub fn quote(job: Job, distance_table: DistanceTable, rates: Rates) -> Quote {
-  spec asked = surcharge_of(rates, job.urgency)
-  spec clock = timing_from(job.start, asked.within_minutes, rates.minutes)
-
   claim never panics
   claim terminates
+
+  // Which jobs are refused, and why. A sound job handles each parcel once, and its last doorstep
+  // opens by any time that its urgency promises.
   claim if succeeds { is_sound(job, distance_table, rates) }
   claim if is_sound(job, distance_table, rates) { succeeds or fails Late(_) or fails TooLarge(_) }
-  claim if fails Late(_) {
-    is_too_late(job.stops, job.parcels, clock, distance_table, rates.vehicles)
-  }
+  claim if fails NothingCarries(_) { nothing_fits(rates.vehicles, job) }
+  claim if fails Late(_) { is_too_late(job, distance_table, rates) }
+  claim if fails TooLarge(_) { is_too_large(job, distance_table, rates) }
 
-  claim if fails TooLarge(_) {
-    is_too_large(job.stops, job.parcels, clock, asked, distance_table, rates)
-  }
-
-  claim if succeeds { handles_each_parcel_once(job.stops, job.parcels) }
-  claim if succeeds {
-    are_legs_of(result.fare.ride.route_legs(), job.stops, job.parcels, distance_table)
-  }
-
+  // The route and the vehicle.
+  claim if succeeds { is_route_of(route_of(result.fare), job, distance_table) }
   claim if succeeds {
     is_peak_of(result.fare.peak_load, result.fare.ride.route_legs())
   }
 
-  claim if succeeds {
-    is_cheapest_on_time(result.fare, job.stops, job.parcels, clock, asked, rates)
-  }
+  claim if succeeds { is_cheapest_on_time(result.fare, job, rates) }
 
-  claim if succeeds { follows_timetable(result.fare, clock) }
-  claim if succeeds { takes_entries_in_order(result.fare.doorsteps, job.stops) }
-  claim if fails NothingCarries(_) { nothing_fits(rates.vehicles, job.stops, job.parcels) }
-  claim if succeeds {
-    has_one_fee_per_doorstep(result.fare, job.stops, rates.doorstep.stop_fee)
-  }
+  // The times.
+  claim if succeeds { follows_timetable(result.fare, timing_for(job, rates)) }
+  claim if succeeds { takes_entries_in_order(result.fare, job) }
 
-  claim if succeeds {
-    charges_each_doorstep(result.fare.doorsteps, job.stops, rates.doorstep)
-  }
-
-  claim if succeeds {
-    adds_up(result.fare) and result.price == result.fare.total - result.discount
-  }
-
+  // The charges, and the price. Each of the route's doorsteps has one stop fee.
+  claim if succeeds { charges_each_doorstep(result.fare, rates.doorstep) }
   claim if succeeds {
     is_surcharged_by(result.fare, surcharge_of(rates, job.urgency))
   }
 
+  claim if succeeds { adds_up(result.fare) }
   claim if succeeds {
-    result.discount.units == discount_cents(result.fare.total.units, job.discount)
+    result.discount.units == discount_cents(result.fare.total, job.discount)
+  }
+
+  claim if succeeds { result.price == result.fare.total - result.discount }
+
+  // The rider's pay.
+  claim if succeeds {
+    is_topped_up_by(result.fare, timing_for(job, rates), terms_for(job, rates))
+  }
+
+  claim if succeeds {
+    result.rider_pay.units == pay_cents(result.fare, rates.rider_percent)
   }
 
   claim if succeeds { result.rider_pay + result.cooperative == result.price }
+
+  // The rest are harms that must never happen. They overlap the claims above, but stand alone
+  // because they don't go by how a quote is worked out, and so would catch a slip in a rule.
+
+  // No parcel is left out of the price, and no rider comes for one that the bike can't take.
+  claim if succeeds { takes_each_parcel(result.fare.ride, job) }
+
+  // No rider is late for an entry or a rush, or leaves before an entry is ready.
   claim if succeeds {
-    result.rider_pay.units
-      == percent_of_cents(charged_cents(result.fare), rates.rider_percent)
-        + result.fare.top_up.units
+    keeps_each_slot(result.fare, job) and keeps_promise(result.fare, job, rates)
   }
+
+  // No rider is left short of time for a wait, and no customer pays for a minute that isn't needed.
+  claim if succeeds { has_least_waiting(result.fare, job) }
 
   // No rider is paid under the minimum, and no customer pays a cent of top-up that isn't needed.
   claim if succeeds {
-    meets_minimum(result.rider_pay.units, result.fare.doorsteps, job, rates)
+    meets_minimum(result.rider_pay.units, result.fare, job, rates)
   }
 
   claim if succeeds and result.fare.top_up > 0 {
-    not meets_minimum(result.rider_pay.units - 1, result.fare.doorsteps, job, rates)
+    not meets_minimum(result.rider_pay.units - 1, result.fare, job, rates)
   }
-
-  claim if succeeds and (job.start is none or rates.rider_minimum_per_hour is none) {
-    result.fare.top_up == 0
-  }
-
-  // No parcel is left out of the price, and no rider comes for one that the bike can't take.
-  claim if succeeds { takes_each_parcel(result.fare.ride, job.stops, job.parcels) }
-
-  // No rider is late for an entry or a rush, or leaves before an entry is ready.
-  claim if succeeds { keeps_each_slot(result.fare.doorsteps, job.stops) }
-  claim if succeeds and asked.within_minutes is some(allowed) {
-    arrives_within(result.fare.doorsteps, job, allowed)
-  }
-
-  // No customer pays for an urgency whose promised time passes before the last doorstep opens.
-  claim if succeeds { opens_by_promise(job.stops, job.start, asked.within_minutes) }
-
-  // No rider is left short of time for a wait, and no customer pays for a minute that isn't needed.
-  claim if succeeds { has_least_waiting(result.fare.doorsteps, job.stops) }
 
   // The customer is never paid to take a job, and only a discount can cost the cooperative money.
   claim if succeeds { 0 <= result.price <= result.fare.total }
   claim if succeeds and job.discount == Discount {} { result.rider_pay <= result.price }
 
+  // Each of these steps may refuse the job, so their order decides which of several faults is
+  // reported. None is given the discount, so it can't affect the vehicle or the rider's pay.
   surcharge = find_surcharge(rates, job.urgency)
   timing = timing_of(job.start, job.stops, surcharge.within_minutes, rates.minutes, rates.vehicles)
-  fare = fare_for(job.stops, job.parcels, timing, surcharge, distance_table, rates)
-  proof fitting_ride_takes_each_parcel(fare.ride, job.stops, job.parcels)
-  proof timetable_keeps_each_slot(fare, job.stops, timing)
-  proof timetable_waits_for_each_entry(fare, job.stops, timing)
+  route = plan_route(job.stops, job.parcels, distance_table)
+  proof last_doorstep_decides_promise(route.doorsteps, job.stops, timing)
+  check_promise(route.doorsteps[route.doorsteps.size - 1], timing)
+  prove every vehicle in rates.vehicles { carries(vehicle, route.legs) == fits(vehicle, job) }
+  fare = cheapest_fare(rates.vehicles, route, timing, terms_of(rates, surcharge))
+
+  proof fitting_ride_takes_each_parcel(fare.ride, job)
+  proof timetable_keeps_each_slot(fare, job, timing)
+  proof timetable_waits_for_each_entry(fare, job, timing)
+
   rider_pay = share_of(fare.total - fare.top_up, rates.rider_percent) + fare.top_up
   discount = discount_on(fare.total, job.discount)
   price = fare.total - discount
   Quote { fare, discount, price, rider_pay, cooperative: price - rider_pay }
 }
 
-// This isn't given the whole job, so that the discount can't affect the vehicle or the rider's pay.
-fn fare_for(
-  entries: [Entry],
-  parcels: Parcels,
-  timing: Timing?,
-  surcharge: Surcharge,
-  distance_table: DistanceTable,
-  rates: Rates,
-) -> Fare {
-  proved require timing is none or have_speeds(rates.vehicles)
+// Itemizes the cheapest offer.
+fn cheapest_fare(fleet: [Vehicle], route: Route, timing: Timing?, terms: Terms) -> Fare {
+  proved require timing is none or have_speeds(fleet)
+  proved require route.doorsteps.size == route.legs.size + 1
 
-  spec is_possible = can_be_done(entries, parcels, distance_table, rates.vehicles)
-    and opens_by_promise(entries, timing?.start, timing?.within_minutes)
-  claim if succeeds { is_possible }
-  claim if is_possible { succeeds or fails Late(_) or fails TooLarge(_) }
+  claim if fails NothingCarries(_) {
+    not any vehicle in fleet { carries(vehicle, route.legs) }
+  }
+
   claim if fails Late(_) {
-    is_too_late(entries, parcels, timing, distance_table, rates.vehicles)
+    (any vehicle in fleet { carries(vehicle, route.legs) })
+      and not any vehicle in fleet { can_do(vehicle, route, timing) }
   }
 
-  claim if fails TooLarge(_) {
-    is_too_large(entries, parcels, timing, surcharge, distance_table, rates)
+  claim if fails TooLarge(_) { fare_overflows(fleet, route, timing, terms) }
+  claim if succeeds {
+    route_of(result) == route and is_peak_of(result.peak_load, route.legs)
   }
 
   claim if succeeds {
-    are_legs_of(result.ride.route_legs(), entries, parcels, distance_table)
+    is_cheapest(result.ride.vehicle, fleet, route, timing, terms)
   }
 
-  claim if succeeds { is_peak_of(result.peak_load, result.ride.route_legs()) }
   claim if succeeds {
-    is_cheapest_on_time(result, entries, parcels, timing, surcharge, rates)
+    result.total.units == fare_cents_on(result.ride.vehicle, route, timing, terms)
   }
 
   claim if succeeds { follows_timetable(result, timing) }
-  claim if fails NothingCarries(_) { nothing_fits(rates.vehicles, entries, parcels) }
   claim if succeeds {
-    has_one_fee_per_doorstep(result, entries, rates.doorstep.stop_fee)
+    charges_each_doorstep(result, terms.doorstep) and adds_up(result)
   }
 
-  claim if succeeds {
-    charges_each_doorstep(result.doorsteps, entries, rates.doorstep)
-  }
+  claim if succeeds { is_surcharged_by(result, terms.surcharge) }
+  claim if succeeds { is_topped_up_by(result, timing, terms) }
 
-  claim if succeeds { adds_up(result) and is_surcharged_by(result, surcharge) }
-  claim if succeeds { is_topped_up_by(result, timing, terms_of(rates, surcharge)) }
-
-  route = plan_route(entries, parcels, distance_table)
-  if timing is some(timed) {
-    proof last_doorstep_decides_promise(route.doorsteps, entries, timed)
-    check_promise(route.doorsteps[route.doorsteps.size - 1], timed)
-  }
-
-  prove every vehicle in rates.vehicles {
-    carries(vehicle, route.legs) == fits(vehicle, entries, parcels)
-  }
-
-  terms = terms_of(rates, surcharge)
-  Offer { ride, stays, totals } = cheapest_offer(rates.vehicles, route, timing, terms)
-  prove not overflows(all_doorsteps_cents(route.doorsteps, stays, rates.doorstep))
-  charges = price_doorsteps(route.doorsteps, stays, rates.doorstep)
+  Offer { ride, stays, totals } = cheapest_offer(fleet, route, timing, terms)
+  prove not overflows(all_doorsteps_cents(route.doorsteps, stays, terms.doorstep))
+  charges = price_doorsteps(route.doorsteps, stays, terms.doorstep)
   prove ride.total.units + charges_cents(charges) == work_cents(ride.vehicle, route, timing, terms)
   Fare {
     peak_load: route.peak_load(),
@@ -210,7 +182,7 @@ fn fare_for(
 // A voucher that's worth more than the rest of the fare makes the job free, and isn't paid out.
 fn discount_on(total: Euros, discount: Discount) -> Euros {
   claim result <= total
-  claim result.units == discount_cents(total.units, discount)
+  claim result.units == discount_cents(total, discount)
 
   share = share_of(total, discount.percent)
   share + min(discount.euros, total - share)

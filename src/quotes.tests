@@ -1,11 +1,11 @@
 import ./clock_times { ClockTime }
 import ./distances { Way }
 import ./doorstep_charges { DoorstepRates }
-import ./jobs { Load }
+import ./fares { Surcharge }
+import ./jobs { Entry, Load }
 import ./rates { UnknownUrgency }
 import ./timings { Minutes }
 import ./units { KmPerHour, Name }
-import ./vehicles { Vehicle }
 
 const bike = Vehicle {
   name: "bike",

@@ -74,9 +74,11 @@ pub fn timing_of(
   Timing { start: first_arrival, minutes: known_minutes, within_minutes }
 }
 
-// No vehicle can keep an urgency whose promised time passes before the last doorstep opens.
-pub fn check_promise(last: Doorstep, timing: Timing) {
-  if timing.promised() is some(promised) and last.not_before is some(opens) and opens > promised {
+// No vehicle can keep an urgency whose promised time passes before the last doorstep opens. This
+// isn't part of `timing_of` because it needs the doorsteps, and because a fault in the parcels or
+// the route is reported ahead of it.
+pub fn check_promise(last: Doorstep, timing: Timing?) {
+  if timing?.promised() is some(promised) and last.not_before is some(opens) and opens > promised {
     fail TimingProblem.opens_too_late(last.place, opens, promised)
   }
 }
@@ -113,12 +115,12 @@ pub spec fn opens_by_promise(entries: [Entry], start: ClockTime?, within_minutes
 pub proof fn last_doorstep_decides_promise(
   doorsteps: [Doorstep],
   entries: [Entry],
-  timing: Timing,
+  timing: Timing?,
 ) {
   require entries.size > 0, are_doorsteps_of(doorsteps, entries)
 
   claim (check_promise(doorsteps[doorsteps.size - 1], timing) succeeds)
-    == opens_by_promise(entries, timing.start, timing.within_minutes)
+    == opens_by_promise(entries, timing?.start, timing?.within_minutes)
 
   prove doorstep_number(entries, entries.size - 1) == doorsteps.size - 1
 }
