@@ -28,70 +28,87 @@ Row is csv.Csv
 // Reads CSV with the columns from, to, km and ferries, in any capitals. A Dutch spreadsheet saves
 // that with semicolons and decimal commas, which the header gives away.
 pub fn read_distances(text: Str) -> DistanceTable {
-  rows = if has_semicolons(text) {
-    read_rows(text, ';', csv.RecordOptions { trim_cells: true, decimal_mark: :comma })
-  } else {
-    read_rows(text, ',', csv.RecordOptions { trim_cells: true })
-  }
+  var survey = survey_to_header(text)
+  header = mended_header(survey)
+  while survey.next_row() {}
+
+  // Under a header that needs mending, a row that doesn't parse is reported ahead of other faults.
+  // Otherwise `csv.decode` reports the first fault in the file.
+  if header is not none and survey.parse_error is some(problem) { fail problem }
 
   var ways = List<Way>()
-  for row in take rows {
+  for row in take decode_rows(tidied(text, survey, header), survey.separator) {
     ways.push(Way { from: row.from, to: row.to, km: row.km, ferries: row.ferries else 0 })
   }
 
   DistanceTable(ways)
 }
 
-fn read_rows(file: Str, separator: csv.Separator, options: csv.RecordOptions) -> List<Row> {
-  text = with_blank_rows_emptied(file, separator)
-  changes = header_changes(text, separator)
-  if changes.is_empty() { return csv.decode<Row>(text, separator, options) }
-
-  mended = csv.with_changes(
-    text,
-    csv.Writer.for_programs(separator),
-    changes,
-  ) catch csv.MissingRow(_) {
-    panic("the header is a row of the text")
-  }
-
-  csv.decode<Row>(mended, separator, options)
+// One pass over a table, which finds its header and its blank rows.
+type Survey {
+  reader: csv.Reader,
+  separator: csv.Separator,
+  headings: List<Text> = [],  // the first row that isn't blank
+  header_line: Size = 0,
+  blank_lines: Set<Int> = Set(),
+  parse_error: csv.ParseError? = none,  // ends the pass early
 }
 
-// The CSV readers skip an empty line, but still count it in their messages.
-fn with_blank_rows_emptied(text: Str, separator: csv.Separator) -> Text {
-  var reader = csv.reader(text, separator), blank_lines = Set<Int>()
-
-  // A row that doesn't parse is left for `csv.decode` to report, after any fault above it.
-  while reader.next() catch _ { false } {
-    if is_blank(reader.row) { blank_lines.add(reader.line) }
+// Reads as far as the header.
+fn Survey.new(text: Str, separator: csv.Separator) -> Survey {
+  var survey = Survey { reader: csv.reader(text, separator), separator }
+  if survey.next_row() {
+    survey.headings = survey.reader.row
+    survey.header_line = survey.reader.line
   }
 
-  if blank_lines.is_empty() { return text }
+  survey
+}
 
-  var emptied = "", number = 0
-  for line in text.split('\n') {
-    if number > 0 { emptied.push('\n') }
-    number += 1
-    if not blank_lines.has(number) { emptied.add(line) }
+// Goes on to the next row that isn't blank, and returns false if there's none.
+fn Survey.next_row(edit self) -> Bool {
+  loop {
+    has_row = @reader.next() catch e {
+      @parse_error = e
+      return false
+    }
+
+    if not has_row or not is_blank(@reader.row) { return has_row }
+    @blank_lines.add(@reader.line)
   }
-
-  emptied
 }
 
 fn is_blank(cells: [Text]) -> Bool { cells.all(cell => cell.trim_chars(padding).is_empty()) }
 
-// `csv.decode` needs the four headings in small letters, and no other heading twice.
-fn header_changes(text: Str, separator: csv.Separator) -> List<csv.Change> {
-  var header = csv.reader(text, separator), changes = List<csv.Change>(), seen = Set<Text>()
-  _ = header.next()
+// Tries both separators, since either kind of file may have the other's in the heading of some
+// other column. If both give the four headings, the one that gives them in small letters wins.
+fn survey_to_header(text: Str) -> Survey {
+  commas = Survey(text, ',')
+  semicolons = Survey(text, ';')
+  if names_each_column(commas.headings) { return commas }
+  if names_each_column(semicolons.headings) { return semicolons }
+  if names_each_column(commas.headings.map(heading => heading.lower_ascii())) { return commas }
+  if semicolons.headings.size > 1 { semicolons } else { commas }
+}
+
+// This trims line breaks and form feeds too, and not just the `padding` that `csv.decode` trims. A
+// heading with one around it names no column, but it still gives the separator away, so that the
+// table is refused for the column that's really at fault.
+fn names_each_column(headings: [Text]) -> Bool {
+  csv.column_names<Row>().all(name => headings.any(heading => heading.trim() == name))
+}
+
+// `csv.decode` needs the four headings in small letters, and no other heading twice. Returns none
+// if they're like that already.
+fn mended_header(survey: Survey) -> List<Text>? {
+  var names = List<Text>(), seen = Set<Text>()
   needed = csv.column_names<Row>()
-  for column, heading in header.row {
+  for column, heading in survey.headings {
     var name = heading.lower_ascii()
     trimmed = copy name.trim_chars(padding)
     if needed.has(trimmed) {
       if seen.has(trimmed) {
-        fail csv.ParseError { line: header.line, kind: :duplicate_column }
+        fail csv.ParseError { line: survey.header_line, kind: :duplicate_column }
       }
 
       seen.add(trimmed)
@@ -102,34 +119,42 @@ fn header_changes(text: Str, separator: csv.Separator) -> List<csv.Change> {
       seen.add(name)
     }
 
-    if name != heading { changes.push(:set(header.row_number, column, name)) }
+    names.push(name)
   }
 
-  changes
+  if names == survey.headings { none } else { names }
 }
 
-// Either kind of file may have the other's separator in the heading of some other column. If both
-// separators give the four headings, the one that gives them in small letters wins.
-fn has_semicolons(text: Str) -> Bool {
-  between_commas = headings(text, ',')
-  between_semicolons = headings(text, ';')
-  if has_each_column(between_commas) { return false }
-  if has_each_column(between_semicolons) { return true }
-  between_semicolons.size > 1
-    and not has_each_column(between_commas.map(heading => heading.lower_ascii()))
-}
+// Returns the text with the mended header, and with an empty line for each blank row. `csv.decode`
+// skips an empty line, but still counts it in its messages.
+fn tidied(text: Str, survey: Survey, header: List<Text>?) -> Text {
+  if header is none and survey.blank_lines.is_empty() { return text }
 
-fn has_each_column(header: [Text]) -> Bool {
-  csv.column_names<Row>().all(name => header.any(heading => heading.trim() == name))
-}
-
-fn headings(text: Str, separator: csv.Separator) -> List<Text> {
-  var reader = csv.reader(text, separator)
-
-  // With the wrong separator, a header that has quotes doesn't parse.
-  while reader.next() catch _ { false } {
-    if not is_blank(reader.row) { return reader.row }
+  // A heading in quotes may have line breaks.
+  header_end = survey.header_line + survey.headings.sum(heading => heading.count("\n"))
+  var tidy = "", number = 0
+  for line in text.split('\n') {
+    number += 1
+    if header is some(names) and survey.header_line <= number <= header_end {
+      if number == header_end { tidy.add(as_row(names, survey.separator)) }
+    } else {
+      if not survey.blank_lines.has(number) { tidy.add(line) }
+      tidy.push('\n')
+    }
   }
 
-  []
+  // The last line had no line break after it.
+  _ = tidy.pop()
+  tidy
+}
+
+fn as_row(cells: [Text], separator: csv.Separator) -> Text {
+  var writer = csv.Writer.for_programs(separator, line_ending: :lf)
+  writer.write_row(cells)
+  writer.take_text()
+}
+
+fn decode_rows(text: Str, separator: csv.Separator) -> List<Row> {
+  decimal_mark: csv.DecimalMark? = if separator == ';' { :comma } else { none }
+  csv.decode<Row>(text, separator, csv.RecordOptions { trim_cells: true, decimal_mark })
 }

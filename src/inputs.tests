@@ -275,3 +275,16 @@ test "only spaces and tabs are blank, and the other kind of file's separator isn
   row = each("\"\n\",,,", "\u{a0},,,", ";;;")
   expect refused_line("from,to,km,ferries\n{row}\nA,B,1,0\n") == 2
 }
+
+test "a row that doesn't parse is reported first only if the header needs mending" {
+  rows = "A,B,far,0\nA,\"C\"x,1,0\n"
+  expect refused_line("from,to,km,ferries\n{rows}") == 2
+  expect refused_line("From,to,km,ferries\n{rows}") == 3
+}
+
+test "a heading that ends in a form feed gives the separator away, but names no column" {
+  expect read_distances("from,to,km,ferries\u{c},bridges; tunnels\n") fails csv.RecordError {
+    column: "ferries",
+    ..,
+  }
+}
