@@ -6,6 +6,8 @@ const demo_job: Str = embed "../demo/job.json"
 const demo_rates: Str = embed "../demo/rates.json"
 const timed_rates: Str = embed "../demo/timed_rates.json"
 
+// ---- The job and the rates ----
+
 fn job_problem(right: Str, wrong: Str) -> Text {
   _ = read_job(demo_job.replace(right, wrong)) catch e { return "{e}" }
   "accepted"
@@ -65,6 +67,20 @@ test "a speed has up to three decimals, and minutes are whole, complete and neve
   expect read_rates(timed_rates.replace(right, wrong)) fails json.Error(_)
 }
 
+// ---- Tables that are written out ----
+
+fn refused_line(text: Str) -> Int? {
+  _ = read_distances(text) catch e {
+    return match e {
+      csv.ParseError(problem) => problem.line
+      csv.RecordError(problem) => problem.line
+      TableProblem(_) => none
+    }
+  }
+
+  none
+}
+
 test "distances are read with commas, or as a Dutch spreadsheet saves them" {
   text = each("from,to,km,ferries\nA,B,1.25,1\n", "\u{feff}from;to;km;ferries\r\nA;B;1,25;1\r\n")
   expect read_distances(text).way("A", "B") == Way { from: "A", to: "B", km: 1.25, ferries: 1 }
@@ -96,181 +112,6 @@ test "a spreadsheet's empty row is skipped, and a bad cell is refused with its l
   expect read_distances(text + "A;C;far;0;;\n") fails csv.RecordError { line: 7, .. }
 }
 
-// Text that's drawn from these often has the characters that a CSV reader may treat specially.
-table Mark  | text: Str {
-  letter    | "x"
-  digit     | "1"
-  comma     | ","
-  semicolon | ";"
-  quote     | "\""
-  space     | " "
-  tab       | "\t"
-  no_break  | "\u{a0}"
-  line_feed | "\n"
-}
-
-fn spelled(marks: [Mark]) -> Text { marks.map(mark => mark.text).join("") }
-
-fn as_csv(rows: [List<Text>], separator: csv.Separator) -> Text {
-  var writer = csv.Writer.for_programs(separator)
-  for row in rows { writer.write_row(row) }
-  writer.take_text()
-}
-
-test "a table is read back, whatever other column it has" (heading: List<Mark>, note: List<Mark>) {
-  is_dutch = each(false, true)
-  column = each(0, 2, 4)
-  start = each("", "\n", "\u{feff}\r\n")
-  var header: List<Text> = ["from", "to", "km", "ferries"]
-  var row: List<Text> = ["A", "B", if is_dutch { "1,25" } else { "1.25" }, "1"]
-  header.insert(column, spelled(heading))
-  row.insert(column, spelled(note))
-
-  text = start + as_csv([header, row], if is_dutch { ';' } else { ',' })
-  expect read_distances(text).way("A", "B") == Way { from: "A", to: "B", km: 1.25, ferries: 1 }
-}
-
-const four_headings: List<Text> = ["from", "to", "km", "ferries"]
-
-// Mixes capital and small letters, and may add padding.
-fn as_typed(heading: Str, edit rng: random.Rng) -> Text {
-  var typed = " ".repeat(rng.below(2))
-  for at in 0..heading.size {
-    letter = heading[at..at + 1]
-    typed.add(if rng.below(2) == 0 { letter.upper_ascii() } else { letter })
-  }
-
-  typed + "\t".repeat(rng.below(2))
-}
-
-// A table with one way, whose four columns are shuffled among those that `others` heads.
-fn exported(others: [Text], separator: csv.Separator, edit rng: random.Rng) -> Text {
-  cells: List<Text> = ["Dam", "NDSM", if separator == ';' { "1,25" } else { "1.25" }, "1"]
-  var columns: List<(Text, Text)> = others.map(heading => (heading, "9"))
-  for at, heading in four_headings { columns.push((as_typed(heading, edit rng), cells[at])) }
-  rng.shuffle(edit columns)
-  ["", "\n", "\u{feff}", "\u{feff}\r\n"][rng.below(4)]
-    + as_csv([columns.map(column => column.0), columns.map(column => column.1)], separator)
-}
-
-test "a table is read back, in any capitals and whatever other headings it repeats" (
-  others: List<List<Mark>>,
-  seed: u64,
-) {
-  var rng = random.new(seed)
-  repeated = others.flat_map(marks => List.filled(1 + rng.below(3), spelled(marks)))
-  distance_table = read_distances(exported(repeated, each(',', ';'), edit rng))
-  expect distance_table.way("Dam", "NDSM") == Way { from: "Dam", to: "NDSM", km: 1.25, ferries: 1 }
-  expect distance_table.way("dam", "ndsm") is none
-}
-
-test "a table that has one of the four headings twice is refused, in any capitals" (seed: u64) {
-  var rng = random.new(seed)
-  again = as_typed(four_headings[each(0..4)], edit rng)
-  text = exported([again], each(',', ';'), edit rng)
-  expect read_distances(text) fails csv.ParseError { kind: :duplicate_column, .. }
-}
-
-test "a place that's spelled the same in both files has its row" (
-  start: List<Mark>,
-  end: List<Mark>,
-) {
-  place = "{spelled(start)}Dam{spelled(end)}"
-  rows: List<List<Text>> = [["from", "to", "km", "ferries"], ["A", place, "1", "0"]]
-  distance_table = read_distances(as_csv(rows, each(',', ';')))
-  entered = read_job(json.encode(Job { parcels: Map(), stops: [Entry { place }] }))
-  expect distance_table.way("A", entered.stops[0].place)?.km == 1
-}
-
-// A cell as it's written in the file: empty, or spaces and tabs, and sometimes in quotes.
-fn blank_cell(edit rng: random.Rng) -> Text {
-  var cell = ""
-  for _ in 0..rng.below(3) { cell.add([" ", "\t"][rng.below(2)]) }
-  if rng.below(4) == 0 { "\"{cell}\"" } else { cell }
-}
-
-// A table's rows, from its header on, with each cell as it's written in the file.
-data Sheet { rows: List<List<Text>>, separator: Text, line_end: Text, byte_order_mark: Text }
-
-fn Sheet.text(self) -> Text {
-  @byte_order_mark + @rows.map(row => row.join(@separator)).join(@line_end)
-}
-
-fn draw_ways(edit rng: random.Rng) -> List<Way> {
-  List.filled_by(1 + rng.below(4), at => {
-    // The lines inside this name only look like blank rows.
-    Way { from: "Dam\n \n,\n;\n{at}", to: "NDSM", km: 1.25, ferries: rng.below(3) }
-  })
-}
-
-fn sheet_of(ways: [Way], edit rng: random.Rng) -> Sheet {
-  (separator, km) = [(",", "1.25"), (";", "1,25")][rng.below(2)]
-  var header = four_headings + ["note"]
-  if rng.below(2) == 0 { header = header.map(heading => as_typed(heading, edit rng)) }
-  var rows: List<List<Text>> = [header], order = [0, 1, 2, 3, 4]
-  for way in ways {
-    rows.push(["\"{way.from}\"", way.to, km, "{way.ferries}", ""])
-  }
-
-  rng.shuffle(edit order)
-  Sheet {
-    rows: rows.map(row => order.map(column => row[column])),
-    separator,
-    line_end: ["\n", "\r\n"][rng.below(2)],
-    byte_order_mark: ["", "\u{feff}"][rng.below(2)],
-  }
-}
-
-test "a table is read back, whichever of its 0s under ferries are blank" (seed: u64) {
-  var rng = random.new(seed)
-  ways = draw_ways(edit rng)
-  var sheet = sheet_of(ways, edit rng)
-  for edit row in sheet.rows {
-    if row.find("0") is some(column) and rng.below(4) > 0 { row[column] = blank_cell(edit rng) }
-  }
-
-  expect read_distances(sheet.text()) == DistanceTable(ways)
-}
-
-fn add_blank_rows(edit sheet: Sheet, edit rng: random.Rng) {
-  for _ in 0..1 + rng.below(4) {
-    row = List.filled_by(1 + rng.below(8), _ => blank_cell(edit rng))
-    sheet.rows.insert(rng.below(sheet.rows.size + 1), row)
-  }
-}
-
-test "a table is read back, whatever blank rows are added to it" (seed: u64) {
-  var rng = random.new(seed)
-  ways = draw_ways(edit rng)
-  var sheet = sheet_of(ways, edit rng)
-  add_blank_rows(edit sheet, edit rng)
-  expect read_distances(sheet.text()) == DistanceTable(ways)
-}
-
-fn refused_line(text: Str) -> Int? {
-  _ = read_distances(text) catch e {
-    return match e {
-      csv.ParseError(problem) => problem.line
-      csv.RecordError(problem) => problem.line
-      TableProblem(_) => none
-    }
-  }
-
-  none
-}
-
-test "a row that's blank but for one cell is refused, with its line in the file" (seed: u64) {
-  var rng = random.new(seed)
-  var sheet = sheet_of(draw_ways(edit rng), edit rng)
-  var row = List.filled_by(1 + rng.below(8), _ => blank_cell(edit rng))
-  row[rng.below(row.size)] = "?"
-  sheet.rows.insert(1 + rng.below(sheet.rows.size), row)
-  add_blank_rows(edit sheet, edit rng)
-
-  text = sheet.text()
-  expect refused_line(text) == 1 + text.cut('?').0.count("\n")
-}
-
 test "only spaces and tabs are blank, and the other kind of file's separator isn't" {
   row = each("\"\n\",,,", "\u{a0},,,", ";;;")
   expect refused_line("from,to,km,ferries\n{row}\nA,B,1,0\n") == 2
@@ -287,4 +128,192 @@ test "a heading that ends in a form feed gives the separator away, but names no 
     column: "ferries",
     ..,
   }
+}
+
+// ---- Tables that are drawn ----
+
+const four_headings: List<Text> = ["from", "to", "km", "ferries"]
+const dam_to_ndsm = Way { from: "Dam", to: "NDSM", km: 1.25, ferries: 1 }
+
+// A table's rows, from its header on, with each cell as it's written in the file.
+data Sheet {
+  rows: List<List<Text>>,
+  separator: Text,
+  start: Text = "",  // comes before the first row
+  line_end: Text = "\r\n",
+  ends_last_line: Bool = true,
+}
+
+fn Sheet.new(ways: [Way], separator: Str) -> Sheet {
+  var rows: List<List<Text>> = [four_headings]
+  for way in ways {
+    km = way.km.text()
+      .without_trailing_zeros()
+      .replace(".", if separator == ";" { "," } else { "." })
+    rows.push([as_cell(way.from, separator), as_cell(way.to, separator), km, "{way.ferries}"])
+  }
+
+  Sheet { rows, separator }
+}
+
+fn Sheet.text(self) -> Text {
+  text = @start + @rows.map(row => row.join(@separator)).join(@line_end)
+  if @ends_last_line { text + @line_end } else { text }
+}
+
+fn Sheet.add_column(edit self, heading: Str, cell: Str, column: Size = 4) {
+  for at in 0..@rows.size {
+    @rows[at].insert(column, as_cell(if at == 0 { heading } else { cell }, @separator))
+  }
+}
+
+fn Sheet.retype_headings(edit self, edit rng: random.Rng) {
+  for edit heading in @rows[0] { heading = as_typed(heading, edit rng) }
+}
+
+// Shuffles the columns, and draws how the file begins and how its lines end.
+fn Sheet.shuffle(edit self, edit rng: random.Rng) {
+  var order = List.filled_by(@rows[0].size, column => column)
+  rng.shuffle(edit order)
+  @rows = @rows.map(row => order.map(column => row[column]))
+  @start = ["", "\n", "\u{feff}", "\u{feff}\r\n"][rng.below(4)]
+  @line_end = ["\n", "\r\n"][rng.below(2)]
+  @ends_last_line = rng.below(2) == 0
+}
+
+fn Sheet.add_blank_rows(edit self, edit rng: random.Rng) {
+  for _ in 0..1 + rng.below(4) {
+    row = blank_row(edit rng)
+    @rows.insert(rng.below(@rows.size + 1), row)
+  }
+}
+
+// Adds quotes if the text needs them.
+fn as_cell(text: Str, separator: Str) -> Text {
+  if not [separator, "\"", "\n"].any(special => text.contains(special)) { return text }
+  "\"" + text.replace("\"", "\"\"") + "\""
+}
+
+// Mixes capital and small letters, and may add padding.
+fn as_typed(heading: Str, edit rng: random.Rng) -> Text {
+  var typed = " ".repeat(rng.below(2))
+  for at in 0..heading.size {
+    letter = heading[at..at + 1]
+    typed.add(if rng.below(2) == 0 { letter.upper_ascii() } else { letter })
+  }
+
+  typed + "\t".repeat(rng.below(2))
+}
+
+// A cell as it's written in the file: empty, or spaces and tabs, and sometimes in quotes.
+fn blank_cell(edit rng: random.Rng) -> Text {
+  var cell = ""
+  for _ in 0..rng.below(3) { cell.add([" ", "\t"][rng.below(2)]) }
+  if rng.below(4) == 0 { "\"{cell}\"" } else { cell }
+}
+
+fn blank_row(edit rng: random.Rng) -> List<Text> {
+  List.filled_by(1 + rng.below(8), _ => blank_cell(edit rng))
+}
+
+fn draw_ways(edit rng: random.Rng) -> List<Way> {
+  List.filled_by(1 + rng.below(4), at => {
+    // The lines inside this name only look like blank rows.
+    Way { from: "Dam\n \n,\n;\n{at}", to: "NDSM", km: 1.25, ferries: rng.below(3) }
+  })
+}
+
+fn draw_sheet(ways: [Way], edit rng: random.Rng) -> Sheet {
+  var sheet = Sheet(ways, [",", ";"][rng.below(2)])
+  sheet.add_column("note", "")
+  if rng.below(2) == 0 { sheet.retype_headings(edit rng) }
+  sheet.shuffle(edit rng)
+  sheet
+}
+
+// Text that's drawn from these often has the characters that a CSV reader may treat specially.
+table Mark  | text: Str {
+  letter    | "x"
+  digit     | "1"
+  comma     | ","
+  semicolon | ";"
+  quote     | "\""
+  space     | " "
+  tab       | "\t"
+  no_break  | "\u{a0}"
+  line_feed | "\n"
+}
+
+fn spelled(marks: [Mark]) -> Text { marks.map(mark => mark.text).join("") }
+
+test "a table is read back, whatever other column it has" (heading: List<Mark>, note: List<Mark>) {
+  var sheet = Sheet([dam_to_ndsm], each(",", ";"))
+  sheet.add_column(spelled(heading), spelled(note), column: each(0, 2, 4))
+  sheet.start = each("", "\n", "\u{feff}\r\n")
+  expect read_distances(sheet.text()).way("Dam", "NDSM") == dam_to_ndsm
+}
+
+test "a table is read back, in any capitals and whatever other headings it repeats" (
+  others: List<List<Mark>>,
+  seed: u64,
+) {
+  var rng = random.new(seed), sheet = Sheet([dam_to_ndsm], each(",", ";"))
+  sheet.retype_headings(edit rng)
+  for marks in others {
+    for _ in 0..1 + rng.below(3) { sheet.add_column(spelled(marks), "9") }
+  }
+
+  sheet.shuffle(edit rng)
+  distance_table = read_distances(sheet.text())
+  expect distance_table.way("Dam", "NDSM") == dam_to_ndsm
+  expect distance_table.way("dam", "ndsm") is none
+}
+
+test "a table that has one of the four headings twice is refused, in any capitals" (seed: u64) {
+  var rng = random.new(seed), sheet = Sheet([dam_to_ndsm], each(",", ";"))
+  sheet.add_column(four_headings[each(0..4)], "9")
+  sheet.retype_headings(edit rng)
+  sheet.shuffle(edit rng)
+  expect read_distances(sheet.text()) fails csv.ParseError { kind: :duplicate_column, .. }
+}
+
+test "a place that's spelled the same in both files has its row" (
+  start: List<Mark>,
+  end: List<Mark>,
+) {
+  place = "{spelled(start)}Dam{spelled(end)}"
+  sheet = Sheet([Way { from: "A", to: place, km: 1 }], each(",", ";"))
+  entered = read_job(json.encode(Job { parcels: Map(), stops: [Entry { place }] }))
+  expect read_distances(sheet.text()).way("A", entered.stops[0].place)?.km == 1
+}
+
+test "a table is read back, whichever of its 0s under ferries are blank" (seed: u64) {
+  var rng = random.new(seed)
+  ways = draw_ways(edit rng)
+  var sheet = draw_sheet(ways, edit rng)
+  for edit row in sheet.rows {
+    if row.find("0") is some(column) and rng.below(4) > 0 { row[column] = blank_cell(edit rng) }
+  }
+
+  expect read_distances(sheet.text()) == DistanceTable(ways)
+}
+
+test "a table is read back, whatever blank rows are added to it" (seed: u64) {
+  var rng = random.new(seed)
+  ways = draw_ways(edit rng)
+  var sheet = draw_sheet(ways, edit rng)
+  sheet.add_blank_rows(edit rng)
+  expect read_distances(sheet.text()) == DistanceTable(ways)
+}
+
+test "a row that's blank but for one cell is refused, with its line in the file" (seed: u64) {
+  var rng = random.new(seed)
+  var sheet = draw_sheet(draw_ways(edit rng), edit rng)
+  var row = blank_row(edit rng)
+  row[rng.below(row.size)] = "?"
+  sheet.rows.insert(1 + rng.below(sheet.rows.size), row)
+  sheet.add_blank_rows(edit rng)
+
+  text = sheet.text()
+  expect refused_line(text) == 1 + text.cut('?').0.count("\n")
 }
