@@ -7,8 +7,8 @@ import ./doorstep_charges { DoorstepRates }
 import ./fares { Surcharge }
 import ./jobs { Discount, Entry, Job, Load }
 import ./model {
-  Cargo, calls_with, carriers_of, faults_of, last_opening, minutes_of, offer_with, peak_of,
-  reason_for_no_offer,
+  Cargo, Sample, calls_with, carriers_of, faults_of, last_opening, minutes_of, offer_with,
+  offers_for, peak_of, reason_for_no_offer,
 }
 import ./rates { Rates }
 import ./timings { Minutes }
@@ -18,6 +18,13 @@ import ./vehicles { Vehicle }
 // With so few places, jobs often stay at one or come back to it.
 const places: List<Name> = ["A", "B", "C"]
 const urgencies: List<Name> = ["express", "rush"]
+
+// An untimed job with no faults, though it may be that no vehicle carries it.
+pub fn draw_sample(edit rng: random.Rng) -> Sample {
+  job = draw_job(edit rng)
+  rates = draw_rates(peak_of(job), edit rng)
+  Sample { job, ways: draw_ways(edit rng), rates }
+}
 
 // Half of the draws are one of five round numbers, from 0 to the limit. Those give equal amounts,
 // and amounts that end in exactly half a cent.
@@ -29,7 +36,7 @@ pub fn cents_up_to(limit: Size, edit rng: random.Rng) -> Euros {
   Euros.units(up_to(limit, edit rng))
 }
 
-pub fn draw_job(edit rng: random.Rng) -> Job {
+fn draw_job(edit rng: random.Rng) -> Job {
   var job = Job { stops: [], parcels: Map() }
   for _ in 0..1 + rng.below(7) {
     job.stops.push(Entry {
@@ -74,7 +81,7 @@ fn add_parcel(edit job: Job, on_at: Int, off_at: Int, edit rng: random.Rng) {
   job.stops[off_at].drop_off.push(name)
 }
 
-pub fn draw_ways(edit rng: random.Rng) -> List<Way> {
+fn draw_ways(edit rng: random.Rng) -> List<Way> {
   var ways = List<Way>()
   for from in places {
     for to in places {
@@ -88,7 +95,7 @@ pub fn draw_ways(edit rng: random.Rng) -> List<Way> {
   ways
 }
 
-pub fn draw_rates(peak: Cargo, edit rng: random.Rng) -> Rates {
+fn draw_rates(peak: Cargo, edit rng: random.Rng) -> Rates {
   var rates = Rates {
     vehicles: draw_vehicles(peak, edit rng),
     doorstep: DoorstepRates {
@@ -160,7 +167,9 @@ pub type Slip =
   | urgency_in_upper_case
   | missing_row
 
-pub fn make_slip(slip: Slip, edit job: Job, edit ways: List<Way>, edit rng: random.Rng) {
+pub fn make_slip(slip: Slip, edit sample: Sample, edit rng: random.Rng) {
+  edit job = sample.job
+  edit ways = sample.ways
   if job.stops.is_empty() { return }
   at = rng.below(job.stops.size)
   parcel = "parcel {rng.below(job.parcels.size + 1)}"
@@ -195,77 +204,85 @@ fn time_at(minute: Int) -> ClockTime? {
   if 0 <= minute < 1440 { ClockTime { since_midnight: minute } } else { none }
 }
 
-pub fn add_speeds(edit rates: Rates, edit rng: random.Rng) {
-  rates.minutes = Minutes {
+pub fn add_speeds(edit sample: Sample, edit rng: random.Rng) {
+  sample.rates.minutes = Minutes {
     per_stop: rng.below(5),
     per_floor: rng.below(3),
     per_ferry: rng.below(13),
   }
 
-  rates.vehicles = rates.vehicles.map(vehicle => {
+  sample.rates.vehicles = sample.rates.vehicles.map(vehicle => {
     Vehicle { ..vehicle, km_per_hour: KmPerHour.units(9000 + up_to(18_000, edit rng)) }
   })
 }
 
 // The limits are drawn close to one vehicle's timetable, so that a minute often decides.
-pub fn add_times(edit job: Job, ways: [Way], edit rates: Rates, edit rng: random.Rng) {
-  add_speeds(edit rates, edit rng)
-  job.start = time_at(0)
-  pacer = copy (rng.choice(rates.vehicles) else return)
-  length = calls_with(pacer, job, ways, rates).last()?.departure else panic("a job has an entry")
+pub fn add_times(edit sample: Sample, edit rng: random.Rng) {
+  add_speeds(edit sample, edit rng)
+  sample.job.start = time_at(0)
+  pacer = copy (rng.choice(sample.rates.vehicles) else return)
+  length = calls_with(pacer, sample).last()?.departure else panic("a job has an entry")
   start = if rng.below(4) == 0 {
     min(1438 - length + rng.below(3), 1439)
   } else {
     up_to(1200, edit rng)
   }
 
-  job.start = time_at(start)
+  sample.job.start = time_at(start)
 
   var doorstep = 0
-  for at in 0..job.stops.size {
-    if at > 0 and job.stops[at].place != job.stops[at - 1].place { doorstep += 1 }
-    arrival = calls_with(pacer, job, ways, rates)[doorstep].arrival
+  for at in 0..sample.job.stops.size {
+    if at > 0 and sample.job.stops[at].place != sample.job.stops[at - 1].place { doorstep += 1 }
+    arrival = calls_with(pacer, sample)[doorstep].arrival
     if rng.below(4) == 0 {
-      job.stops[at].not_before = time_at(arrival - 10 + up_to(40, edit rng))
+      sample.job.stops[at].not_before = time_at(arrival - 10 + up_to(40, edit rng))
     }
 
     if rng.below(6) == 0 {
-      job.stops[at].not_after = time_at(arrival - 1 + rng.below(4))
+      sample.job.stops[at].not_after = time_at(arrival - 1 + rng.below(4))
     }
   }
 
-  var taken = calls_with(pacer, job, ways, rates)[doorstep].arrival - start
-  if last_opening(job) is some(opens) and rng.below(2) == 0 { taken = max(taken, opens - start) }
-  edit rush = rates.urgencies.get("rush") else panic("the rates have a rush")
-  rush.within_minutes = max(taken - 1 + rng.below(3), 0)
+  var taken = calls_with(pacer, sample)[doorstep].arrival - start
+  if last_opening(sample.job) is some(opens) and rng.below(2) == 0 {
+    taken = max(taken, opens - start)
+  }
+
+  promise_about(taken, edit sample, edit rng)
+}
+
+// A rush then promises this many minutes, or one to either side.
+pub fn promise_about(minutes: Int, edit sample: Sample, edit rng: random.Rng) {
+  edit rush = sample.rates.urgencies.get("rush") else panic("the rates have a rush")
+  rush.within_minutes = max(minutes - 1 + rng.below(3), 0)
 }
 
 // Most entries open within half an hour of the rider's arrival, so that their order often decides.
-pub fn add_openings(edit job: Job, ways: [Way], edit rates: Rates, edit rng: random.Rng) {
-  add_speeds(edit rates, edit rng)
-  job.start = time_at(up_to(1200, edit rng))
-  pacer = rng.choice(rates.vehicles) else return
-  for at in 0..job.stops.size {
-    doorstep = job.stops[..at + 1].chunks_by(entry => entry.place[..]).size - 1
-    arrival = calls_with(pacer, job, ways, rates)[doorstep].arrival
+pub fn add_openings(edit sample: Sample, edit rng: random.Rng) {
+  add_speeds(edit sample, edit rng)
+  sample.job.start = time_at(up_to(1200, edit rng))
+  pacer = rng.choice(sample.rates.vehicles) else return
+  for at in 0..sample.job.stops.size {
+    doorstep = sample.job.stops[..at + 1].chunks_by(entry => entry.place[..]).size - 1
+    arrival = calls_with(pacer, sample)[doorstep].arrival
     if rng.below(4) > 0 {
-      job.stops[at].not_before = time_at(arrival - 5 + rng.below(30))
+      sample.job.stops[at].not_before = time_at(arrival - 5 + rng.below(30))
     }
   }
 }
 
 // Half of the minimums are within a few cents of what one vehicle's rider earns in an hour anyway.
-pub fn add_minimum(job: Job, ways: [Way], edit rates: Rates, edit rng: random.Rng) {
+pub fn add_minimum(edit sample: Sample, edit rng: random.Rng) {
   var cents: Int = up_to(12_000, edit rng)
   if rng.below(2) == 0
-      and rng.choice(carriers_of(job, rates)) is some(pacer)
-      and offer_with(pacer, job, ways, rates) is some(offer)
-      and minutes_of(calls_with(pacer, job, ways, rates), job) is some(minutes)
+      and rng.choice(carriers_of(sample)) is some(pacer)
+      and offer_with(pacer, sample) is some(offer)
+      and minutes_of(calls_with(pacer, sample), sample.job) is some(minutes)
       and minutes > 0 {
     cents = max(offer.pay * 60 / minutes - 1 + rng.below(4), 0)
   }
 
-  rates.rider_minimum_per_hour = Euros.units(cents)
+  sample.rates.rider_minimum_per_hour = Euros.units(cents)
 }
 
 // ---- What the draws reach. The comparisons would still pass if a change lost these. ----
@@ -273,16 +290,17 @@ pub fn add_minimum(job: Job, ways: [Way], edit rates: Rates, edit rng: random.Rn
 test "the draws often reach a tie, a full vehicle and a near miss" {
   var rng = random.new(1), ties = 0, full = 0, near_misses = 0
   for _ in 0..500 {
-    job = draw_job(edit rng)
-    ways = draw_ways(edit rng)
-    peak = peak_of(job)
-    rates = draw_rates(peak, edit rng)
-    offers = rates.vehicles.filter_map(vehicle => offer_with(vehicle, job, ways, rates))
+    sample = draw_sample(edit rng)
+    peak = peak_of(sample.job)
+    offers = offers_for(sample)
     best = offers.min_by(offer => offer.work) else continue
-    chosen = rates.vehicles.first_where(vehicle => vehicle.name == best.vehicle) else continue
+    chosen =
+      sample.rates.vehicles.first_where(vehicle => vehicle.name == best.vehicle) else continue
     if offers.count(offer => offer.work == best.work) > 1 { ties += 1 }
     if chosen.max_kg.units == peak.grams and peak.grams % 1000 != 0 { full += 1 }
-    if rates.vehicles.any(vehicle => vehicle.max_kg.units == peak.grams - 1) { near_misses += 1 }
+    if sample.rates.vehicles.any(vehicle => vehicle.max_kg.units == peak.grams - 1) {
+      near_misses += 1
+    }
   }
 
   expect ties >= 25 and full >= 25 and near_misses >= 25
@@ -292,10 +310,9 @@ test "the slips often leave a parcel at its doorstep, as a job's only fault" {
   slip = each(Slip.parcel_between_any_entries, Slip.copied_place)
   var rng = random.new(1), left = 0
   for _ in 0..500 {
-    var job = draw_job(edit rng), ways = draw_ways(edit rng)
-    rates = draw_rates(peak_of(job), edit rng)
-    make_slip(slip, edit job, edit ways, edit rng)
-    faults = Set.of(faults_of(job, ways, rates))
+    var sample = draw_sample(edit rng)
+    make_slip(slip, edit sample, edit rng)
+    faults = Set.of(faults_of(sample))
     if faults.size == 1 and faults.all(fault => fault.contains("without leaving")) { left += 1 }
   }
 
@@ -305,19 +322,18 @@ test "the slips often leave a parcel at its doorstep, as a job's only fault" {
 test "the timed draws often reach each way in which the clock decides" {
   var rng = random.new(1), seen = Map<Text, Int>()
   for _ in 0..2000 {
-    var job = draw_job(edit rng), rates = draw_rates(peak_of(job), edit rng)
-    ways = draw_ways(edit rng)
-    untimed = rates.vehicles.filter_map(vehicle => offer_with(vehicle, job, ways, rates))
+    var sample = draw_sample(edit rng)
+    untimed = offers_for(sample)
     usual = untimed.min_by(offer => offer.work) else continue
-    add_times(edit job, ways, edit rates, edit rng)
-    if faults_of(job, ways, rates).first() is some(fault) {
+    add_times(edit sample, edit rng)
+    if faults_of(sample).first() is some(fault) {
       seen.increment(if fault.contains("promises") { "opens too late" } else { "reversed times" })
       continue
     }
 
-    offers = rates.vehicles.filter_map(vehicle => offer_with(vehicle, job, ways, rates))
+    offers = offers_for(sample)
     best = offers.min_by(offer => offer.work) else {
-      reason = reason_for_no_offer(job, ways, rates)
+      reason = reason_for_no_offer(sample)
       seen.increment(
         if reason.contains("midnight") { "past midnight" } else { "late at a doorstep" }
       )
@@ -335,13 +351,12 @@ test "the timed draws often reach each way in which the clock decides" {
 test "the drawn minimums often reach each way in which a top-up decides" {
   var rng = random.new(1), seen = Map<Text, Int>()
   for _ in 0..3000 {
-    var job = draw_job(edit rng), rates = draw_rates(peak_of(job), edit rng)
-    ways = draw_ways(edit rng)
-    add_times(edit job, ways, edit rates, edit rng)
-    add_minimum(job, ways, edit rates, edit rng)
-    if not faults_of(job, ways, rates).is_empty() { continue }
+    var sample = draw_sample(edit rng)
+    add_times(edit sample, edit rng)
+    add_minimum(edit sample, edit rng)
+    if not faults_of(sample).is_empty() { continue }
 
-    offers = rates.vehicles.filter_map(vehicle => offer_with(vehicle, job, ways, rates))
+    offers = offers_for(sample)
     best = offers.min_by(offer => offer.fare) else continue
     if best.top_up == 0 { seen.increment("no top-up") }
     if best.top_up == 1 { seen.increment("a cent short") }

@@ -4,10 +4,17 @@
 import ./clock_times { ClockTime }
 import ./distances { Way }
 import ./doorstep_charges { DoorstepRates }
+import ./fares { Surcharge }
 import ./jobs { Entry, Job }
 import ./rates { Rates }
 import ./units { Name }
 import ./vehicles { Vehicle }
+
+// All that a quote goes by.
+pub data Sample { job: Job, ways: List<Way>, rates: Rates }
+
+// Returns none if the job has no urgency, or one that isn't in the rates.
+fn urgency_of(sample: Sample) -> Surcharge? { sample.rates.urgencies.get(try sample.job.urgency) }
 
 fn rounded(numerator: Int, denominator: Int) -> Int {
   (2 * numerator + denominator) / (2 * denominator)
@@ -19,6 +26,17 @@ fn thousandths(units: Int) -> Text {
   while text.ends_with("0") { _ = text.pop() }
   text.trim_suffix(".")
 }
+
+fn row_between(from: Name, to: Name, ways: [Way]) -> Way? {
+  ways.first_where(row => row.from == from and row.to == to)
+    else ways.first_where(row => row.from == to and row.to == from)
+}
+
+fn hh_mm(minute: Int) -> Text {
+  "{minute / 600}{minute / 60 % 10}:{minute % 60 / 10}{minute % 10}"
+}
+
+// ---- Loads ----
 
 pub data Cargo { grams: Int = 0, millilitres: Int = 0 }
 
@@ -56,20 +74,14 @@ pub fn peak_of(job: Job) -> Cargo {
   }
 }
 
-fn row_between(from: Name, to: Name, ways: [Way]) -> Way? {
-  ways.first_where(row => row.from == from and row.to == to)
-    else ways.first_where(row => row.from == to and row.to == from)
-}
-
-fn hh_mm(minute: Int) -> Text {
-  "{minute / 600}{minute / 60 % 10}:{minute % 60 / 10}{minute % 10}"
-}
+// ---- Timetables ----
 
 // The rider's time at one doorstep, in minutes since midnight, which may run on past the day.
 pub data Call { place: Name, arrival: Int, early: Int, departure: Int, limits: List<Int> }
 
 // Rides a minute at a time. There are no calls if the job isn't timed.
-pub fn calls_with(vehicle: Vehicle, job: Job, ways: [Way], rates: Rates) -> List<Call> {
+pub fn calls_with(vehicle: Vehicle, sample: Sample) -> List<Call> {
+  Sample { job, ways, rates } = sample
   start = job.start?.since_midnight else return []
   minutes = rates.minutes else panic("the job has no faults")
   speed = vehicle.km_per_hour else panic("the job has no faults")
@@ -99,10 +111,8 @@ pub fn calls_with(vehicle: Vehicle, job: Job, ways: [Way], rates: Rates) -> List
     calls.push(Call { place, arrival, early, departure: now, limits })
   }
 
-  for name, extra in rates.urgencies {
-    if job.urgency == name and extra.within_minutes is some(allowed) {
-      calls[calls.size - 1].limits.push(start + allowed)
-    }
+  if urgency_of(sample)?.within_minutes is some(allowed) {
+    calls[calls.size - 1].limits.push(start + allowed)
   }
 
   calls
@@ -115,19 +125,21 @@ fn lateness_of(calls: [Call]) -> Text? {
   "no bike or trailer reaches '{late.place}' by {limit}; the earliest is {hh_mm(late.arrival)}"
 }
 
-pub fn carriers_of(job: Job, rates: Rates) -> List<Vehicle> {
-  peak = peak_of(job)
-  rates.vehicles.filter(vehicle => {
+pub fn carriers_of(sample: Sample) -> List<Vehicle> {
+  peak = peak_of(sample.job)
+  sample.rates.vehicles.filter(vehicle => {
     peak.grams <= vehicle.max_kg.units and peak.millilitres <= vehicle.max_litres.units
   })
 }
 
 // Why a job with no faults has no offer.
-pub fn reason_for_no_offer(job: Job, ways: [Way], rates: Rates) -> Text {
-  fastest = carriers_of(job, rates).max_by(vehicle => vehicle.km_per_hour else panic("it's timed"))
-    else return "no bike or trailer carries the peak load of {peak_of(job).words()}"
-  lateness_of(calls_with(fastest, job, ways, rates)) else panic("the fastest would have an offer")
+pub fn reason_for_no_offer(sample: Sample) -> Text {
+  fastest = carriers_of(sample).max_by(vehicle => vehicle.km_per_hour else panic("it's timed"))
+    else return "no bike or trailer carries the peak load of {peak_of(sample.job).words()}"
+  lateness_of(calls_with(fastest, sample)) else panic("the fastest would have an offer")
 }
+
+// ---- Prices ----
 
 // A printed line, as its words and its amount in cents.
 pub type Line = (Text, Int)
@@ -187,8 +199,9 @@ pub data Offer {
   pay: Int,
 }
 
-pub fn offer_with(vehicle: Vehicle, job: Job, ways: [Way], rates: Rates) -> Offer? {
-  calls = calls_with(vehicle, job, ways, rates)
+pub fn offer_with(vehicle: Vehicle, sample: Sample) -> Offer? {
+  Sample { job, ways, rates } = sample
+  calls = calls_with(vehicle, sample)
   if lateness_of(calls) is not none { return none }
 
   var lines: List<Line> = [
@@ -209,10 +222,8 @@ pub fn offer_with(vehicle: Vehicle, job: Job, ways: [Way], rates: Rates) -> Offe
 
   work = lines.sum(line => line.1)
   var full = work
-  for name, extra in rates.urgencies {
-    if job.urgency == name {
-      full += rounded(work * extra.percent.units, 10_000) + extra.euros.units
-    }
+  if urgency_of(sample) is some(extra) {
+    full += rounded(work * extra.percent.units, 10_000) + extra.euros.units
   }
 
   share = rounded(full * rates.rider_percent.units, 10_000)
@@ -226,6 +237,13 @@ pub fn offer_with(vehicle: Vehicle, job: Job, ways: [Way], rates: Rates) -> Offe
   if price < fare { lines.push(("Discount", price - fare)) }
   Offer { vehicle: vehicle.name, lines, work, top_up, fare, price, pay }
 }
+
+// An offer for each vehicle that carries the job on time, in the order that they're listed.
+pub fn offers_for(sample: Sample) -> List<Offer> {
+  sample.rates.vehicles.filter_map(vehicle => offer_with(vehicle, sample))
+}
+
+// ---- Faults ----
 
 fn parcel_faults(name: Name, job: Job) -> List<Text> {
   var faults = List<Text>(), pickups = List<Int>(), drops = List<Int>()
@@ -267,7 +285,9 @@ pub fn last_opening(job: Job) -> Int? {
   doorstep.filter_map(entry => entry.not_before).map(time => Int(time.since_midnight)).max()
 }
 
-fn timing_faults(job: Job, rates: Rates) -> List<Text> {
+fn timing_faults(sample: Sample) -> List<Text> {
+  Sample { job, rates, .. } = sample
+  within_minutes = urgency_of(sample)?.within_minutes
   var faults = List<Text>()
   for entry in job.stops {
     times: List<ClockTime> = [entry.not_before, entry.not_after].filter_map(time => time)
@@ -281,21 +301,16 @@ fn timing_faults(job: Job, rates: Rates) -> List<Text> {
     }
   }
 
-  for name, extra in rates.urgencies {
-    if job.start is none and job.urgency == name and extra.within_minutes is not none {
-      faults.push("the job needs a start, since its urgency has within_minutes")
-    }
+  if job.start is none and within_minutes is not none {
+    faults.push("the job needs a start, since its urgency has within_minutes")
   }
 
   start = job.start?.since_midnight else return faults
-  for name, extra in rates.urgencies {
-    if job.urgency == name
-        and extra.within_minutes is some(allowed)
-        and last_opening(job) is some(opens)
-        and opens > start + allowed {
-      closed = "'{job.stops[job.stops.size - 1].place}' doesn't open until {hh_mm(opens)}"
-      faults.push("{closed}, but the urgency promises {hh_mm(start + allowed)}")
-    }
+  if within_minutes is some(allowed)
+      and last_opening(job) is some(opens)
+      and opens > start + allowed {
+    closed = "'{job.stops[job.stops.size - 1].place}' doesn't open until {hh_mm(opens)}"
+    faults.push("{closed}, but the urgency promises {hh_mm(start + allowed)}")
   }
 
   if rates.minutes is none {
@@ -311,8 +326,9 @@ fn timing_faults(job: Job, rates: Rates) -> List<Text> {
 
 // All that's wrong with a job, apart from its size and lateness. The library may give any one as
 // its reason.
-pub fn faults_of(job: Job, ways: [Way], rates: Rates) -> List<Text> {
-  var faults = timing_faults(job, rates), names = job.parcels.keys()
+pub fn faults_of(sample: Sample) -> List<Text> {
+  Sample { job, ways, rates } = sample
+  var faults = timing_faults(sample), names = job.parcels.keys()
   if job.stops.is_empty() { faults.push("the job has no stops") }
   for entry in job.stops { names.append(entry.pick_up + entry.drop_off) }
   for name in names { faults.append(parcel_faults(name, job)) }
