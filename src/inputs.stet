@@ -29,15 +29,15 @@ Row is csv.Csv
 // that with semicolons and decimal commas, which the header gives away.
 pub fn read_distances(text: Str) -> DistanceTable {
   var survey = survey_to_header(text)
-  header = mended_header(survey)
+  mended = mended_headings(survey)
   while survey.next_row() {}
 
   // Under a header that needs mending, a row that doesn't parse is reported ahead of other faults.
   // Otherwise `csv.decode` reports the first fault in the file.
-  if header is not none and survey.parse_error is some(problem) { fail problem }
+  if not mended.is_empty() and survey.parse_error is some(problem) { fail problem }
 
   var ways = List<Way>()
-  for row in take decode_rows(tidied(text, survey, header), survey.separator) {
+  for row in take decode_rows(tidied(text, survey, mended), survey.separator) {
     ways.push(Way { from: row.from, to: row.to, km: row.km, ferries: row.ferries else 0 })
   }
 
@@ -98,10 +98,10 @@ fn names_each_column(headings: [Text]) -> Bool {
   csv.column_names<Row>().all(name => headings.any(heading => heading.trim() == name))
 }
 
-// `csv.decode` needs the four headings in small letters, and no other heading twice. Returns none
-// if they're like that already.
-fn mended_header(survey: Survey) -> List<Text>? {
-  var names = List<Text>(), seen = Set<Text>()
+// `csv.decode` needs the four headings in small letters, and no other heading twice. Returns the
+// new name of each column that isn't like that already.
+fn mended_headings(survey: Survey) -> Map<Int, Text> {
+  var mended = Map<Int, Text>(), seen = Set<Text>()
   needed = csv.column_names<Row>()
   for column, heading in survey.headings {
     var name = heading.lower_ascii()
@@ -119,24 +119,24 @@ fn mended_header(survey: Survey) -> List<Text>? {
       seen.add(name)
     }
 
-    names.push(name)
+    if name != heading { mended[column] = name }
   }
 
-  if names == survey.headings { none } else { names }
+  mended
 }
 
-// Returns the text with the mended header, and with an empty line for each blank row. `csv.decode`
-// skips an empty line, but still counts it in its messages.
-fn tidied(text: Str, survey: Survey, header: List<Text>?) -> Text {
-  if header is none and survey.blank_lines.is_empty() { return text }
+// Returns the text with the mended headings, and with an empty line for each blank row.
+// `csv.decode` skips an empty line, but still counts it in its messages.
+fn tidied(text: Str, survey: Survey, mended: Map<Int, Text>) -> Text {
+  if mended.is_empty() and survey.blank_lines.is_empty() { return text }
 
   // A heading in quotes may have line breaks.
   header_end = survey.header_line + survey.headings.sum(heading => heading.count("\n"))
   var tidy = "", number = 0
   for line in text.split('\n') {
     number += 1
-    if header is some(names) and survey.header_line <= number <= header_end {
-      if number == header_end { tidy.add(as_row(names, survey.separator)) }
+    if not mended.is_empty() and survey.header_line <= number <= header_end {
+      if number == header_end { tidy.add(header_row(survey, mended)) }
     } else {
       if not survey.blank_lines.has(number) { tidy.add(line) }
       tidy.push('\n')
@@ -148,9 +148,10 @@ fn tidied(text: Str, survey: Survey, header: List<Text>?) -> Text {
   tidy
 }
 
-fn as_row(cells: [Text], separator: csv.Separator) -> Text {
-  var writer = csv.Writer.for_programs(separator, line_ending: :lf)
-  writer.write_row(cells)
+// This ends with a line break.
+fn header_row(survey: Survey, mended: Map<Int, Text>) -> Text {
+  var writer = csv.Writer.for_programs(survey.separator, line_ending: :lf)
+  for column, heading in survey.headings { writer.write_cell(mended.get(column) else heading) }
   writer.take_text()
 }
 
