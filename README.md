@@ -127,7 +127,7 @@ The quote is for the vehicle with the lowest fare, among those that carry the lo
 
 ### Jobs that are refused
 
-A job gets a quote exactly when all of these hold:
+A job is refused unless all of these hold:
 
 - It has an entry, and the table has a row for each leg, in either direction.
 - Each parcel is picked up once, and dropped off once at a later stop. No entry names a parcel that isn't listed.
@@ -136,7 +136,8 @@ A job gets a quote exactly when all of these hold:
 - If it has a start, the rates have `minutes` and a speed for every vehicle, even one that's too small. No entry's `not_before` is later than its own `not_after`.
 - If its urgency has `within_minutes`, each entry of the last stop opens by then. Opening on that very minute is fine.
 - Some vehicle carries the load on every leg and is on time.
-- Its loads, each stop's entered waits and its lowest fare all fit in 64 bits.
+
+Any such job gets a quote, unless its numbers are too large. That means that the load after some entry, one stop's entered waits or the lowest fare doesn't fit in 64 bits.
 
 The refusal says what's wrong. If no vehicle is on time, it gives the time of the fastest that carries the load:
 
@@ -184,7 +185,7 @@ Everything under [The rules](#the-rules) is proved for every input, to the cent 
 - The rider never leaves a stop before one of its entries opens. The waiting is enough for all its entries, and a minute less wouldn't be.
 - If there's a top-up, a cent less would leave the rider below the minimum.
 - Changing the discount never changes the rider's pay, or gets the job refused. With no discount, the price covers the pay.
-- The charges and the top-up, less the discount, add up to the price.
+- The charges and the top-up, less the discount, add up to the price, which is never below zero.
 - With no start, the vehicle is chosen by the cost of its ride alone. With no minimum, it's chosen by the cost of its ride and the stops.
 
 The proofs begin once the job, the rates and the table's rows have been read, and end at the `Quote`, before it's printed. They don't cover running out of memory.
